@@ -1,0 +1,71 @@
+// Decides which district has an address. Nothing else on the page makes that decision.
+import unicode
+import ./house { House }
+import ./span { Numbers }
+
+// Two spellings of a name are the same name if they have the same key.
+pub fn key_of(name: Str) -> Text { unicode.name_key(name.words().list().join(" ")) }
+
+// `street` is the key of the street's name.
+pub data Address { street: Text, house: House }
+
+// One line of ranges. `street` is the key of `street_name`, and lines count from 1.
+pub data Rule { line: Int, district: Text, street: Text, street_name: Text, numbers: Numbers }
+
+pub fn Rule.covers(self, address: Address) -> Bool {
+  @street == address.street and @numbers.has(address.house)
+}
+
+pub fn is_claimed_by(rules: [Rule], district: Str, address: Address) -> Bool {
+  rules.any(rule => rule.district == district and rule.covers(address))
+}
+
+pub type Verdict = gap | assigned(district: Text) | overlap(districts: List<Text>)
+
+// The districts that claim the address.
+pub fn Verdict.districts(self) -> List<Text> {
+  match self {
+    :gap => []
+    :assigned(district) => [district]
+    :overlap(districts) => districts
+  }
+}
+
+// What it means for a verdict to be the right one.
+pub spec fn is_right(verdict: Verdict, rules: [Rule], address: Address) -> Bool {
+  match verdict {
+    :gap => every rule in rules { not rule.covers(address) }
+    :assigned(district) => (any rule in rules { rule.covers(address) }) and every rule in rules {
+      if rule.covers(address) { rule.district == district }
+    }
+    :overlap(districts) => districts.size >= 2
+      and districts[0] != districts[1]
+      and every district: Text {
+        districts.has(district) == is_claimed_by(rules, district, address)
+      }
+  }
+}
+
+pub fn judge(rules: [Rule], address: Address) -> Verdict {
+  claim is_right(result, rules, address)
+
+  // An address that two districts claim is never given to either, whichever line comes first.
+  claim every a in rules {
+    every b in rules {
+      if a.covers(address) and b.covers(address) and a.district != b.district {
+        result is :overlap(_)
+      }
+    }
+  }
+
+  var districts = List<Text>()
+  for rule in rules {
+    if rule.covers(address) and not districts.has(rule.district) { districts.push(rule.district) }
+  }
+
+  match districts.size {
+    0 => :gap
+    1 => :assigned(districts[0])
+    else => :overlap(districts)
+  }
+}
