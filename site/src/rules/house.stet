@@ -12,6 +12,9 @@ pub data House { number: Number, suffix: Suffix = 0 }
 
 pub House is Ordered
 
+pub const first_house = House { number: 0 }
+pub const last_house = House { number: max_number, suffix: last_suffix }
+
 pub proof fn sorts_by_number_then_suffix(a: House, b: House) {
   claim (a < b) == (a.number < b.number or (a.number == b.number and a.suffix < b.suffix))
 }

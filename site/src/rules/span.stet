@@ -1,5 +1,5 @@
 // A stretch of house numbers, on one side of a street or on both.
-import ./house { House }
+import ./house { House, first_house, last_house }
 
 pub type Side = odd | even | both
 
@@ -10,6 +10,8 @@ pub fn side_of(house: House) -> Side {
 pub data Span { side: Side, from: House, to: House } where from <= to
 
 pub fn Span.single(house: House) -> Span { Span { side: :both, from: house, to: house } }
+
+pub fn Span.whole(side: Side) -> Span { Span { side, from: first_house, to: last_house } }
 
 pub fn Span.is_single(self) -> Bool { @from == @to }
 
@@ -25,10 +27,18 @@ pub fn Span.has(self, house: House) -> Bool {
 
 pub fn Span.is_on_side(self, house: House) -> Bool { @side == :both or @side == side_of(house) }
 
-pub fn Span.label(self) -> Text {
+// With `says_all`, a range on both sides says so, to tell it from an odd or even one beside it.
+pub fn Span.label(self, says_all: Bool = false) -> Text {
   if @is_single() and @has(@from) { return @from.label() }
-  ends = "{@from.label()} to {@to.label()}"
-  if @side == :both { ends } else { "{@side.name} {ends}" }
+  side = if @side == :both { "all" } else { @side.name }
+  if self == Span.whole(@side) { return side }
+  ends = "{@from.label()} to {if @to == last_house { "end" } else { @to.label() }}"
+  if @side == :both and not says_all { ends } else { "{side} {ends}" }
+}
+
+fn label_all(spans: [Span]) -> Text {
+  says_all = spans.any(span => span.side != :both)
+  spans.map(span => span.label(says_all: says_all)).join(", ")
 }
 
 // What a line says after its street: some spans, less some exceptions.
@@ -41,7 +51,6 @@ pub fn Numbers.has(self, house: House) -> Bool {
 pub fn Numbers.excepts(self, house: House) -> Bool { @exceptions.any(span => span.has(house)) }
 
 pub fn Numbers.label(self) -> Text {
-  spans = @spans.map(span => span.label()).join(", ")
-  if @exceptions.is_empty() { return spans }
-  "{spans}, except {@exceptions.map(span => span.label()).join(", ")}"
+  if @exceptions.is_empty() { return label_all(@spans) }
+  "{label_all(@spans)}, except {label_all(@exceptions)}"
 }

@@ -1,0 +1,60 @@
+fn respelled(clauses: Str) -> Text { read_street_line("Mill Road, {clauses}").numbers.label() }
+
+// The part of the line that's blamed, and why.
+fn complaint(line: Str) -> Text {
+  _ = read_street_line(line) catch mistake {
+    return "{line[mistake.start..mistake.end]}: {mistake.message}"
+  }
+
+  "none"
+}
+
+test "the line from the brief" {
+  line = read_street_line("Mill Road, odd 1 to 47A, except 13")
+  expect line.street_name == "Mill Road"
+  expect line.numbers == Numbers {
+    spans: [Span { side: :odd, from: House { number: 1 }, to: House { number: 47, suffix: 1 } }],
+    exceptions: [Span.single(House { number: 13 })],
+  }
+}
+
+test "other ways of writing ranges" {
+  expect respelled("ODD 1-47a except 13 and 15") == "odd 1 to 47A, except 13, 15"
+  expect respelled("2–8,\u{a0}10B, and 12 — 14") == "2 to 8, 10B, 12 to 14"
+  expect respelled("even, odd 49 to end, except 4, except 6") == "even, odd 49 to end, except 4, 6"
+  expect respelled("all except odd") == "all, except odd"
+  expect respelled("1 to 9, odd 21 to 29, odd 31") == "all 1 to 9, odd 21 to 29, 31"
+}
+
+test "a mistake is explained, and its place is marked" {
+  expect complaint("Mill Road") == "Mill Road: Write the street, a comma, and then its numbers."
+  expect complaint(" , 4") == " , 4: Write the street, a comma, and then its numbers."
+  expect complaint("Mill,") == "Mill,: A house number is missing at the end."
+  expect complaint("Mill, 1 to") == "to: A house number is missing at the end."
+  expect complaint("Mill, 1, except") == "except: A house number is missing at the end."
+  expect complaint("Mill, 1 9") == "9: A comma or “to” is missing before this."
+  expect complaint("Mill, odd 10A to 9") == "odd 10A to 9: This runs backward. 9 comes before 10A."
+  expect complaint("Mill, odd 4") == "odd 4: 4 isn't odd."
+  expect complaint("Mill, odd 1-9, 21-29") == "21-29: Say whether this range is odd, even or all."
+  expect complaint("Rüe, 1 to 12é").starts_with("12é: Expected a house number")
+  expect complaint("Mill, except 3").starts_with("except: Expected a house number")
+}
+
+test "numbers that are written out read back with the same meaning" (numbers: Numbers, at: House) {
+  spans = numbers.spans + numbers.exceptions
+  has_an_empty_span =
+    spans.any(span => span.from.number == span.to.number and not span.has(span.to))
+  if numbers.spans.is_empty() or has_an_empty_span {
+    expect complaint("Mill Road, {numbers.label()}") != "none"
+    return
+  }
+
+  again = read_street_line("Mill Road, {numbers.label()}").numbers
+  for house in spans.flat_map(span => [span.from, span.to, at]) {
+    expect again.has(house) == numbers.has(house)
+  }
+}
+
+test "any text is read or refused, with a mark that's inside it" (text: Text) {
+  expect not complaint("Mill,{text}").is_empty()
+}
