@@ -7,6 +7,9 @@ import ./span { Numbers, Side, Span }
 // Why a line can't be read. `start` and `end` are the bytes of the line that are at fault.
 pub data Mistake { message: Text, start: Size, end: Size }
 
+// Lines count from 1.
+pub data Fault { line: Size, mistake: Mistake }
+
 pub data StreetLine { street_name: Text, numbers: Numbers }
 
 pub fn without_comment(line: Str) -> Str { line.cut('#').0 }

@@ -1,0 +1,37 @@
+fn summary(register: Register) -> List<Text> {
+  register.streets.map(
+    street => "{street.name}: {street.houses.map(house => house.label()).join(" ")}"
+  )
+}
+
+test "ranges and single addresses gather into streets, in order and once each" {
+  register = Register.read("""
+    Mill Road, odd 7 to 13B, 10A, except 11
+    2 Quay  # the old customs house
+    mill road, even 8A to 12, 9
+    10 MILL ROAD
+    """)
+
+  expect summary(register) == ["Mill Road: 7 8A 9 10 10A 12 13 13B", "Quay: 2"]
+  expect register.faults.is_empty()
+  expect register.knows(Address { street: "quay", house: House { number: 2 } })
+  expect not register.knows(Address { street: "mill road", house: House { number: 2 } })
+}
+
+test "a line that can't be read adds nothing" {
+  register = Register.read("Quay\n12\nQuay, all\nQuay, 1 to 90000\nLane, 4")
+  expect summary(register) == ["Lane: 4"]
+  expect register.faults.map(fault => fault.line) == [1, 2, 3, 4]
+}
+
+test "a street has up to 2,000 addresses" {
+  register = Register.read("Quay, odd 1 to 3999\nQuay, 3999\nQuay, 2")
+  expect register.streets[0].houses.size == 2000
+  expect register.faults.map(fault => fault.line) == [3]
+}
+
+test "there are up to 30,000 addresses" {
+  register = Register.read(List.filled_by(16, n => "Street {n}, 1 to 2000").join("\n"))
+  expect register.streets.size == 15
+  expect register.faults.map(fault => fault.line) == [16]
+}
