@@ -27,6 +27,11 @@ pub fn Span.has(self, house: House) -> Bool {
 
 pub fn Span.is_on_side(self, house: House) -> Bool { @side == :both or @side == side_of(house) }
 
+// Whether the span has any house on the same side of the street as this one.
+pub fn Span.reaches_side_of(self, house: House) -> Bool {
+  @is_on_side(house) and (@from.number != @to.number or @from.is_odd() == house.is_odd())
+}
+
 // With `says_all`, a range on both sides says so, to tell it from an odd or even one beside it.
 pub fn Span.label(self, says_all: Bool = false) -> Text {
   if @is_single() and @has(@from) { return @from.label() }

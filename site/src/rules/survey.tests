@@ -1,0 +1,41 @@
+import ./register { Register }
+import ./sheet { Sheet }
+
+fn surveyed(addresses: Str) -> Survey {
+  survey(Register.read(addresses).streets[0], Sheet.read(ranges).rules)
+}
+
+const ranges = """
+  [North]
+  Mill, odd 1 to 11, except 3
+  Mill, even 2 to 4
+  [South]
+  Mill, odd 9 to 15
+  Mill, even 10 to 12
+  Quay, 1 to 20
+  [East]
+  Mill, odd 7 to 11, except 7 to 11
+  """
+
+test "neighbors with the same trouble are one problem, which names the lines involved" {
+  problems = surveyed("Mill, 1 to 13, 15A").problems()
+  expect problems.map(problem => (problem.run.span().label(), problem.run.verdict, problem.lines))
+    == [
+      ("3", :gap, [2]),
+      ("even 6 to 8", :gap, [3, 6]),
+      ("odd 9 to 11", :overlap(["North", "South"]), [2, 5]),
+      ("15A", :gap, [5]),
+    ]
+}
+
+test "a disputed address is counted for neither district" {
+  tally = Tally.of([surveyed("Mill, 1 to 13, 15A"), surveyed("Quay, 20, 21")])
+  expect tally.assigned.map((name, count) => (name, count)) == [("North", 5), ("South", 4)]
+  expect (tally.gaps, tally.overlaps, tally.total()) == (5, 2, 16)
+}
+
+test "a street with no lines is one gap on each side" {
+  problems = surveyed("Lane, 1 to 6").problems()
+  expect problems.map(problem => problem.run.span().label()) == ["odd 1 to 5", "even 2 to 6"]
+  expect problems.all(problem => problem.lines.is_empty())
+}
