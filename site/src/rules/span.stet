@@ -55,6 +55,8 @@ pub fn Numbers.has(self, house: House) -> Bool {
 
 pub fn Numbers.excepts(self, house: House) -> Bool { @exceptions.any(span => span.has(house)) }
 
+pub fn Numbers.parts(self) -> List<Span> { @spans + @exceptions }
+
 pub fn Numbers.label(self) -> Text {
   if @exceptions.is_empty() { return label_all(@spans) }
   "{label_all(@spans)}, except {label_all(@exceptions)}"
