@@ -8,7 +8,7 @@ pub type Reach = touching | distant
 
 // The ways to write `a` and `b` as one line, with two of their spans made into one.
 // To shorten a line by itself, pass no `b`. These are only guesses, which `obstacle` judges.
-pub fn proposals(a: Numbers, b: Numbers?, reach: Reach) -> List<Numbers> {
+pub fn proposals(a: Numbers, b: read Numbers?, reach: Reach) -> List<Numbers> {
   other = b else Numbers { spans: [] }
   spans = a.spans + other.spans
   var found = List<Numbers>()
