@@ -1,0 +1,62 @@
+import ./house { House }
+import ./verdict { judge }
+import ./worlds { Door, Road, World }
+
+fn tidied(text: Str, addresses: Str = "") -> Tidied {
+  tidy(text, Register.read(addresses), :touching)
+}
+
+test "tidying rewrites only the lines that it joins, and keeps every comment" {
+  result = tidied("""
+    # Postal
+    [North]
+      mill road, odd 1-9 # west end
+    Quay,  1-4
+    Mill Road, odd 11 to 19  # east end
+    Mill Road, 21
+
+    """)
+
+  expect result.joins == 2
+  expect result.text == """
+    # Postal
+    [North]
+      mill road, odd 1 to 21  # west end
+    Quay,  1-4
+    # east end
+
+    """
+}
+
+test "nothing is tidied while a line can't be read" {
+  expect tidied("[N]\nMill, 1\nMill, 3\nMill, 5 to") fails Refusal.unreadable_ranges
+  expect tidied("[N]\nMill, 1\nMill, 3", addresses: "Mill 1A") fails Refusal.unreadable_addresses
+}
+
+test "the read-back notices an address that has gained, lost or changed its district" {
+  street = Register.read("Mill, 1 to 3").streets[0]
+  before = Sheet.read("[N]\nMill, 1 to 2").rules
+  expect agree_on(street, before, Sheet.read("[N]\nMill, 2, 1, 9").rules)
+  changed = each("[N]\nMill, 1", "[N]\nMill, 1 to 3", "[S]\nMill, 1 to 2")
+  expect not agree_on(street, before, Sheet.read(changed).rules)
+}
+
+fn claimants(text: Str, road: Road, door: Door) -> List<Text> {
+  house = House.read(door.label()) else panic("a door has a house number")
+  judge(Sheet.read(text).rules, Address { street: road.name, house }).districts().sorted()
+}
+
+test "before and after tidying, every known address is where a plain model puts it" (
+  world: World,
+  reach: Reach,
+) {
+  register = Register.read(world.addresses())
+  result = tidy(world.ranges(), register, reach)
+  for (road, door) in world.doors {
+    expect claimants(world.ranges(), road, door) == world.claimants(road, door)
+    expect claimants(result.text, road, door) == world.claimants(road, door)
+  }
+
+  again = tidy(result.text, register, reach)
+  expect again.joins == 0 and again.text == result.text
+}
