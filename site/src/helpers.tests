@@ -1,12 +1,12 @@
-import test_tabs { BrowserTab, css, open_tab }
+import json
+import test_tabs { BrowserTab, css, open_blank_tab }
 
-// Opens the page, and types a town over the example's addresses and postal lines.
-pub fn open_town(addresses: Str, postal: Str) -> BrowserTab {
-  tab = open_tab("/")
-  tab.click("Known addresses")
-  tab.type("Lines", addresses)
-  tab.click("Postal")
-  tab.type("Lines", postal)
+// Opens the page on a town that was saved earlier.
+pub fn open_town(addresses: Text, postal: Text, service: Text = "") -> BrowserTab {
+  texts = Map.of([("postal", postal), ("service", service), ("addresses", addresses)], it => it)
+  tab = open_blank_tab()
+  tab.store(:local, "street-ranges", json.encode(texts))
+  tab.visit("/")
   tab
 }
 

@@ -9,8 +9,8 @@ import ./rules/survey { Tally, survey }
 
 // An address has one district of each kind, so the two kinds never overlap each other.
 pub table Scheme | title: Str {
-  postal | "Postal"
-  service | "Service"
+  postal         | "Postal"
+  service        | "Service"
 }
 
 pub type Document = ranges(Scheme) | addresses
@@ -25,7 +25,11 @@ pub fn Document.title(self) -> Str {
 data Texts { postal: Text, service: Text, addresses: Text }
 Texts is Json
 
-const example_town = Texts { postal: example.postal, service: example.service, addresses: example.addresses }
+const example_town = Texts {
+  postal: example.postal,
+  service: example.service,
+  addresses: example.addresses,
+}
 
 fn Texts.of(self, document: Document) -> edit Text {
   match document {
@@ -58,6 +62,4 @@ pub fn open(chosen: Document) {
   if chosen is :ranges(its_scheme) { @scheme = its_scheme }
 }
 
-pub fn type_into(target: Document, typed: Str) {
-  @store.change(texts => texts.of(target) = typed)
-}
+pub fn type_into(target: Document, typed: Str) { @store.change(texts => texts.of(target) = typed) }

@@ -1,7 +1,10 @@
 // The left of the page, where the lines are typed.
+import browser
 import extra/code_view { CodeField, Mark }
 import widgets/tabs
+import ../cursor
 import ../workspace { Document }
+import ./margin { Margin }
 
 const documents = [Document.ranges(:postal), :ranges(:service), :addresses]
 
@@ -25,9 +28,11 @@ pub view Editor() {
 // CodeField edits a var of its own, so that's kept in step with the saved text in both directions.
 view Field(document: Document, text: Str) {
   var draft: Text = text
-  live marks = workspace.faults.map(fault =>
-    Mark { line: fault.line, start: fault.mistake.start, end: fault.mistake.end }
-  )
+  live marks = workspace.faults.map(fault => Mark {
+    line: fault.line,
+    start: fault.mistake.start,
+    end: fault.mistake.end,
+  })
 
   task follow_saved_text {
     restart on text
@@ -41,5 +46,30 @@ view Field(document: Document, text: Str) {
     if @draft != text { workspace.type_into(document, @draft) }
   }
 
-  <CodeField id="lines" aria-label="Lines" language="ini" marks={@marks} value={edit @draft}/>
+  <div class="ruled">
+    <Margin/>
+    <CodeField
+      id={cursor.field_id}
+      aria-label="Lines"
+      language="ini"
+      line_numbers={false}
+      marks={@marks}
+      placeholder={placeholder_for(document)}
+      value={edit @draft}
+      on.keyup={follow_caret(event.handle)}
+      on.click={follow_caret(event.handle)}
+    />
+  </div>
+}
+
+fn placeholder_for(document: Document) -> Str {
+  match document {
+    :ranges(_) => "[Riverside]\nMill Road, odd 1 to 47A, except 13"
+    :addresses => "Mill Road, 1 to 48, 10A\n2A Pippin Close"
+  }
+}
+
+fn follow_caret(handle: EventHandle) {
+  field = browser.event_of(handle)?.target?.as<HTMLTextAreaElement>() else return
+  cursor.note_caret(String.slice(field.value, 0, field.selection_start))
 }

@@ -1,6 +1,7 @@
 // The middle of the page, which has a card for each known street.
 import ../rules/survey { Survey }
 import ../workspace
+import ./problems { Problems }
 import ./strip { Strip }
 
 pub view Streets() {
@@ -8,12 +9,16 @@ pub view Streets() {
     if workspace.surveys.is_empty() {
       <div class="empty">
         <h2>"No streets yet"</h2>
-        <p>"List the houses that exist, as in “Mill Road, 1 to 48, 10A”, and they're drawn here."</p>
+        <p>
+          "List the houses that exist, as in “Mill Road, 1 to 48, 10A”, and they're drawn here."
+        </p>
         <button on.click={workspace.open(:addresses)}>"List known addresses"</button>
       </div>
     }
 
-    for survey in workspace.surveys key survey.street.key row_height 260 { <StreetCard survey={survey}/> }
+    for survey in workspace.surveys key survey.street.key row_height 260 {
+      <StreetCard survey={survey}/>
+    }
   </section>
 }
 
@@ -24,5 +29,6 @@ view StreetCard(survey: Survey) {
       <span class="muted">{survey.plots.size.with_noun("address", "addresses")}</span>
     </header>
     <Strip survey={survey}/>
+    <Problems survey={survey}/>
   </article>
 }

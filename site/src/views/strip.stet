@@ -1,8 +1,10 @@
 // The drawing of one street.
+import ../cursor
 import ../rules/strip { Piece, Slot, columns }
 import ../rules/survey { Plot, Survey }
 import ../rules/verdict { Verdict }
 import ./colors { hue_of }
+import ./parts { in_words }
 
 pub view Strip(survey: Survey) {
   live laid_out = columns(survey)
@@ -50,7 +52,7 @@ fn describe(verdict: Verdict) -> Text {
   match verdict {
     :gap => "no district"
     :assigned(district) => district
-    :overlap(districts) => "claimed by {districts.join(" and ")}"
+    :overlap(districts) => "claimed by {in_words(districts)}"
   }
 }
 
@@ -61,7 +63,9 @@ view Bar(piece: Piece) {
     class.last={piece.is_last}
     class.hole={piece.is_hole}
     style.--hue={hue_of(piece.district)}
+    class.current={cursor.range_line == piece.line}
     aria-hidden="true"
+    on.click={cursor.go_to_range(piece.line)}
   >
     if piece.is_first { <span>"{piece.line}"</span> }
   </div>

@@ -1,0 +1,27 @@
+// The line that the clerk is at. It's picked out in the editor's margin and on the strips.
+import ./workspace { Document }
+
+pub const field_id = "lines"
+
+var place: (Document, Int)? = none
+
+pub live line: Int? = if @place is some(at) and at.0 == workspace.document { at.1 } else { none }
+
+// The same, unless the editor has the known addresses, whose lines aren't drawn.
+pub live range_line: Int? = if workspace.document is :ranges(_) { @line } else { none }
+
+pub fn note_caret(text_before: Str) { @place = (workspace.document, text_before.count("\n") + 1) }
+
+pub fn forget() { @place = none }
+
+// Opens the text, and puts the caret at the end of one of its lines.
+pub fn go_to(target: Document, number: Int) {
+  workspace.open(target)
+  @place = (target, number)
+  lines = workspace.text.split('\n').list()
+  Window.focus(field_id)
+  Window.place_caret(field_id, lines[..min(number, lines.size)].join("\n"))
+  Window.scroll_into_view("line-{number}")
+}
+
+pub fn go_to_range(number: Int) { go_to(:ranges(workspace.scheme), number) }

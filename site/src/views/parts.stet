@@ -1,0 +1,28 @@
+// Small pieces that several views share.
+import ../cursor
+import ../workspace
+import ./colors { hue_of }
+
+// Goes to a line of the ranges that the strips show.
+pub view LineLink(line: Int) {
+  live district = workspace.sheet.rules.first_where(rule => rule.line == line)?.district
+
+  <button
+    class="line-link plain"
+    class.neutral={@district is none}
+    style.--hue={hue_of(@district else "")}
+    on.click={cursor.go_to_range(line)}
+  >
+    "Line {line}"
+  </button>
+}
+
+pub view DistrictName(district: Str) {
+  <span class="district" style.--hue={hue_of(district)}>{district}</span>
+}
+
+// Joins names as a sentence would, as in "A, B and C".
+pub fn in_words(names: [Text]) -> Text {
+  if names.size <= 2 { return names.join(" and ") }
+  "{names[..names.size - 1].join(", ")} and {names[names.size - 1]}"
+}

@@ -1,0 +1,40 @@
+// The gaps and overlaps of one street, in words.
+import ../rules/survey { Problem, Survey }
+import ./parts { LineLink, in_words }
+
+pub view Problems(survey: Survey) {
+  live problems = survey.problems()
+
+  if not @problems.is_empty() {
+    <ul class="problems" tabindex="-1">
+      for problem in @problems key problem.run.houses[0] { <ProblemRow problem={problem}/> }
+    </ul>
+  }
+}
+
+view ProblemRow(problem: Problem) {
+  live is_gap = problem.run.verdict is :gap
+
+  <li class={if @is_gap { "gap" } else { "overlap" }}>
+    <strong class="kind">
+      if @is_gap { "Gap" } else { "Overlap" }
+    </strong>
+    <span class="words">{sentence(problem)}</span>
+    <span class="lines">
+      for line in problem.lines { <LineLink line={line}/> }
+    </span>
+  </li>
+}
+
+fn sentence(problem: Problem) -> Text {
+  houses = problem.run.houses
+  subject = if houses.size <= 3 {
+    in_words(houses.map(house => house.label()))
+  } else {
+    "{houses.size.with_commas()} addresses, {problem.run.span().label()},"
+  }
+
+  verb = if houses.size == 1 { "is" } else { "are" }
+  if problem.run.verdict is :gap { return "{subject} {verb} in no district." }
+  "{subject} {verb} claimed by {in_words(problem.run.verdict.districts())}."
+}
