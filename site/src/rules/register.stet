@@ -33,6 +33,13 @@ pub fn Register.street(self, key: Str) -> read Street? {
   @streets.first_where(street => street.key == key)
 }
 
+// The known street whose name begins most like this key, if any has the same first four letters.
+pub fn Register.likeliest_name(self, key: Str) -> Text? {
+  best = try @streets.max_by(street => street.key.common_prefix(key).size)
+  if best.key.common_prefix(key).size < 4 { return none }
+  best.name
+}
+
 pub fn Register.read(text: Str) -> Register {
   var found = Found {}, faults = List<Fault>()
   for index, whole_line in text.split('\n').list() {

@@ -5,6 +5,7 @@ import widgets/tabs
 import ../cursor
 import ../workspace { Document }
 import ./margin { Margin }
+import ./remarks { Remarks }
 
 const documents = [Document.ranges(:postal), :ranges(:service), :addresses]
 
@@ -22,6 +23,7 @@ pub view Editor() {
     <tabs.Panel id="documents" class="sheet">
       <Field key={workspace.document.title()} document={workspace.document} text={workspace.text}/>
     </tabs.Panel>
+    <Remarks/>
   </section>
 }
 

@@ -1,0 +1,26 @@
+import ./sheet { Sheet }
+
+fn doubts(ranges: Str) -> List<Text> {
+  doubts_about(Sheet.read(ranges).rules, Register.read("Mill Road, 1 to 20\nMill Race, 1"))
+    .map(doubt => "{doubt.line}: {doubt.message}")
+}
+
+test "a street with no known addresses is questioned" {
+  expect doubts("[N]\nMill Raod, 1\nMoor, 1") == [
+    "2: No addresses are known on Mill Raod. Did you mean Mill Race?",
+    "3: No addresses are known on Moor.",
+  ]
+}
+
+test "an exception that takes nothing out is questioned" {
+  expect doubts("[N]\nMill Road, odd 1 to 9, except 5, even 2 to 8")
+    == ["2: The exception even 2 to 8 takes nothing out of this line's ranges."]
+  expect doubts("[N]\nMill Road, odd 1 to 9, except 4 to 6").is_empty()
+}
+
+test "an overlap is questioned only if no strip shows it" {
+  expect doubts("[N]\nMill Road, odd\n[S]\nMill Road, 30 to 40")
+    == ["4: N also claims 31, on line 2. No house is known there."]
+  expect doubts("[N]\nMill Road, odd\n[S]\nMill Road, 19 to 40").is_empty()
+  expect doubts("[N]\nMill Road, odd\nMill Road, 31\n[S]\nMill Road, even").is_empty()
+}
