@@ -1,11 +1,13 @@
 import icons { Icon }
 import extra/panes { Pane, Panes }
 import ./views/editor { Editor }
+import ./views/finder { Finder }
 import ./views/streets { Streets }
 
 const layout = [
-  Pane { label: "Editor", size: 400, least: 280 },
+  Pane { label: "Editor", size: 370, least: 280 },
   Pane { label: "Streets", least: 320 },
+  Pane { label: "Lookup", size: 300, least: 240 },
 ]
 
 view Page() {
@@ -16,7 +18,11 @@ view Page() {
     <main>
       <Panes panes={layout}>
         view pane(index) {
-          if index == 0 { <Editor/> } else { <Streets/> }
+          match index {
+            0 => <Editor/>
+            1 => <Streets/>
+            else => <aside class="side"><Finder/></aside>
+          }
         }
       </Panes>
     </main>

@@ -57,6 +57,8 @@ pub live tally = Tally.of(@surveys)
 
 pub live faults = if @document is :addresses { @register.faults } else { @sheet.faults }
 
+pub fn sheet_of(its_scheme: Scheme) -> Sheet { Sheet.read(@store.value.of(:ranges(its_scheme))) }
+
 pub fn open(chosen: Document) {
   @document = chosen
   if chosen is :ranges(its_scheme) { @scheme = its_scheme }

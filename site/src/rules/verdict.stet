@@ -2,6 +2,7 @@
 import unicode
 import ./house { House }
 import ./span { Numbers }
+import ./wording { in_words }
 
 // Two spellings of a name are the same name if they have the same key.
 pub fn key_of(name: Str) -> Text { unicode.name_key(name.words().list().join(" ")) }
@@ -30,6 +31,14 @@ pub fn Verdict.districts(self) -> List<Text> {
     :gap => []
     :assigned(district) => [district]
     :overlap(districts) => districts
+  }
+}
+
+pub fn Verdict.label(self) -> Text {
+  match self {
+    :gap => "no district"
+    :assigned(district) => district
+    :overlap(districts) => "claimed by {in_words(districts)}"
   }
 }
 

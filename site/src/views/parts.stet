@@ -20,9 +20,3 @@ pub view LineLink(line: Int) {
 pub view DistrictName(district: Str) {
   <span class="district" style.--hue={hue_of(district)}>{district}</span>
 }
-
-// Joins names as a sentence would, as in "A, B and C".
-pub fn in_words(names: [Text]) -> Text {
-  if names.size <= 2 { return names.join(" and ") }
-  "{names[..names.size - 1].join(", ")} and {names[names.size - 1]}"
-}

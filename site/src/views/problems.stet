@@ -1,6 +1,7 @@
 // The gaps and overlaps of one street, in words.
 import ../rules/survey { Problem, Survey }
-import ./parts { LineLink, in_words }
+import ../rules/wording { in_words }
+import ./parts { LineLink }
 
 pub view Problems(survey: Survey) {
   live problems = survey.problems()

@@ -48,6 +48,7 @@
 }
 .house::before { inset: 0; background: var(--outline); }
 .house::after { inset: calc(var(--thickness) * 1.2) var(--thickness) var(--thickness); background: var(--wall); }
+.house.chosen { outline: 2px solid var(--foreground); outline-offset: 1px; z-index: 1; scroll-margin: 4rem; }
 .house:hover { translate: 0 -2px; }
 
 .house.gap {

@@ -1,10 +1,10 @@
 // The drawing of one street.
 import ../cursor
+import ../lookup
+import ../rules/register { Street }
 import ../rules/strip { Piece, Slot, columns }
 import ../rules/survey { Plot, Survey }
-import ../rules/verdict { Verdict }
 import ./colors { hue_of }
-import ./parts { in_words }
 
 pub view Strip(survey: Survey) {
   live laid_out = columns(survey)
@@ -13,17 +13,17 @@ pub view Strip(survey: Survey) {
   <div class="strip" style.--label-size={max(3, @longest_label)}>
     for i, column in @laid_out key i {
       <div class="column">
-        <div class="kerb odd"><Frontage slot={column.odd} street_name={survey.street.name}/></div>
+        <div class="kerb odd"><Frontage slot={column.odd} street={survey.street}/></div>
         <div class="road"></div>
-        <div class="kerb even"><Frontage slot={column.even} street_name={survey.street.name}/></div>
+        <div class="kerb even"><Frontage slot={column.even} street={survey.street}/></div>
       </div>
     }
   </div>
 }
 
-view Frontage(slot: Slot, street_name: Str) {
+view Frontage(slot: Slot, street: Street) {
   if slot.plot is some(plot) {
-    <Building plot={plot} street_name={street_name}/>
+    <Building plot={plot} street={street}/>
   } else {
     <div class="vacant"></div>
   }
@@ -33,27 +33,23 @@ view Frontage(slot: Slot, street_name: Str) {
   }
 }
 
-view Building(plot: Plot, street_name: Str) {
+view Building(plot: Plot, street: Street) {
   live hues = plot.verdict.districts().map(district => hue_of(district))
+  live is_chosen = lookup.address == street.address(plot.house)
 
   <button
+    id={if @is_chosen { "chosen-house" } else { none }}
     class="house plain"
+    class.chosen={@is_chosen}
     class.gap={plot.verdict is :gap}
     class.overlap={plot.verdict is :overlap(_)}
     style.--hue={@hues.get(0)}
     style.--second-hue={@hues.get(1)}
-    aria-label="{plot.house.label()} {street_name}: {describe(plot.verdict)}"
+    aria-label="{plot.house.label()} {street.name}: {plot.verdict.label()}"
+    on.click={lookup.pick(plot.house, street.name)}
   >
     {plot.house.label()}
   </button>
-}
-
-fn describe(verdict: Verdict) -> Text {
-  match verdict {
-    :gap => "no district"
-    :assigned(district) => district
-    :overlap(districts) => "claimed by {in_words(districts)}"
-  }
 }
 
 view Bar(piece: Piece) {

@@ -1,0 +1,58 @@
+// Makes sense of an address that someone types to look it up.
+import unicode
+import ./house { House }
+import ./register { Register }
+import ./verdict { Address, key_of }
+
+pub data Typed { house: House, street_name: Text }
+
+pub fn Typed.address(self) -> Address { Address { street: key_of(@street_name), house: @house } }
+
+pub fn Typed.label(self) -> Text { "{@house.label()} {@street_name}" }
+
+// The number may come first or last. If both could be it, as in "Route 66 5" or "5 Route 66", a
+// reading with a known street wins, and gets that street's own spelling.
+pub fn read_address(text: Str, register: Register) -> Typed? {
+  readings = readings_of(text).filter(reading => not reading.street_name.is_empty())
+  for reading in readings {
+    street = register.street(key_of(reading.street_name)) else continue
+    return Typed { house: reading.house, street_name: street.name }
+  }
+
+  readings.first()
+}
+
+fn readings_of(text: Str) -> List<Typed> {
+  spaced = unicode.trim(text).replace(",", " ")
+  words = spaced.words().list()
+  if words.is_empty() { return [] }
+  last = words.size - 1
+  [(words[0], words[1..]), (words[last], words[..last])].filter_map(((number, street)) => Typed {
+    house: try House.read(number),
+    street_name: street.join(" "),
+  })
+}
+
+const most_suggestions = 8
+
+// Known addresses that begin as the text does. There are none once it names one in full.
+pub fn suggestions(text: Str, register: Register) -> List<Text> {
+  if text.is_blank() { return [] }
+  if read_address(text, register) is some(typed) and register.knows(typed.address()) { return [] }
+  (number, street_part) = match readings_of(text).first() {
+    some(reading) => (reading.house.label(), key_of(reading.street_name))
+    none => ("", key_of(text))
+  }
+
+  var found = List<Text>()
+  for street in register.streets {
+    if not street.key.contains(street_part) { continue }
+    for house in street.houses {
+      if not house.label().starts_with(number) { continue }
+      found.push("{house.label()} {street.name}")
+      if found.size == most_suggestions { return found }
+    }
+  }
+
+  found
+}

@@ -1,0 +1,16 @@
+fn town() -> Register { Register.read("Mill Road, 1, 4, 47, 47A\nRoute 66, 4, 5") }
+
+test "the number may come first or last" {
+  text = each("47a mill road", "Mill Road 47A", " MILL  ROAD, 47a ", "47A, Mill Road")
+  expect read_address(text, town())?.label() == "47A Mill Road"
+}
+
+expect read_address(each("5 route 66", "route 66, 5"), town())?.label() == "5 Route 66"
+expect read_address("3 Nowhere", town())?.label() == "3 Nowhere"
+expect read_address(each("", ",", "47", "Mill Road"), town()) is none
+
+expect suggestions("4", town()) == ["4 Mill Road", "47 Mill Road", "47A Mill Road", "4 Route 66"]
+expect suggestions("47 mi", town()) == ["47 Mill Road", "47A Mill Road"]
+expect suggestions("rout", town()) == ["4 Route 66", "5 Route 66"]
+expect suggestions("47 Mill Road", town()).is_empty()
+expect suggestions("lane", Register.read("Lane, 1 to 50")).size == 8

@@ -1,0 +1,61 @@
+import test_tabs { BrowserTab, css, open_tab, role }
+import ../helpers { open_town }
+
+with test_tabs
+
+fn answer(tab: BrowserTab, address: Str) -> List<Text> {
+  tab.type("Look up an address", address)
+  tab.texts(css(".verdict p, .reasons li > span"))
+}
+
+test "typing an address explains its assignment" {
+  tab = open_tab("/")
+  expect answer(tab, "47a mill road") == ["is in Riverside.", "Riverside has it in “odd 1 to 47A”."]
+  expect tab.texts(css(".house.chosen")) == ["47A"]
+  expect tab.texts(css(".other")) == ["Service district: Monday round"]
+  expect answer(tab, "Mill Road 13")
+    == ["is in Old Town.", "Riverside leaves it out, with “except 13”.", "Old Town names it."]
+  expect tab.texts(css(".reasons .line-link")) == ["Line 4", "Line 11"]
+}
+
+test "an overlap and a gap are explained, and neither is assigned" {
+  tab = open_tab("/")
+  expect answer(tab, "22 Mill Road") == [
+    "is claimed by Riverside and Old Town, so it isn't assigned.",
+    "Riverside has it in “even 14 to 24”.",
+    "Old Town has it in “even 22 to 40”.",
+  ]
+  expect answer(tab, "10A Market Street") == [
+    "is in no district.",
+    "Old Town stops at 10, and 10A comes after that.",
+    "Old Town starts at 11.",
+  ]
+}
+
+test "an address that isn't known is said to be unknown" {
+  tab = open_tab("/")
+  expect answer(tab, "31 Mill Road")[0] == "isn't a known address. It would be in Riverside."
+  expect answer(tab, "3 Mill Rd") == [
+    "isn't a known address, and no district claims it.",
+    "No line names Mill Rd. Did you mean Mill Road?",
+  ]
+  expect answer(tab, "Mill Road").is_empty()
+}
+
+test "a suggestion or a house can be picked, and the answer follows the lines" {
+  tab = open_town("Quay, 1, 2", "[N]\nQuay, odd")
+  tab.type("Look up an address", "qu")
+  tab.click(role(:option, "2 Quay"))
+  expect tab.texts(css(".reasons li > span")) == ["N only has the odd side here."]
+  tab.click("1 Quay: N")
+  expect tab.value("Look up an address") == "1 Quay"
+  tab.type("Lines", "[S]\nQuay, 1")
+  expect tab.texts(css(".verdict p")) == ["is in S."]
+}
+
+test "an answer is in doubt while a line can't be read" {
+  tab = open_town("Quay, 1", "[N]\nQuay, 1\n[S]\nQuay, 1 too 9", service: "[X]\nQuay, 1\nQuay")
+  tab.click("1 Quay: N")
+  expect tab.texts(css(".caution")) == ["Line 4 can't be read, so this answer may be wrong."]
+  expect tab.texts(css(".other")) == ["Service district: uncertain, as a line can't be read"]
+}
