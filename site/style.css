@@ -39,4 +39,4 @@
 .top h1 { display: flex; align-items: center; gap: 0.5rem; margin: 0 auto 0 0; font-size: 1.1rem; white-space: nowrap; }
 .top h1 svg { color: var(--primary-text); }
 
-.side { height: 100%; overflow-y: auto; background: var(--card); }
+.side { display: flex; flex-direction: column; justify-content: space-between; height: 100%; overflow-y: auto; background: var(--card); }

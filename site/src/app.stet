@@ -3,6 +3,7 @@ import extra/panes { Pane, Panes }
 import ./views/editor { Editor }
 import ./views/finder { Finder }
 import ./views/streets { Streets }
+import ./views/summary { Summary }
 
 const layout = [
   Pane { label: "Editor", size: 370, least: 280 },
@@ -21,7 +22,7 @@ view Page() {
           match index {
             0 => <Editor/>
             1 => <Streets/>
-            else => <aside class="side"><Finder/></aside>
+            else => <aside class="side"><Finder/><Summary/></aside>
           }
         }
       </Panes>

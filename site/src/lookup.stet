@@ -17,3 +17,25 @@ pub fn search(text: Str) {
   Window.reveal_row("streets", found.street)
   Window.scroll_into_view("chosen-house")
 }
+
+// Looks up the first gap or overlap that's drawn after the current address, or else the first of
+// all.
+pub fn go_to_next_problem() {
+  var starts = List<(Int, House)>()
+  for position, survey in workspace.surveys {
+    for problem in survey.problems() { starts.push((position, problem.run.houses[0])) }
+  }
+
+  here = place_on_page()
+  (position, house) = starts.first_where(start => here is some(place) and place < start)
+    else starts.first()
+    else return
+
+  search("{house.label()} {workspace.surveys[position].street.name}")
+}
+
+fn place_on_page() -> (Int, House)? {
+  found = try @address
+  position: Int = try workspace.surveys.find_where(survey => survey.street.key == found.street)
+  (position, found.house)
+}

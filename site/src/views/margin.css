@@ -1,4 +1,4 @@
-.margin { padding: var(--sheet-padding) 0 0 0.6rem; }
+.margin { padding: var(--sheet-padding) 0 0 0.75rem; }
 .margin div { display: flex; align-items: center; height: var(--line-height); scroll-margin-block: 3rem; }
 
 span {

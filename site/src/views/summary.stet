@@ -1,0 +1,73 @@
+// How many addresses each district has, and how many are still to settle.
+import icons { Icon }
+import ../cursor
+import ../lookup
+import ../workspace { Document }
+import ./colors { hue_of }
+import ./parts { DistrictName }
+
+live tally = workspace.tally
+
+pub view Summary() {
+  <section class="summary">
+    <h2>"{workspace.scheme.title} districts"</h2>
+    <p class="headline">{headline()}</p>
+    <Shares/>
+    <ul class="legend">
+      for district in workspace.districts {
+        <li><DistrictName district={district}/><span>{count_of(district).with_commas()}</span></li>
+      }
+
+      <li class="overlap" class.none={@tally.overlaps == 0}>
+        <span class="name">"Claimed twice"</span><span>{@tally.overlaps.with_commas()}</span>
+      </li>
+      <li class="gap" class.none={@tally.gaps == 0}>
+        <span class="name">"Left out"</span><span>{@tally.gaps.with_commas()}</span>
+      </li>
+    </ul>
+    if workspace.sheet.faults.first() is some(fault) {
+      <Unreadable document={:ranges(workspace.scheme)} line={fault.line}/>
+    }
+
+    if workspace.register.faults.first() is some(fault) {
+      <Unreadable document={:addresses} line={fault.line}/>
+    }
+    if @tally.gaps + @tally.overlaps > 0 {
+      <button on.click={lookup.go_to_next_problem()}>
+        "Next problem"<Icon name={icons.arrow_down}/>
+      </button>
+    }
+  </section>
+}
+
+fn count_of(district: Str) -> Int { @tally.assigned.get(district) else 0 }
+
+fn headline() -> Text {
+  if @tally.total() == 0 { return "No addresses are known yet." }
+  if @tally.settled() == @tally.total() { return "Every known address has exactly one district." }
+  "Assigned: {@tally.settled().with_commas()} of {@tally.total().with_noun("address", "addresses")}."
+}
+
+view Shares() {
+  <div class="shares" aria-hidden="true">
+    for district in workspace.districts {
+      if count_of(district) > 0 {
+        <div style.flex-grow={count_of(district)} style.--hue={hue_of(district)}></div>
+      }
+    }
+
+    if @tally.overlaps > 0 {
+      <div class="overlap" style.flex-grow={@tally.overlaps}></div>
+    }
+    if @tally.gaps > 0 { <div class="gap" style.flex-grow={@tally.gaps}></div> }
+  </div>
+}
+
+view Unreadable(document: Document, line: Int) {
+  <p class="unreadable">
+    <button class="link" on.click={cursor.go_to(document, line)}>
+      "{document.title()}, line {line}"
+    </button>
+    " can't be read, so the strips and these counts leave it out."
+  </p>
+}
