@@ -28,15 +28,4 @@
 .app { display: grid; grid-template: auto minmax(0, 1fr) / minmax(0, 1fr); height: 100dvh; }
 .app > main { min-height: 0; padding: 0; }
 
-.top {
-  display: flex;
-  align-items: center;
-  gap: 0.4rem;
-  padding: 0.55rem 1rem;
-  border-bottom: 1px solid var(--border);
-  background: var(--card);
-}
-.top h1 { display: flex; align-items: center; gap: 0.5rem; margin: 0 auto 0 0; font-size: 1.1rem; white-space: nowrap; }
-.top h1 svg { color: var(--primary-text); }
-
 .side { display: flex; flex-direction: column; justify-content: space-between; height: 100%; overflow-y: auto; background: var(--card); }

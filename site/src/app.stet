@@ -1,9 +1,12 @@
-import icons { Icon }
 import extra/panes { Pane, Panes }
+import widgets/toasts
+import widgets/tooltips
 import ./views/editor { Editor }
 import ./views/finder { Finder }
 import ./views/streets { Streets }
 import ./views/summary { Summary }
+import ./views/tidy_dialog { TidyDialog }
+import ./views/toolbar { Toolbar }
 
 const layout = [
   Pane { label: "Editor", size: 370, least: 280 },
@@ -12,10 +15,10 @@ const layout = [
 ]
 
 view Page() {
+  var is_tidying = false
+
   <div class="app">
-    <header class="top">
-      <h1><Icon name={icons.signpost}/>"Street Ranges"</h1>
-    </header>
+    <Toolbar on.tidy={@is_tidying = true}/>
     <main>
       <Panes panes={layout}>
         view pane(index) {
@@ -27,5 +30,8 @@ view Page() {
         }
       </Panes>
     </main>
+    if @is_tidying { <TidyDialog on.close={@is_tidying = false}/> }
+    <toasts.ToastList/>
+    <tooltips.Tooltips/>
   </div>
 }

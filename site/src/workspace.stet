@@ -2,6 +2,7 @@
 // them. Other files can change them only by calling the functions here.
 import json { Json }
 import storage
+import extra/undo { History }
 import ./example
 import ./rules/register { Register }
 import ./rules/sheet { Sheet }
@@ -14,6 +15,8 @@ pub table Scheme | title: Str {
 }
 
 pub type Document = ranges(Scheme) | addresses
+
+pub const documents = [Document.ranges(:postal), :ranges(:service), :addresses]
 
 pub fn Document.title(self) -> Str {
   match self {
@@ -39,7 +42,14 @@ fn Texts.of(self, document: Document) -> edit Text {
   }
 }
 
-live store = storage.slot("street-ranges", example_town)
+// Undo would erase what another tab has saved, so a change from outside ends the history.
+live store = storage.slot("street-ranges", example_town, on.outside_change: forget_history())
+
+var history = History<Texts>.new(max_steps: 200)
+
+// Keys that follow each other this closely, in one text, are a single step to undo.
+const typing_pause = 2s
+var last_typed: (Document, Moment)? = none
 
 // The kind of district that the strips show, and the text that's in the editor.
 pub var scheme = Scheme.postal
@@ -64,4 +74,48 @@ pub fn open(chosen: Document) {
   if chosen is :ranges(its_scheme) { @scheme = its_scheme }
 }
 
-pub fn type_into(target: Document, typed: Str) { @store.change(texts => texts.of(target) = typed) }
+pub fn type_into(target: Document, typed: Str) {
+  now = Clock.now()
+  continues = @last_typed is some(last) and last.0 == target and now - last.1 < typing_pause
+  if not continues { @history.record(@store.value) }
+  @last_typed = (target, now)
+  @store.change(texts => texts.of(target) = typed)
+}
+
+// Changes a whole text as one step, and shows it.
+pub fn replace_text(target: Document, replacement: Str) {
+  if replacement != @store.value.of(target) { begin_step() }
+  @store.change(texts => texts.of(target) = replacement)
+  open(target)
+}
+
+fn begin_step() {
+  @history.record(@store.value)
+  @last_typed = none
+}
+
+pub live can_undo = @history.can_undo()
+pub live can_redo = @history.can_redo()
+
+pub fn undo() {
+  var texts = copy @store.value
+  if @history.undo(edit texts) { restore(texts) }
+}
+
+pub fn redo() {
+  var texts = copy @store.value
+  if @history.redo(edit texts) { restore(texts) }
+}
+
+// Opens a text that changes, so that nothing is undone out of sight.
+fn restore(texts: Texts) {
+  changed = documents.filter(it => texts.of(it) != @store.value.of(it))
+  if not changed.has(@document) and changed.first() is some(first) { open(first) }
+  @store.set(texts)
+  @last_typed = none
+}
+
+fn forget_history() {
+  @history.clear()
+  @last_typed = none
+}

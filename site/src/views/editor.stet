@@ -7,14 +7,12 @@ import ../workspace { Document }
 import ./margin { Margin }
 import ./remarks { Remarks }
 
-const documents = [Document.ranges(:postal), :ranges(:service), :addresses]
-
 pub view Editor() {
   <section class="editor" aria-label="Editor">
     <tabs.Tabs
       id="documents"
       aria-label="Texts"
-      items={documents}
+      items={workspace.documents}
       selected={workspace.document}
       on.select={workspace.open(value)}
     >
