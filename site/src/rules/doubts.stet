@@ -1,8 +1,7 @@
 // Finds lines that can be read, but may not mean what was intended. No strip would show these.
-import ./house { House }
-import ./landmarks { landmarks_of }
+import ./landmarks { first_shared }
 import ./register { Register }
-import ./span { Numbers, Span }
+import ./span { Numbers }
 import ./verdict { Rule }
 
 pub data Doubt { line: Int, message: Text }
@@ -50,10 +49,3 @@ fn hidden_overlap(rule: Rule, earlier: [Rule], register: Register) -> Text? {
 
   none
 }
-
-fn first_shared(a: Numbers, b: Numbers) -> House? {
-  if not a.spans.any(span => b.spans.any(other => are_level(span, other))) { return none }
-  landmarks_of([a, b]).filter(house => a.has(house) and b.has(house)).min()
-}
-
-fn are_level(a: Span, b: Span) -> Bool { a.from <= b.to and b.from <= a.to }

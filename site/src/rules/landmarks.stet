@@ -4,6 +4,14 @@
 import ./house { House, first_house, last_suffix, max_number }
 import ./span { Numbers, Span }
 
+// The lowest house number that both have.
+pub fn first_shared(a: Numbers, b: Numbers) -> House? {
+  if not a.spans.any(span => b.spans.any(other => are_level(span, other))) { return none }
+  landmarks_of([a, b]).filter(house => a.has(house) and b.has(house)).min()
+}
+
+fn are_level(a: Span, b: Span) -> Bool { a.from <= b.to and b.from <= a.to }
+
 pub fn landmarks_of(lines: [Numbers]) -> List<House> {
   claim every house: House {
     any landmark in result {

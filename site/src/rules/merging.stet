@@ -56,7 +56,7 @@ pub fn merge(rules: [Rule], register: Register, reach: Reach) -> List<Rule> {
 
 // Moves the rule at `second` into the one at `first`, if two of their spans can safely be one.
 // If the two positions are the same, it looks for two such spans within that rule.
-fn join_pair(
+pub fn join_pair(
   edit rules: List<Rule>,
   first: Size,
   second: Size,

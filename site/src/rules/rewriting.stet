@@ -1,5 +1,21 @@
 // Writes changed rules back into the text that they came from, and leaves the rest of it alone.
+import ./register { Register }
+import ./sheet { Sheet }
 import ./verdict { Rule }
+
+pub table Refusal       | message: Str {
+  unreadable_ranges     | "Mend the lines that can't be read first, since there's no telling what they claim."
+  unreadable_addresses  | "Mend the known addresses that can't be read first, or one might change district."
+  would_move_an_address | "That would have moved another address, so nothing has been changed."
+}
+
+// Nobody knows what an unreadable line was meant to say, so no change is safe beside one.
+pub fn read_in_full(text: Str, register: Register) -> Sheet {
+  sheet = Sheet.read(text)
+  if not sheet.faults.is_empty() { fail Refusal.unreadable_ranges }
+  if not register.faults.is_empty() { fail Refusal.unreadable_addresses }
+  sheet
+}
 
 // A rule with no spans loses its line. Comments and indents stay.
 pub fn rewrite(text: Str, changed: [Rule]) -> Text {
@@ -33,4 +49,10 @@ pub fn changes(before: [Rule], after: [Rule]) -> List<Rule> {
   }
 
   changed
+}
+
+pub fn insert_line(text: Str, after: Int, line: Str) -> Text {
+  var lines = text.split('\n').list()
+  lines.insert(after, line)
+  lines.join("\n")
 }

@@ -68,3 +68,9 @@ pub fn Sheet.districts(self) -> List<Text> {
   for heading in @headings { names.push_unique(heading.district) }
   names
 }
+
+// The number of the district's last line or heading, or 0 if it has none.
+pub fn Sheet.last_line_of(self, district: Str) -> Int {
+  heading = @headings.last_where(it => it.district == district)?.line else 0
+  max(heading, @rules.last_where(it => it.district == district)?.line else 0)
+}

@@ -2,14 +2,11 @@
 import ./join { Reach }
 import ./merging { LeftApart, left_apart, merge }
 import ./register { Register, Street }
-import ./rewriting { changes, rewrite }
+import ./rewriting { Refusal, changes, read_in_full, rewrite }
 import ./sheet { Sheet }
 import ./verdict { Address, Rule, is_claimed_by }
 
 pub data Tidied { text: Text, joins: Int, left_apart: List<LeftApart> }
-
-// Nobody knows what an unreadable line was meant to say, so no join is safe beside one.
-pub type Refusal = unreadable_ranges | unreadable_addresses | would_move_an_address
 
 pub fn tidy(text: Str, register: Register, reach: Reach) -> Tidied {
   claim if succeeds {
@@ -20,9 +17,7 @@ pub fn tidy(text: Str, register: Register, reach: Reach) -> Tidied {
     }
   }
 
-  sheet = Sheet.read(text)
-  if not sheet.faults.is_empty() { fail Refusal.unreadable_ranges }
-  if not register.faults.is_empty() { fail Refusal.unreadable_addresses }
+  sheet = read_in_full(text, register)
   merged = merge(sheet.rules, register, reach)
   tidied = rewrite(text, changes(sheet.rules, merged))
 

@@ -41,9 +41,9 @@ test "the read-back notices an address that has gained, lost or changed its dist
   expect not agree_on(street, before, Sheet.read(changed).rules)
 }
 
-fn claimants(text: Str, road: Road, door: Door) -> List<Text> {
+fn claimants(sheet: Sheet, road: Road, door: Door) -> List<Text> {
   house = House.read(door.label()) else panic("a door has a house number")
-  judge(Sheet.read(text).rules, Address { street: road.name, house }).districts().sorted()
+  judge(sheet.rules, Address { street: road.name, house }).districts().sorted()
 }
 
 test "before and after tidying, every known address is where a plain model puts it" (
@@ -52,9 +52,10 @@ test "before and after tidying, every known address is where a plain model puts 
 ) {
   register = Register.read(world.addresses())
   result = tidy(world.ranges(), register, reach)
+  (before, after) = (Sheet.read(world.ranges()), Sheet.read(result.text))
   for (road, door) in world.doors {
-    expect claimants(world.ranges(), road, door) == world.claimants(road, door)
-    expect claimants(result.text, road, door) == world.claimants(road, door)
+    expect claimants(before, road, door) == world.claimants(road, door)
+    expect claimants(after, road, door) == world.claimants(road, door)
   }
 
   again = tidy(result.text, register, reach)

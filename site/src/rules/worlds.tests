@@ -10,7 +10,10 @@ pub type Length = Int where 0 <= it <= 5
 pub data Door { number: Low, has_letter: Bool }
 pub data Stretch { parity: Parity, first: Door, length: Length, ends_in_letter: Bool }
 pub data Line { district: District, road: Road, stretch: Stretch, more: Stretch?, hole: Stretch? }
-pub data World { lines: List<Line>, doors: List<(Road, Door)> }
+
+// Hundreds of lines over so few numbers take long to tidy, and would find nothing new.
+pub type Lines = List<Line> where it.size <= 20
+pub data World { lines: Lines, doors: List<(Road, Door)> }
 
 fn spelled(number: Int, has_letter: Bool) -> Text { "{number}{if has_letter { "A" } else { "" }}" }
 

@@ -4,7 +4,8 @@ import widgets/dialog
 import widgets/toasts
 import ../rules/join { Obstacle, Reach }
 import ../rules/merging { LeftApart }
-import ../rules/tidy { Refusal, Tidied, tidy }
+import ../rules/rewriting { Refusal }
+import ../rules/tidy { Tidied, tidy }
 import ../workspace
 
 type Outcome = ready(Tidied) | refused(Refusal)
@@ -33,7 +34,7 @@ pub view TidyDialog(on.close) {
   <dialog.Dialog class="tidy" aria-labelledby="tidy-title" on.close={on.close()}>
     <h2 id="tidy-title">"Tidy the {workspace.scheme.name} ranges"</h2>
     match @outcome {
-      :refused(refusal) => <p class="alert warning">{excuse(refusal)}</p>
+      :refused(refusal) => <p class="alert warning">{refusal.message}</p>
       :ready(tidied) => {
         <label>
           <input type="checkbox" checked={edit @reaches_far}/>
@@ -54,12 +55,6 @@ pub view TidyDialog(on.close) {
       }
     </footer>
   </dialog.Dialog>
-}
-
-table excuse(refusal: Refusal) -> Str {
-  :unreadable_ranges     => "Mend the lines that can't be read first. A join could take in what one of them means."
-  :unreadable_addresses  => "Mend the known addresses that can't be read first. A join could take one of them in."
-  :would_move_an_address => "Tidying would have moved a known address, so nothing has been changed."
 }
 
 view Preview(tidied: Tidied) {

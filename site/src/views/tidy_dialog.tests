@@ -43,7 +43,7 @@ test "distant ranges are joined on request, and Cancel changes nothing" {
 test "tidying waits until every line can be read" {
   tab = open_town("Quay, 1", "[N]\nQuay, 1\nQuay, 3\nQuay")
   tab.click("Tidy")
-  expect tab.has_text(css("dialog"), "Mend the lines that can't be read first.")
+  expect tab.has_text(css("dialog"), "Mend the lines that can't be read first")
   expect tab.texts(css("dialog button")) == ["Close"]
 }
 

@@ -1,0 +1,97 @@
+// Rewrites the ranges so that some houses belong to one district, and to no other.
+import ./house { House }
+import ./landmarks { first_shared }
+import ./merging { join_pair }
+import ./register { Register, Street }
+import ./rewriting { Refusal, changes, insert_line, read_in_full, rewrite }
+import ./sheet { Sheet }
+import ./span { Numbers, Span }
+import ./verdict { Rule, judge }
+
+pub data Gift { street: Street, houses: Span, district: Text }
+
+// The district needs to have a heading in the text.
+pub fn give(text: Str, register: Register, gift: Gift) -> Text {
+  sheet = read_in_full(text, register)
+  var rules = sheet.rules.map(rule => withdraw(rule, gift))
+  unplaced = claim_for_district(edit rules, register, gift)
+  var given = rewrite(text, changes(sheet.rules, rules))
+  if unplaced is some(rule) {
+    given = insert_line(given, Sheet.read(given).last_line_of(gift.district), rule.label())
+  }
+
+  if not is_exact(gift, sheet.rules, Sheet.read(given).rules) { fail Refusal.would_move_an_address }
+  given
+}
+
+fn withdraw(rule: Rule, gift: Gift) -> Rule {
+  if rule.street != gift.street.key or rule.district == gift.district { return rule }
+  if not gift.reaches(rule.numbers) { return rule }
+  spans = rule.numbers.spans.filter_map(span => shorten(span, gift))
+  var numbers = Numbers { spans }
+  numbers.exceptions = rule.numbers.exceptions.filter(
+    exception => first_shared(Numbers { spans }, Numbers { spans: [exception] }) is not none
+  )
+  if gift.reaches(numbers) { numbers.exceptions.push(gift.houses) }
+  Rule { ..rule, numbers }
+}
+
+fn Gift.known_houses(self) -> List<House> { @street.houses.filter(house => @houses.has(house)) }
+
+fn Gift.reaches(self, numbers: Numbers) -> Bool { @known_houses().any(house => numbers.has(house)) }
+
+// Cuts the gift off the end of a span, which reads better than an exception. It's only done if the
+// next known house is next door, so that the span doesn't lose a stretch of unbuilt numbers too.
+fn shorten(span: Span, gift: Gift) -> Span? {
+  kept = gift.street.houses.filter(house => span.has(house) and not gift.houses.has(house))
+  (has_start, has_end) = (gift.houses.has(span.from), gift.houses.has(span.to))
+  if kept.is_empty() {
+    return if has_start and has_end { none } else { span }
+  }
+
+  (first, last) = (kept[0], kept[kept.size - 1])
+  if has_end and last < gift.houses.from and gift.houses.from.number - last.number <= 2 {
+    return Span { ..span, to: last }
+  }
+
+  if has_start and gift.houses.to < first and first.number - gift.houses.to.number <= 2 {
+    return Span { ..span, from: first }
+  }
+
+  span
+}
+
+// Stretches one of the district's lines over the gift if that's safe, or returns a new line.
+fn claim_for_district(edit rules: List<Rule>, register: Register, gift: Gift) -> Rule? {
+  street = gift.street
+  if gift.known_houses()
+      .all(house => judge(rules, street.address(house)) == :assigned(gift.district)) {
+    return none
+  }
+
+  added = rules.size
+  rules.push(Rule {
+    line: 0,
+    district: gift.district,
+    street: street.key,
+    street_name: street.name,
+    numbers: Numbers { spans: [gift.houses] },
+  })
+
+  for position in 0..added {
+    if join_pair(edit rules, position, added, register, :touching) { break }
+  }
+
+  rest = rules.remove(added)
+  if rest.numbers.spans.is_empty() { none } else { rest }
+}
+
+// The gift's houses are the district's alone, and the rest of the street is as it was.
+fn is_exact(gift: Gift, before: [Rule], after: [Rule]) -> Bool {
+  gift.street.houses.all(house => {
+    address = gift.street.address(house)
+    now = judge(after, address)
+    if gift.houses.has(house) { return now == :assigned(gift.district) }
+    now.districts().sorted() == judge(before, address).districts().sorted()
+  })
+}
