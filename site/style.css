@@ -29,3 +29,6 @@
 .app > main { min-height: 0; padding: 0; }
 
 .side { display: flex; flex-direction: column; justify-content: space-between; height: 100%; overflow-y: auto; background: var(--card); }
+
+/* Toasts keep clear of the counts, which are in the corner. */
+.toasts { --toasts-inset: auto auto 1rem 1rem; }

@@ -1,5 +1,5 @@
 // Finds lines that can be read, but may not mean what was intended. No strip would show these.
-import ./landmarks { first_shared }
+import ./landmarks { first_shared, meets }
 import ./register { Register }
 import ./span { Numbers }
 import ./verdict { Rule }
@@ -29,11 +29,7 @@ fn unknown_street(rule: Rule, register: Register) -> Text? {
 
 // This catches "odd 1 to 9, except 5, even 2 to 8", where the last range was meant to be claimed.
 fn idle_exception(numbers: Numbers) -> Text? {
-  whole = Numbers { spans: numbers.spans }
-  idle = try numbers.exceptions.first_where(
-    exception => first_shared(whole, Numbers { spans: [exception] }) is none
-  )
-
+  idle = try numbers.exceptions.first_where(exception => not meets(numbers, exception))
   "The exception {idle.label()} takes nothing out of this line's ranges."
 }
 

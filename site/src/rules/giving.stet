@@ -1,6 +1,6 @@
 // Rewrites the ranges so that some houses belong to one district, and to no other.
 import ./house { House }
-import ./landmarks { first_shared }
+import ./landmarks { meets }
 import ./merging { join_pair }
 import ./register { Register, Street }
 import ./rewriting { Refusal, changes, insert_line, read_in_full, rewrite }
@@ -27,11 +27,8 @@ pub fn give(text: Str, register: Register, gift: Gift) -> Text {
 fn withdraw(rule: Rule, gift: Gift) -> Rule {
   if rule.street != gift.street.key or rule.district == gift.district { return rule }
   if not gift.reaches(rule.numbers) { return rule }
-  spans = rule.numbers.spans.filter_map(span => shorten(span, gift))
-  var numbers = Numbers { spans }
-  numbers.exceptions = rule.numbers.exceptions.filter(
-    exception => first_shared(Numbers { spans }, Numbers { spans: [exception] }) is not none
-  )
+  var numbers = Numbers { spans: rule.numbers.spans.filter_map(span => shorten(span, gift)) }
+  numbers.exceptions = rule.numbers.exceptions.filter(exception => meets(numbers, exception))
   if gift.reaches(numbers) { numbers.exceptions.push(gift.houses) }
   Rule { ..rule, numbers }
 }

@@ -10,6 +10,11 @@ pub fn first_shared(a: Numbers, b: Numbers) -> House? {
   landmarks_of([a, b]).filter(house => a.has(house) and b.has(house)).min()
 }
 
+// Whether an exception would take anything out of a line's spans.
+pub fn meets(numbers: Numbers, exception: Span) -> Bool {
+  first_shared(Numbers { spans: numbers.spans }, Numbers { spans: [exception] }) is not none
+}
+
 fn are_level(a: Span, b: Span) -> Bool { a.from <= b.to and b.from <= a.to }
 
 pub fn landmarks_of(lines: [Numbers]) -> List<House> {

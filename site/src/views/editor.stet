@@ -57,7 +57,7 @@ view Field(document: Document, text: Str) {
       placeholder={placeholder_for(document)}
       value={edit @draft}
       on.keyup={follow_caret(event.handle)}
-      on.click={follow_caret(event.handle)}
+      on.pointerup={follow_caret(event.handle)}
     />
   </div>
 }

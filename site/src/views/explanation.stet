@@ -1,11 +1,13 @@
 // Says which district has an address, and why.
 import ../rules/house { House }
 import ../rules/reasons { Bearing, reasons_for }
+import ../rules/span { Span }
 import ../rules/typed_address { Typed }
 import ../rules/verdict { Verdict, judge }
 import ../rules/wording { in_words }
 import ../workspace { Scheme }
 import ./colors { hue_of }
+import ./give_menu { GiveMenu }
 import ./parts { DistrictName, LineLink }
 
 pub view Explanation(typed: Typed) {
@@ -46,7 +48,16 @@ pub view Explanation(typed: Typed) {
 
       if @reasons.is_empty() { <li><span>{no_reason(typed)}</span></li> }
     </ul>
-    if @is_known { <OtherScheme typed={typed}/> }
+    if @is_known and workspace.register.street(typed.address().street) is some(street) {
+      <div>
+        <GiveMenu
+          street={street}
+          houses={Span.single(typed.house)}
+          districts={workspace.districts.filter(district => @verdict != :assigned(district))}
+        />
+      </div>
+      <OtherScheme typed={typed}/>
+    }
   </div>
 }
 

@@ -14,4 +14,4 @@ li.gap { --ink: var(--gap-ink); background: var(--gap-wash); }
 li.overlap { --ink: var(--overlap-ink); background: var(--overlap-wash); }
 
 .kind { color: var(--ink); font-size: 0.72rem; letter-spacing: 0.05em; text-transform: uppercase; }
-.lines { display: flex; flex-wrap: wrap; gap: 0.25rem; }
+.lines { display: flex; flex-wrap: wrap; gap: 0.25rem; margin-right: auto; }

@@ -1,6 +1,9 @@
 // The gaps and overlaps of one street, in words.
+import ../rules/register { Street }
 import ../rules/survey { Problem, Survey }
 import ../rules/wording { in_words }
+import ../workspace
+import ./give_menu { GiveMenu }
 import ./parts { LineLink }
 
 pub view Problems(survey: Survey) {
@@ -8,12 +11,18 @@ pub view Problems(survey: Survey) {
 
   if not @problems.is_empty() {
     <ul class="problems" tabindex="-1">
-      for problem in @problems key problem.run.houses[0] { <ProblemRow problem={problem}/> }
+      for problem in @problems key problem.run.houses[0] {
+        <ProblemRow problem={problem} street={survey.street}/>
+      }
     </ul>
   }
 }
 
-view ProblemRow(problem: Problem) {
+view ProblemRow(problem: Problem, street: Street) {
+  // The districts whose lines are involved are the likeliest choices, so they come first.
+  live involved =
+    workspace.sheet.rules.filter(rule => problem.lines.has(rule.line)).map(rule => rule.district)
+  live choices = workspace.districts.sorted_by(district => not @involved.has(district))
   live is_gap = problem.run.verdict is :gap
 
   <li class={if @is_gap { "gap" } else { "overlap" }}>
@@ -24,6 +33,7 @@ view ProblemRow(problem: Problem) {
     <span class="lines">
       for line in problem.lines { <LineLink line={line}/> }
     </span>
+    <GiveMenu street={street} houses={problem.run.span()} districts={@choices}/>
   </li>
 }
 

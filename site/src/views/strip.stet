@@ -60,6 +60,7 @@ view Bar(piece: Piece) {
     class.hole={piece.is_hole}
     style.--hue={hue_of(piece.district)}
     class.current={cursor.range_line == piece.line}
+    role="presentation"
     aria-hidden="true"
     on.click={cursor.go_to_range(piece.line)}
   >

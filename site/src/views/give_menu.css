@@ -1,0 +1,1 @@
+.give { flex: none; border: 1px solid var(--border); background: var(--card); }

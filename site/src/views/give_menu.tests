@@ -1,0 +1,43 @@
+import test_tabs { BrowserTab, css, open_tab, role }
+import ../helpers { houses, open_town }
+
+with test_tabs
+
+fn give_to(tab: BrowserTab, menu: Str, district: Str) {
+  tab.click(menu)
+  tab.click(role(:menuitem, district))
+}
+
+test "every problem in the example can be settled from its menu" {
+  tab = open_tab("/")
+  give_to(tab, "Give even 22 to 24 Mill Road to", "Old Town")
+  give_to(tab, "Give even 42 to 44 Mill Road to", "Orchard Hill")
+  give_to(tab, "Give 47B Mill Road to", "Riverside")
+  give_to(tab, "Give 10A Market Street to", "Old Town")
+  expect tab.texts(css(".headline")) == ["Every known address has exactly one district."]
+  lines = tab.value("Lines").lines().map(line => "{line}")
+  expect [lines[3], lines[5], lines[12], lines[16]] == [
+    "Mill Road, odd 1 to 47B, except 13",
+    "Mill Road, even 14 to 20",
+    "Market Street, 1 to 10A",
+    "Mill Road, even 42 to 48",
+  ]
+}
+
+test "a house that's looked up can be moved, and Undo brings it back" {
+  tab = open_town("Quay, 1 to 3", "[N]\nQuay, all\n[S]")
+  tab.click("2 Quay: N")
+  tab.click("Give 2 Quay to")
+  expect tab.texts(role(:menuitem)) == ["S"]
+  tab.click(role(:menuitem, "S"))
+  expect houses(tab) == ["1 Quay: N", "2 Quay: S", "3 Quay: N"]
+  tab.click("Undo")
+  expect tab.value("Lines") == "[N]\nQuay, all\n[S]"
+}
+
+test "nothing is given away while a line can't be read" {
+  tab = open_town("Quay, 1", "[N]\n[S]\nQuay 1")
+  give_to(tab, "Give 1 Quay to", "N")
+  expect tab.has_text(css(".toast"), "Mend the lines that can't be read first")
+  expect houses(tab) == ["1 Quay: no district"]
+}
