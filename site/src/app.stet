@@ -1,4 +1,5 @@
 import extra/panes { Pane, Panes }
+import widgets/dialog
 import widgets/toasts
 import widgets/tooltips
 import ./views/editor { Editor }
@@ -31,6 +32,7 @@ view Page() {
       </Panes>
     </main>
     if @is_tidying { <TidyDialog on.close={@is_tidying = false}/> }
+    <dialog.ConfirmDialog/>
     <toasts.ToastList/>
     <tooltips.Tooltips/>
   </div>

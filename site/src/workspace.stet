@@ -89,6 +89,15 @@ pub fn replace_text(target: Document, replacement: Str) {
   open(target)
 }
 
+pub type Start = empty | example
+
+pub fn start_over(start: Start) {
+  begin_step()
+  @store.set(
+    if start == :example { example_town } else { Texts { postal: "", service: "", addresses: "" } }
+  )
+}
+
 fn begin_step() {
   @history.record(@store.value)
   @last_typed = none

@@ -1,28 +1,59 @@
 // The left of the page, where the lines are typed.
 import browser
+import icons { Icon }
+import uploads
 import extra/code_view { CodeField, Mark }
 import widgets/tabs
 import ../cursor
+import ../files
 import ../workspace { Document }
 import ./margin { Margin }
 import ./remarks { Remarks }
 
 pub view Editor() {
-  <section class="editor" aria-label="Editor">
-    <tabs.Tabs
-      id="documents"
-      aria-label="Texts"
-      items={workspace.documents}
-      selected={workspace.document}
-      on.select={workspace.open(value)}
-    >
-      view label(document) { {document.title()} }
-    </tabs.Tabs>
+  <uploads.DropZone class="editor" on.files={open_first(value)}>
+    <header>
+      <tabs.Tabs
+        id="documents"
+        aria-label="Texts"
+        items={workspace.documents}
+        selected={workspace.document}
+        on.select={workspace.open(value)}
+      >
+        view label(document) { {document.title()} }
+      </tabs.Tabs>
+      <FileButtons/>
+    </header>
     <tabs.Panel id="documents" class="sheet">
       <Field key={workspace.document.title()} document={workspace.document} text={workspace.text}/>
     </tabs.Panel>
     <Remarks/>
-  </section>
+  </uploads.DropZone>
+}
+
+view FileButtons() {
+  <uploads.FileButton
+    class="ghost icon small"
+    aria-label="Open a file here"
+    data-tip="Open a file here"
+    accept=".txt,text/plain"
+    multiple={false}
+    on.files={open_first(value)}
+  >
+    <Icon name={icons.folder_open}/>
+  </uploads.FileButton>
+  <button
+    class="ghost icon small"
+    aria-label="Download this text"
+    data-tip="Download this text"
+    on.click={files.download_text()}
+  >
+    <Icon name={icons.download}/>
+  </button>
+}
+
+fn open_first(chosen: [File]) {
+  if chosen.first() is some(file) { files.open(file) }
 }
 
 // CodeField edits a var of its own, so that's kept in step with the saved text in both directions.

@@ -1,5 +1,8 @@
 // The bar along the top of the page.
 import icons { Icon }
+import widgets/dialog
+import widgets/menus
+import ../files
 import ../workspace
 
 pub view Toolbar(on.tidy) {
@@ -23,6 +26,31 @@ pub view Toolbar(on.tidy) {
     >
       <Icon name={icons.redo_2}/>
     </button>
+    <MoreMenu/>
     <button class="primary" on.click={on.tidy()}><Icon name={icons.merge}/>"Tidy"</button>
   </header>
+}
+
+view MoreMenu() {
+  <menus.Menu class="ghost icon" aria-label="More" data-tip="Export, or start over">
+    view label() { <Icon name={icons.ellipsis}/> }
+    <menus.MenuItem on.click={files.export_assignments()}>
+      "Export {workspace.scheme.name} districts as CSV"
+    </menus.MenuItem>
+    <menus.MenuItem on.click={ask_to_start_over(:empty)}>"Start with nothing"</menus.MenuItem>
+    <menus.MenuItem on.click={ask_to_start_over(:example)}>"Load the example town"</menus.MenuItem>
+  </menus.Menu>
+}
+
+action ask_to_start_over(start: workspace.Start) {
+  skip if running
+
+  is_sure = await dialog.confirm(
+    "Replace all three texts?",
+    detail: "Undo can bring them back until you reload or close this page.",
+    accept: "Replace",
+    is_destructive: true,
+  )
+
+  if is_sure { workspace.start_over(start) }
 }

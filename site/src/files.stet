@@ -1,0 +1,39 @@
+// Opens and downloads files.
+import browser
+import widgets/toasts
+import ./rules/export { assignments_csv }
+import ./workspace
+
+// The browser keeps about 5 MB for the page, and there are three texts.
+const max_file_bytes = 1_000_000
+
+// Replaces the text that's in the editor, as a step that can be undone.
+pub action open(file: File) {
+  queue if running
+
+  (target, name) = (workspace.document, Files.name(file))
+  if Files.size(file) > max_file_bytes {
+    return toasts.show("{name} is over 1 MB, which is too large.", kind: :error)
+  }
+
+  text =
+    await Files.read_text(file) else return toasts.show("{name} isn't UTF-8 text.", kind: :error)
+  workspace.replace_text(
+    target,
+    text.trim_prefix("\u{feff}").replace("\r\n", "\n").replace("\r", "\n"),
+  )
+  toasts.show("Opened {name} in {target.title()}. Undo brings back what was there.")
+}
+
+pub fn download_text() {
+  name = workspace.document.title().lower_ascii().replace(" ", "-")
+  Files.download(File([workspace.text], "{name}.txt"))
+}
+
+pub fn export_assignments() {
+  table_text = assignments_csv(workspace.ranges_text, workspace.register) catch refusal {
+    return toasts.show(refusal.message, kind: :warning)
+  }
+
+  Files.download(File([table_text], "{workspace.scheme.name}-districts.csv"))
+}

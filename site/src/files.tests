@@ -1,0 +1,65 @@
+import csv
+import test_tabs { css }
+import ./helpers { houses, open_town }
+
+with test_tabs
+
+test "the export names no district for a gap or an overlap" {
+  tab = open_town("Quay, 10, 9, 10A", "[North, upper]\nQuay, 9 to 10\n[S]\nQuay, 10")
+  tab.click("More")
+  tab.click("Export postal districts as CSV")
+  file = tab.downloads()[0]
+  expect file.name == "postal-districts.csv"
+  expect csv.rows(file.text(), ',').map(row => row.join("|")) == [
+    "Street|Number|District|Problem",
+    "Quay|9|North, upper|",
+    "Quay|10||claimed by North, upper and S",
+    "Quay|10A||no district",
+  ]
+}
+
+test "nothing is exported while a line can't be read" {
+  tab = open_town("Quay, 1", "[N]\nQuay, 1\n[S]\nQuay 1")
+  tab.click("More")
+  tab.click("Export postal districts as CSV")
+  expect tab.downloads().is_empty()
+  expect tab.has_text(css(".toast"), "Mend the lines that can't be read first")
+}
+
+test "a dropped file replaces the open text, which can be downloaded and undone" {
+  tab = open_town("Quay, 1", "[N]\nQuay, 1")
+  tab.add_file("new.txt", "text/plain", "\u{feff}[S]\r\nQuay, odd".bytes)
+  tab.drop_files("Lines", ["new.txt"])
+  expect houses(tab) == ["1 Quay: S"]
+  tab.click("Download this text")
+  expect tab.downloads().map(file => (file.name, file.text())) == [("postal.txt", "[S]\nQuay, odd")]
+  tab.click("Undo")
+  expect houses(tab) == ["1 Quay: N"]
+}
+
+test "a file that's too large or isn't text changes nothing" {
+  tab = open_town("Quay, 1", "[N]")
+  tab.add_file("photo.jpg", "image/jpeg", [0xff, 0xd8, 0xff])
+  tab.add_file("huge.txt", "text/plain", "#".repeat(1_000_001).bytes)
+  tab.drop_files("Lines", ["photo.jpg"])
+  expect tab.is_visible("photo.jpg isn't UTF-8 text.")
+  tab.drop_files("Lines", ["huge.txt"])
+  expect tab.is_visible("huge.txt is over 1 MB, which is too large.")
+  expect tab.value("Lines") == "[N]"
+}
+
+test "starting over asks first, and the example can be brought back" {
+  tab = open_town("Quay, 1", "[N]")
+  for answer in ["Cancel", "Replace"] {
+    expect houses(tab) == ["1 Quay: no district"]
+    tab.click("More")
+    tab.click("Start with nothing")
+    tab.click(answer)
+  }
+
+  expect tab.is_visible("No streets yet") and tab.value("Lines") == ""
+  tab.click("More")
+  tab.click("Load the example town")
+  tab.click("Replace")
+  expect tab.texts(css(".headline")) == ["Assigned: 103 of 109 addresses."]
+}
