@@ -2,8 +2,10 @@ import extra/panes { Pane, Panes }
 import widgets/dialog
 import widgets/toasts
 import widgets/tooltips
+import ./commands
 import ./views/editor { Editor }
 import ./views/finder { Finder }
+import ./views/help { Help }
 import ./views/streets { Streets }
 import ./views/summary { Summary }
 import ./views/tidy_dialog { TidyDialog }
@@ -16,10 +18,8 @@ const layout = [
 ]
 
 view Page() {
-  var is_tidying = false
-
-  <div class="app">
-    <Toolbar on.tidy={@is_tidying = true}/>
+  <div class="app" on.keydown={commands.press(event)}>
+    <Toolbar/>
     <main>
       <Panes panes={layout}>
         view pane(index) {
@@ -31,7 +31,8 @@ view Page() {
         }
       </Panes>
     </main>
-    if @is_tidying { <TidyDialog on.close={@is_tidying = false}/> }
+    if commands.dialog == some(:tidy) { <TidyDialog on.close={commands.close_dialog()}/> }
+    if commands.dialog == some(:help) { <Help on.close={commands.close_dialog()}/> }
     <dialog.ConfirmDialog/>
     <toasts.ToastList/>
     <tooltips.Tooltips/>

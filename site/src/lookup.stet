@@ -3,6 +3,9 @@ import ./rules/house { House }
 import ./rules/typed_address { read_address }
 import ./workspace
 
+// The id of the house on the strips that has this address.
+pub const chosen_id = "chosen-house"
+
 pub var query = ""
 
 pub live typed = read_address(@query, workspace.register)
@@ -15,7 +18,7 @@ pub fn search(text: Str) {
   found = @address else return
   if not workspace.register.knows(found) { return }
   Window.reveal_row("streets", found.street)
-  Window.scroll_into_view("chosen-house")
+  Window.scroll_into_view(chosen_id)
 }
 
 // Looks up the first gap or overlap that's drawn after the current address, or else the first of

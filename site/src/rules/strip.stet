@@ -1,4 +1,5 @@
 // Lays a street out as a row of columns, with the odd side above the road and the even side below.
+import ./house { House }
 import ./span { Span }
 import ./survey { Plot, Survey }
 import ./verdict { Rule }
@@ -60,4 +61,23 @@ fn free_lane(slots: [Slot]) -> Int {
   var lane = 0
   while lane < slots[0].lanes.size and slots.any(slot => slot.lanes[lane] is not none) { lane += 1 }
   lane
+}
+
+pub type Step = back | forward | to_odd | to_even
+
+// The house that one step from `house` leads to, which is itself if there's nowhere to go.
+pub fn walk(strip: [Column], house: House, step: Step) -> House {
+  at = strip.find_where(column => column.house_on(house.is_odd()) == house) else return house
+  is_odd = if step is :back | :forward { house.is_odd() } else { step == :to_odd }
+  before = strip[..at].filter_map(column => column.house_on(is_odd)).last()
+  after = strip[at + 1..].filter_map(column => column.house_on(is_odd)).first()
+  match step {
+    :back => before else house
+    :forward => after else house
+    else => strip[at].house_on(is_odd) else before else after else house
+  }
+}
+
+fn Column.house_on(self, is_odd: Bool) -> House? {
+  if is_odd { @odd.plot?.house } else { @even.plot?.house }
 }

@@ -2,10 +2,11 @@
 import icons { Icon }
 import widgets/dialog
 import widgets/menus
+import ../commands
 import ../files
 import ../workspace
 
-pub view Toolbar(on.tidy) {
+pub view Toolbar() {
   <header class="toolbar">
     <h1><Icon name={icons.signpost}/><span>"Street Ranges"</span></h1>
     <button
@@ -26,8 +27,16 @@ pub view Toolbar(on.tidy) {
     >
       <Icon name={icons.redo_2}/>
     </button>
+    <button
+      class="ghost icon"
+      aria-label="Help"
+      data-tip="How to write the lines"
+      on.click={commands.run(:help)}
+    >
+      <Icon name={icons.circle_question_mark}/>
+    </button>
     <MoreMenu/>
-    <button class="primary" on.click={on.tidy()}><Icon name={icons.merge}/>"Tidy"</button>
+    <button class="primary" on.click={commands.run(:tidy)}><Icon name={icons.merge}/>"Tidy"</button>
   </header>
 }
 
