@@ -26,9 +26,12 @@
 }
 
 .app { display: grid; grid-template: auto minmax(0, 1fr) / minmax(0, 1fr); height: 100dvh; }
-.app > main { min-height: 0; padding: 0; }
 
-.side { display: flex; flex-direction: column; justify-content: space-between; height: 100%; overflow-y: auto; background: var(--card); }
+/* In a narrow window, the whole page scrolls. */
+@media (width < 1000px) {
+  .app { display: block; height: auto; }
+  html { scroll-padding-bottom: 45dvh; }
+}
 
 /* Toasts keep clear of the counts, which are in the corner. */
 .toasts { --toasts-inset: auto auto 1rem 1rem; }

@@ -59,3 +59,12 @@ test "an answer is in doubt while a line can't be read" {
   expect tab.texts(css(".caution")) == ["Line 4 can't be read, so this answer may be wrong."]
   expect tab.texts(css(".other")) == ["Service district: uncertain, as a line can't be read"]
 }
+
+test "an empty field offers an address of each kind to try" {
+  tab = open_tab("/")
+  expect tab.texts(css(".samples button")) == ["1 Mill Road", "22 Mill Road", "42 Mill Road"]
+  tab.click("42 Mill Road")
+  expect tab.texts(css(".verdict p")) == ["is in no district."]
+  tab.click("Clear the address")
+  expect tab.count(css(".verdict, .house.chosen")) == 0
+}

@@ -26,3 +26,7 @@
   text-transform: uppercase;
   overflow-wrap: anywhere;
 }
+
+@media (width < 1000px) {
+  .streets { height: auto; overflow: visible; padding: 0.6rem; }
+}
