@@ -8,6 +8,7 @@
   --sign: light-dark(#1f3f77, #2b4f8f);
   --road: light-dark(#5d6168, #43474e);
   --road-paint: light-dark(#f3f0e8, #a9adb4);
+  --tree: light-dark(#d9ddcd, #33372f);
   --house-ink: light-dark(#16181d, #fff);
   --gap-color: light-dark(#d97a00, #ffb23e);
   --gap-wash: light-dark(#fff6dc, #33270f);
@@ -33,5 +34,7 @@
   html { scroll-padding-bottom: 45dvh; }
 }
 
-/* Toasts keep clear of the counts, which are in the corner. */
-.toasts { --toasts-inset: auto auto 1rem 1rem; }
+/* Toasts go in the empty middle of the toolbar, where they hide nothing. */
+@media (width >= 1000px) {
+  .toasts { --toasts-inset: 0.25rem 20rem auto auto; }
+}

@@ -26,13 +26,15 @@ view ProblemRow(problem: Problem, street: Street) {
   live is_gap = problem.run.verdict is :gap
 
   <li class={if @is_gap { "gap" } else { "overlap" }}>
-    <strong class="kind">
-      if @is_gap { "Gap" } else { "Overlap" }
-    </strong>
-    <span class="words">{sentence(problem)}</span>
-    <span class="lines">
-      for line in problem.lines { <LineLink line={line}/> }
-    </span>
+    <div class="account">
+      <strong class="kind">
+        if @is_gap { "Gap" } else { "Overlap" }
+      </strong>
+      <span class="words">{sentence(problem)}</span>
+      <span class="lines">
+        for line in problem.lines { <LineLink line={line}/> }
+      </span>
+    </div>
     <GiveMenu street={street} houses={problem.run.span()} districts={@choices}/>
   </li>
 }

@@ -52,7 +52,7 @@
 .house:hover { translate: 0 -2px; }
 
 .house.gap {
-  --outline: repeating-linear-gradient(25deg, var(--gap-color) 0 4px, transparent 4px 6px);
+  --outline: var(--gap-color);
   --wall: var(--gap-wash);
   --thickness: 2.5px;
   color: var(--gap-ink);
@@ -69,12 +69,39 @@
   font-weight: 800;
 }
 
+/* The flag tells a gap from an overlap without relying on color. */
+.flag {
+  position: absolute;
+  top: -0.1rem;
+  right: -0.15rem;
+  width: 0.85rem;
+  border-radius: 50%;
+  outline: 1.5px solid var(--card);
+  background: var(--outline);
+  color: var(--card);
+  font-size: 0.62rem;
+  line-height: 0.85rem;
+}
+
+.gap .flag::before { content: "?"; }
+.overlap .flag::before { content: "!"; }
+
+/* A tree stands where there's no house. */
+.vacant {
+  background:
+    radial-gradient(circle, var(--tree) 0.42rem, transparent 0.46rem) center 0.65rem / 1rem 1rem no-repeat,
+    linear-gradient(var(--tree), var(--tree)) center bottom / 2px 0.7rem no-repeat;
+}
+
 .lane { height: 0.85rem; }
 .bar {
   --ink: oklch(var(--edge-tone) var(--hue));
   display: flex;
   background: linear-gradient(var(--ink), var(--ink)) center / 100% 3px no-repeat;
   cursor: pointer;
+
+  /* Pieces overlap a little, or a seam would show between them. */
+  margin-right: -0.5px;
 }
 .bar.hole {
   background-image: repeating-linear-gradient(90deg, transparent 0 4px, var(--ink) 4px 6px);

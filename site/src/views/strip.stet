@@ -86,6 +86,7 @@ view Building(plot: Plot, street: Street, is_tab_stop: Bool) {
     on.click={lookup.pick(plot.house, street.name)}
   >
     {plot.house.label()}
+    if plot.verdict is not :assigned(_) { <span class="flag"></span> }
   </button>
 }
 
