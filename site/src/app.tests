@@ -1,4 +1,4 @@
-import test_tabs { css, open_tab }
+import test_tabs { BrowserTab, css, open_tab }
 import ./helpers { houses, open_town }
 
 with test_tabs
@@ -62,4 +62,48 @@ test "with no known addresses, the page says where to start" {
   tab.click("List known addresses")
   tab.type("Lines", "4 Quay")
   expect houses(tab) == ["4 Quay: no district"]
+}
+
+// 600 streets of 50 houses, in 40 districts. The last street's 50 is left out.
+fn open_largest_region() -> BrowserTab {
+  var postal = ""
+  for street in 0..600 {
+    if street % 15 == 0 { postal.add("[District {street / 15}]\n") }
+    postal.add("Road {street}, odd 1 to 21\nRoad {street}, odd 23 to 49\n")
+    postal.add("Road {street}, even 2 to {if street == 599 { 48 } else { 50 }}\n")
+  }
+
+  open_town(List.filled_by(600, street => "Road {street}, 1 to 50").join("\n"), postal)
+}
+
+test "the largest region can be searched, linked to its lines and tidied" {
+  set_time_limit(180s)
+  tab = open_largest_region()
+  expect tab.texts(css(".headline")) == ["Assigned: 29,999 of 30,000 addresses."]
+  tab.click("Next problem")
+  expect tab.name_of(css(".house.chosen")) == "50 Road 599: no district"
+  tab.click(css(".reasons .line-link"))
+  (line, house) = (tab.bounding_box(css(".margin .current")), tab.bounding_box(css(".chosen")))
+  expect tab.texts(css(".margin .current")) == ["1840"]
+  expect tab.bounding_box(css(".sheet")).overlaps(line)
+  expect tab.bounding_box(css(".streets")).overlaps(house)
+  tab.click("Tidy")
+  tab.click("Make 1,200 joins")
+  expect tab.texts(css(".headline")) == ["Assigned: 29,999 of 30,000 addresses."]
+}
+
+test "a long street is drawn a stretch at a time, and follows the address that's looked up" {
+  set_time_limit(120s)
+  tab = open_town("Long Road, 1 to 403", "[N]\nLong Road, 1 to 402")
+  expect tab.texts(css(".stretches button")) == ["1 to 200", "201 to 400", "401 to 403"]
+  expect tab.count(css(".house")) == 200
+  tab.click("Next problem")
+  expect houses(tab) == ["401 Long Road: N", "402 Long Road: N", "403 Long Road: no district"]
+  tab.click("201 to 400")
+  expect tab.texts(css(".house.chosen")) == ["201"]
+}
+
+test "random clicks and keys break nothing" {
+  set_time_limit(180s)
+  open_tab("/").run_random_steps(80)
 }

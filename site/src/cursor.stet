@@ -2,6 +2,7 @@
 import ./workspace { Document }
 
 pub const field_id = "lines"
+pub const margin_id = "margin"
 
 var place: (Document, Int)? = none
 
@@ -12,8 +13,6 @@ pub live range_line: Int? = if workspace.document is :ranges(_) { @line } else {
 
 pub fn note_caret(text_before: Str) { @place = (workspace.document, text_before.count("\n") + 1) }
 
-pub fn forget() { @place = none }
-
 // Opens the text, and puts the caret at the end of one of its lines.
 pub fn go_to(target: Document, number: Int) {
   workspace.open(target)
@@ -21,6 +20,7 @@ pub fn go_to(target: Document, number: Int) {
   lines = workspace.text.split('\n').list()
   Window.focus(field_id)
   Window.place_caret(field_id, lines[..min(number, lines.size)].join("\n"))
+  Window.reveal_row(margin_id, "{number}")
   Window.scroll_into_view("line-{number}")
 }
 

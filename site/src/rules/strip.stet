@@ -63,11 +63,31 @@ fn free_lane(slots: [Slot]) -> Int {
   lane
 }
 
+// A long street is drawn a stretch at a time. `start` and `end` are positions among its columns.
+pub data Stretch { key start: Int, end: Int, first: House, last: House }
+
+const columns_in_stretch = 100
+
+pub fn stretches(strip: [Column]) -> List<Stretch> {
+  List.filled_by(strip.size.ceil_div(columns_in_stretch), index => {
+    start = index * columns_in_stretch
+    end = min(strip.size, start + columns_in_stretch)
+    houses = strip[start..end].flat_map(column => column.houses()).sorted()
+    Stretch { start, end, first: houses[0], last: houses[houses.size - 1] }
+  })
+}
+
+pub fn column_of(strip: [Column], house: House) -> Int? {
+  strip.find_where(column => column.house_on(house.is_odd()) == house)
+}
+
+fn Column.houses(self) -> List<House> { [@odd, @even].filter_map(slot => slot.plot?.house) }
+
 pub type Step = back | forward | to_odd | to_even
 
 // The house that one step from `house` leads to, which is itself if there's nowhere to go.
 pub fn walk(strip: [Column], house: House, step: Step) -> House {
-  at = strip.find_where(column => column.house_on(house.is_odd()) == house) else return house
+  at = column_of(strip, house) else return house
   is_odd = if step is :back | :forward { house.is_odd() } else { step == :to_odd }
   before = strip[..at].filter_map(column => column.house_on(is_odd)).last()
   after = strip[at + 1..].filter_map(column => column.house_on(is_odd)).first()

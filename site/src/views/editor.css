@@ -32,4 +32,4 @@ header :global([role="tablist"]) { flex: 1; min-width: 0; }
 .ruled > :global(:last-child), .ruled > :global(:last-child *) { line-height: var(--line-height); }
 
 /* The caret and the current line's band show the focus, so the field needs no ring. */
-.ruled :global(textarea) { outline: 0; box-shadow: none; }
+.ruled > :global(:last-child *), .ruled > :global(:last-child)::after { outline: 0; box-shadow: none; }

@@ -24,8 +24,8 @@ pub view Editor() {
       </tabs.Tabs>
       <FileButtons/>
     </header>
-    <tabs.Panel id="documents" class="sheet">
-      <Field key={workspace.document.title()} document={workspace.document} text={workspace.text}/>
+    <tabs.Panel key={workspace.document.title()} id="documents" class="sheet">
+      <Field document={workspace.document} text={workspace.text}/>
     </tabs.Panel>
     <Remarks/>
   </uploads.DropZone>

@@ -1,9 +1,9 @@
 .margin { padding: var(--sheet-padding) 0 0 0.75rem; }
-.margin div { display: flex; align-items: center; height: var(--line-height); scroll-margin-block: 3rem; }
+.line { display: flex; align-items: center; height: var(--line-height); scroll-margin-block: 3rem; }
 
 span {
   width: 100%;
-  min-width: 1.5rem;
+  min-width: max(1.5rem, var(--digits) * 1ch + 8px);
   padding-inline: 3px;
   border-radius: 4px;
   color: var(--muted-foreground);

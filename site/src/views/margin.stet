@@ -12,10 +12,16 @@ pub view Margin() {
     Map<Int, Text>()
   }
 
-  <div class="margin" aria-hidden="true">
-    for line in 1..=@line_count {
+  <div
+    id={cursor.margin_id}
+    class="margin"
+    style.--digits={"{@line_count}".size}
+    aria-hidden="true"
+  >
+    for line in 1..=@line_count row_height 20 {
       <div
         id="line-{line}"
+        class="line"
         class.current={cursor.line == line}
         class.owned={@owners.has(line)}
         class.faulty={@faulty.has(line)}

@@ -16,7 +16,7 @@ pub view Streets() {
       </div>
     }
 
-    for survey in workspace.surveys key survey.street.key row_height 260 {
+    for survey in workspace.surveys key survey.street.key row_height 300 {
       <StreetCard survey={survey}/>
     }
   </section>

@@ -5,6 +5,8 @@
   row-gap: 1.1rem;
 }
 
+.stretches { display: flex; flex-wrap: wrap; gap: 0.3rem; }
+
 .kerb { display: flex; flex-direction: column; gap: 3px; }
 .kerb.odd { flex-direction: column-reverse; }
 
@@ -107,7 +109,7 @@
   background-image: repeating-linear-gradient(90deg, transparent 0 4px, var(--ink) 4px 6px);
   background-size: 100% 2px;
 }
-.bar.current { background-color: oklch(var(--edge-tone) var(--hue) / 0.28); }
+.bar.current { background-color: color-mix(in oklab, var(--ink) 28%, var(--card)); }
 .bar.first { margin-left: 2px; }
 .bar.last { margin-right: 2px; }
 .bar.last::after { content: ""; width: 3px; margin: 2px 0 2px auto; border-radius: 2px; background: var(--ink); }

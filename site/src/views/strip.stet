@@ -3,7 +3,7 @@ import ../cursor
 import ../lookup
 import ../rules/house { House }
 import ../rules/register { Street }
-import ../rules/strip { Piece, Slot, Step, columns, walk }
+import ../rules/strip { Piece, Slot, Step, Stretch, column_of, columns, stretches, walk }
 import ../rules/survey { Plot, Survey }
 import ./colors { hue_of }
 
@@ -20,12 +20,22 @@ pub view Strip(survey: Survey) {
     survey.street.houses[0]
   }
 
+  live all_stretches = stretches(@laid_out)
+  live tab_stop_column =
+    column_of(@laid_out, @tab_stop) else panic("every known house has a column")
+  live shown = @all_stretches.first_where(stretch => @tab_stop_column < stretch.end)
+    else panic("every column is in a stretch")
+
   fn press(key: KeyEvent) {
     step = step_for(key.key) else return
     if key.alt or key.meta { return }
     key.prevent_default()
     lookup.pick(walk(@laid_out, @tab_stop, step), survey.street.name)
     Window.focus(lookup.chosen_id)
+  }
+
+  if @all_stretches.size > 1 {
+    <StretchButtons choices={@all_stretches} shown={@shown} street_name={survey.street.name}/>
   }
 
   <div
@@ -35,7 +45,7 @@ pub view Strip(survey: Survey) {
     style.--label-size={max(3, @longest_label)}
     on.keydown={press(event)}
   >
-    for i, column in @laid_out key i {
+    for i, column in @laid_out[@shown.start..@shown.end] key i {
       <div class="column">
         <div class="kerb odd">
           <Frontage slot={column.odd} street={survey.street} tab_stop={@tab_stop}/>
@@ -45,6 +55,21 @@ pub view Strip(survey: Survey) {
           <Frontage slot={column.even} street={survey.street} tab_stop={@tab_stop}/>
         </div>
       </div>
+    }
+  </div>
+}
+
+view StretchButtons(choices: [Stretch], shown: Stretch, street_name: Str) {
+  <div class="stretches" role="group" aria-label="Stretches of {street_name}">
+    for stretch in choices {
+      <button
+        class="small"
+        class.primary={stretch == shown}
+        aria-pressed={stretch == shown}
+        on.click={lookup.pick(stretch.first, street_name)}
+      >
+        "{stretch.first.label()} to {stretch.last.label()}"
+      </button>
     }
   </div>
 }

@@ -3,13 +3,15 @@ h2 { margin: 0; font-size: 0.95rem; font-weight: 650; }
 p { margin: 0; }
 .unreadable { color: var(--overlap-ink); }
 
-.shares { display: flex; gap: 2px; height: 0.7rem; overflow: hidden; border-radius: 0.35rem; }
+.shares { display: flex; gap: 1px; height: 0.7rem; overflow: hidden; border-radius: 0.35rem; }
 .shares:empty { display: none; }
-.shares div { min-width: 4px; background: oklch(0.66 0.14 var(--hue)); transition: flex-grow 200ms; }
+.shares div { background: oklch(0.66 0.14 var(--hue)); transition: flex-grow 200ms; }
+.shares .overlap, .shares .gap { min-width: 6px; }
 .shares .overlap, .overlap .name::before { background: var(--overlap-color); }
 .shares .gap, .gap .name::before { background: var(--gap-color); }
 
 .legend { display: grid; gap: 0.3rem; margin: 0; padding: 0; list-style: none; font-variant-numeric: tabular-nums; }
+.districts { max-height: 24vh; overflow-y: auto; }
 .legend li { display: flex; justify-content: space-between; gap: 1rem; margin: 0; }
 .legend .overlap { color: var(--overlap-ink); font-weight: 600; }
 .legend .gap { color: var(--gap-ink); font-weight: 600; }

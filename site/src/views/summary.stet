@@ -13,11 +13,12 @@ pub view Summary() {
     <h2>"{workspace.scheme.title} districts"</h2>
     <p class="headline">{headline()}</p>
     <Shares/>
-    <ul class="legend">
+    <ul class="legend districts">
       for district in workspace.districts {
         <li><DistrictName district={district}/><span>{count_of(district).with_commas()}</span></li>
       }
-
+    </ul>
+    <ul class="legend">
       <li class="overlap" class.none={@tally.overlaps == 0}>
         <span class="name">"Claimed twice"</span><span>{@tally.overlaps.with_commas()}</span>
       </li>
