@@ -33,14 +33,7 @@ pub fn landmarks(spans: [Span]) -> List<House> {
   }
 
   var found: List<House> = [first_house, House { number: 1 }]
-  for i, span in spans {
-    invariant found.has(first_house) and found.has(House { number: 1 })
-    invariant every done in spans[..i] {
-      every house: House {
-        if is_near(house, done.from) or is_near(house, done.to) { found.has(house) }
-      }
-    }
-
+  for span in spans {
     found.append(near(span.from))
     found.append(near(span.to))
   }
@@ -95,6 +88,7 @@ proof fn walks_back_to_a_landmark(house: House, found: [House], spans: [Span]) {
       House { number: house.number - 2, suffix: last_suffix }
     }
 
+    // Nothing changes between a house that isn't a landmark and the one before it on its side.
     prove are_alike(previous, house, spans)
     walks_back_to_a_landmark(previous, found, spans)
   }

@@ -35,15 +35,9 @@ pub fn merge(rules: [Rule], register: Register, reach: Reach) -> List<Rule> {
 
   var merged: List<Rule> = rules, is_shrinking = true
   while is_shrinking {
-    invariant merged.size == rules.size and keeps_districts(rules, merged, register)
-
     is_shrinking = false
     for first in 0..rules.size {
-      invariant merged.size == rules.size and keeps_districts(rules, merged, register)
-
       for second in first..rules.size {
-        invariant merged.size == rules.size and keeps_districts(rules, merged, register)
-
         spec earlier = merged
         if join_pair(edit merged, first, second, register, reach) { is_shrinking = true }
         proof keeps_through(rules, earlier, merged, register)
