@@ -25,3 +25,10 @@ pub fn houses(tab: BrowserTab) -> List<Text> {
 
   names
 }
+
+pub fn all_texts(tab: BrowserTab) -> List<Text> {
+  ["Postal", "Service", "Known addresses"].map(title => {
+    tab.click(title)
+    tab.value("Lines")
+  })
+}

@@ -1,5 +1,5 @@
 import test_tabs { BrowserTab, css, open_tab, role }
-import ../helpers { houses, open_town }
+import ../helpers { all_texts, houses, open_town }
 
 with test_tabs
 
@@ -40,4 +40,12 @@ test "nothing is given away while a line can't be read" {
   give_to(tab, "Give 1 Quay to", "N")
   expect tab.has_text(css(".toast"), "Mend the lines that can't be read first")
   expect houses(tab) == ["1 Quay: no district"]
+}
+
+test "a gift changes the kind of district that's shown, and leaves the other texts alone" {
+  tab = open_town("Quay, 1", "[N]", service: "[Monday]")
+  tab.click("Service")
+  tab.click("Known addresses")
+  give_to(tab, "Give 1 Quay to", "Monday")
+  expect all_texts(tab) == ["[N]", "[Monday]\nQuay, 1", "Quay, 1"]
 }

@@ -35,3 +35,13 @@ test "an unreadable line is pointed out even when its text isn't open" {
   expect tab.value("Lines") == "Quay, 1\nQuay 2"
   expect tab.texts(css(".margin .current")) == ["2"]
 }
+
+test "the bar's shares and each street's count match the addresses" {
+  tab = open_tab("/")
+  expect tab.texts(css(".street header span"))
+    == ["49 addresses", "31 addresses", "15 addresses", "14 addresses"]
+  for i, count in [48, 27, 28, 2, 4] {
+    style = tab.attribute(css(".shares div:nth-child({i + 1})"), "style") else ""
+    expect style.starts_with("flex-grow: {count};")
+  }
+}

@@ -1,5 +1,5 @@
 import test_tabs { css, open_tab }
-import ../helpers { houses, open_town }
+import ../helpers { all_texts, houses, open_town }
 
 with test_tabs
 
@@ -55,4 +55,15 @@ test "a change in another tab while the dialog is open is taken into account" {
   other.click("Known addresses")
   other.type("Lines", "Quay, 1, 1A, 3")
   expect tab.is_visible("There's nothing that can safely be joined.")
+}
+
+test "Tidy previews and changes the kind of district that's shown, and no other text" {
+  tab = open_town("Quay, 1", "[N]\nQuay, 5, 7", service: "[Monday]\nQuay, 1, 3")
+  tab.click("Service")
+  tab.click("Known addresses")
+  tab.click("Tidy")
+  expect tab.has_text(css(".changes"), "Quay, 1, 3")
+  expect tab.has_text(css(".changes"), "Quay, odd 1 to 3")
+  tab.click("Make 1 join")
+  expect all_texts(tab) == ["[N]\nQuay, 5, 7", "[Monday]\nQuay, odd 1 to 3", "Quay, 1"]
 }
