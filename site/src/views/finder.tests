@@ -68,3 +68,50 @@ test "an empty field offers an address of each kind to try" {
   tab.click("Clear the address")
   expect tab.count(css(".verdict, .house.chosen")) == 0
 }
+
+// The answer's heading and its sentence, which must have no list or message floating over them.
+fn uncovered_answer(tab: BrowserTab) -> List<Text> {
+  expect not tab.screen().contains("No matches")
+  expect tab.count(css(".floating-panel")) == 0
+  expect tab.is_focused("Look up an address")
+  tab.texts(css(".verdict h3, .verdict p"))
+}
+
+test "an address that's typed in full gets its explanation alone" {
+  tab = open_tab("/")
+  for (text, heading, sentence) in [
+    ("13 Mill Road", "13 Mill Road", "is in Old Town."),
+    ("mill road 47a", "47A Mill Road", "is in Riverside."),
+    ("22 Mill Road", "22 Mill Road", "is claimed by Riverside and Old Town, so it isn't assigned."),
+    ("31 Mill Road", "31 Mill Road", "isn't a known address. It would be in Riverside."),
+  ] {
+    tab.type("Look up an address", text)
+    expect uncovered_answer(tab) == [heading, sentence]
+  }
+}
+
+test "a partly typed address has suggestions, to pick by mouse or by keys" {
+  tab = open_tab("/")
+  tab.type("Look up an address", "47 Mill")
+  expect tab.texts(role(:option)) == ["47 Mill Road", "47A Mill Road", "47B Mill Road"]
+  tab.click(role(:option, "47B Mill Road"))
+  expect uncovered_answer(tab) == ["47B Mill Road", "is in no district."]
+  tab.type("Look up an address", "47 Mill")
+  for key in ["down", "down", "enter"] { tab.press(key) }
+  expect uncovered_answer(tab) == ["47A Mill Road", "is in Riverside."]
+}
+
+test "deleting an address's last letter offers it again, and typing that back explains it" {
+  tab = open_tab("/")
+  tab.type("Look up an address", "13 Mill Road")
+  tab.press("backspace")
+  expect tab.texts(role(:option)) == ["13 Mill Road"]
+  tab.press("d")
+  expect uncovered_answer(tab) == ["13 Mill Road", "is in Old Town."]
+}
+
+test "text with no house number and no suggestions has no matches" {
+  tab = open_tab("/")
+  tab.type("Look up an address", "Nowhere")
+  expect tab.texts(css(".floating-panel")) == ["No matches"]
+}
