@@ -1,5 +1,6 @@
 import test_tabs { BrowserTab, css, open_tab, role }
 import ../helpers { open_town }
+import ../rules/worlds { District, Door, Road, World }
 
 with test_tabs
 
@@ -114,4 +115,46 @@ test "text with no house number and no suggestions has no matches" {
   tab = open_tab("/")
   tab.type("Look up an address", "Nowhere")
   expect tab.texts(css(".floating-panel")) == ["No matches"]
+}
+
+type Spelling = number_first | number_last | with_comma | in_capitals
+
+fn spelled(road: Road, door: Door, spelling: Spelling) -> Text {
+  match spelling {
+    :number_first => "{door.label()} {road.name}"
+    :number_last => "{road.name} {door.label()}".lower_ascii()
+    :with_comma => "{road.name}, {door.label()}"
+    :in_capitals => " {door.label()}  {road.name} ".upper_ascii()
+  }
+}
+
+test "any address is answered in the open, unless it begins a known one that's offered" (
+  world: World,
+  road: Road,
+  door: Door,
+  is_phone: Bool,
+) {
+  set_time_limit(120s)
+  others = world.doors.filter(it => it != (road, door))
+  for is_known in [true, false] {
+    town = World { ..world, doors: if is_known { others + [(road, door)] } else { others } }
+    tab = open_town(town.addresses(), town.ranges())
+    if is_phone { tab.resize(390, 800) }
+    begins_another = others.any(it => it.0 == road and it.1.label().starts_with(door.label()))
+    for spelling in Spelling.all {
+      tab.type("Look up an address", spelled(road, door, spelling))
+      if begins_another and not is_known {
+        expect tab.count(role(:option)) > 0
+        continue
+      }
+
+      [heading, sentence] = uncovered_answer(tab) else panic("there's no answer")
+      named = District.all.map(it => "{it.name}").filter(name => sentence.contains(name))
+      expect heading.lower_ascii() == "{door.label()} {road.name}".lower_ascii()
+      expect named.sorted() == town.claimants(road, door)
+      expect sentence.starts_with("isn't a known address") == not is_known
+    }
+
+    tab.close()
+  }
 }
