@@ -15,6 +15,8 @@ pub view Finder() {
         placeholder="Number and street"
         text={lookup.query}
         options={suggestions(lookup.query, workspace.register)}
+        // An address has its explanation, which a message here would cover and might contradict.
+        no_options={if lookup.typed is none { "No matches" } else { "" }}
         on.input={lookup.search(value)}
         on.pick={lookup.search(value)}
       >
