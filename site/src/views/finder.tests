@@ -132,29 +132,24 @@ test "any address is answered in the open, unless it begins a known one that's o
   world: World,
   road: Road,
   door: Door,
+  is_known: Bool,
+  spelling: Spelling,
   is_phone: Bool,
 ) {
   set_time_limit(120s)
   others = world.doors.filter(it => it != (road, door))
-  for is_known in [true, false] {
-    town = World { ..world, doors: if is_known { others + [(road, door)] } else { others } }
-    tab = open_town(town.addresses(), town.ranges())
-    if is_phone { tab.resize(390, 800) }
-    begins_another = others.any(it => it.0 == road and it.1.label().starts_with(door.label()))
-    for spelling in Spelling.all {
-      tab.type("Look up an address", spelled(road, door, spelling))
-      if begins_another and not is_known {
-        expect tab.count(role(:option)) > 0
-        continue
-      }
-
-      [heading, sentence] = uncovered_answer(tab) else panic("there's no answer")
-      named = District.all.map(it => "{it.name}").filter(name => sentence.contains(name))
-      expect heading.lower_ascii() == "{door.label()} {road.name}".lower_ascii()
-      expect named.sorted() == town.claimants(road, door)
-      expect sentence.starts_with("isn't a known address") == not is_known
-    }
-
-    tab.close()
+  town = World { ..world, doors: if is_known { others + [(road, door)] } else { others } }
+  tab = open_town(town.addresses(), town.ranges())
+  if is_phone { tab.resize(390, 800) }
+  tab.type("Look up an address", spelled(road, door, spelling))
+  if not is_known and others.any(it => it.0 == road and it.1.label().starts_with(door.label())) {
+    expect tab.count(role(:option)) > 0
+    return
   }
+
+  [heading, sentence] = uncovered_answer(tab) else panic("there's no answer")
+  named = District.all.map(it => "{it.name}").filter(name => sentence.contains(name))
+  expect heading.lower_ascii() == "{door.label()} {road.name}".lower_ascii()
+  expect named.sorted() == town.claimants(road, door)
+  expect sentence.starts_with("isn't a known address") == not is_known
 }
