@@ -1,4 +1,4 @@
-import test_tabs { css, open_tab }
+import test_tabs { BoundingBox, BrowserTab, css, open_tab }
 
 with test_tabs
 
@@ -11,4 +11,32 @@ test "on a phone nothing overflows, and a picked house's answer is in sight" {
   expect not tab.overflows_horizontally(css("html"))
   answer = tab.bounding_box(css(".verdict"))
   expect 0.0 < answer.y and answer.y + answer.height < 740.0
+}
+
+fn is_within(inner: BoundingBox, outer: BoundingBox) -> Bool {
+  outer.x <= inner.x
+    and inner.x + inner.width <= outer.x + outer.width
+    and outer.y <= inner.y
+    and inner.y + inner.height <= outer.y + outer.height
+}
+
+// Types a known address, and expects to see all of its house and its answer, with no further key.
+fn expect_in_sight(tab: BrowserTab, text: Str, address: Str, width: Int, height: Int) {
+  tab.type("Look up an address", text)
+  window = BoundingBox { x: 0.0, y: 0.0, width: F64(width), height: F64(height) }
+  (house, answer) = (tab.bounding_box(css(".chosen")), tab.bounding_box(css(".verdict")))
+  panel = tab.bounding_box(css(".dock, aside"))
+  expect tab.name_of(css(".chosen")).starts_with("{address}: ")
+  expect is_within(house, window) and is_within(house, tab.bounding_box(css(".streets")))
+  expect not house.overlaps(panel)
+  expect tab.texts(css(".verdict h3")) == [address]
+  expect is_within(answer, window) and is_within(answer, panel)
+  expect tab.count(css(".floating-panel")) == 0 and not tab.screen().contains("No matches")
+}
+
+test "on a phone, a typed address leaves its house and its answer in sight" {
+  address = each("1 Mill Road", "13 Mill Road", "47A Mill Road", "2A Pippin Close")
+  tab = open_tab("/")
+  tab.resize(390, 800)
+  expect_in_sight(tab, address, address, 390, 800)
 }
