@@ -1,4 +1,5 @@
 import test_tabs { BoundingBox, BrowserTab, css, open_tab }
+import ../helpers { open_town }
 
 with test_tabs
 
@@ -39,4 +40,46 @@ test "on a phone, a typed address leaves its house and its answer in sight" {
   tab = open_tab("/")
   tab.resize(390, 800)
   expect_in_sight(tab, address, address, 390, 800)
+}
+
+table Device  | width: Int | height: Int {
+  phone       | 390        | 800
+  small_phone | 320        | 568
+  on_its_side | 800        | 390
+  tablet      | 768        | 1024
+  laptop      | 1280       | 600
+}
+
+// A lane takes one row, and an avenue is taller than the window, and has two stretches.
+table Length | houses: Int {
+  lane       | 6
+  road       | 48
+  avenue     | 300
+}
+
+type Town = List<Length> where 1 <= it.size <= 12
+data Visit { street: u8, house: u8, counts_from_end: Bool, has_number_last: Bool }
+
+// Each visit starts from wherever the one before it left the page.
+test "on any device, each address that's typed leaves its house and its answer in sight" (
+  device: Device,
+  town: Town,
+  first: Visit,
+  second: Visit,
+) {
+  set_time_limit(120s)
+  streets = List.filled_by(town.size, i => "{Char('A' + u8(i))} St")
+  tab = open_town(
+    List.filled_by(town.size, i => "{streets[i]}, 1 to {town[i].houses}").join("\n"),
+    "[N]\nA St, all\n[S]\nA St, odd\nB St, even",
+  )
+  tab.resize(device.width, device.height)
+  for visit in [first, second] {
+    index = Int(visit.street) % town.size
+    skipped = Int(visit.house) % town[index].houses
+    number = if visit.counts_from_end { town[index].houses - skipped } else { 1 + skipped }
+    address = "{number} {streets[index]}"
+    text = if visit.has_number_last { "{streets[index]} {number}" } else { address }
+    expect_in_sight(tab, text, address, device.width, device.height)
+  }
 }
