@@ -32,6 +32,7 @@ The first visit has an example town, with a few mistakes to find.
 2. An address claimed by two districts is never silently assigned. It's drawn as an overlap, counts for neither, and has no district in the export.
 3. Tidying leaves every known address in the same district, and every known gap and overlap as it was.
 4. The page never says that nothing matches an address that it knows. A known address gets its explanation alone, and so does an unknown one that has no suggestions. "No matches" is only for text that lacks a house number or a street, and has no suggestions.
+5. Once a known address is typed in full, its house is wholly on the screen and clear of the lookup panel, and its answer is in sight.
 
 ### What's proved
 

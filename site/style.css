@@ -31,7 +31,6 @@
 /* In a narrow window, the whole page scrolls. */
 @media (width < 1000px) {
   .app { display: block; height: auto; }
-  html { scroll-padding-bottom: 45dvh; }
 }
 
 /* Toasts go in the empty middle of the toolbar, where they hide nothing. */

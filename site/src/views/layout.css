@@ -15,9 +15,16 @@ aside {
   position: sticky;
   z-index: 2;
   bottom: 0;
-  max-height: 48dvh;
+  max-height: var(--dock-height);
   overflow-y: auto;
   border-top: 1px solid var(--border);
   background: var(--card);
   box-shadow: 0 -4px 16px rgb(0 0 0 / 0.08);
 }
+
+/* Whatever is scrolled into view stops clear of the dock, at its tallest. */
+:global(html):has(.dock) { --dock-height: 48dvh; scroll-padding-bottom: var(--dock-height); }
+
+/* A caret in the dock can't be scrolled clear of it, yet the browser would try at every key. So
+   while the focus is there, the page has no padding, and the chosen house keeps clear by a margin. */
+:global(html):has(.dock:focus-within) { --dock-margin: var(--dock-height); scroll-padding-bottom: 0; }

@@ -42,6 +42,35 @@ test "on a phone, a typed address leaves its house and its answer in sight" {
   expect_in_sight(tab, address, address, 390, 800)
 }
 
+test "on a phone, keys in the lookup panel don't move the page" {
+  tab = open_tab("/")
+  tab.resize(390, 800)
+  tab.type("Look up an address", "13 Mill Road")
+  house = tab.bounding_box(css(".chosen"))
+  for key in ["left", "right", "space", "tab", "tab", "tab"] {
+    tab.press(key)
+    expect tab.bounding_box(css(".chosen")) == house
+  }
+}
+
+test "on a phone, a house that's reached from outside the lookup panel is clear of it too" {
+  tab = open_tab("/")
+  tab.resize(390, 800)
+  tab.click("Next problem")
+  for key in ["n", "n", "n", "n"] {
+    house = tab.bounding_box(css(".chosen"))
+    expect 0.0 <= house.y and house.y + house.height <= tab.bounding_box(css(".dock")).y
+    tab.press(key)
+  }
+
+  tab.click("1 Mill Road: Riverside")
+  for _ in 0..20 {
+    tab.press("right")
+    house = tab.bounding_box(css(".chosen"))
+    expect 0.0 <= house.y and house.y + house.height <= tab.bounding_box(css(".dock")).y
+  }
+}
+
 table Device  | width: Int | height: Int {
   phone       | 390        | 800
   small_phone | 320        | 568

@@ -50,7 +50,12 @@
 }
 .house::before { inset: 0; background: var(--outline); }
 .house::after { inset: calc(var(--thickness) * 1.2) var(--thickness) var(--thickness); background: var(--wall); }
-.house.chosen { outline: 2px solid var(--foreground); outline-offset: 1px; z-index: 1; scroll-margin: 4rem; }
+.house.chosen {
+  z-index: 1;
+  outline: 2px solid var(--foreground);
+  outline-offset: 1px;
+  scroll-margin: 4rem 4rem calc(4rem + var(--dock-margin, 0px));
+}
 .house:hover { translate: 0 -2px; }
 
 .house.gap {
