@@ -71,6 +71,14 @@ test "on a phone, a house that's reached from outside the lookup panel is clear 
   }
 }
 
+// "Rd 20 30" is known too, so the last key turns the street to its second, shorter stretch.
+test "on a phone, the end of a long street far down the list is in sight" {
+  streets = List.filled_by(30, i => "Rd {i}, 1 to {if i == 20 { 300 } else { 10 }}")
+  tab = open_town(streets.join("\n"), "[N]\nRd 1, all")
+  tab.resize(390, 800)
+  expect_in_sight(tab, "Rd 20 300", "300 Rd 20", 390, 800)
+}
+
 table Device  | width: Int | height: Int {
   phone       | 390        | 800
   small_phone | 320        | 568
