@@ -94,8 +94,20 @@ table Length | houses: Int {
   avenue     | 300
 }
 
-type Town = List<Length> where 1 <= it.size <= 12
-data Visit { street: u8, house: u8, counts_from_end: Bool, has_number_last: Bool }
+// In a long list, only the streets near the window are drawn.
+table Town | streets: Int {
+  hamlet   | 2
+  region   | 40
+}
+
+type Place = first | middle | last
+data Visit { street: Place, length: Length, house: Place, has_number_last: Bool }
+
+table Place.among(self, count: Int) -> Int {
+  :first  | _ => 1
+  :middle | _ => count / 2
+  :last   | _ => count
+}
 
 // Each visit starts from wherever the one before it left the page.
 test "on any device, each address that's typed leaves its house and its answer in sight" (
@@ -105,18 +117,16 @@ test "on any device, each address that's typed leaves its house and its answer i
   second: Visit,
 ) {
   set_time_limit(120s)
-  streets = List.filled_by(town.size, i => "{Char('A' + u8(i))} St")
-  tab = open_town(
-    List.filled_by(town.size, i => "{streets[i]}, 1 to {town[i].houses}").join("\n"),
-    "[N]\nA St, all\n[S]\nA St, odd\nB St, even",
-  )
+  var lengths = List.filled(town.streets, Length.lane)
+  for visit in [first, second] { lengths[visit.street.among(town.streets) - 1] = visit.length }
+  streets = List.filled_by(town.streets, i => "Rd {i + 1}, 1 to {lengths[i].houses}")
+  tab = open_town(streets.join("\n"), "[N]\nRd 1, all\n[S]\nRd 1, odd\nRd 2, even")
   tab.resize(device.width, device.height)
   for visit in [first, second] {
-    index = Int(visit.street) % town.size
-    skipped = Int(visit.house) % town[index].houses
-    number = if visit.counts_from_end { town[index].houses - skipped } else { 1 + skipped }
-    address = "{number} {streets[index]}"
-    text = if visit.has_number_last { "{streets[index]} {number}" } else { address }
+    street = visit.street.among(town.streets)
+    number = visit.house.among(lengths[street - 1].houses)
+    address = "{number} Rd {street}"
+    text = if visit.has_number_last { "Rd {street} {number}" } else { address }
     expect_in_sight(tab, text, address, device.width, device.height)
   }
 }
