@@ -16,8 +16,16 @@ pub fn pick(house: House, street_name: Str) { @query = "{house.label()} {street_
 pub fn search(text: Str) {
   @query = text
   found = @address else return
-  if not workspace.register.knows(found) { return }
-  Window.reveal_row("streets", found.street)
+  if workspace.register.knows(found) { show_chosen_house(found.street) }
+}
+
+// A long list scrolls to its row again once that's drawn. A street can be taller than the window,
+// so the scroll to the house has to come after that.
+action show_chosen_house(street_key: Text) {
+  restart if running
+
+  Window.reveal_row("streets", street_key)
+  await next_draw()
   Window.scroll_into_view(chosen_id)
 }
 

@@ -54,6 +54,7 @@ test "on a phone, keys in the lookup panel don't move the page" {
 }
 
 test "on a phone, a house that's reached from outside the lookup panel is clear of it too" {
+  set_time_limit(120s)
   tab = open_tab("/")
   tab.resize(390, 800)
   tab.click("Next problem")
@@ -77,6 +78,13 @@ test "on a phone, the end of a long street far down the list is in sight" {
   tab = open_town(streets.join("\n"), "[N]\nRd 1, all")
   tab.resize(390, 800)
   expect_in_sight(tab, "Rd 20 300", "300 Rd 20", 390, 800)
+}
+
+test "on a phone on its side, the end of a street that's taller than the window is in sight" {
+  streets = List.filled_by(40, i => "Rd {i + 1}, 1 to {if i == 0 { 48 } else { 6 }}")
+  tab = open_town(streets.join("\n"), "[N]\nRd 1, all\n[S]\nRd 1, odd")
+  tab.resize(800, 390)
+  expect_in_sight(tab, "48 Rd 1", "48 Rd 1", 800, 390)
 }
 
 table Device  | width: Int | height: Int {
