@@ -5,6 +5,13 @@ test "the number may come first or last" {
   expect read_address(text, town())?.label() == "47A Mill Road"
 }
 
+test "any kind of space will do, in the known addresses as in the typed one" {
+  (listed, typed) = (each(" ", "\u{a0}", "\u{202f}"), each(" ", "\u{a0}", "\u{202f}", "\u{3000}"))
+  register = Register.read("Mill{listed}Road, 4")
+  expect read_address("4{typed}Mill{typed}Road", register) is some(found)
+    and register.knows(found.address())
+}
+
 expect read_address(each("5 route 66", "route 66, 5"), town())?.label() == "5 Route 66"
 expect read_address("3 Nowhere", town())?.label() == "3 Nowhere"
 expect read_address(each("", ",", "47", "Mill Road"), town()) is none

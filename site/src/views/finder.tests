@@ -91,6 +91,12 @@ test "an address that's typed in full gets its explanation alone" {
   }
 }
 
+test "an address that's pasted with no-break spaces is known" {
+  tab = open_tab("/")
+  tab.paste("Look up an address", each("13\u{a0}Mill Road", "13\u{202f}Mill\u{202f}Road"))
+  expect uncovered_answer(tab) == ["13 Mill Road", "is in Old Town."]
+}
+
 test "a partly typed address has suggestions, to pick by mouse or by keys" {
   tab = open_tab("/")
   tab.type("Look up an address", "47 Mill")
