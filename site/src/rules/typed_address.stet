@@ -24,7 +24,7 @@ pub fn read_address(text: Str, register: Register) -> Typed? {
 
 fn readings_of(text: Str) -> List<Typed> {
   spaced = unicode.trim(text).replace(",", " ")
-  words = spaced.words().list()
+  words = unicode.words(spaced)
   if words.is_empty() { return [] }
   last = words.size - 1
   [(words[0], words[1..]), (words[last], words[..last])].filter_map(((number, street)) => Typed {

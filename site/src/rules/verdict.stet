@@ -5,10 +5,7 @@ import ./span { Numbers }
 import ./wording { in_words }
 
 // Two spellings of a name are the same name if they have the same key.
-pub fn key_of(name: Str) -> Text {
-  spaced = name.replace("\u{a0}", " ")
-  unicode.name_key(spaced.words().list().join(" "))
-}
+pub fn key_of(name: Str) -> Text { unicode.name_key(unicode.words(name).join(" ")) }
 
 // `street` is the key of the street's name.
 pub data Address { street: Text, house: House }
