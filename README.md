@@ -49,6 +49,7 @@ Writing lines back out as text isn't proved. So Tidy reads its new text back, an
 
 - Reading the lines, the known addresses and a typed address, and that a line means its ranges less its exceptions. The proofs start from there. Verdicts, Tidy and Give to are also compared with a plain model on generated registries.
 - That Tidy finds the joins there are to make. It needn't find the shortest text.
+- Rules 4 and 5, on generated towns. Rule 5 is measured in windows from 320 to 1,280 pixels wide, without an on-screen keyboard.
 - The explanations, the lists of problems, the counts, the export, and all that the page draws, saves and undoes. The page's tests run in Chromium, and include a region of 30,000 addresses.
 
 ## Where the brief was silent
