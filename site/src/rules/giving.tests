@@ -1,7 +1,7 @@
 import ./clauses { read_street_line }
 import ./survey { survey }
 import ./verdict { Address }
-import ./worlds { World }
+import ./worlds { Road, World }
 
 fn given(text: Str, houses: Str, district: Str, addresses: Str = "Mill, 1 to 20, 9A") -> Text {
   register = Register.read(addresses)
@@ -42,11 +42,14 @@ test "giving a house or a whole problem away changes just those houses" (world: 
   problems = survey(street, Sheet.read(text).rules).problems()
   spans = street.houses.map(Span.single) + problems.map(problem => problem.run.span())
   gift = Gift { street, houses: spans[Int(pick) % spans.size], district: "north" }
-  rules = Sheet.read(give(text, register, gift)).rules
-  for (road, door) in world.doors {
-    house = House.read(door.label()) else panic("a door has a house number")
-    is_given = road.name == street.key and gift.houses.has(house)
-    expected: List<Text> = if is_given { ["north"] } else { world.claimants(road, door) }
-    expect judge(rules, Address { street: road.name, house }).districts().sorted() == expected
+  Sheet { rules, faults, .. } = Sheet.read(give(text, register, gift))
+  expect faults.is_empty()
+  for road in Road.all {
+    for door in world.known_on(road) {
+      house = House.read(door.label()) else panic("a door has a house number")
+      is_given = road.name == street.key and gift.houses.has(house)
+      expected: List<Text> = if is_given { ["north"] } else { world.claimants(road, door) }
+      expect judge(rules, Address { street: road.name, house }).districts().sorted() == expected
+    }
   }
 }

@@ -1,3 +1,5 @@
+import ./worlds { Road, World }
+
 fn summary(register: Register) -> List<Text> {
   register.streets.map(
     street => "{street.name}: {street.houses.map(house => house.label()).join(" ")}"
@@ -34,4 +36,13 @@ test "there are up to 30,000 addresses" {
   register = Register.read(List.filled_by(16, n => "Street {n}, 1 to 2000").join("\n"))
   expect register.streets.size == 15
   expect register.faults.map(fault => fault.line) == [16]
+}
+
+test "the known addresses are the ones that a plain model lists, in its order" (world: World) {
+  register = Register.read(world.addresses())
+  expect register.faults.is_empty()
+  for road in Road.all {
+    houses = register.streets.filter(it => it.key == road.name).flat_map(it => it.houses)
+    expect houses.map(house => house.label()) == world.known_on(road).map(door => door.label())
+  }
 }

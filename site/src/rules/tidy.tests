@@ -46,16 +46,24 @@ fn claimants(sheet: Sheet, road: Road, door: Door) -> List<Text> {
   judge(sheet.rules, Address { street: road.name, house }).districts().sorted()
 }
 
-test "before and after tidying, every known address is where a plain model puts it" (
+test "before and after tidying, every known or claimed number is where a plain model puts it" (
   world: World,
   reach: Reach,
 ) {
   register = Register.read(world.addresses())
   result = tidy(world.ranges(), register, reach)
   (before, after) = (Sheet.read(world.ranges()), Sheet.read(result.text))
-  for (road, door) in world.doors {
-    expect claimants(before, road, door) == world.claimants(road, door)
-    expect claimants(after, road, door) == world.claimants(road, door)
+  expect after.faults.is_empty()
+  for road in Road.all {
+    for door in world.doors() {
+      expected = world.claimants(road, door)
+      expect claimants(before, road, door) == expected
+      if world.knows(road, door) or not expected.is_empty() {
+        expect claimants(after, road, door) == expected
+      } else {
+        expect claimants(after, road, door).size <= 1
+      }
+    }
   }
 
   again = tidy(result.text, register, reach)

@@ -4,62 +4,188 @@
 pub type District = north | south | east
 pub type Road = mill | quay
 pub type Parity = odd | even | all
-pub type Low = Int where 1 <= it <= 12
+
+pub table Letter | text: Str {
+  plain          | ""
+  a              | "A"
+  b              | "B"
+  z              | "Z"
+}
+
+// A world's numbers start at the lowest that there is, gain a digit, or reach the highest.
+pub table Origin | number: Int {
+  lowest         | 0
+  hundred        | 93
+  highest        | 99_983
+}
+
+pub type Offset = Int where 0 <= it <= 11
 pub type Length = Int where 0 <= it <= 5
 
-pub data Door { number: Low, has_letter: Bool }
-pub data Stretch { parity: Parity, first: Door, length: Length, ends_in_letter: Bool }
-pub data Line { district: District, road: Road, stretch: Stretch, more: Stretch?, hole: Stretch? }
+// A spot is counted from its world's origin, and a door has the number itself.
+pub data Spot { offset: Offset, letter: Letter }
+pub data Door { number: Int, letter: Text = "" }
+
+pub fn Door.label(self) -> Text { "{@number}{@letter}" }
+
+fn Door.place(self) -> (Int, Text) { (@number, @letter) }
+
+pub fn Origin.door(self, spot: Spot) -> Door {
+  Door { number: @number + spot.offset, letter: spot.letter.text }
+}
+
+pub data Range { parity: Parity, first: Spot, length: Length, last_letter: Letter }
+
+fn Range.ends(self, origin: Origin) -> (Door, Door) {
+  first = origin.door(@first)
+  last = Door { number: first.number + @length, letter: @last_letter.text }
+  if last.place() < first.place() { (last, first) } else { (first, last) }
+}
+
+// The page refuses "odd 4 to 4B", so a range within one number names no side.
+fn Range.side(self) -> Parity {
+  if @length == 0 { :all } else { @parity }
+}
+
+pub type Stretch = one(Spot) | between(Range) | onward(Parity, Spot?)
+
+// Whether a line is written as Help has it, or in the other ways that the page accepts.
+pub type Hand = neat | hasty
+
+fn Stretch.label(self, origin: Origin, hand: Hand) -> Text {
+  to = if hand == :neat { " to " } else { "–" }
+  match self {
+    :one(spot) => origin.door(spot).label()
+    :between(range) => {
+      (first, last) = range.ends(origin)
+      "{range.side().name} {first.label()}{to}{last.label()}"
+    }
+    :onward(parity, some(spot)) => "{parity.name} {origin.door(spot).label()}{to}end"
+    :onward(parity, none) => parity.name
+  }
+}
+
+fn Parity.has(self, door: Door) -> Bool { self == :all or (self == :odd) == (door.number % 2 == 1) }
+
+fn Stretch.has(self, door: Door, origin: Origin) -> Bool {
+  match self {
+    :one(spot) => door == origin.door(spot)
+    :between(range) => {
+      (first, last) = range.ends(origin)
+      range.side().has(door) and first.place() <= door.place() <= last.place()
+    }
+    :onward(parity, some(spot)) => parity.has(door) and origin.door(spot).place() <= door.place()
+    :onward(parity, none) => parity.has(door)
+  }
+}
+
+// Among the known addresses, a range has no letters but those of its two ends.
+fn Stretch.lists(self, door: Door, origin: Origin) -> Bool {
+  if self is :between(range) and door.letter != "" {
+    (first, last) = range.ends(origin)
+    if door != first and door != last { return false }
+  }
+
+  @has(door, origin)
+}
+
+fn written(road: Road, stretches: [Stretch], holes: [Stretch], origin: Origin, hand: Hand) -> Text {
+  claimed = stretches.map(it => it.label(origin, hand))
+  excepted = holes.map(it => it.label(origin, hand))
+  if hand == :hasty {
+    clauses = ([claimed.join(" and ")] + excepted).join(" except\u{a0}")
+    return "\t{road.name} ,{clauses} # see [plan], 4".upper_ascii()
+  }
+
+  line = "{road.name}, {claimed.join(", ")}"
+  if holes.is_empty() { line } else { "{line}, except {excepted.join(", ")}" }
+}
+
+pub type Stretches = List<Stretch> where it.size <= 3
+
+pub data Line {
+  district: District,
+  road: Road,
+  stretch: Stretch,
+  more: Stretches,
+  holes: Stretches,
+  hand: Hand,
+}
+
+fn Line.has(self, door: Door, origin: Origin) -> Bool {
+  if @holes.any(hole => hole.has(door, origin)) { return false }
+  @stretch.has(door, origin) or @more.any(more => more.has(door, origin))
+}
+
+// A line of the known addresses.
+pub type Listing =
+  | house(Road, Spot)
+  | houses(road: Road, range: Range, extra: Spot?, holes: Stretches, hand: Hand)
+
+fn listed_stretches(range: Range, extra: Spot?) -> List<Stretch> {
+  if extra is some(spot) { [:between(range), :one(spot)] } else { [:between(range)] }
+}
+
+fn Listing.label(self, origin: Origin) -> Text {
+  match self {
+    :house(road, spot) => "{origin.door(spot).label()} {road.name}"
+    :houses(road, range, extra, holes, hand) =>
+      written(road, listed_stretches(range, extra), holes, origin, hand)
+  }
+}
+
+pub fn Listing.has(self, road: Road, door: Door, origin: Origin) -> Bool {
+  match self {
+    :house(its_road, spot) => its_road == road and origin.door(spot) == door
+    :houses(its_road, range, extra, holes, _) => its_road == road
+      and listed_stretches(range, extra).any(it => it.lists(door, origin))
+      and not holes.any(hole => hole.has(door, origin))
+  }
+}
 
 // Hundreds of lines over so few numbers take long to tidy, and would find nothing new.
 pub type Lines = List<Line> where it.size <= 20
-pub data World { lines: Lines, doors: List<(Road, Door)> }
+pub data World { origin: Origin, lines: Lines, listings: List<Listing> }
 
-fn spelled(number: Int, has_letter: Bool) -> Text { "{number}{if has_letter { "A" } else { "" }}" }
+pub fn World.ranges(self) -> Text {
+  var lines = List<Text>()
+  for i, line in @lines {
+    if i == 0 or @lines[i - 1].district != line.district { lines.push("[{line.district.name}]") }
+    lines.push(written(line.road, [line.stretch] + line.more, line.holes, @origin, line.hand))
+  }
 
-pub fn Door.label(self) -> Text { spelled(@number, @has_letter) }
-
-fn Stretch.label(self) -> Text {
-  if @length == 0 { return @first.label() }
-  "{@parity.name} {@first.label()} to {spelled(@first.number + @length, @ends_in_letter)}"
+  lines.join("\n")
 }
 
-fn place(number: Int, has_letter: Bool) -> Int {
-  2 * number + if has_letter { 1 } else { 0 }
+pub fn World.addresses(self) -> Text { @listings.map(it => it.label(@origin)).join("\n") }
+
+// In street order: each door that a line could name, those around and between them, and the
+// extremes.
+pub fn World.doors(self) -> List<Door> {
+  var numbers: List<Int> = [0, 1, 99_998, 99_999]
+  for number in max(0, @origin.number - 2)..=min(99_999, @origin.number + 18) {
+    numbers.push_unique(number)
+  }
+
+  numbers.sorted()
+    .flat_map(number => ["", "A", "B", "C", "Z"].map(letter => Door { number, letter }))
 }
 
-fn Stretch.has(self, door: Door) -> Bool {
-  if @length == 0 { return door == @first }
-  if @parity == :odd and door.number % 2 == 0 { return false }
-  if @parity == :even and door.number % 2 == 1 { return false }
-  place(@first.number, @first.has_letter)
-    <= place(door.number, door.has_letter)
-    <= place(@first.number + @length, @ends_in_letter)
+pub fn World.knows(self, road: Road, door: Door) -> Bool {
+  @listings.any(listing => listing.has(road, door, @origin))
 }
 
-fn Line.label(self) -> Text {
-  var text = "[{@district.name}]\n{@road.name}, {@stretch.label()}"
-  if @more is some(more) { text.add(", {more.label()}") }
-  if @hole is some(hole) { text.add(", except {hole.label()}") }
-  text
-}
-
-fn Line.has(self, door: Door) -> Bool {
-  if @hole is some(hole) and hole.has(door) { return false }
-  @stretch.has(door) or (@more is some(more) and more.has(door))
-}
-
-pub fn World.ranges(self) -> Text { @lines.map(line => line.label()).join("\n") }
-
-pub fn World.addresses(self) -> Text {
-  @doors.map(((road, door)) => "{door.label()} {road.name}").join("\n")
+pub fn World.known_on(self, road: Road) -> List<Door> {
+  @doors().filter(door => @knows(road, door))
 }
 
 // The names of the districts that claim a door, sorted.
 pub fn World.claimants(self, road: Road, door: Door) -> List<Text> {
   District.all
     .filter(
-      district => @lines.any(it => it.district == district and it.road == road and it.has(door))
+      district => @lines.any(
+        it => it.district == district and it.road == road and it.has(door, @origin)
+      )
     )
     .map(district => "{district.name}")
     .sorted()

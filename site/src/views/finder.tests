@@ -1,6 +1,6 @@
 import test_tabs { BrowserTab, css, open_tab, role }
 import ../helpers { open_town }
-import ../rules/worlds { District, Door, Road, World }
+import ../rules/worlds { District, Door, Road, Spot, World }
 
 with test_tabs
 
@@ -137,18 +137,19 @@ fn spelled(road: Road, door: Door, spelling: Spelling) -> Text {
 test "any address is answered in the open, unless it begins a known one that's offered" (
   world: World,
   road: Road,
-  door: Door,
+  spot: Spot,
   is_known: Bool,
   spelling: Spelling,
   is_phone: Bool,
 ) {
   set_time_limit(120s)
-  others = world.doors.filter(it => it != (road, door))
-  town = World { ..world, doors: if is_known { others + [(road, door)] } else { others } }
+  door = world.origin.door(spot)
+  others = world.listings.filter(it => not it.has(road, door, world.origin))
+  town = World { ..world, listings: if is_known { others + [:house(road, spot)] } else { others } }
   tab = open_town(town.addresses(), town.ranges())
   if is_phone { tab.resize(390, 800) }
   tab.type("Look up an address", spelled(road, door, spelling))
-  if not is_known and others.any(it => it.0 == road and it.1.label().starts_with(door.label())) {
+  if not is_known and town.known_on(road).any(it => it.label().starts_with(door.label())) {
     expect tab.count(role(:option)) > 0
     return
   }
