@@ -9,9 +9,19 @@ pub fn side_of(house: House) -> Side {
 
 pub data Span { side: Side, from: House, to: House } where from <= to
 
-pub fn Span.single(house: House) -> Span { Span { side: :both, from: house, to: house } }
+pub fn Span.single(house: House) -> Span {
+  claim every other: House { result.has(other) == (other == house) }
 
-pub fn Span.whole(side: Side) -> Span { Span { side, from: first_house, to: last_house } }
+  Span { side: :both, from: house, to: house }
+}
+
+pub fn Span.whole(side: Side) -> Span {
+  claim every house: House {
+    result.has(house) == (side == :both or side == side_of(house))
+  }
+
+  Span { side, from: first_house, to: last_house }
+}
 
 pub fn Span.is_single(self) -> Bool { @from == @to }
 
@@ -50,6 +60,20 @@ fn label_all(spans: [Span]) -> Text {
 pub data Numbers { spans: List<Span>, exceptions: List<Span> = [] }
 
 pub fn Numbers.has(self, house: House) -> Bool {
+  // A line has a house only if a range does and no exception does, in whatever order they come.
+  claim if result {
+    any span in @spans { span.has(house) }
+  }
+
+  claim every exception in @exceptions { not (result and exception.has(house)) }
+
+  // Nothing but an exception takes a house out of a range.
+  claim every span in @spans {
+    if span.has(house) and not result {
+      any exception in @exceptions { exception.has(house) }
+    }
+  }
+
   @spans.any(span => span.has(house)) and not @excepts(house)
 }
 
