@@ -3,15 +3,22 @@ import ./house { House }
 import ./reasons { reasons_for }
 import ./register { Street }
 import ./span { Span, side_of }
-import ./verdict { Rule, Verdict, is_right, judge }
+import ./verdict { Rule, Verdict, is_alone, is_disputed, is_right, is_unclaimed, judge }
 
 pub data Plot { house: House, verdict: Verdict }
 
 // `rules` are the ones that name this street.
-pub data Survey { street: Street, rules: List<Rule>, plots: List<Plot> }
+pub type Survey {
+  pub readonly street: Street,
+  pub readonly rules: List<Rule>,
+  pub readonly plots: List<Plot>,
+}
+  claim @plots.map(plot => plot.house) == @street.houses
+  claim every plot in @plots { is_right(plot.verdict, @rules, @street.address(plot.house)) }
 
 pub fn survey(street: Street, all_rules: [Rule]) -> Survey {
   claim result.street == street
+  claim result.rules == all_rules.filter(rule => rule.street == street.key)
   claim result.plots.map(plot => plot.house) == street.houses
   claim every plot in result.plots {
     is_right(plot.verdict, all_rules, street.address(plot.house))
@@ -68,20 +75,74 @@ fn Survey.lines_involved(self, run: Run) -> List<Int> {
 // How many known addresses have each verdict. A disputed address counts for no district.
 pub data Tally { assigned: Map<Text, Int> = Map(), gaps: Int = 0, overlaps: Int = 0 }
 
+spec fn Survey.count_alone(self, district: Text) -> Int {
+  @plots.count(plot => is_alone(@rules, district, @street.address(plot.house)))
+}
+
+spec fn Survey.count_disputed(self) -> Int {
+  @plots.count(plot => is_disputed(@rules, @street.address(plot.house)))
+}
+
+spec fn Survey.count_unclaimed(self) -> Int {
+  @plots.count(plot => is_unclaimed(@rules, @street.address(plot.house)))
+}
+
 pub fn Tally.of(surveys: [Survey]) -> Tally {
-  var tally = Tally {}
-  for each_street in surveys {
-    for plot in each_street.plots {
-      match plot.verdict {
-        :assigned(district) => tally.assigned.get_or_insert(district, 0) += 1
-        :gap => tally.gaps += 1
-        :overlap(_) => tally.overlaps += 1
-      }
-    }
+  // A district's count is of the addresses that it alone claims, so it never includes an overlap.
+  claim every district: Text {
+    result.count_of(district) == surveys.sum(it => it.count_alone(district))
   }
 
+  claim result.overlaps == surveys.sum(it => it.count_disputed())
+  claim result.gaps == surveys.sum(it => it.count_unclaimed())
+
+  // Every known address is counted once.
+  claim result.assigned.values().sum() + result.gaps + result.overlaps
+    == surveys.sum(it => it.plots.size)
+
+  var tally = Tally {}
+  for each_street in surveys { tally.add(each_street) }
   tally
 }
+
+fn Tally.add(edit self, surveyed: Survey) {
+  claim every district: Text {
+    @count_of(district) == (old self).count_of(district) + surveyed.count_alone(district)
+  }
+
+  claim @overlaps == old @overlaps + surveyed.count_disputed()
+  claim @gaps == old @gaps + surveyed.count_unclaimed()
+  claim @assigned.values().sum() + @gaps + @overlaps
+    == old (@assigned.values().sum() + @gaps + @overlaps) + surveyed.plots.size
+
+  for at, plot in surveyed.plots {
+    invariant every district: Text {
+      @count_of(district)
+        == (old self).count_of(district) + surveyed.plots[..at].count(
+          it => is_alone(surveyed.rules, district, surveyed.street.address(it.house))
+        )
+    }
+
+    invariant @overlaps
+      == old @overlaps + surveyed.plots[..at].count(
+        it => is_disputed(surveyed.rules, surveyed.street.address(it.house))
+      )
+    invariant @gaps
+      == old @gaps + surveyed.plots[..at].count(
+        it => is_unclaimed(surveyed.rules, surveyed.street.address(it.house))
+      )
+    invariant @assigned.values().sum() + @gaps + @overlaps
+      == old (@assigned.values().sum() + @gaps + @overlaps) + at
+
+    match plot.verdict {
+      :assigned(district) => @assigned.get_or_insert(district, 0) += 1
+      :gap => @gaps += 1
+      :overlap(_) => @overlaps += 1
+    }
+  }
+}
+
+pub fn Tally.count_of(self, district: Str) -> Int { @assigned.get(district) else 0 }
 
 pub fn Tally.settled(self) -> Int { @assigned.values().sum() }
 

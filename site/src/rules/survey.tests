@@ -1,5 +1,6 @@
 import ./register { Register }
 import ./sheet { Sheet }
+import ./worlds { District, Road, World }
 
 fn surveyed(addresses: Str) -> Survey {
   survey(Register.read(addresses).streets[0], Sheet.read(ranges).rules)
@@ -38,4 +39,23 @@ test "a street with no lines is one gap on each side" {
   problems = surveyed("Lane, 1 to 6").problems()
   expect problems.map(problem => problem.run.span().label()) == ["odd 1 to 5", "even 2 to 6"]
   expect problems.all(problem => problem.lines.is_empty())
+}
+
+fn surveys_of(world: World) -> List<Survey> {
+  rules = Sheet.read(world.ranges()).rules
+  Register.read(world.addresses()).streets.map(street => survey(street, rules))
+}
+
+test "the counts are a plain model's" (world: World) {
+  tally = Tally.of(surveys_of(world))
+  claimants =
+    Road.all.flat_map(road => world.known_on(road).map(door => world.claimants(road, door)))
+  for district in District.all {
+    expect tally.count_of(district.name) == claimants.count(names => names == [district.name])
+  }
+
+  expect tally.gaps == claimants.count(names => names.size == 0)
+  expect tally.settled() == claimants.count(names => names.size == 1)
+  expect tally.overlaps == claimants.count(names => names.size > 1)
+  expect tally.total() == claimants.size
 }

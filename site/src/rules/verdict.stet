@@ -42,6 +42,25 @@ pub fn Verdict.label(self) -> Text {
   }
 }
 
+pub spec fn is_unclaimed(rules: [Rule], address: Address) -> Bool {
+  every rule in rules { not rule.covers(address) }
+}
+
+// The district claims the address, and no other does.
+pub spec fn is_alone(rules: [Rule], district: Text, address: Address) -> Bool {
+  not is_unclaimed(rules, address) and every rule in rules {
+    if rule.covers(address) { rule.district == district }
+  }
+}
+
+pub spec fn is_disputed(rules: [Rule], address: Address) -> Bool {
+  any a in rules {
+    any b in rules {
+      a.covers(address) and b.covers(address) and a.district != b.district
+    }
+  }
+}
+
 // What it means for a verdict to be the right one.
 pub spec fn is_right(verdict: Verdict, rules: [Rule], address: Address) -> Bool {
   match verdict {

@@ -15,7 +15,9 @@ pub view Summary() {
     <Shares/>
     <ul class="legend districts">
       for district in workspace.districts {
-        <li><DistrictName district={district}/><span>{count_of(district).with_commas()}</span></li>
+        <li>
+          <DistrictName district={district}/><span>{@tally.count_of(district).with_commas()}</span>
+        </li>
       }
     </ul>
     <ul class="legend">
@@ -41,8 +43,6 @@ pub view Summary() {
   </section>
 }
 
-fn count_of(district: Str) -> Int { @tally.assigned.get(district) else 0 }
-
 fn headline() -> Text {
   if @tally.total() == 0 { return "No addresses are known yet." }
   if @tally.settled() == @tally.total() { return "Every known address has exactly one district." }
@@ -52,8 +52,8 @@ fn headline() -> Text {
 view Shares() {
   <div class="shares" aria-hidden="true">
     for district in workspace.districts {
-      if count_of(district) > 0 {
-        <div style.flex-grow={count_of(district)} style.--hue={hue_of(district)}></div>
+      if @tally.count_of(district) > 0 {
+        <div style.flex-grow={@tally.count_of(district)} style.--hue={hue_of(district)}></div>
       }
     }
 
