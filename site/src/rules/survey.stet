@@ -41,17 +41,61 @@ pub fn Run.span(self) -> Span {
 pub data Problem { run: Run, lines: List<Int> }
 
 pub fn Survey.problems(self) -> List<Problem> {
-  runs = runs_in(@plots.filter(plot => plot.house.is_odd()))
-    + runs_in(@plots.filter(plot => not plot.house.is_odd()))
-  runs
-    .filter(run => run.verdict is not :assigned(_))
-    .sorted_by(run => run.houses[0])
-    .map(run => Problem { run, lines: @lines_involved(run) })
+  // A problem never assigns a house, and what it says of each of its houses is right.
+  claim every problem in result {
+    problem.run.verdict is not :assigned(_) and every house in problem.run.houses {
+      @street.houses.has(house) and is_right(problem.run.verdict, @rules, @street.address(house))
+    }
+  }
+
+  // No overlap or gap goes unlisted.
+  claim every house in @street.houses {
+    if is_disputed(@rules, @street.address(house)) or is_unclaimed(@rules, @street.address(house)) {
+      any problem in result { problem.run.houses.has(house) }
+    }
+  }
+
+  unsettled_runs(@plots).map(run => Problem { run, lines: @lines_involved(run) })
+}
+
+fn unsettled_runs(plots: [Plot]) -> List<Run> {
+  claim every run in result { run.verdict is not :assigned(_) and run.is_among(plots) }
+  claim every plot in plots { plot.verdict is :assigned(_) or plot.is_among(result) }
+
+  runs = runs_in(plots.filter(plot => plot.house.is_odd()))
+    + runs_in(plots.filter(plot => not plot.house.is_odd()))
+  prove every run in runs { run.is_among(plots) }
+  prove every plot in plots { plot.is_among(runs) }
+  runs.filter(run => run.verdict is not :assigned(_)).sorted_by(run => run.houses[0])
+}
+
+spec fn Run.is_among(self, plots: [Plot]) -> Bool {
+  every house in @houses {
+    any plot in plots { plot.house == house and plot.verdict == @verdict }
+  }
+}
+
+spec fn Plot.is_among(self, runs: [Run]) -> Bool {
+  any run in runs { run.verdict == @verdict and run.houses.has(@house) }
 }
 
 fn runs_in(side: [Plot]) -> List<Run> {
+  claim every run in result { run.is_among(side) }
+  claim every plot in side { plot.is_among(result) }
+
   var runs = List<Run>(), houses = List<House>()
   for i, plot in side {
+    invariant houses.size <= i and (i < side.size or houses.is_empty())
+    invariant every k in 0..houses.size {
+      side[i - houses.size + k].house == houses[k]
+        and side[i - houses.size + k].verdict == side[i].verdict
+    }
+
+    invariant every run in runs { run.is_among(side) }
+    invariant every k in 0..i {
+      side[k].is_among(runs) or (houses.has(side[k].house) and side[k].verdict == side[i].verdict)
+    }
+
     houses.push(plot.house)
     if side.get(i + 1)?.verdict != plot.verdict {
       runs.push(Run { houses: houses.take(), verdict: plot.verdict })

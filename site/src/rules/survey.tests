@@ -59,3 +59,20 @@ test "the counts are a plain model's" (world: World) {
   expect tally.overlaps == claimants.count(names => names.size > 1)
   expect tally.total() == claimants.size
 }
+
+test "each gap and overlap of a plain model is in one problem, whose span has no other house" (
+  world: World,
+) {
+  for found in surveys_of(world) {
+    road = Road.from_name(found.street.key) else panic("a street is one of the roads")
+    problems = found.problems()
+    for door in world.known_on(road) {
+      house = House.read(door.label()) else panic("a door has a house number")
+      claimants = world.claimants(road, door)
+      listed = problems.filter(problem => problem.run.houses.has(house))
+      expect listed.size == if claimants.size == 1 { 0 } else { 1 }
+      expect listed.all(problem => problem.run.verdict.districts().sorted() == claimants)
+      expect listed == problems.filter(problem => problem.run.span().has(house))
+    }
+  }
+}
