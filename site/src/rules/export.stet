@@ -1,23 +1,106 @@
 // Writes every known address and its district as CSV, for a spreadsheet.
 import csv
-import ./register { Register }
+import ./house { House }
+import ./register { Register, Street }
 import ./rewriting { read_in_full }
-import ./survey { survey }
+import ./sheet { Sheet }
+import ./survey { Plot, survey }
+import ./verdict { Rule, is_alone, is_disputed, is_right, is_unclaimed }
 
-// A gap or an overlap has no district, and the last column says why.
+const header: List<Text> = ["Street", "Number", "District", "Problem"]
+
+// Excel needs this mark to read the file as UTF-8.
+const byte_order_mark = "\u{feff}"
+
 pub fn assignments_csv(ranges: Str, register: Register) -> Text {
-  sheet = read_in_full(ranges, register)
-  var writer = csv.Writer.for_people(',', [:words, :general, :words, :words])
-  writer.write_row(["Street", "Number", "District", "Problem"])
-  for street in register.streets {
-    for plot in survey(street, sheet.rules).plots {
-      writer.write_row(match plot.verdict {
-        :assigned(district) => [street.name, plot.house.label(), district, ""]
-        else => [street.name, plot.house.label(), "", plot.verdict.label()]
-      })
+  claim succeeds == (Sheet.read(ranges).faults.is_empty() and register.faults.is_empty())
+  claim if succeeds {
+    any rows: List<List<Text>> {
+      is_file_of(result, rows)
+        and are_right(rows, Sheet.read(ranges).rules, known_houses(register.streets))
     }
   }
 
-  // Excel needs this mark to read the file as UTF-8.
-  "\u{feff}{writer.take_text()}"
+  file_of(rows_for(register.streets, read_in_full(ranges, register).rules))
+}
+
+// The file is the header and then these rows, which a reader of CSV gets back cell for cell.
+spec fn is_file_of(file: [u8], rows: [List<Text>]) -> Bool {
+  file.starts_with(byte_order_mark)
+    and csv.is_written_table(file[byte_order_mark.size..], [header] + rows, ',', true)
+}
+
+spec fn known_houses(streets: [Street]) -> List<(Street, House)> {
+  streets.flat_map(street => street.houses.map(house => (street, house)))
+}
+
+// There's one row for each house, in order.
+spec fn are_right(rows: [List<Text>], rules: [Rule], houses: [(Street, House)]) -> Bool {
+  rows.size == houses.size
+    and every i in 0..rows.size { is_right_row(rows[i], rules, houses[i].0, houses[i].1) }
+}
+
+// A gap or an overlap has no district, and the last column says why.
+spec fn is_right_row(row: [Text], rules: [Rule], street: Street, house: House) -> Bool {
+  opaque
+  address = street.address(house)
+  row.size == 4
+    and row[0] == street.name
+    and row[1] == house.label()
+    and if is_disputed(rules, address) or is_unclaimed(rules, address) {
+      row[2] == "" and row[3] != ""
+    } else {
+      is_alone(rules, row[2], address) and row[3] == ""
+    }
+}
+
+fn rows_for(streets: [Street], rules: [Rule]) -> List<List<Text>> {
+  claim are_right(result, rules, known_houses(streets))
+
+  var rows = List<List<Text>>()
+  for at, street in streets {
+    invariant are_right(rows, rules, known_houses(streets[..at]))
+
+    rows.append(rows_on(street, rules))
+  }
+
+  rows
+}
+
+fn rows_on(street: Street, rules: [Rule]) -> List<List<Text>> {
+  claim result.size == street.houses.size
+  claim every i, row in result { is_right_row(row, rules, street, street.houses[i]) }
+
+  survey(street, rules).plots.map(plot => row_for(street, plot))
+}
+
+fn row_for(street: Street, plot: Plot) -> List<Text> {
+  claim every rules: List<Rule> {
+    if is_right(plot.verdict, rules, street.address(plot.house)) {
+      is_right_row(result, rules, street, plot.house)
+    }
+  }
+
+  match plot.verdict {
+    :assigned(district) => [street.name, plot.house.label(), district, ""]
+    else => [street.name, plot.house.label(), "", plot.verdict.label()]
+  }
+}
+
+fn file_of(rows: [List<Text>]) -> Text {
+  proved require every row in rows { row.size > 0 }
+  claim is_file_of(result, rows)
+
+  var writer = csv.Writer.for_people(',', [:words, :general, :words, :words])
+  lines = [header] + rows
+  for at, line in lines {
+    invariant writer.escapes_formulas() and writer.separator_byte() == ','
+    invariant csv.is_written_table(writer.pending_text(), lines[..at], ',', true)
+
+    spec before = writer.pending_text()
+    writer.write_row(line)
+    proof csv.written_table_grows(writer.pending_text(), before, lines, at, writer)
+  }
+
+  "{byte_order_mark}{writer.take_text()}"
 }
