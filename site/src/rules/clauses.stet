@@ -1,6 +1,9 @@
 // Reads a line such as "Mill Road, odd 1 to 47A, except 13".
-import scan
 import unicode
+import ./grammar {
+  Clauses, clause_size, clauses_of, has_meaning, house_of, is_separator, means, past, side_named,
+  span_of, word_size, words_in,
+}
 import ./house { House, last_house, max_number }
 import ./span { Numbers, Side, Span }
 
@@ -20,6 +23,16 @@ pub fn whole_line_mistake(line: Str, message: Str) -> Mistake {
 
 // `line` has had its comment removed.
 pub fn read_street_line(line: Str) -> StreetLine {
+  claim succeeds
+    == (line.cut(',').1 is some(clauses)
+      and has_meaning(clauses)
+      and unicode.trim(line.cut(',').0) != "")
+  claim if succeeds {
+    result.street_name == unicode.trim(line.cut(',').0)
+      and line.cut(',').1 is some(clauses)
+      and means(clauses, result.numbers)
+  }
+
   (street, rest) = line.cut(',')
   street_name = unicode.trim(street)
   if rest is none or street_name.is_empty() {
@@ -36,28 +49,76 @@ fn is_punctuation(c: Char) -> Bool { c is ',' | '-' | '–' | '—' }
 
 // Each comma or dash is a word of its own. Words are in lower case, and a dash is spelled "to".
 fn split_words(line: Str, from: Size) -> List<Word> {
-  var words = List<Word>(), input = scan.new(line[from..])
+  require from <= line.size
+  claim texts_of(result) == words_in(line.bytes[from..])
+
+  var words = List<Word>(), rest = line[from..]
   loop {
-    _ = input.eat_chars_while(c => c.is_space())
-    next = input.peek() else return words
-    start = from + input.offset()
+    invariant texts_of(words) + words_in(rest) == words_in(line.bytes[from..])
+
+    ahead = rest
+    next = rest.next_char() else return words
+    if next.is_space() { continue }
     text: Text = if is_punctuation(next) {
-      _ = input.eat("{next}")
       if next == ',' { "," } else { "to" }
     } else {
-      input.eat_chars_while(c => not c.is_space() and not is_punctuation(c)).lower_ascii()
+      size = size_of_word(ahead)
+      rest = ahead[size..]
+      ahead[..size].lower_ascii()
     }
 
-    words.push(Word { text, start, end: from + input.offset() })
+    words.push(Word { text, start: line.size - ahead.size, end: line.size - rest.size })
   }
 }
 
+fn size_of_word(text: Str) -> Size {
+  claim result == word_size(text)
+
+  var rest = text
+  loop {
+    invariant word_size(text) == text.size - rest.size + word_size(rest)
+
+    size = text.size - rest.size
+    next = rest.next_char() else return size
+    if next.is_space() or is_punctuation(next) { return size }
+  }
+}
+
+spec fn texts_of(words: [Word]) -> List<List<u8>> { words.map(word => word.text.bytes) }
+
 type Reader { words: List<Word>, line_size: Size, at: Size = 0 }
+  claim @at <= @words.size
+
+spec fn Reader.rest(self) -> List<List<u8>> { texts_of(@words)[@at..] }
+
+// What's left of a line once its ranges have been read.
+spec fn exceptions_in(words: [List<u8>]) -> List<Span>? {
+  if words.size == 0 { return [] }
+  if words[0] != "except" { return none }
+  clauses = try clauses_of(words[1..], false)
+  clauses.spans + clauses.exceptions
+}
 
 fn Reader.numbers(edit self) -> Numbers {
+  spec whole = clauses_of((old self).rest(), false)
+  claim if succeeds {
+    whole == Clauses { spans: result.spans, exceptions: result.exceptions }
+  } else {
+    whole is none
+  }
+
   spans = @spans()
   var exceptions = List<Span>()
-  while @eat("except") { exceptions.append(@spans()) }
+  while @eat("except") {
+    invariant if exceptions_in(@rest()) is some(later) {
+      whole == Clauses { spans, exceptions: exceptions + later }
+    } else {
+      whole is none
+    }
+
+    exceptions.append(@spans())
+  }
+
   if @at < @words.size {
     fail @mistake_ahead("A comma or “to” is missing before this.")
   }
@@ -67,8 +128,21 @@ fn Reader.numbers(edit self) -> Numbers {
 
 // Reads up to the end of the line or the next "except".
 fn Reader.spans(edit self) -> List<Span> {
+  spec whole = clauses_of((old self).rest(), false)
+  claim if succeeds and exceptions_in(@rest()) is some(exceptions) {
+    whole == Clauses { spans: result, exceptions }
+  } else {
+    whole is none
+  }
+
   var spans = List<Span>()
   loop {
+    invariant if clauses_of(@rest(), spans.any(span => span.side != :both)) is some(later) {
+      whole == Clauses { spans: spans + later.spans, exceptions: later.exceptions }
+    } else {
+      whole is none
+    }
+
     spans.push(@span(follows_a_side: spans.any(span => span.side != :both)))
     has_comma = @eat(",")
     has_and = @eat("and")
@@ -77,6 +151,14 @@ fn Reader.spans(edit self) -> List<Span> {
 }
 
 fn Reader.span(edit self, follows_a_side: Bool) -> Span {
+  spec words = (old self).rest()
+  spec meant = span_of(words[..clause_size(words)], follows_a_side)
+  claim if succeeds and @is_between_spans() {
+    meant == result and @rest() == words[clause_size(words)..]
+  } else {
+    meant is none
+  }
+
   first = @at
   side = @side()
   if side is some(whole) and @is_between_spans() { return Span.whole(whole) }
@@ -100,6 +182,10 @@ fn Reader.span(edit self, follows_a_side: Bool) -> Span {
 }
 
 fn Reader.side(edit self) -> Side? {
+  spec words = (old self).rest()
+  claim result == if words.size > 0 { side_named(words[0]) } else { none }
+  claim @rest() == if result is none { words } else { words[1..] }
+
   if @eat("odd") { return :odd }
   if @eat("even") { return :even }
   if @eat("all") { return :both }
@@ -107,6 +193,10 @@ fn Reader.side(edit self) -> Side? {
 }
 
 fn Reader.house(edit self) -> House {
+  spec words = (old self).rest()
+  claim succeeds == (words.size > 0 and house_of(words[0]) is not none)
+  claim if succeeds { house_of(words[0]) == result and @rest() == words[1..] }
+
   word = @words.get(@at) else fail @mistake_ahead("A house number is missing at the end.")
   house = House.read(word.text) else fail @mistake_ahead(
     "Expected a house number such as 7 or 47A, up to {max_number.with_commas()} with one letter."
@@ -117,12 +207,17 @@ fn Reader.house(edit self) -> House {
 }
 
 fn Reader.is_between_spans(self) -> Bool {
+  claim result == (@rest().size == 0 or is_separator(@rest()[0]))
+
   @at == @words.size or @is_next(",") or @is_next("and") or @is_next("except")
 }
 
 fn Reader.is_next(self, text: Str) -> Bool { @words.get(@at) is some(word) and word.text == text }
 
 fn Reader.eat(edit self, text: Str) -> Bool {
+  spec words = (old self).rest()
+  claim result == (words.size > 0 and words[0] == text) and @rest() == past(words, text)
+
   if not @is_next(text) { return false }
   @at += 1
   true

@@ -1,4 +1,5 @@
 // House numbers, such as 9 and 10A, and their order.
+import ./grammar { house_of }
 
 pub const max_number = 99_999
 pub const last_suffix = 26
@@ -23,6 +24,8 @@ pub fn House.is_odd(self) -> Bool { @number % 2 == 1 }
 
 // Reads digits with at most one letter after them, in either case.
 pub fn House.read(text: Str) -> House? {
+  claim result == house_of(text)
+
   last = try text.upper_ascii().bytes.last()
   if last is not 'A'..='Z' { return House { number: try read_number(text) } }
   House { number: try read_number(text[..text.size - 1]), suffix: Int(last - 'A') + 1 }
