@@ -41,6 +41,7 @@ pub fn House.label(self) -> Text {
 pub fn in_order(houses: [House]) -> List<House> {
   claim every i in 1..result.size { result[i - 1] < result[i] }
   claim every house: House { result.has(house) == houses.has(house) }
+  claim result.size <= houses.size
 
   var ordered = houses.sorted()
   ordered.dedup()

@@ -1,9 +1,10 @@
 // Reads the list of known addresses, which are the houses that really exist.
 import unicode
 import ./clauses { Fault, StreetLine, read_street_line, whole_line_mistake, without_comment }
+import ./grammar { house_of }
 import ./house { House, in_order }
 import ./span { Numbers, Span }
-import ./verdict { Address, key_of }
+import ./verdict { Address, is_key_of, key_of }
 
 // Every known house is drawn, so a slip such as "1 to 90000" has to be refused.
 pub const max_houses_in_street = 2000
@@ -17,6 +18,10 @@ pub type Street {
   claim every i in 1..@houses.size { @houses[i - 1] < @houses[i] }
 
 pub fn Street.new(name: Str, houses: [House]) -> Street {
+  claim is_key_of(result.key, name) and result.name == name
+  claim every house: House { result.houses.has(house) == houses.has(house) }
+  claim result.houses.size <= houses.size
+
   Street { key: key_of(name), name, houses: in_order(houses) }
 }
 
@@ -41,24 +46,139 @@ pub fn Register.likeliest_name(self, key: Str) -> Text? {
 }
 
 pub fn Register.read(text: Str) -> Register {
-  var found = Found {}, faults = List<Fault>()
-  for index, whole_line in text.split('\n').list() {
-    line = without_comment(whole_line)
-    if unicode.trim(line).is_empty() { continue }
-    found.add_line(line) catch mistake { faults.push(Fault { line: index + 1, mistake }) }
+  // No address is made up or lost, and no line is passed over without a fault.
+  claim every address: Address {
+    result.knows(address) == is_listed(address, text.split('\n').list(), result.faults)
   }
 
-  streets = found.streets.map((_, street) => Street(street.name, street.houses.keys()))
-  Register { streets: streets.filter(street => not street.houses.is_empty()), faults }
+  claim are_accounted_for(text.split('\n').list(), result.faults)
+
+  // No street appears twice, so no address is drawn, counted or exported twice.
+  claim are_distinct(result.streets)
+  claim every street in result.streets { 1 <= street.houses.size <= max_houses_in_street }
+
+  (found, faults) = read_lines(text.split('\n').list())
+  Register { streets: found.built_streets(), faults }
+}
+
+// One of the lines lists the address, and isn't at fault.
+spec fn is_listed(address: Address, lines: [Str], faults: [Fault]) -> Bool {
+  any i in 0..lines.size {
+    not is_at_fault(i + 1, faults) and lists(without_comment(lines[i]), address)
+  }
+}
+
+spec fn are_accounted_for(lines: [Str], faults: [Fault]) -> Bool {
+  every i in 0..lines.size {
+    is_at_fault(i + 1, faults) or is_readable(without_comment(lines[i]))
+  }
+}
+
+spec fn is_at_fault(line: Int, faults: [Fault]) -> Bool {
+  any fault in faults { fault.line == line }
+}
+
+spec fn is_readable(line: Str) -> Bool {
+  opaque
+  unicode.trim(line).is_empty() or read_listing(line) returns _
+}
+
+spec fn lists(line: Str, address: Address) -> Bool {
+  opaque
+  not unicode.trim(line).is_empty()
+    and read_listing(line) returns listing
+    and is_key_of(address.street, listing.street_name)
+    and stands_for(listing.numbers, address.house)
+}
+
+// A range stands for its plain numbers and its two ends, since few houses have a letter.
+spec fn stands_for(numbers: Numbers, house: House) -> Bool {
+  numbers.has(house) and any span in numbers.spans { is_plain_or_end(house, span) }
+}
+
+spec fn is_plain_or_end(house: House, span: Span) -> Bool {
+  span.has(house) and (house.suffix == 0 or house == span.from or house == span.to)
+}
+
+spec fn are_distinct(streets: [Street]) -> Bool {
+  every later in 0..streets.size {
+    every earlier in 0..later { streets[earlier].key != streets[later].key }
+  }
+}
+
+fn read_lines(lines: [Str]) -> (Found, List<Fault>) {
+  claim every address: Address { result.0.has(address) == is_listed(address, lines, result.1) }
+  claim are_accounted_for(lines, result.1)
+
+  var found = Found {}, faults = List<Fault>()
+  for index, whole_line in lines {
+    invariant every fault in faults { fault.line <= index }
+    invariant every address: Address {
+      found.has(address) == is_listed(address, lines[..index], faults)
+    }
+
+    invariant are_accounted_for(lines[..index], faults)
+
+    found.add_line(without_comment(whole_line)) catch mistake {
+      faults.push(Fault { line: index + 1, mistake })
+    }
+  }
+
+  (found, faults)
 }
 
 data FoundStreet { name: Text, houses: Set<House> = Set() }
-data Found { streets: Map<Text, FoundStreet> = Map(), house_count: Int = 0 }
+
+type Found { streets: Map<Text, FoundStreet> = Map(), house_count: Int = 0 }
+  claim every key, street in @streets { is_key_of(key, street.name) }
+  claim every _, street in @streets { street.houses.size <= max_houses_in_street }
+
+spec fn Found.has(self, address: Address) -> Bool {
+  @streets.get(address.street) is some(street) and street.houses.has(address.house)
+}
+
+fn Found.built_streets(self) -> List<Street> {
+  claim every address: Address {
+    @has(address) == any street in result {
+      street.key == address.street and street.houses.has(address.house)
+    }
+  }
+
+  claim are_distinct(result)
+  claim every street in result { 1 <= street.houses.size <= max_houses_in_street }
+
+  streets = @streets.values().map(street => Street(street.name, street.houses.keys()))
+  spec entries = @streets.entry_list()
+  prove streets.size == entries.size
+  prove every i, street in streets {
+    street.key == entries[i].key and street.houses.size <= max_houses_in_street
+  }
+
+  prove every i, street in streets {
+    every house: House {
+      street.houses.has(house) == entries[i].value.houses.has(house)
+    }
+  }
+
+  prove are_distinct(streets)
+  streets.filter(street => not street.houses.is_empty())
+}
 
 fn Found.add_line(edit self, line: Str) {
-  street_line = read_one_address(line) else read_street_line(line)
-  StreetLine { street_name, numbers } = street_line
-  edit street = @streets.get_or_insert(key_of(street_name), FoundStreet { name: street_name })
+  claim every address: Address {
+    @has(address) == ((old self).has(address) or (succeeds and lists(line, address)))
+  }
+
+  claim if succeeds { is_readable(line) }
+
+  if unicode.trim(line).is_empty() { return }
+  StreetLine { street_name, numbers } = read_listing(line)
+  key = key_of(street_name)
+  prove every address: Address {
+    lists(line, address) == (address.street == key and stands_for(numbers, address.house))
+  }
+
+  edit street = @streets.get_or_insert(key, FoundStreet { name: street_name })
   too_long = "A street can have up to {max_houses_in_street.with_commas()} known addresses."
   listed = houses_in(numbers) else fail whole_line_mistake(line, too_long)
   added = listed.filter(house => not street.houses.has(house))
@@ -70,26 +190,62 @@ fn Found.add_line(edit self, line: Str) {
     fail whole_line_mistake(line, "There can be up to {max_houses.with_commas()} known addresses.")
   }
 
-  for house in added { _ = street.houses.add(house) }
+  add_all(edit street.houses, added)
   @house_count += added.size
 }
 
+fn add_all(edit houses: Set<House>, added: [House]) {
+  claim every house: House {
+    houses.has(house) == ((old houses).has(house) or added.has(house))
+  }
+
+  claim houses.size <= old houses.size + added.size
+
+  for house in added { _ = houses.add(house) }
+}
+
+fn read_listing(line: Str) -> StreetLine { read_one_address(line) else read_street_line(line) }
+
 // Reads "12A Mill Road", which is how an exported list has them.
 fn read_one_address(line: Str) -> StreetLine? {
+  claim if result is some(listing) {
+    words = unicode.trim(line)
+    any at in 0..words.size {
+      words[at] is ' ' | '\t'
+        and house_of(words.bytes[..at]) is some(house)
+        and listing.numbers == Numbers { spans: [Span.single(house)] }
+        and listing.street_name == unicode.trim(words[at + 1..])
+    }
+  }
+
   if line.has(',') { return none }
   (number, street) = unicode.trim(line).cut_in(ascii_set(" \t"))
   spans = [Span.single(try House.read(number))]
   StreetLine { street_name: unicode.trim(try street), numbers: Numbers { spans } }
 }
 
-// A range stands for its plain numbers and its two ends, since few houses have a letter.
 // Returns none if a range is too long for any street.
 fn houses_in(numbers: Numbers) -> List<House>? {
+  claim if result is some(houses) {
+    every house: House { houses.has(house) == stands_for(numbers, house) }
+  }
+
   var houses = List<House>()
-  for span in numbers.spans {
+  for at, span in numbers.spans {
+    invariant every house: House {
+      houses.has(house) == any done in numbers.spans[..at] { is_plain_or_end(house, done) }
+    }
+
     if span.to.number - span.from.number > 2 * max_houses_in_street { return none }
     houses.extend([span.from, span.to].filter(house => span.has(house)))
-    for number in span.from.number..=span.to.number {
+    spec before = houses
+    for number in span.from.number..span.to.number + 1 {
+      invariant every house: House {
+        houses.has(house)
+          == (before.has(house)
+            or (span.has(house) and house.suffix == 0 and house.number < number))
+      }
+
       if span.has(House { number }) { houses.push(House { number }) }
     }
   }

@@ -7,6 +7,10 @@ import ./wording { in_words }
 // Two spellings of a name are the same name if they have the same key.
 pub fn key_of(name: Str) -> Text { unicode.name_key(unicode.words(name).join(" ")) }
 
+pub spec fn is_key_of(key: [u8], name: Str) -> Bool {
+  key_of(name) returns _ and key_of(name) == key
+}
+
 // `street` is the key of the street's name.
 pub data Address { street: Text, house: House }
 
