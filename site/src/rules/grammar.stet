@@ -97,7 +97,7 @@ pub spec fn side_named(word: [u8]) -> Side? {
 }
 
 // "7", "7 to 9" or "7 to end".
-spec fn ends_of(words: [List<u8>]) -> (House, House)? {
+pub spec fn ends_of(words: [List<u8>]) -> (House, House)? {
   if words.size == 0 { return none }
   from = try house_of(words[0])
   if words.size == 1 { return (from, from) }

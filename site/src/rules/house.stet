@@ -1,5 +1,6 @@
 // House numbers, such as 9 and 10A, and their order.
-import ./grammar { house_of }
+import ./grammar { house_of, words_in }
+import ./spelling { is_label, is_letter_or_digit, is_one_word }
 
 pub const max_number = 99_999
 pub const last_suffix = 26
@@ -34,7 +35,16 @@ pub fn House.read(text: Str) -> House? {
 fn read_number(digits: Str) -> Number? { Number.of(try digits.parse_digits(10)) }
 
 pub fn House.label(self) -> Text {
-  if @suffix == 0 { "{@number}" } else { "{@number}{Char(u8(@suffix - 1) + 'A')}" }
+  claim house_of(result) == self
+  claim is_label(result) and words_in(result).size == 1 and house_of(words_in(result)[0]) == self
+
+  label = if @suffix == 0 { "{@number}" } else { "{@number}{Char(u8(@suffix - 1) + 'A')}" }
+  proof is_one_word(label)
+  spec digits = signed_decimal(@number)
+  prove digits.parse_digits(10) == @number
+  prove label.bytes[..digits.size] == digits
+    and label.bytes.map(c => c.lower_ascii())[..digits.size] == digits
+  label
 }
 
 // Puts houses in street order, and keeps one of each.

@@ -1,5 +1,9 @@
 // A stretch of house numbers, on one side of a street or on both.
+import ./grammar { ends_of, means, words_in }
 import ./house { House, first_house, last_house }
+import ./spelling {
+  is_keyword, is_label, joins_by_space, line_of, numbers_read_back, spell_all, spells,
+}
 
 pub type Side = odd | even | both
 
@@ -42,18 +46,48 @@ pub fn Span.reaches_side_of(self, house: House) -> Bool {
   @is_on_side(house) and (@from.number != @to.number or @from.is_odd() == house.is_odd())
 }
 
+// A line can say it: it has a house, and a single house names no side.
+pub spec fn Span.is_writable(self) -> Bool {
+  (@from.number != @to.number or @has(@from)) and (@from != @to or @side == :both)
+}
+
 // With `says_all`, a range on both sides says so, to tell it from an odd or even one beside it.
 pub fn Span.label(self, says_all: Bool = false) -> Text {
+  claim if @is_writable() { spells(result, self, says_all) }
+
   if @is_single() and @has(@from) { return @from.label() }
   side = if @side == :both { "all" } else { @side.name }
+  proof is_keyword(side)
   if self == Span.whole(@side) { return side }
-  ends = "{@from.label()} to {if @to == last_house { "end" } else { @to.label() }}"
+  ends = @label_ends()
+  proof joins_by_space(side, ends)
+  prove ([side.bytes] + words_in(ends))[1..] == words_in(ends)
   if @side == :both and not says_all { ends } else { "{side} {ends}" }
 }
 
-fn label_all(spans: [Span]) -> Text {
-  says_all = spans.any(span => span.side != :both)
-  spans.map(span => span.label(says_all: says_all)).join(", ")
+fn Span.label_ends(self) -> Text {
+  claim is_label(result)
+    and words_in(result).size == 3
+    and ends_of(words_in(result)) == (@from, @to)
+
+  from = @from.label()
+  to: Text = if @to == last_house { "end" } else { @to.label() }
+  proof is_keyword("to")
+  proof is_keyword("end")
+  proof joins_by_space("to", to)
+  proof joins_by_space(from, "to" + " " + to)
+  "{from} to {to}"
+}
+
+fn names_a_side(spans: [Span]) -> Bool { spans.any(span => span.side != :both) }
+
+fn label_each(spans: [Span]) -> List<Text> {
+  claim if every span in spans { span.is_writable() } {
+    spell_all(result, spans, names_a_side(spans))
+  }
+
+  says_all = names_a_side(spans)
+  spans.map(span => span.label(says_all: says_all))
 }
 
 // What a line says after its street: some spans, less some exceptions.
@@ -81,7 +115,21 @@ pub fn Numbers.excepts(self, house: House) -> Bool { @exceptions.any(span => spa
 
 pub fn Numbers.parts(self) -> List<Span> { @spans + @exceptions }
 
+pub spec fn Numbers.is_writable(self) -> Bool {
+  (every span in @spans { span.is_writable() }) and every span in @exceptions { span.is_writable() }
+}
+
 pub fn Numbers.label(self) -> Text {
-  if @exceptions.is_empty() { return label_all(@spans) }
-  "{label_all(@spans)}, except {label_all(@exceptions)}"
+  // What's written reads back as the same ranges and exceptions.
+  claim if @is_writable() and @spans.size > 0 { is_label(result) and means(result, self) }
+
+  (spans, exceptions) = (label_each(@spans), label_each(@exceptions))
+  prove if @is_writable() and @spans.size > 0 {
+    is_label(line_of(spans, exceptions)) and means(line_of(spans, exceptions), self)
+  } by {
+    numbers_read_back(self, spans, names_a_side(@spans), exceptions, names_a_side(@exceptions))
+  }
+
+  if exceptions.is_empty() { return spans.join(", ") }
+  "{spans.join(", ")}, except {exceptions.join(", ")}"
 }
