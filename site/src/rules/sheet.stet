@@ -1,6 +1,10 @@
 // Reads a whole text of ranges, in which each district's lines follow its heading.
 import unicode
 import ./clauses { Fault, read_street_line, whole_line_mistake, without_comment }
+import ./reading {
+  Reading, entry_of, first_spelling_of, is_heading, key_for, kind_of, name_in_brackets, reading_of,
+  trimmed,
+}
 import ./verdict { Rule, key_of }
 
 pub data Heading { line: Int, district: Text }
@@ -9,19 +13,48 @@ pub data Heading { line: Int, district: Text }
 pub data Sheet { headings: List<Heading> = [], rules: List<Rule> = [], faults: List<Fault> = [] }
 
 pub fn Sheet.read(text: Str) -> Sheet {
+  claim result.follows(reading_of(text.parts('\n')))
+
   var sheet = Sheet {}, district: Text? = none
+  spec lines = text.parts('\n')
   for index, whole_line in text.split('\n').list() {
-    line = without_comment(whole_line)
-    if unicode.trim(line).is_empty() { continue }
-    sheet.add_line(index + 1, line, edit district) catch mistake {
-      sheet.faults.push(Fault { line: index + 1, mistake })
-    }
+    invariant sheet.reading(district) == reading_of(lines[..index])
+
+    prove lines[..index + 1][..index] == lines[..index]
+    sheet.read_line(index + 1, without_comment(whole_line), edit district)
   }
 
   sheet
 }
 
+// The sheet has just the reading's headings, rules and faults.
+pub spec fn Sheet.follows(self, reading: Reading) -> Bool { @reading(reading.district) == reading }
+
+spec fn Sheet.reading(self, district: List<u8>?) -> Reading {
+  Reading {
+    headings: @headings.map(heading => heading.district.bytes),
+    district,
+    entries: @rules.map(entry_of),
+    places: @rules.map(rule => rule.line),
+    faults: @faults.map(fault => Int(fault.line)),
+  }
+}
+
+fn Sheet.read_line(edit self, number: Size, line: Str, edit district: Text?) {
+  claim @reading(district) == (old self).reading(old district).after(kind_of(line), number)
+
+  if unicode.trim(line).is_empty() { return }
+  @add_line(number, line, edit district) catch mistake {
+    @faults.push(Fault { line: number, mistake })
+  }
+}
+
 fn Sheet.add_line(edit self, number: Size, line: Str, edit district: Text?) {
+  spec expected = (old self).reading(old district).after(kind_of(line), number)
+  proved require trimmed(line).size > 0
+  claim expected
+    == if succeeds { @reading(district) } else { @reading(district).with_fault(number) }
+
   if looks_like_heading(line) {
     // If this heading is broken, its lines mustn't fall to the district above it.
     district = none
@@ -43,10 +76,19 @@ fn Sheet.add_line(edit self, number: Size, line: Str, edit district: Text?) {
 }
 
 fn looks_like_heading(line: Str) -> Bool {
-  line.has('[') or line.has(']') or unicode.trim(line).ends_with(":")
+  claim result == is_heading(line)
+
+  ends_in_colon = line.find_last(':') is some(at) and unicode.trim(line[at + 1..]).is_empty()
+  line.has('[') or line.has(']') or ends_in_colon
 }
 
 fn read_heading(line: Str) -> Text {
+  claim if succeeds {
+    name_in_brackets(trimmed(line)) == result.bytes
+  } else {
+    name_in_brackets(trimmed(line)) is none
+  }
+
   bracketed = unicode.trim(line).strip_prefix("[")?.strip_suffix("]")
   name = unicode.trim(bracketed else "")
   if name.is_empty() or name.has('[') or name.has(']') {
@@ -57,6 +99,8 @@ fn read_heading(line: Str) -> Text {
 }
 
 fn Sheet.first_spelling(self, name: Str) -> Text {
+  claim result == first_spelling_of(name, @headings.map(heading => heading.district.bytes))
+
   key = key_of(name)
   earlier = @headings.first_where(heading => key_of(heading.district) == key) else return name
   earlier.district

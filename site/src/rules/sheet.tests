@@ -27,7 +27,7 @@ test "a line that can't be read doesn't stop the others" {
 }
 
 test "the lines under a broken heading don't fall to the district above" {
-  heading = each("[South", "South]", "South:", "[]", "[South] Quay, 2", "[[South]]")
+  heading = each("[South", "South]", "South:", "South:\u{a0}", "[]", "[South] Quay, 2", "[[South]]")
   sheet = Sheet.read("[North]\nQuay, 1\n{heading}\nQuay, 1 to 5")
   expect summary(sheet) == ["2 North: quay 1"]
   expect sheet.faults.map(fault => fault.line) == [3, 4]

@@ -1,0 +1,103 @@
+// What a whole text of ranges means. None of this runs: it's the definition that `Sheet.read` is
+// proved to follow, for every text.
+import unicode
+import ./grammar { Clauses, clauses_of, words_in }
+import ./verdict { Rule, key_of }
+
+// What one line is, whatever the lines around it. A broken heading has no name.
+pub spec type Kind =
+  | blank
+  | heading(name: List<u8>?)
+  | ranges(street_name: List<u8>, clauses: Clauses)
+  | unreadable
+
+// `line` has had its comment removed.
+pub spec fn kind_of(line: [u8]) -> Kind {
+  opaque
+
+  if trimmed(line).size == 0 { return :blank }
+  if is_heading(line) { return :heading(name_in_brackets(trimmed(line))) }
+  (street, some(rest)) = line.cut(',') else return :unreadable
+  clauses = clauses_of(words_in(rest), false) else return :unreadable
+  if trimmed(street).size == 0 { :unreadable } else { :ranges(trimmed(street), clauses) }
+}
+
+pub spec fn is_heading(line: [u8]) -> Bool {
+  line.has('[')
+    or line.has(']')
+    or (line.find_last(':') is some(at) and trimmed(line[at + 1..]).size == 0)
+}
+
+pub spec fn name_in_brackets(line: [u8]) -> List<u8>? {
+  if line.size < 2 or line[0] != '[' or line[line.size - 1] != ']' { return none }
+  name = trimmed(line[1..line.size - 1])
+  if name.size == 0 or name.has('[') or name.has(']') { none } else { name }
+}
+
+// A line of ranges, but for its place in the text.
+pub spec data Entry {
+  district: List<u8>,
+  street: List<u8>,
+  street_name: List<u8>,
+  clauses: Clauses,
+}
+
+pub spec fn entry_of(rule: Rule) -> Entry {
+  clauses = Clauses { spans: rule.numbers.spans, exceptions: rule.numbers.exceptions }
+  Entry { district: rule.district, street: rule.street, street_name: rule.street_name, clauses }
+}
+
+// `district` is the one that the next line would belong to. `places` has each entry's line number.
+pub spec data Reading {
+  headings: List<List<u8>> = [],
+  district: List<u8>? = none,
+  entries: List<Entry> = [],
+  places: List<Int> = [],
+  faults: List<Int> = [],
+}
+
+pub spec fn reading_of(lines: [List<u8>]) -> Reading {
+  decreases lines.size
+  claim result.places.size == result.entries.size
+
+  if lines.size == 0 { return Reading {} }
+  reading_of(lines[..lines.size - 1]).after(kind_of(lines[lines.size - 1].cut('#').0), lines.size)
+}
+
+pub spec fn Reading.after(self, kind: Kind, number: Int) -> Reading {
+  faulted = @with_fault(number)
+  match kind {
+    :blank => self
+    :unreadable => faulted
+    :heading(none) => Reading { ..faulted, district: none }
+    :heading(some(name)) => {
+      district = first_spelling_of(name, @headings)
+      Reading { ..self, headings: @headings + [district], district }
+    }
+    :ranges(street_name, clauses) => {
+      district = @district else return faulted
+      entry = Entry { district, street: key_for(street_name), street_name, clauses }
+      Reading { ..self, entries: @entries + [entry], places: @places + [number] }
+    }
+  }
+}
+
+pub spec fn Reading.with_fault(self, number: Int) -> Reading {
+  Reading { ..self, faults: @faults + [number] }
+}
+
+pub spec fn first_spelling_of(name: [u8], headings: [List<u8>]) -> List<u8> {
+  at = headings.find_where(heading => key_for(heading) == key_for(name)) else return name
+  headings[at]
+}
+
+// A proof's bytes needn't be text that code could hold, so these two leave any others alone.
+pub spec fn trimmed(text: [u8]) -> [u8] {
+  if is_text(text) { unicode.trim(text) } else { text }
+}
+
+pub spec fn key_for(name: [u8]) -> [u8] {
+  if is_text(name) and key_of(name) returns _ { key_of(name) } else { name }
+}
+
+pub spec fn is_text(text: [u8]) -> Bool { is_utf8(text) and text.size <= Size.max_items() }
