@@ -3,7 +3,7 @@ import ./house { House }
 import ./landmarks { meets }
 import ./merging { join_pair }
 import ./register { Register, Street }
-import ./rewriting { Refusal, changes, insert_line, read_in_full, rewrite }
+import ./rewriting { Refusal, insert_line, read_in_full, rewrite }
 import ./sheet { Sheet }
 import ./span { Numbers, Span }
 import ./verdict { Rule, judge }
@@ -15,7 +15,7 @@ pub fn give(text: Str, register: Register, gift: Gift) -> Text {
   sheet = read_in_full(text, register)
   var rules = sheet.rules.map(rule => withdraw(rule, gift))
   unplaced = claim_for_district(edit rules, register, gift)
-  var given = rewrite(text, changes(sheet.rules, rules))
+  var given = rewrite(text, sheet.rules, rules)
   if unplaced is some(rule) {
     given = insert_line(given, Sheet.read(given).last_line_of(gift.district), rule.label())
   }

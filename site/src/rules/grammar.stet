@@ -42,9 +42,16 @@ spec fn is_dash(point: Int) -> Bool { point is 0x2d | 0x2013 | 0x2014 }
 
 pub spec data Clauses { spans: List<Span>, exceptions: List<Span> }
 
+pub spec fn Clauses.are_writable(self) -> Bool {
+  @spans.size > 0
+    and (every span in @spans { span.is_writable() })
+    and every span in @exceptions { span.is_writable() }
+}
+
 // Clauses are parted by a comma, "and" or both. All that follow the first "except" are exceptions.
 pub spec fn clauses_of(words: [List<u8>], follows_a_side: Bool) -> Clauses? {
   decreases words.size
+  claim if result is some(clauses) { clauses.are_writable() }
 
   size = clause_size(words)
   span = try span_of(words[..size], follows_a_side)

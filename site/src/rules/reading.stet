@@ -15,6 +15,8 @@ pub spec type Kind =
 pub spec fn kind_of(line: [u8]) -> Kind {
   opaque
 
+  claim if result is :ranges(_, clauses) { clauses.are_writable() }
+
   if trimmed(line).size == 0 { return :blank }
   if is_heading(line) { return :heading(name_in_brackets(trimmed(line))) }
   (street, some(rest)) = line.cut(',') else return :unreadable
@@ -59,6 +61,7 @@ pub spec data Reading {
 pub spec fn reading_of(lines: [List<u8>]) -> Reading {
   decreases lines.size
   claim result.places.size == result.entries.size
+  claim every entry in result.entries { entry.clauses.are_writable() }
 
   if lines.size == 0 { return Reading {} }
   reading_of(lines[..lines.size - 1]).after(kind_of(lines[lines.size - 1].cut('#').0), lines.size)

@@ -1,6 +1,13 @@
 // Writes changed rules back into the text that they came from, and leaves the rest of it alone.
+import ./grammar { Clauses }
+import ./reading { Entry, Kind, Reading, entry_of, kind_of, reading_of }
 import ./register { Register }
+import ./rereading {
+  adds_a_rule, adds_another_line, are_written, finds_its_rule, indent_is_blank, is_renumbered,
+  lines_split_back, renumbered_line_reads,
+}
 import ./sheet { Sheet }
+import ./span { Numbers }
 import ./verdict { Rule }
 
 pub table Refusal       | message: Str {
@@ -17,38 +24,148 @@ pub fn read_in_full(text: Str, register: Register) -> Sheet {
   sheet
 }
 
-// A rule with no spans loses its line. Comments and indents stay.
-pub fn rewrite(text: Str, changed: [Rule]) -> Text {
-  by_line = Map.of(changed, rule => (rule.line, rule))
-  var lines = List<Text>()
+// The text has no fault, and these are its rules.
+pub spec fn are_read_from(rules: [Rule], text: [u8]) -> Bool {
+  reading = reading_of(text.parts('\n'))
+  reading.faults.size == 0
+    and reading.entries == rules.map(entry_of)
+    and reading.places == rules.map(rule => rule.line)
+}
+
+// Each rule is as it was, but for its numbers.
+pub spec fn are_renumbered(before: [Rule], after: [Rule]) -> Bool {
+  before.size == after.size and every i, rule in after {
+    rule == Rule { ..before[i], numbers: rule.numbers } and rule.numbers.is_writable()
+  }
+}
+
+// A rule with no spans loses its line.
+pub spec fn written_entries(rules: [Rule]) -> List<Entry> {
+  rules.filter(rule => rule.numbers.spans.size > 0).map(entry_of)
+}
+
+// `before` are the text's rules, and `after` has what becomes of each. Comments and indents stay.
+pub fn rewrite(text: Str, before: [Rule], after: [Rule]) -> Text {
+  require before.size == after.size
+
+  // The new text can be read in full, and says just what the new rules do.
+  claim if are_read_from(before, text) and are_renumbered(before, after) {
+    carries(reading_of(result.parts('\n')), reading_of(text.parts('\n')), after)
+  }
+
+  var lines = List<Text>(), next = 0
+  spec source = text.parts('\n')
+  spec is_fit = are_read_from(before, text) and are_renumbered(before, after)
   for index, line in text.split('\n').list() {
-    if by_line.get(index + 1) is some(rule) {
-      if respell(line, rule) is some(respelled) { lines.push(respelled) }
+    invariant 0 <= next <= after.size
+    invariant if is_fit {
+      next == reading_of(source[..index]).entries.size
+        and are_written(lines, reading_of(source[..index]), after[..next])
+    }
+
+    spec (reading, kind) = (reading_of(source[..index]), kind_of(line.cut('#').0))
+    spec earlier = lines
+    has_rule = next < before.size and before[next].line == index + 1
+    prove if is_fit {
+      reading_of(source[..index + 1]) == reading.after(kind, index + 1)
+        and not line.has('\n')
+        and reading.after(kind, index + 1).faults.size == 0
+        and has_rule == (kind is :ranges(_, _))
+        and if has_rule {
+          reading.after(kind, index + 1).entries == reading.entries + [entry_of(before[next])]
+        }
+    } by {
+      finds_its_rule(text, before, index)
+    }
+
+    if has_rule {
+      written: Text? = if after[next] == before[next] {
+        line
+      } else {
+        respell(line, after[next].numbers)
+      }
+
+      if written is some(kept) { lines.push(kept) }
+      prove if is_fit {
+        are_written(lines, reading.after(kind, index + 1), after[..next + 1])
+      } by {
+        prove after[..next + 1] == after[..next] + [after[next]]
+        prove is_respelled(written, line, after[next].numbers)
+        adds_a_rule(
+          earlier,
+          reading,
+          after[..next],
+          line,
+          index + 1,
+          before[next],
+          after[next],
+          written,
+        )
+      }
+
+      next += 1
     } else {
       lines.push(line)
+      prove if is_fit {
+        are_written(lines, reading.after(kind, index + 1), after[..next])
+      } by {
+        adds_another_line(earlier, reading, after[..next], line, index + 1)
+      }
     }
+  }
+
+  prove if is_fit {
+    reading_of(lines.join("\n").parts('\n')) == reading_of(lines)
+  } by {
+    lines_split_back(lines)
   }
 
   lines.join("\n")
 }
 
-fn respell(line: Str, rule: Rule) -> Text? {
-  indent = line[..line.size - line.trim_start().size]
-  comment = line.cut('#').1
-  if rule.numbers.spans.is_empty() { return "{indent}#{try comment}" }
-  if comment is some(words) { "{indent}{rule.label()}  #{words}" } else { "{indent}{rule.label()}" }
+// The new reading has no fault, the old one's headings, and these rules.
+pub spec fn carries(new: Reading, was: Reading, rules: [Rule]) -> Bool {
+  new.faults.size == 0
+    and new.entries == written_entries(rules)
+    and new.headings == was.headings
+    and new.district == was.district
 }
 
-// The rules in `after` that differ from the ones in the same places in `before`.
-pub fn changes(before: [Rule], after: [Rule]) -> List<Rule> {
-  require before.size == after.size
+// The line that takes an old one's place has these numbers, or is blank or gone if there are none.
+pub spec fn is_respelled(written: List<u8>?, line: [u8], numbers: Numbers) -> Bool {
+  :ranges(name, _) = kind_of(line.cut('#').0) else return false
+  kept = written else return numbers.spans.size == 0
+  clauses = Clauses { spans: numbers.spans, exceptions: numbers.exceptions }
+  not kept.has('\n')
+    and kind_of(kept.cut('#').0)
+      == if numbers.spans.size == 0 { Kind.blank } else { :ranges(name, clauses) }
+}
 
-  var changed = List<Rule>()
-  for i, rule in after {
-    if rule != before[i] { changed.push(rule) }
+fn respell(line: Str, numbers: Numbers) -> Text? {
+  spec is_fit =
+    kind_of(line.cut('#').0) is :ranges(_, _) and not line.has('\n') and numbers.is_writable()
+  claim if is_fit { is_respelled(result, line, numbers) }
+
+  (said, comment) = line.cut('#')
+  if numbers.spans.is_empty() {
+    words = try comment
+    indent = said[..said.size - said.trim_start().size]
+    proof indent_is_blank(indent)
+    proof cut_join(indent, '#', words)
+    return "{indent}#{words}"
   }
 
-  changed
+  (street, label) = (said.cut(',').0, numbers.label())
+  spec padding: [u8] = if comment is none { "" } else { "  " }
+  spec renumbered = street.bytes + ", " + label + padding
+  spec clauses = Clauses { spans: numbers.spans, exceptions: numbers.exceptions }
+  prove if is_fit { is_renumbered(renumbered, said, clauses) } by {
+    renumbered_line_reads(said, label, padding, clauses)
+  }
+
+  prove if is_fit { not renumbered.has('#') and not renumbered.has('\n') }
+  proof cut_join(renumbered, '#', comment else "")
+  if comment is some(words) { "{street}, {label}  #{words}" } else { "{street}, {label}" }
 }
 
 pub fn insert_line(text: Str, after: Int, line: Str) -> Text {

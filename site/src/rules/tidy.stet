@@ -2,7 +2,7 @@
 import ./join { Reach }
 import ./merging { LeftApart, left_apart, merge }
 import ./register { Register, Street }
-import ./rewriting { Refusal, changes, read_in_full, rewrite }
+import ./rewriting { Refusal, read_in_full, rewrite }
 import ./sheet { Sheet }
 import ./verdict { Address, Rule, is_claimed_by }
 
@@ -19,7 +19,7 @@ pub fn tidy(text: Str, register: Register, reach: Reach) -> Tidied {
 
   sheet = read_in_full(text, register)
   merged = merge(sheet.rules, register, reach)
-  tidied = rewrite(text, changes(sheet.rules, merged))
+  tidied = rewrite(text, sheet.rules, merged)
 
   // Merging is proved, but writing lines out isn't, so the new text is read back and compared.
   reread = Sheet.read(tidied)

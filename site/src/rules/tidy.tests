@@ -28,6 +28,10 @@ test "tidying rewrites only the lines that it joins, and keeps every comment" {
     """
 }
 
+test "a joined line keeps all that was typed before its comma" {
+  expect tidied("[N]\n\u{a0}Pier: east , 1, 3").text == "[N]\n\u{a0}Pier: east , odd 1 to 3"
+}
+
 test "nothing is tidied while a line can't be read" {
   expect tidied("[N]\nMill, 1\nMill, 3\nMill, 5 to") fails Refusal.unreadable_ranges
   expect tidied("[N]\nMill, 1\nMill, 3", addresses: "Mill 1A") fails Refusal.unreadable_addresses

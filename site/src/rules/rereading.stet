@@ -1,0 +1,168 @@
+// The lemmas which show that a rewritten text reads back as its rules. None of this runs.
+import ./grammar { Clauses, clauses_of, words_in }
+import ./reading { Reading, entry_of, is_heading, is_text, kind_of, reading_of, trimmed }
+import ./rewriting { are_read_from, carries, is_respelled, written_entries }
+import ./verdict { Rule }
+import ./spelling { is_label, skips_a_space, words_add_up }
+
+pub spec fn is_renumbered(new: [u8], line: [u8], clauses: Clauses) -> Bool {
+  kind_of(line) is :ranges(name, _) and kind_of(new) == :ranges(name, clauses)
+}
+
+// A line that keeps its street and gets new numbers is a line of those numbers.
+pub proof fn renumbered_line_reads(line: [u8], label: [u8], padding: [u8], clauses: Clauses) {
+  require kind_of(line) is :ranges(_, _)
+  require is_label(label) and clauses_of(words_in(label), false) == clauses
+  require padding == "" or padding == "  "
+  claim is_renumbered(line.cut(',').0 + ", " + label + padding, line, clauses)
+
+  street = line.cut(',').0
+  rest = " " + label + padding
+  renumbered = street + ", " + label + padding
+  cut_is(line, ',')
+  prove not is_heading(line) and trimmed(street).size > 0
+  prove not street.has('[') and not street.has(']')
+  is_no_heading(street, label, padding)
+  cut_join(street, ',', rest)
+  prove renumbered == street + [','] + rest
+  prove renumbered.has(',') and trimmed(renumbered).size > 0
+  skips_a_space(label + padding)
+  if padding.size > 0 {
+    words_add_up(label, padding)
+    skips_a_space(" ")
+    skips_a_space("")
+  }
+
+  prove words_in(rest) == words_in(label)
+}
+
+proof fn is_no_heading(street: [u8], label: [u8], padding: [u8]) {
+  require not street.has('[') and not street.has(']')
+  require is_label(label) and (padding == "" or padding == "  ")
+  claim not is_heading(street + ", " + label + padding)
+
+  line = street + ", " + label + padding
+  last = street.size + 1 + label.size
+  prove line[last] == label[label.size - 1]
+  if line.find_last(':') is some(at) {
+    prove at < street.size
+    prove line[at + 1..][last - at - 1] == line[last]
+    prove trimmed(line[at + 1..]).size > 0
+  }
+}
+
+pub proof fn indent_is_blank(indent: [u8]) {
+  require is_text(indent) and every c in indent { c is ' ' | '\t' | '\n' | '\r' | 12 }
+  claim kind_of(indent) == :blank
+}
+
+// A later line only adds to a reading, and adds nothing for an earlier line.
+pub proof fn reading_grows(lines: [List<u8>], count: Int) {
+  require 0 <= count <= lines.size
+
+  spec (part, whole) = (reading_of(lines[..count]), reading_of(lines))
+  claim part.faults.size <= whole.faults.size and part.entries.size <= whole.entries.size
+  claim every i in 0..part.entries.size {
+    part.entries[i] == whole.entries[i] and part.places[i] == whole.places[i]
+  }
+
+  claim every i in part.places.size..whole.places.size { whole.places[i] > count }
+
+  decreases lines.size
+
+  if count < lines.size {
+    prove lines[..lines.size - 1][..count] == lines[..count]
+    reading_grows(lines[..lines.size - 1], count)
+  }
+}
+
+pub proof fn reads_one_more(lines: [List<u8>], line: [u8]) {
+  claim reading_of(lines + [line])
+    == reading_of(lines).after(kind_of(line.cut('#').0), lines.size + 1)
+
+  prove (lines + [line])[..lines.size] == lines
+}
+
+pub proof fn lines_split_back(lines: [List<u8>]) {
+  require every line in lines { not line.has('\n') }
+  claim lines.size == 0 or lines.join("\n").parts('\n') == lines
+  claim reading_of(lines.join("\n").parts('\n')) == reading_of(lines)
+
+  if lines.size == 0 {
+    indent_is_blank("")
+    reads_one_more([], "")
+  } else if lines.size == 1 {
+    parts_one(lines[0], '\n')
+  } else {
+    lines_split_back(lines[..lines.size - 1])
+    parts_join(lines[..lines.size - 1].join("\n"), '\n', lines[lines.size - 1])
+  }
+}
+
+// The next rule has this line's number just if the line is one of ranges, and then it's the line's.
+pub proof fn finds_its_rule(text: [u8], rules: [Rule], index: Int) {
+  spec lines = text.parts('\n')
+
+  require are_read_from(rules, text) and 0 <= index < lines.size
+
+  spec (reading, kind) = (reading_of(lines[..index]), kind_of(lines[index].cut('#').0))
+  spec (next, then) = (reading.entries.size, reading.after(kind, index + 1))
+  claim reading_of(lines[..index + 1]) == then and then.faults.size == 0
+  claim not lines[index].has('\n')
+  claim (next < rules.size and rules[next].line == index + 1) == (kind is :ranges(_, _))
+  claim if kind is :ranges(_, _) { then.entries == reading.entries + [entry_of(rules[next])] }
+
+  prove lines[..index + 1] == lines[..index] + [lines[index]]
+  reads_one_more(lines[..index], lines[index])
+  reading_grows(lines, index + 1)
+}
+
+// What holds of the lines that have been written so far.
+pub spec fn are_written(lines: [List<u8>], was: Reading, rules: [Rule]) -> Bool {
+  opaque
+  carries(reading_of(lines), was, rules) and every line in lines { not line.has('\n') }
+}
+
+pub proof fn adds_another_line(
+  lines: [List<u8>],
+  was: Reading,
+  rules: [Rule],
+  line: [u8],
+  number: Int,
+) {
+  spec kind = kind_of(line.cut('#').0)
+
+  require are_written(lines, was, rules) and not line.has('\n')
+  require kind is not :ranges(_, _) and was.after(kind, number).faults.size == 0
+
+  claim are_written(lines + [line], was.after(kind, number), rules)
+
+  reads_one_more(lines, line)
+}
+
+pub proof fn adds_a_rule(
+  lines: [List<u8>],
+  was: Reading,
+  rules: [Rule],
+  line: [u8],
+  number: Int,
+  before: Rule,
+  after: Rule,
+  written: List<u8>?,
+) {
+  spec then = was.after(kind_of(line.cut('#').0), number)
+
+  require are_written(lines, was, rules) and is_respelled(written, line, after.numbers)
+  require then.entries == was.entries + [entry_of(before)]
+  require after == Rule { ..before, numbers: after.numbers }
+
+  claim are_written(
+    if written is some(kept) { lines + [kept] } else { lines },
+    then,
+    rules + [after],
+  )
+
+  prove then.entries[was.entries.size] == entry_of(before)
+  prove written_entries(rules + [after]) == written_entries(rules) + written_entries([after])
+  if written is some(kept) { reads_one_more(lines, kept) }
+}
