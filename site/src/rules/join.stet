@@ -9,6 +9,11 @@ pub type Reach = touching | distant
 // The ways to write `a` and `b` as one line, with two of their spans made into one.
 // To shorten a line by itself, pass no `b`. These are only guesses, which `obstacle` judges.
 pub fn proposals(a: Numbers, b: read Numbers?, reach: Reach) -> List<Numbers> {
+  spec are_writable = a.is_writable() and if b is some(line) { line.is_writable() }
+  claim if are_writable {
+    every joined in result { joined.is_writable() }
+  }
+
   other = b else Numbers { spans: [] }
   spans = a.spans + other.spans
   var found = List<Numbers>()
@@ -43,6 +48,8 @@ fn side_taken(span: Span) -> Side {
 }
 
 fn hull(a: Span, b: Span) -> Span {
+  claim result.is_writable()
+
   (from, to) = (min(a.from, b.from), max(a.to, b.to))
   is_on_one_side = side_taken(a) == side_taken(b) and from.number != to.number
   Span { side: if is_on_one_side { side_taken(a) } else { :both }, from, to }
@@ -50,6 +57,8 @@ fn hull(a: Span, b: Span) -> Span {
 
 // An exception can go if the other line claims all that it took out.
 fn exceptions_still_needed(spans: [Span], a: Numbers, b: Numbers) -> List<Span> {
+  claim every span in result { a.exceptions.has(span) or b.exceptions.has(span) }
+
   unwanted = landmarks(spans + a.parts() + b.parts())
     .filter(house => spans.any(span => span.has(house)) and not a.has(house) and not b.has(house))
 

@@ -2,17 +2,21 @@
 import ./house { House }
 import ./join { Obstacle, Reach, obstacle, proposals }
 import ./register { Register }
+import ./rewriting { are_renumbered, are_writable }
 import ./span { Numbers }
-import ./verdict { Address, Rule, is_claimed_by }
+import ./verdict { Address, Rule, is_claimed_by, is_disputed }
 
 // Every known address is claimed by just the districts that claimed it before. So is every other
 // address that was claimed at all, so no number changes hands where a house has yet to be built.
+// A number that nobody claimed can go to one district, but never to two.
 pub spec fn keeps_districts(before: [Rule], after: [Rule], register: Register) -> Bool {
   every address: Address {
     if register.knows(address) or before.any(rule => rule.covers(address)) {
       every district: Text {
         is_claimed_by(after, district, address) == is_claimed_by(before, district, address)
       }
+    } else {
+      not is_disputed(after, address)
     }
   }
 }
@@ -26,12 +30,19 @@ proof fn keeps_through(before: [Rule], between: [Rule], after: [Rule], register:
       if rule.covers(address) { is_claimed_by(between, rule.district, address) }
     }
   }
+
+  prove every address: Address {
+    every rule in after {
+      if rule.covers(address) { is_claimed_by(after, rule.district, address) }
+    }
+  }
 }
 
 // Each rule keeps its place in the list. One that was joined to another is left with no spans.
 pub fn merge(rules: [Rule], register: Register, reach: Reach) -> List<Rule> {
   claim result.size == rules.size
   claim keeps_districts(rules, result, register)
+  claim if are_writable(rules) { are_renumbered(rules, result) }
 
   var merged: List<Rule> = rules, is_shrinking = true
   while is_shrinking {
@@ -60,6 +71,7 @@ pub fn join_pair(
   require first < rules.size and second < rules.size
   claim rules.size == old rules.size
   claim keeps_districts(old rules, rules, register)
+  claim if are_writable(old rules) { are_renumbered(old rules, rules) }
 
   if not are_partners(rules[first], rules[second]) { return false }
   joined = proposals_for(rules, first, second, reach)

@@ -2,7 +2,7 @@
 import ./grammar { Clauses, clauses_of, words_in }
 import ./reading { Reading, entry_of, is_heading, is_text, kind_of, reading_of, trimmed }
 import ./rewriting { are_read_from, carries, is_respelled, written_entries }
-import ./verdict { Rule }
+import ./verdict { Address, Rule, is_claimed_by }
 import ./spelling { is_label, skips_a_space, words_add_up }
 
 pub spec fn is_renumbered(new: [u8], line: [u8], clauses: Clauses) -> Bool {
@@ -165,4 +165,18 @@ pub proof fn adds_a_rule(
   prove then.entries[was.entries.size] == entry_of(before)
   prove written_entries(rules + [after]) == written_entries(rules) + written_entries([after])
   if written is some(kept) { reads_one_more(lines, kept) }
+}
+
+pub proof fn same_entries_claim_alike(reread: [Rule], written: [Rule]) {
+  require reread.map(entry_of) == written_entries(written)
+  claim every address: Address {
+    every district: Text {
+      is_claimed_by(reread, district, address) == is_claimed_by(written, district, address)
+    }
+  }
+
+  kept = written.filter(rule => rule.numbers.spans.size > 0)
+  prove reread.size == kept.size
+  prove every i in 0..kept.size { entry_of(reread[i]) == entry_of(kept[i]) }
+  prove every i in 0..kept.size { reread[i] == Rule { ..kept[i], line: reread[i].line } }
 }

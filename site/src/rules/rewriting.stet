@@ -18,6 +18,11 @@ pub table Refusal       | message: Str {
 
 // Nobody knows what an unreadable line was meant to say, so no change is safe beside one.
 pub fn read_in_full(text: Str, register: Register) -> Sheet {
+  claim succeeds == (Sheet.read(text).faults.is_empty() and register.faults.is_empty())
+  claim if succeeds {
+    result == Sheet.read(text) and are_read_from(result.rules, text) and are_writable(result.rules)
+  }
+
   sheet = Sheet.read(text)
   if not sheet.faults.is_empty() { fail Refusal.unreadable_ranges }
   if not register.faults.is_empty() { fail Refusal.unreadable_addresses }
@@ -30,6 +35,10 @@ pub spec fn are_read_from(rules: [Rule], text: [u8]) -> Bool {
   reading.faults.size == 0
     and reading.entries == rules.map(entry_of)
     and reading.places == rules.map(rule => rule.line)
+}
+
+pub spec fn are_writable(rules: [Rule]) -> Bool {
+  every rule in rules { rule.numbers.is_writable() }
 }
 
 // Each rule is as it was, but for its numbers.

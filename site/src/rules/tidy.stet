@@ -1,7 +1,8 @@
 // The tidy command, from text to text.
 import ./join { Reach }
-import ./merging { LeftApart, left_apart, merge }
+import ./merging { LeftApart, keeps_districts, left_apart, merge }
 import ./register { Register, Street }
+import ./rereading { same_entries_claim_alike }
 import ./rewriting { Refusal, read_in_full, rewrite }
 import ./sheet { Sheet }
 import ./verdict { Address, Rule, is_claimed_by }
@@ -9,6 +10,15 @@ import ./verdict { Address, Rule, is_claimed_by }
 pub data Tidied { text: Text, joins: Int, left_apart: List<LeftApart> }
 
 pub fn tidy(text: Str, register: Register, reach: Reach) -> Tidied {
+  // It refuses only if a line can't be read, and it writes none that can't.
+  claim succeeds == (Sheet.read(text).faults.is_empty() and register.faults.is_empty())
+  claim if succeeds { Sheet.read(result.text).faults.is_empty() }
+
+  // No known address moves, and nor does any other number that was claimed.
+  claim if succeeds {
+    keeps_districts(Sheet.read(text).rules, Sheet.read(result.text).rules, register)
+  }
+
   claim if succeeds {
     every address: Address {
       if register.knows(address) {
@@ -21,8 +31,10 @@ pub fn tidy(text: Str, register: Register, reach: Reach) -> Tidied {
   merged = merge(sheet.rules, register, reach)
   tidied = rewrite(text, sheet.rules, merged)
 
-  // Merging is proved, but writing lines out isn't, so the new text is read back and compared.
+  // This is proved never to refuse. It stays because no proof reads the JavaScript that's built.
   reread = Sheet.read(tidied)
+  proof same_entries_claim_alike(reread.rules, merged)
+  prove keeps_districts(sheet.rules, reread.rules, register)
   if not register.streets.all(street => agree_on(street, sheet.rules, reread.rules)) {
     fail Refusal.would_move_an_address
   }
@@ -43,16 +55,22 @@ spec fn is_same_at(address: Address, before: [Rule], after: [Rule]) -> Bool {
 }
 
 fn agree_on(street: Street, before: [Rule], after: [Rule]) -> Bool {
-  claim if result {
-    every house in street.houses { is_same_at(street.address(house), before, after) }
-  }
+  claim result == every house in street.houses { is_same_at(street.address(house), before, after) }
 
   earlier = before.filter(rule => rule.street == street.key)
   later = after.filter(rule => rule.street == street.key)
-  street.houses.all(house => {
-    address = street.address(house)
-    keeps_claims(address, earlier, later) and keeps_claims(address, later, earlier)
-  })
+  prove every house in street.houses {
+    is_same_at(street.address(house), before, after)
+      == is_same_at(street.address(house), earlier, later)
+  }
+
+  street.houses.all(house => agree_at(street.address(house), earlier, later))
+}
+
+fn agree_at(address: Address, before: [Rule], after: [Rule]) -> Bool {
+  claim result == is_same_at(address, before, after)
+
+  keeps_claims(address, before, after) and keeps_claims(address, after, before)
 }
 
 fn keeps_claims(address: Address, from: [Rule], to: [Rule]) -> Bool {
