@@ -1,7 +1,7 @@
 import ./clauses { read_street_line }
 import ./survey { survey }
 import ./verdict { Address }
-import ./worlds { Road, World }
+import ./worlds { District, Door, Road, World }
 
 fn given(text: Str, houses: Str, district: Str, addresses: Str = "Mill, 1 to 20, 9A") -> Text {
   register = Register.read(addresses)
@@ -33,23 +33,51 @@ test "a range keeps its unbuilt numbers" {
     == "[N]\nMill, odd 1 to 99, except 99\n[S]\nMill, 99"
 }
 
+test "giving one side away leaves a range its other side, even if nothing is built there" {
+  text = "[N]\nMill, 1 to 99\n[S]\nMill, odd"
+  expect given(text, "odd 1 to 99", "S", addresses: "Mill, odd 1 to 99")
+    == "[N]\nMill, 1 to 99, except odd 1 to 99\n[S]\nMill, odd"
+  expect given(text, "odd 11 to 99", "S", addresses: "Mill, 1 to 10, odd 11 to 99")
+    == "[N]\nMill, 1 to 99, except odd 11 to 99\n[S]\nMill, odd"
+}
+
 expect given("[N]\nMill", "7", "N") fails Refusal.unreadable_ranges
 
-test "giving a house or a whole problem away changes just those houses" (world: World, pick: u8) {
+test "giving a house or a whole problem away changes just those houses" (
+  world: World,
+  district: District,
+  pick: u8,
+) {
   register = Register.read(world.addresses())
-  text = "{world.ranges()}\n[north]"
+  text = "[{district.name}]\n{world.ranges()}"
   street = register.streets.first() else return
   problems = survey(street, Sheet.read(text).rules).problems()
-  spans = street.houses.map(Span.single) + problems.map(problem => problem.run.span())
-  gift = Gift { street, houses: spans[Int(pick) % spans.size], district: "north" }
-  Sheet { rules, faults, .. } = Sheet.read(give(text, register, gift))
-  expect faults.is_empty()
-  for road in Road.all {
-    for door in world.known_on(road) {
-      house = House.read(door.label()) else panic("a door has a house number")
-      is_given = road.name == street.key and gift.houses.has(house)
-      expected: List<Text> = if is_given { ["north"] } else { world.claimants(road, door) }
-      expect judge(rules, Address { street: road.name, house }).districts().sorted() == expected
+  picked = Span.single(street.houses[Int(pick) % street.houses.size])
+  for houses in [picked] + problems.map(problem => problem.run.span()) {
+    gift = Gift { street, houses, district: district.name }
+
+    // A new line goes after the district's last one, or under a later heading.
+    sheet = Sheet.read(
+      give(if pick % 2 == 0 { text } else { "{text}\n[{district.name}]" }, register, gift)
+    )
+    expect sheet.faults.is_empty()
+    for road in Road.all {
+      for door in world.doors() { expect_fair(gift, world, road, door, sheet) }
     }
+  }
+}
+
+fn expect_fair(gift: Gift, world: World, road: Road, door: Door, sheet: Sheet) {
+  house = House.read(door.label()) else panic("a door has a house number")
+  before = world.claimants(road, door)
+  after = judge(sheet.rules, Address { street: road.name, house }).districts().sorted()
+  (from, to) = (gift.houses.from.number, gift.houses.to.number)
+  is_next_door = from - 2 <= door.number <= from or to <= door.number <= to + 2
+  if road.name != gift.street.key {
+    expect after == before
+  } else if world.knows(road, door) {
+    expect after == if gift.houses.has(house) { [gift.district] } else { before }
+  } else if not gift.houses.has(house) and not is_next_door {
+    expect after == before or (before.is_empty() and after == [gift.district])
   }
 }
