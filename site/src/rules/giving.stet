@@ -40,6 +40,10 @@ fn Gift.reaches(self, numbers: Numbers) -> Bool { @known_houses().any(house => n
 // Cuts the gift off the end of a span, which reads better than an exception. It's only done if the
 // next known house is next door, so that the span doesn't lose a stretch of unbuilt numbers too.
 fn shorten(span: Span, gift: Gift) -> Span? {
+  // A cut would take the other side of the street with it, which wasn't given.
+  is_on_its_side = gift.houses.side == :both or gift.houses.side == span.side
+  if not is_on_its_side and span.from.number != span.to.number { return span }
+
   kept = gift.street.houses.filter(house => span.has(house) and not gift.houses.has(house))
   (has_start, has_end) = (gift.houses.has(span.from), gift.houses.has(span.to))
   if kept.is_empty() {
