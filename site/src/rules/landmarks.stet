@@ -6,12 +6,21 @@ import ./span { Numbers, Span }
 
 // The lowest house number that both have.
 pub fn first_shared(a: Numbers, b: Numbers) -> House? {
+  claim if result is some(house) { a.has(house) and b.has(house) }
+  claim if result is none {
+    every house: House { not (a.has(house) and b.has(house)) }
+  }
+
   if not a.spans.any(span => b.spans.any(other => are_level(span, other))) { return none }
   landmarks_of([a, b]).filter(house => a.has(house) and b.has(house)).min()
 }
 
 // Whether an exception would take anything out of a line's spans.
 pub fn meets(numbers: Numbers, exception: Span) -> Bool {
+  claim result == any house: House {
+    exception.has(house) and any span in numbers.spans { span.has(house) }
+  }
+
   first_shared(Numbers { spans: numbers.spans }, Numbers { spans: [exception] }) is not none
 }
 

@@ -27,6 +27,13 @@ pub fn Span.whole(side: Side) -> Span {
   Span { side, from: first_house, to: last_house }
 }
 
+// A span on the same side, with these ends.
+pub fn Span.between(self, from: House, to: House) -> Span {
+  require from <= to
+
+  if from == to { Span.single(from) } else { Span { side: @side, from, to } }
+}
+
 pub fn Span.is_single(self) -> Bool { @from == @to }
 
 // Both ends count, and so do the letters between them. 1 to 47 has 13A, and doesn't have 47A.
