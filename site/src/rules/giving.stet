@@ -3,7 +3,7 @@ import ./house { House }
 import ./landmarks { meets }
 import ./merging { join_pair }
 import ./register { Register, Street }
-import ./rewriting { Refusal, insert_line, read_in_full, rewrite }
+import ./rewriting { Refusal, add_rule, read_in_full, rewrite }
 import ./sheet { Sheet }
 import ./span { Numbers, Span }
 import ./verdict { Rule, judge }
@@ -16,9 +16,7 @@ pub fn give(text: Str, register: Register, gift: Gift) -> Text {
   var rules = sheet.rules.map(rule => withdraw(rule, gift))
   unplaced = claim_for_district(edit rules, register, gift)
   var given = rewrite(text, sheet.rules, rules)
-  if unplaced is some(rule) {
-    given = insert_line(given, Sheet.read(given).last_line_of(gift.district), rule.label())
-  }
+  if unplaced is some(rule) { given = add_rule(given, rule) }
 
   if not is_exact(gift, sheet.rules, Sheet.read(given).rules) { fail Refusal.would_move_an_address }
   given

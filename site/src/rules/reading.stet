@@ -36,6 +36,13 @@ pub spec fn name_in_brackets(line: [u8]) -> List<u8>? {
   if name.size == 0 or name.has('[') or name.has(']') { none } else { name }
 }
 
+// A line of ranges can begin with this name.
+pub spec fn is_street_name(name: [u8]) -> Bool {
+  name.size > 0
+    and trimmed(name) == name
+    and every c in name { c is not ',' | '#' | '\n' | '[' | ']' }
+}
+
 // A line of ranges, but for its place in the text.
 pub spec data Entry {
   district: List<u8>,
@@ -65,6 +72,11 @@ pub spec fn reading_of(lines: [List<u8>]) -> Reading {
 
   if lines.size == 0 { return Reading {} }
   reading_of(lines[..lines.size - 1]).after(kind_of(lines[lines.size - 1].cut('#').0), lines.size)
+}
+
+// After this many lines, the next would belong to the district.
+pub spec fn is_under(district: [u8], lines: [List<u8>], count: Int) -> Bool {
+  0 <= count <= lines.size and reading_of(lines[..count]).district == district
 }
 
 pub spec fn Reading.after(self, kind: Kind, number: Int) -> Reading {

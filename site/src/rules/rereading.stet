@@ -1,6 +1,9 @@
 // The lemmas which show that a rewritten text reads back as its rules. None of this runs.
 import ./grammar { Clauses, clauses_of, words_in }
-import ./reading { Reading, entry_of, is_heading, is_text, kind_of, reading_of, trimmed }
+import ./reading {
+  Entry, Reading, entry_of, is_heading, is_street_name, is_text, is_under, key_for, kind_of,
+  reading_of, trimmed,
+}
 import ./rewriting { are_read_from, carries, is_respelled, written_entries }
 import ./verdict { Address, Rule, is_claimed_by }
 import ./spelling { is_label, skips_a_space, words_add_up }
@@ -17,15 +20,26 @@ pub proof fn renumbered_line_reads(line: [u8], label: [u8], padding: [u8], claus
   claim is_renumbered(line.cut(',').0 + ", " + label + padding, line, clauses)
 
   street = line.cut(',').0
-  rest = " " + label + padding
-  renumbered = street + ", " + label + padding
   cut_is(line, ',')
   prove not is_heading(line) and trimmed(street).size > 0
-  prove not street.has('[') and not street.has(']')
+  line_reads(street, label, padding, clauses)
+}
+
+proof fn line_reads(street: [u8], label: [u8], padding: [u8], clauses: Clauses) {
+  require trimmed(street).size > 0
+    and not street.has(',')
+    and not street.has('[')
+    and not street.has(']')
+  require is_label(label) and clauses_of(words_in(label), false) == clauses
+  require padding == "" or padding == "  "
+  claim kind_of(street + ", " + label + padding) == :ranges(trimmed(street), clauses)
+
+  rest = " " + label + padding
+  line = street + ", " + label + padding
   is_no_heading(street, label, padding)
   cut_join(street, ',', rest)
-  prove renumbered == street + [','] + rest
-  prove renumbered.has(',') and trimmed(renumbered).size > 0
+  prove line == street + [','] + rest
+  prove line.has(',') and trimmed(line).size > 0
   skips_a_space(label + padding)
   if padding.size > 0 {
     words_add_up(label, padding)
@@ -179,4 +193,40 @@ pub proof fn same_entries_claim_alike(reread: [Rule], written: [Rule]) {
   prove reread.size == kept.size
   prove every i in 0..kept.size { entry_of(reread[i]) == entry_of(kept[i]) }
   prove every i in 0..kept.size { reread[i] == Rule { ..kept[i], line: reread[i].line } }
+}
+
+pub proof fn new_line_reads(name: [u8], label: [u8], clauses: Clauses) {
+  require is_street_name(name) and is_label(label) and clauses_of(words_in(label), false) == clauses
+  claim is_line_of(name + ", " + label, name, clauses)
+
+  line_reads(name, label, "", clauses)
+  prove not (name + ", " + label).has('#')
+}
+
+pub spec fn is_line_of(line: [u8], name: [u8], clauses: Clauses) -> Bool {
+  not line.has('\n') and kind_of(line.cut('#').0) == :ranges(name, clauses)
+}
+
+// A new line adds its own entry, and changes the meaning of no line below it.
+pub proof fn inserted_line_reads(lines: [List<u8>], at: Int, line: [u8], entry: Entry) {
+  require is_under(entry.district, lines, at) and is_line_of(line, entry.street_name, entry.clauses)
+  require entry.street == key_for(entry.street_name)
+
+  spec (was, new) = (reading_of(lines), reading_of(lines[..at] + [line] + lines[at..]))
+  claim new.headings == was.headings
+    and new.district == was.district
+    and new.faults.size == was.faults.size
+  claim is_permutation(new.entries, was.entries + [entry])
+
+  decreases lines.size
+
+  if at == lines.size {
+    reads_one_more(lines, line)
+  } else {
+    (above, last) = (lines[..lines.size - 1], lines[lines.size - 1])
+    prove above[..at] == lines[..at]
+    inserted_line_reads(above, at, line, entry)
+    prove lines[..at] + [line] + lines[at..] == above[..at] + [line] + above[at..] + [last]
+    reads_one_more(above[..at] + [line] + above[at..], last)
+  }
 }

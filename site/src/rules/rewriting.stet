@@ -1,10 +1,12 @@
 // Writes changed rules back into the text that they came from, and leaves the rest of it alone.
 import ./grammar { Clauses }
-import ./reading { Entry, Kind, Reading, entry_of, kind_of, reading_of }
+import ./reading {
+  Entry, Kind, Reading, entry_of, is_street_name, is_under, key_for, kind_of, reading_of,
+}
 import ./register { Register }
 import ./rereading {
-  adds_a_rule, adds_another_line, are_written, finds_its_rule, indent_is_blank, is_renumbered,
-  lines_split_back, renumbered_line_reads,
+  adds_a_rule, adds_another_line, are_written, finds_its_rule, indent_is_blank, inserted_line_reads,
+  new_line_reads, is_renumbered, lines_split_back, renumbered_line_reads,
 }
 import ./sheet { Sheet }
 import ./span { Numbers }
@@ -177,8 +179,39 @@ fn respell(line: Str, numbers: Numbers) -> Text? {
   if comment is some(words) { "{street}, {label}  #{words}" } else { "{street}, {label}" }
 }
 
-pub fn insert_line(text: Str, after: Int, line: Str) -> Text {
+// The text has a heading for the rule's district, and a line can say the rest of it.
+pub spec fn can_add(rule: Rule, text: [u8]) -> Bool {
+  reading_of(text.parts('\n')).headings.has(rule.district)
+    and is_street_name(rule.street_name)
+    and rule.street == key_for(rule.street_name)
+    and rule.numbers.is_writable()
+    and rule.numbers.spans.size > 0
+}
+
+// Gives the rule a new line, after the last one of its district.
+pub fn add_rule(text: Str, rule: Rule) -> Text {
+  claim if can_add(rule, text) {
+    (was, new) = (reading_of(text.parts('\n')), reading_of(result.parts('\n')))
+    new.faults.size == was.faults.size
+      and is_permutation(new.entries, was.entries + [entry_of(rule)])
+  }
+
+  at = Sheet.read(text).last_line_of(rule.district)
+  label = rule.numbers.label()
+  line = "{rule.street_name}, {label}"
   var lines = text.split('\n').list()
-  lines.insert(after, line)
+  lines.insert(at, line)
+  spec (source, entry) = (text.parts('\n'), entry_of(rule))
+  prove if can_add(rule, text) {
+    (was, new) = (reading_of(source), reading_of(lines.join("\n").parts('\n')))
+    new.faults.size == was.faults.size and is_permutation(new.entries, was.entries + [entry])
+  } by {
+    prove is_under(rule.district, source, at)
+    new_line_reads(rule.street_name, label, entry.clauses)
+    inserted_line_reads(source, at, line, entry)
+    prove lines == source[..at] + [line.bytes] + source[at..]
+    lines_split_back(source[..at] + [line.bytes] + source[at..])
+  }
+
   lines.join("\n")
 }

@@ -2,8 +2,8 @@
 import unicode
 import ./clauses { Fault, read_street_line, whole_line_mistake, without_comment }
 import ./reading {
-  Reading, entry_of, first_spelling_of, is_heading, key_for, kind_of, name_in_brackets, reading_of,
-  trimmed,
+  Reading, entry_of, first_spelling_of, is_heading, is_under, key_for, kind_of, name_in_brackets,
+  reading_of, trimmed,
 }
 import ./verdict { Rule, key_of }
 
@@ -14,11 +14,13 @@ pub data Sheet { headings: List<Heading> = [], rules: List<Rule> = [], faults: L
 
 pub fn Sheet.read(text: Str) -> Sheet {
   claim result.follows(reading_of(text.parts('\n')))
+  claim result.is_placed_in(text.parts('\n'))
 
   var sheet = Sheet {}, district: Text? = none
   spec lines = text.parts('\n')
   for index, whole_line in text.split('\n').list() {
     invariant sheet.reading(district) == reading_of(lines[..index])
+    invariant sheet.is_placed_in(lines)
 
     prove lines[..index + 1][..index] == lines[..index]
     sheet.read_line(index + 1, without_comment(whole_line), edit district)
@@ -29,6 +31,22 @@ pub fn Sheet.read(text: Str) -> Sheet {
 
 // The sheet has just the reading's headings, rules and faults.
 pub spec fn Sheet.follows(self, reading: Reading) -> Bool { @reading(reading.district) == reading }
+
+// A line that came just after a heading or a rule would belong to the same district.
+pub spec fn Sheet.is_placed_in(self, lines: [List<u8>]) -> Bool {
+  (every heading in @headings { is_under(heading.district, lines, heading.line) })
+    and every rule in @rules { is_under(rule.district, lines, rule.line) }
+}
+
+// Whatever has been added has this line's number and district.
+spec fn Sheet.adds_only(self, earlier: Sheet, number: Int, district: Text?) -> Bool {
+  (every it in @headings {
+    earlier.headings.has(it) or (it.line == number and district == it.district)
+  })
+    and every it in @rules {
+      earlier.rules.has(it) or (it.line == number and district == it.district)
+    }
+}
 
 spec fn Sheet.reading(self, district: List<u8>?) -> Reading {
   Reading {
@@ -42,6 +60,7 @@ spec fn Sheet.reading(self, district: List<u8>?) -> Reading {
 
 fn Sheet.read_line(edit self, number: Size, line: Str, edit district: Text?) {
   claim @reading(district) == (old self).reading(old district).after(kind_of(line), number)
+  claim @adds_only(old self, number, district)
 
   if unicode.trim(line).is_empty() { return }
   @add_line(number, line, edit district) catch mistake {
@@ -54,6 +73,7 @@ fn Sheet.add_line(edit self, number: Size, line: Str, edit district: Text?) {
   proved require trimmed(line).size > 0
   claim expected
     == if succeeds { @reading(district) } else { @reading(district).with_fault(number) }
+  claim @adds_only(old self, number, district)
 
   if looks_like_heading(line) {
     // If this heading is broken, its lines mustn't fall to the district above it.

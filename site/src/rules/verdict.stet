@@ -17,8 +17,6 @@ pub data Address { street: Text, house: House }
 // One line of ranges. `street` is the key of `street_name`, and lines count from 1.
 pub data Rule { line: Int, district: Text, street: Text, street_name: Text, numbers: Numbers }
 
-pub fn Rule.label(self) -> Text { "{@street_name}, {@numbers.label()}" }
-
 pub fn Rule.covers(self, address: Address) -> Bool {
   @street == address.street and @numbers.has(address.house)
 }
