@@ -1,25 +1,172 @@
 // Rewrites the ranges so that some houses belong to one district, and to no other.
 import ./house { House }
 import ./landmarks { meets }
-import ./merging { join_pair }
+import ./merging { join_pair, keeps_districts, keeps_others }
+import ./reading { entry_of, is_street_name, reading_of }
+import ./rereading { claim_alike, same_entries_claim_alike }
 import ./register { Register, Street }
-import ./rewriting { Refusal, add_rule, read_in_full, rewrite }
+import ./rewriting {
+  Refusal, add_rule, are_renumbered, are_writable, read_in_full, rewrite, written_entries,
+}
 import ./sheet { Sheet }
 import ./span { Numbers, Span }
-import ./verdict { Rule, judge }
+import ./verdict { Address, Rule, agree_at, is_alone, is_claimed_by, is_unclaimed, judge }
 
 pub data Gift { street: Street, houses: Span, district: Text }
 
-// The district needs to have a heading in the text.
+// A line could say it, under a heading that the text already has.
+spec fn Gift.can_be_written(self, text: [u8], register: Register) -> Bool {
+  register.streets.has(@street)
+    and is_street_name(@street.name)
+    and @houses.is_writable()
+    and reading_of(text.parts('\n')).headings.has(@district)
+}
+
+// The gift's known houses are the district's alone, and the street's other houses are as they were.
+spec fn Gift.moves_just_its_houses(self, before: [Rule], after: [Rule]) -> Bool {
+  every house in @street.houses { @is_exact_at(@street.address(house), before, after) }
+}
+
+spec fn Gift.is_exact_at(self, address: Address, before: [Rule], after: [Rule]) -> Bool {
+  every district: Text {
+    is_claimed_by(after, district, address)
+      == if @houses.has(address.house) {
+        district == @district
+      } else {
+        is_claimed_by(before, district, address)
+      }
+  }
+}
+
+// Nothing changes in another street. In this one, a number that isn't near the gift keeps its
+// districts, though if it had none, a range that's stretched may take it in.
+spec fn Gift.spares_the_rest(self, before: [Rule], after: [Rule]) -> Bool {
+  every address: Address {
+    every district: Text {
+      is_claimed_by(after, district, address) == is_claimed_by(before, district, address)
+        or (address.street == @street.key
+          and (@is_near(address.house)
+            or (district == @district and is_unclaimed(before, address))))
+    }
+  }
+}
+
 pub fn give(text: Str, register: Register, gift: Gift) -> Text {
+  spec before = Sheet.read(text)
+  spec is_readable = before.faults.is_empty() and register.faults.is_empty()
+  claim if succeeds {
+    is_readable and gift.moves_just_its_houses(before.rules, Sheet.read(result).rules)
+  }
+
+  claim if is_readable and gift.can_be_written(text, register) {
+    succeeds
+      and Sheet.read(result).faults.is_empty()
+      and gift.spares_the_rest(before.rules, Sheet.read(result).rules)
+  }
+
   sheet = read_in_full(text, register)
-  var rules = sheet.rules.map(rule => withdraw(rule, gift))
-  unplaced = claim_for_district(edit rules, register, gift)
+  (rules, unplaced) = plan(sheet.rules, register, gift)
   var given = rewrite(text, sheet.rules, rules)
   if unplaced is some(rule) { given = add_rule(given, rule) }
 
-  if not is_exact(gift, sheet.rules, Sheet.read(given).rules) { fail Refusal.would_move_an_address }
+  // This only refuses a gift that can't be written, as when its street's name has a bracket.
+  reread = Sheet.read(given)
+  spec planned = together(rules, unplaced)
+  prove if gift.can_be_written(text, register) {
+    reread.faults.is_empty() and claim_alike(reread.rules, planned)
+  } by {
+    prove is_permutation(reread.rules.map(entry_of), written_entries(planned))
+    same_entries_claim_alike(reread.rules, planned)
+  }
+
+  if not is_exact(gift, sheet.rules, reread.rules) { fail Refusal.would_move_an_address }
   given
+}
+
+spec fn together(rules: [Rule], unplaced: Rule?) -> [Rule] {
+  if unplaced is some(rule) { rules + [rule] } else { rules }
+}
+
+// What becomes of each rule, and the new one if the gift needs a line of its own.
+fn plan(before: [Rule], register: Register, gift: Gift) -> (List<Rule>, Rule?) {
+  claim result.0.size == before.size and (result.1 is none or result.1 == gift.rule())
+  claim if are_writable(before) and gift.houses.is_writable() { are_renumbered(before, result.0) }
+  claim if register.streets.has(gift.street) {
+    gift.moves_just_its_houses(before, together(result.0, result.1))
+  }
+
+  claim gift.spares_the_rest(before, together(result.0, result.1))
+
+  var rules = withdraw_all(before, gift)
+  if gift.known_houses()
+      .all(house => judge(rules, gift.street.address(house)) == :assigned(gift.district)) {
+    return (rules, none)
+  }
+
+  spec widened = rules + [gift.rule()]
+  proof adding_the_gift_is_exact(gift, before, rules)
+  unplaced = place(edit rules, gift.rule(), register)
+  proof joining_keeps_it_exact(gift, before, widened, together(rules, unplaced), register)
+  (rules, unplaced)
+}
+
+fn Gift.rule(self) -> Rule {
+  Rule {
+    line: 0,
+    district: @district,
+    street: @street.key,
+    street_name: @street.name,
+    numbers: Numbers { spans: [@houses] },
+  }
+}
+
+// No other district has the gift's known houses any more.
+spec fn Gift.is_freed(self, before: [Rule], after: [Rule]) -> Bool {
+  every address: Address {
+    every district: Text {
+      (had, has) =
+        (is_claimed_by(before, district, address), is_claimed_by(after, district, address))
+      if address.street != @street.key or district == @district {
+        has == had
+      } else {
+        @leaves(address.house, had, has)
+      }
+    }
+  }
+}
+
+fn withdraw_all(rules: [Rule], gift: Gift) -> List<Rule> {
+  claim result.size == rules.size and gift.is_freed(rules, result)
+  claim if are_writable(rules) and gift.houses.is_writable() { are_renumbered(rules, result) }
+
+  withdrawn = rules.map(rule => withdraw(rule, gift))
+  prove every i in 0..rules.size { is_withdrawn(rules[i], withdrawn[i], gift) }
+  withdrawn
+}
+
+proof fn adding_the_gift_is_exact(gift: Gift, before: [Rule], freed: [Rule]) {
+  require gift.is_freed(before, freed)
+  claim gift.moves_just_its_houses(before, freed + [gift.rule()])
+  claim gift.spares_the_rest(before, freed + [gift.rule()])
+}
+
+proof fn joining_keeps_it_exact(
+  gift: Gift,
+  before: [Rule],
+  widened: [Rule],
+  after: [Rule],
+  register: Register,
+) {
+  require gift.moves_just_its_houses(before, widened) and gift.spares_the_rest(before, widened)
+  require keeps_districts(widened, after, register) and keeps_others(widened, after, gift.rule())
+  claim if register.streets.has(gift.street) { gift.moves_just_its_houses(before, after) }
+  claim gift.spares_the_rest(before, after)
+
+  prove every address: Address {
+    every rule in before {
+      if rule.covers(address) { is_claimed_by(before, rule.district, address) }
+    }
+  }
 }
 
 // The house is in the gift, or within two numbers of one of its ends and beyond that end.
@@ -29,17 +176,20 @@ spec fn Gift.is_near(self, house: House) -> Bool {
     or (@houses.to < house and house.number - @houses.to.number <= 2)
 }
 
-// Another district's line loses the gift's known houses. It keeps its other known houses, and every
-// number that isn't near the gift, and it gains nothing.
+// Another district loses the gift's known houses. It keeps its other known houses, and every number
+// that isn't near the gift, and it gains nothing.
+spec fn Gift.leaves(self, house: House, had: Bool, has: Bool) -> Bool {
+  if @street.houses.has(house) {
+    has == (had and not @houses.has(house))
+  } else {
+    has == had or (had and @is_near(house))
+  }
+}
+
 spec fn is_withdrawn(before: Rule, after: Rule, gift: Gift) -> Bool {
   if before.street != gift.street.key or before.district == gift.district { return after == before }
   after == Rule { ..before, numbers: after.numbers } and every house: House {
-    (had, has) = (before.numbers.has(house), after.numbers.has(house))
-    if gift.street.houses.has(house) {
-      has == (had and not gift.houses.has(house))
-    } else {
-      has == had or (had and gift.is_near(house))
-    }
+    gift.leaves(house, before.numbers.has(house), after.numbers.has(house))
   }
 }
 
@@ -111,37 +261,44 @@ fn shorten(span: Span, gift: Gift) -> Span? {
   span
 }
 
-// Stretches one of the district's lines over the gift if that's safe, or returns a new line.
-fn claim_for_district(edit rules: List<Rule>, register: Register, gift: Gift) -> Rule? {
-  street = gift.street
-  if gift.known_houses()
-      .all(house => judge(rules, street.address(house)) == :assigned(gift.district)) {
-    return none
+// Stretches one of the district's lines over the new one if that's safe, or else returns it.
+fn place(edit rules: List<Rule>, new: Rule, register: Register) -> Rule? {
+  claim rules.size == old rules.size and (result is none or result == new)
+  claim keeps_districts(old rules + [new], together(rules, result), register)
+  claim keeps_others(old rules + [new], together(rules, result), new)
+  claim if are_writable(old rules) and new.numbers.is_writable() {
+    are_renumbered(old rules, rules)
   }
 
   added = rules.size
-  rules.push(Rule {
-    line: 0,
-    district: gift.district,
-    street: street.key,
-    street_name: street.name,
-    numbers: Numbers { spans: [gift.houses] },
-  })
-
+  rules.push(new)
   for position in 0..added {
-    if join_pair(edit rules, position, added, register, :touching) { break }
+    invariant rules == old rules + [new]
+
+    if join_pair(edit rules, position, added, register, :touching) {
+      prove claim_alike(rules[..added], rules)
+      rules.truncate(added)
+      return none
+    }
   }
 
-  rest = rules.remove(added)
-  if rest.numbers.spans.is_empty() { none } else { rest }
+  rules.pop()
 }
 
-// The gift's houses are the district's alone, and the rest of the street is as it was.
 fn is_exact(gift: Gift, before: [Rule], after: [Rule]) -> Bool {
-  gift.street.houses.all(house => {
-    address = gift.street.address(house)
-    now = judge(after, address)
-    if gift.houses.has(house) { return now == :assigned(gift.district) }
-    now.districts().sorted() == judge(before, address).districts().sorted()
-  })
+  claim result == gift.moves_just_its_houses(before, after)
+
+  gift.street.houses.all(house => is_exact_for(gift.street.address(house), gift, before, after))
+}
+
+fn is_exact_for(address: Address, gift: Gift, before: [Rule], after: [Rule]) -> Bool {
+  claim result == gift.is_exact_at(address, before, after)
+
+  prove every rule in after {
+    if rule.covers(address) { is_claimed_by(after, rule.district, address) }
+  }
+
+  prove is_claimed_by(after, gift.district, address) or not is_alone(after, gift.district, address)
+  if gift.houses.has(address.house) { return judge(after, address) == :assigned(gift.district) }
+  agree_at(address, before, after)
 }

@@ -41,6 +41,11 @@ test "giving one side away leaves a range its other side, even if nothing is bui
     == "[N]\nMill, 1 to 99, except odd 11 to 99\n[S]\nMill, odd"
 }
 
+test "a gift that no line could say is refused" {
+  expect given("[N]", "7", "N", addresses: "Mill [old], 7") fails Refusal.would_move_an_address
+  expect given("[N]\nMill, 7", "7", "S") fails Refusal.would_move_an_address
+}
+
 expect given("[N]\nMill", "7", "N") fails Refusal.unreadable_ranges
 
 test "giving a house or a whole problem away changes just those houses" (

@@ -21,6 +21,16 @@ pub spec fn keeps_districts(before: [Rule], after: [Rule], register: Register) -
   }
 }
 
+// Nothing changes but what this rule's district has in its street.
+pub spec fn keeps_others(before: [Rule], after: [Rule], rule: Rule) -> Bool {
+  every address: Address {
+    every district: Text {
+      (address.street == rule.street and district == rule.district)
+        or is_claimed_by(after, district, address) == is_claimed_by(before, district, address)
+    }
+  }
+}
+
 proof fn keeps_through(before: [Rule], between: [Rule], after: [Rule], register: Register) {
   require keeps_districts(before, between, register) and keeps_districts(between, after, register)
   claim keeps_districts(before, after, register)
@@ -71,6 +81,13 @@ pub fn join_pair(
   require first < rules.size and second < rules.size
   claim rules.size == old rules.size
   claim keeps_districts(old rules, rules, register)
+  claim keeps_others(old rules, rules, (old rules)[second])
+  claim if result {
+    first == second or rules[second].numbers.spans.is_empty()
+  } else {
+    rules == old rules
+  }
+
   claim if are_writable(old rules) { are_renumbered(old rules, rules) }
 
   if not are_partners(rules[first], rules[second]) { return false }

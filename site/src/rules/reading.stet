@@ -116,3 +116,9 @@ pub spec fn key_for(name: [u8]) -> [u8] {
 }
 
 pub spec fn is_text(text: [u8]) -> Bool { is_utf8(text) and text.size <= Size.max_items() }
+
+pub proof fn trimming(text: [u8]) {
+  require is_text(text)
+  claim is_text(trimmed(text)) and trimmed(trimmed(text)) == trimmed(text)
+  claim every c in trimmed(text) { text.has(c) }
+}

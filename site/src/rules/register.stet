@@ -3,6 +3,7 @@ import unicode
 import ./clauses { Fault, StreetLine, read_street_line, whole_line_mistake, without_comment }
 import ./grammar { house_of }
 import ./house { House, in_order }
+import ./reading { is_street_name, trimmed, trimming }
 import ./span { Numbers, Span }
 import ./verdict { Address, is_key_of, key_of }
 
@@ -16,6 +17,7 @@ pub type Street {
   pub readonly houses: List<House>,
 }
   claim every i in 1..@houses.size { @houses[i - 1] < @houses[i] }
+  claim is_key_of(@key, @name)
 
 pub fn Street.new(name: Str, houses: [House]) -> Street {
   claim is_key_of(result.key, name) and result.name == name
@@ -56,6 +58,9 @@ pub fn Register.read(text: Str) -> Register {
   // No street appears twice, so no address is drawn, counted or exported twice.
   claim are_distinct(result.streets)
   claim every street in result.streets { 1 <= street.houses.size <= max_houses_in_street }
+
+  // A line of ranges can name any known street, unless a bracket would make it look like a heading.
+  claim every street in result.streets { is_usable_name(street.name) }
 
   (found, faults) = read_lines(text.split('\n').list())
   Register { streets: found.built_streets(), faults }
@@ -100,6 +105,12 @@ spec fn is_plain_or_end(house: House, span: Span) -> Bool {
   span.has(house) and (house.suffix == 0 or house == span.from or house == span.to)
 }
 
+spec fn is_usable_name(name: [u8]) -> Bool {
+  opaque
+
+  is_street_name(name) or name.has('[') or name.has(']')
+}
+
 spec fn are_distinct(streets: [Street]) -> Bool {
   every later in 0..streets.size {
     every earlier in 0..later { streets[earlier].key != streets[later].key }
@@ -107,6 +118,7 @@ spec fn are_distinct(streets: [Street]) -> Bool {
 }
 
 fn read_lines(lines: [Str]) -> (Found, List<Fault>) {
+  proved require every line in lines { not line.has('\n') }
   claim every address: Address { result.0.has(address) == is_listed(address, lines, result.1) }
   claim are_accounted_for(lines, result.1)
 
@@ -130,7 +142,9 @@ fn read_lines(lines: [Str]) -> (Found, List<Fault>) {
 data FoundStreet { name: Text, houses: Set<House> = Set() }
 
 type Found { streets: Map<Text, FoundStreet> = Map(), house_count: Int = 0 }
-  claim every key, street in @streets { is_key_of(key, street.name) }
+  claim every key, street in @streets {
+    is_key_of(key, street.name) and is_usable_name(street.name)
+  }
   claim every _, street in @streets { street.houses.size <= max_houses_in_street }
 
 spec fn Found.has(self, address: Address) -> Bool {
@@ -145,6 +159,7 @@ fn Found.built_streets(self) -> List<Street> {
   }
 
   claim are_distinct(result)
+  claim every street in result { is_usable_name(street.name) }
   claim every street in result { 1 <= street.houses.size <= max_houses_in_street }
 
   streets = @streets.values().map(street => Street(street.name, street.houses.keys()))
@@ -165,6 +180,7 @@ fn Found.built_streets(self) -> List<Street> {
 }
 
 fn Found.add_line(edit self, line: Str) {
+  proved require not line.has('\n') and not line.has('#')
   claim every address: Address {
     @has(address) == ((old self).has(address) or (succeeds and lists(line, address)))
   }
@@ -204,7 +220,13 @@ fn add_all(edit houses: Set<House>, added: [House]) {
   for house in added { _ = houses.add(house) }
 }
 
-fn read_listing(line: Str) -> StreetLine { read_one_address(line) else read_street_line(line) }
+fn read_listing(line: Str) -> StreetLine {
+  claim if succeeds and not line.has('\n') and not line.has('#') {
+    is_usable_name(result.street_name)
+  }
+
+  read_one_address(line) else read_street_line(line)
+}
 
 // Reads "12A Mill Road", which is how an exported list has them.
 fn read_one_address(line: Str) -> StreetLine? {
@@ -218,10 +240,21 @@ fn read_one_address(line: Str) -> StreetLine? {
     }
   }
 
+  claim if result is some(listing) and not line.has('\n') and not line.has('#') {
+    is_usable_name(listing.street_name)
+  }
+
   if line.has(',') { return none }
   (number, street) = unicode.trim(line).cut_in(ascii_set(" \t"))
   spans = [Span.single(try House.read(number))]
-  StreetLine { street_name: unicode.trim(try street), numbers: Numbers { spans } }
+  street_name = unicode.trim(try street)
+  if street_name.is_empty() { return none }
+  spec (whole, rest) = (trimmed(line), (street else "").bytes)
+  proof trimming(line)
+  proof trimming(rest)
+  prove rest == whole[number.size + 1..]
+  prove every c in rest { whole.has(c) }
+  StreetLine { street_name, numbers: Numbers { spans } }
 }
 
 // Returns none if a range is too long for any street.

@@ -5,7 +5,7 @@ import ./reading {
   reading_of, trimmed,
 }
 import ./rewriting { are_read_from, carries, is_respelled, written_entries }
-import ./verdict { Address, Rule, is_claimed_by }
+import ./verdict { Address, Rule, is_same_at }
 import ./spelling { is_label, skips_a_space, words_add_up }
 
 pub spec fn is_renumbered(new: [u8], line: [u8], clauses: Clauses) -> Bool {
@@ -181,18 +181,18 @@ pub proof fn adds_a_rule(
   if written is some(kept) { reads_one_more(lines, kept) }
 }
 
+pub spec fn claim_alike(a: [Rule], b: [Rule]) -> Bool {
+  every address: Address { is_same_at(address, a, b) }
+}
+
 pub proof fn same_entries_claim_alike(reread: [Rule], written: [Rule]) {
-  require reread.map(entry_of) == written_entries(written)
-  claim every address: Address {
-    every district: Text {
-      is_claimed_by(reread, district, address) == is_claimed_by(written, district, address)
-    }
-  }
+  require is_permutation(reread.map(entry_of), written_entries(written))
+  claim claim_alike(reread, written)
 
   kept = written.filter(rule => rule.numbers.spans.size > 0)
-  prove reread.size == kept.size
-  prove every i in 0..kept.size { entry_of(reread[i]) == entry_of(kept[i]) }
-  prove every i in 0..kept.size { reread[i] == Rule { ..kept[i], line: reread[i].line } }
+  prove every rule in reread { kept.map(entry_of).has(entry_of(rule)) }
+  prove every rule in kept { reread.map(entry_of).has(entry_of(rule)) }
+  prove claim_alike(reread, kept)
 }
 
 pub proof fn new_line_reads(name: [u8], label: [u8], clauses: Clauses) {

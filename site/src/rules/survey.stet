@@ -33,6 +33,8 @@ pub fn survey(street: Street, all_rules: [Rule]) -> Survey {
 pub data Run { houses: List<House>, verdict: Verdict } where not houses.is_empty()
 
 pub fn Run.span(self) -> Span {
+  claim result.is_writable()
+
   (from, to) = (@houses[0], @houses[@houses.size - 1])
   if from == to { Span.single(from) } else { Span { side: side_of(from), from, to } }
 }

@@ -5,7 +5,7 @@ import ./register { Register, Street }
 import ./rereading { same_entries_claim_alike }
 import ./rewriting { Refusal, read_in_full, rewrite }
 import ./sheet { Sheet }
-import ./verdict { Address, Rule, is_claimed_by }
+import ./verdict { Address, Rule, agree_at, is_same_at }
 
 pub data Tidied { text: Text, joins: Int, left_apart: List<LeftApart> }
 
@@ -48,12 +48,6 @@ pub fn tidy(text: Str, register: Register, reach: Reach) -> Tidied {
 
 fn count_spans(rules: [Rule]) -> Int { rules.sum(rule => rule.numbers.spans.size) }
 
-spec fn is_same_at(address: Address, before: [Rule], after: [Rule]) -> Bool {
-  every district: Text {
-    is_claimed_by(before, district, address) == is_claimed_by(after, district, address)
-  }
-}
-
 fn agree_on(street: Street, before: [Rule], after: [Rule]) -> Bool {
   claim result == every house in street.houses { is_same_at(street.address(house), before, after) }
 
@@ -65,14 +59,4 @@ fn agree_on(street: Street, before: [Rule], after: [Rule]) -> Bool {
   }
 
   street.houses.all(house => agree_at(street.address(house), earlier, later))
-}
-
-fn agree_at(address: Address, before: [Rule], after: [Rule]) -> Bool {
-  claim result == is_same_at(address, before, after)
-
-  keeps_claims(address, before, after) and keeps_claims(address, after, before)
-}
-
-fn keeps_claims(address: Address, from: [Rule], to: [Rule]) -> Bool {
-  from.all(rule => not rule.covers(address) or is_claimed_by(to, rule.district, address))
 }

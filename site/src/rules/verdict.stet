@@ -21,8 +21,36 @@ pub fn Rule.covers(self, address: Address) -> Bool {
   @street == address.street and @numbers.has(address.house)
 }
 
-pub fn is_claimed_by(rules: [Rule], district: Str, address: Address) -> Bool {
+pub spec fn is_claimed_by(rules: [Rule], district: Str, address: Address) -> Bool {
   rules.any(rule => rule.district == district and rule.covers(address))
+}
+
+// The same districts claim the address in both.
+pub spec fn is_same_at(address: Address, before: [Rule], after: [Rule]) -> Bool {
+  every district: Text {
+    is_claimed_by(before, district, address) == is_claimed_by(after, district, address)
+  }
+}
+
+pub fn agree_at(address: Address, before: [Rule], after: [Rule]) -> Bool {
+  claim result == is_same_at(address, before, after)
+
+  keeps_claims(address, before, after) and keeps_claims(address, after, before)
+}
+
+fn keeps_claims(address: Address, from: [Rule], to: [Rule]) -> Bool {
+  claim result == every district: Text {
+    if is_claimed_by(from, district, address) { is_claimed_by(to, district, address) }
+  }
+
+  prove every rule in from {
+    if rule.covers(address) { is_claimed_by(from, rule.district, address) }
+  }
+
+  from.all(
+    rule => not rule.covers(address)
+      or to.any(other => other.district == rule.district and other.covers(address))
+  )
 }
 
 pub type Verdict = gap | assigned(district: Text) | overlap(districts: List<Text>)
