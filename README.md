@@ -33,24 +33,37 @@ The first visit has an example town, with a few mistakes to find.
 3. Tidying leaves every known address in the same district, and every known gap and overlap as it was.
 4. The page never says that nothing matches an address that it knows. A known address gets its explanation alone, and so does an unknown one that has no suggestions. "No matches" is only for text that lacks a house number or a street, and has no suggestions.
 5. Once a known address is typed in full, its house is wholly on the screen and clear of the lookup panel, and its answer is in sight.
+6. Give to moves the houses that it's given, and no other known address.
 
 ### What's proved
 
-- Houses compare by number and then by suffix, and each street's known houses are in that order, once each (`house.stet`, `register.stet`).
-- Given the lines as they were read, an address is assigned just when one district claims it, is a gap when none does, and is otherwise an overlap that names every claimant. A street's survey has that verdict for each of its known houses (`verdict.stet`, `survey.stet`).
-- Merging lines leaves every known address claimed by the same districts. The same goes for any other number that was claimed before, so no unbuilt house changes hands (`merging.stet`).
-- The check that a join has to pass is exact, over all 2.7 million house numbers. It refuses a join only if that would lose a number, or take in a known house or another district's number (`join.stet`, `landmarks.stet`).
+These hold for every text, in any call that returns. None says that a call can't panic or take too long.
+
+- **Order.** Houses compare by number and then by suffix, and each street's known houses are in that order, once each (`house.stet`, `register.stet`).
+- **Reading the ranges.** A line is accepted just if it fits the grammar in `grammar.stet`, and then has its ranges less its exceptions. It belongs to the heading above it, and any other line that isn't blank, a comment or a heading is reported (`clauses.stet`, `span.stet`, `sheet.stet`).
+- **Reading the known addresses.** An address is known just if a line that isn't reported lists it. No street appears twice, or has over 2,000 houses (`register.stet`). That a good line isn't refused, and the limit of 30,000, are only tested.
+- **Verdicts.** An address is assigned just when one district claims it, is a gap when none does, and is otherwise an overlap that names every claimant. A street's survey has that verdict for each of its known houses (`verdict.stet`, `survey.stet`).
+- **The counts.** A district's count is of the addresses that it alone claims. The overlaps and gaps are counted apart, and every surveyed address is counted once (`survey.stet`).
+- **The lists of problems** have every known gap and overlap, with its right verdict, and assign nothing (`survey.stet`). How houses are grouped into problems, and which lines those link to, are only tested.
+- **The export** runs just when every line can be read. Its text has one row for each known address, with the district that alone claims it. A gap or an overlap has no district, and has a remark, whose wording is only tested (`export.stet`).
+- **Tidy** succeeds just when every line can be read, and its new text has no unreadable line. In that text, every known address is claimed by the same districts as before. So is any other number that was claimed, so no unbuilt house changes hands, and an unclaimed number never goes to two districts (`tidy.stet`).
+- **The check that a join has to pass** is exact, over all 2.7 million house numbers. It refuses a join only if that would lose a number, or take in a known house or another district's number (`join.stet`, `landmarks.stet`).
+- **Give to** succeeds if every line can be read, the district has a heading, and the street's name has no square bracket. Its new text has no unreadable line. In it, the given known houses are that district's alone, the street's other known houses are as they were, and nothing changes in any other street. An unbuilt number that was claimed keeps its districts, unless it's in the given range or within two numbers of its ends (`giving.stet`).
+
+The proofs take from Stet's libraries what it is to trim a name, when two names are the same, and how CSV is read. They stop at `site/src/rules/`: that the page passes those functions the right texts, and shows and saves what they return, is only tested.
 
 ### What's checked on every call
 
-Writing lines back out as text isn't proved. So Tidy reads its new text back, and refuses it if any known address would move. It's proved that a text which Tidy returns has passed that check, on the assumption that reading a text returns. Give to makes a like check of the street that it changes, which is only tested.
+Tidy reads its new text back, and would refuse it if a known address had moved, though that's proved not to happen. Give to makes a like check of the street that it changes. That's what refuses a street such as `Mill [old]`, which no line of ranges can name.
 
 ### What's only tested
 
-- Reading the lines, the known addresses and a typed address, and that a line means its ranges less its exceptions. The proofs start from there. Verdicts, Tidy and Give to are also compared with a plain model on generated registries.
-- That Tidy finds the joins there are to make. It needn't find the shortest text.
+- That Tidy finds the joins there are to make, and that it and Give to keep comments and the spelling of other lines. Tidy needn't find the shortest text.
+- Reading a typed address, that names match whatever their case and spacing, and what a mistake's message says.
 - Rules 4 and 5, on generated towns. Rule 5 is measured in windows from 320 to 1,280 pixels wide, without an on-screen keyboard.
-- The explanations, the lists of problems, the counts, the export, and all that the page draws, saves and undoes. The page's tests run in Chromium, and include a region of 30,000 addresses.
+- The explanations, the editor's remarks, and all that the page draws, saves and undoes. The page's tests run in Chromium, and include a region of 30,000 addresses.
+
+A definition that a proof follows could itself be wrong. So the known addresses, verdicts, counts, problems, export, Tidy and Give to are also compared with a plain model (`worlds.tests`). Its generated registries have numbers around 0, 100 and 99,999, several letters, open ends, several exceptions to a line, and ranges of known addresses.
 
 ## Where the brief was silent
 
@@ -61,12 +74,13 @@ Writing lines back out as text isn't proved. So Tidy reads its new text back, an
 - `odd 1 to 9, 21 to 29` is refused until it says whether the second range is odd, even or all.
 - A line that can't be read claims nothing. Until it's mended, the counts and explanations carry a warning, and Tidy, Give to and the export refuse to run.
 - Tidy joins ranges that overlap or touch, so it may take in a lettered number such as 9A if that's unknown and unclaimed. It only bridges whole numbers if you tick its box.
+- Give to hands over a problem's whole range, with any unbuilt numbers in it. If another district's line has only unbuilt numbers there, it keeps them too, and the editor remarks that both claim them.
 - There can be 30,000 known addresses, with 2,000 in a street. At that size, typing in a list with one address to a line lags by most of a second, so write them as ranges. Tidy can take many seconds if one street has hundreds of lines that overlap each other.
 - Undo lasts until a reload, or until another tab changes the texts.
 
 ## The code
 
-- `site/src/rules/` has the rules, with no vars or views. `house`, `span` and `verdict` are the place to start.
+- `site/src/rules/` has the rules, with no vars or views. `house`, `span` and `verdict` are the place to start. `grammar` and `reading` define what a text means, and `spelling` and `rereading` have the lemmas by which a written text reads back. Those four never run.
 - `site/src/workspace.stet` has the saved texts and what follows from them. `lookup`, `cursor`, `commands` and `files` have the rest of the state.
 - `site/src/views/` draws it, with a style sheet beside each view.
 

@@ -41,6 +41,11 @@ test "giving one side away leaves a range its other side, even if nothing is bui
     == "[N]\nMill, 1 to 99, except odd 11 to 99\n[S]\nMill, odd"
 }
 
+test "a line that has only unbuilt numbers in the given range keeps them" {
+  expect given("[N]\n[S]\nMill, odd 5 to 9", "odd 1 to 15", "N", addresses: "Mill, 1, 15")
+    == "[N]\nMill, odd 1 to 15\n[S]\nMill, odd 5 to 9"
+}
+
 test "a gift that no line could say is refused" {
   expect given("[N]", "7", "N", addresses: "Mill [old], 7") fails Refusal.would_move_an_address
   expect given("[N]\nMill, 7", "7", "S") fails Refusal.would_move_an_address
