@@ -58,11 +58,7 @@ fn rows_for(streets: [Street], rules: [Rule]) -> List<List<Text>> {
   claim are_right(result, rules, known_houses(streets))
 
   var rows = List<List<Text>>()
-  for at, street in streets {
-    invariant are_right(rows, rules, known_houses(streets[..at]))
-
-    rows.append(rows_on(street, rules))
-  }
+  for street in streets { rows.append(rows_on(street, rules)) }
 
   rows
 }
@@ -94,7 +90,7 @@ fn file_of(rows: [List<Text>]) -> Text {
   var writer = csv.Writer.for_people(',', [:words, :general, :words, :words])
   lines = [header] + rows
   for at, line in lines {
-    invariant writer.escapes_formulas() and writer.separator_byte() == ','
+    // What has been written so far reads back as the lines before this one.
     invariant csv.is_written_table(writer.pending_text(), lines[..at], ',', true)
 
     spec before = writer.pending_text()

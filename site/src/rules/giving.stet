@@ -140,7 +140,6 @@ fn withdraw_all(rules: [Rule], gift: Gift) -> List<Rule> {
   claim if are_writable(rules) and gift.houses.is_writable() { are_renumbered(rules, result) }
 
   withdrawn = rules.map(rule => withdraw(rule, gift))
-  prove every i in 0..rules.size { is_withdrawn(rules[i], withdrawn[i], gift) }
   withdrawn
 }
 

@@ -1,6 +1,6 @@
 // House numbers, such as 9 and 10A, and their order.
 import ./grammar { house_of, words_in }
-import ./spelling { is_label, is_letter_or_digit, is_one_word }
+import ./spelling { is_label, is_one_word }
 
 pub const max_number = 99_999
 pub const last_suffix = 26
@@ -42,8 +42,6 @@ pub fn House.label(self) -> Text {
   proof is_one_word(label)
   spec digits = signed_decimal(@number)
   prove digits.parse_digits(10) == @number
-  prove label.bytes[..digits.size] == digits
-    and label.bytes.map(c => c.lower_ascii())[..digits.size] == digits
   label
 }
 

@@ -129,8 +129,6 @@ fn read_lines(lines: [Str]) -> (Found, List<Fault>) {
       found.has(address) == is_listed(address, lines[..index], faults)
     }
 
-    invariant are_accounted_for(lines[..index], faults)
-
     found.add_line(without_comment(whole_line)) catch mistake {
       faults.push(Fault { line: index + 1, mistake })
     }

@@ -6,7 +6,7 @@ import ./reading {
 }
 import ./rewriting { are_read_from, carries, is_respelled, written_entries }
 import ./verdict { Address, Rule, is_same_at }
-import ./spelling { is_label, skips_a_space, words_add_up }
+import ./spelling { is_label, words_add_up }
 
 pub spec fn is_renumbered(new: [u8], line: [u8], clauses: Clauses) -> Bool {
   kind_of(line) is :ranges(name, _) and kind_of(new) == :ranges(name, clauses)
@@ -20,8 +20,6 @@ pub proof fn renumbered_line_reads(line: [u8], label: [u8], padding: [u8], claus
   claim is_renumbered(line.cut(',').0 + ", " + label + padding, line, clauses)
 
   street = line.cut(',').0
-  cut_is(line, ',')
-  prove not is_heading(line) and trimmed(street).size > 0
   line_reads(street, label, padding, clauses)
 }
 
@@ -38,14 +36,8 @@ proof fn line_reads(street: [u8], label: [u8], padding: [u8], clauses: Clauses) 
   line = street + ", " + label + padding
   is_no_heading(street, label, padding)
   cut_join(street, ',', rest)
-  prove line == street + [','] + rest
   prove line.has(',') and trimmed(line).size > 0
-  skips_a_space(label + padding)
-  if padding.size > 0 {
-    words_add_up(label, padding)
-    skips_a_space(" ")
-    skips_a_space("")
-  }
+  if padding.size > 0 { words_add_up(label, padding) }
 
   prove words_in(rest) == words_in(label)
 }
@@ -54,15 +46,6 @@ proof fn is_no_heading(street: [u8], label: [u8], padding: [u8]) {
   require not street.has('[') and not street.has(']')
   require is_label(label) and (padding == "" or padding == "  ")
   claim not is_heading(street + ", " + label + padding)
-
-  line = street + ", " + label + padding
-  last = street.size + 1 + label.size
-  prove line[last] == label[label.size - 1]
-  if line.find_last(':') is some(at) {
-    prove at < street.size
-    prove line[at + 1..][last - at - 1] == line[last]
-    prove trimmed(line[at + 1..]).size > 0
-  }
 }
 
 pub proof fn indent_is_blank(indent: [u8]) {
@@ -84,17 +67,12 @@ pub proof fn reading_grows(lines: [List<u8>], count: Int) {
 
   decreases lines.size
 
-  if count < lines.size {
-    prove lines[..lines.size - 1][..count] == lines[..count]
-    reading_grows(lines[..lines.size - 1], count)
-  }
+  if count < lines.size { reading_grows(lines[..lines.size - 1], count) }
 }
 
 pub proof fn reads_one_more(lines: [List<u8>], line: [u8]) {
   claim reading_of(lines + [line])
     == reading_of(lines).after(kind_of(line.cut('#').0), lines.size + 1)
-
-  prove (lines + [line])[..lines.size] == lines
 }
 
 pub proof fn lines_split_back(lines: [List<u8>]) {
@@ -102,15 +80,7 @@ pub proof fn lines_split_back(lines: [List<u8>]) {
   claim lines.size == 0 or lines.join("\n").parts('\n') == lines
   claim reading_of(lines.join("\n").parts('\n')) == reading_of(lines)
 
-  if lines.size == 0 {
-    indent_is_blank("")
-    reads_one_more([], "")
-  } else if lines.size == 1 {
-    parts_one(lines[0], '\n')
-  } else {
-    lines_split_back(lines[..lines.size - 1])
-    parts_join(lines[..lines.size - 1].join("\n"), '\n', lines[lines.size - 1])
-  }
+  if lines.size > 1 { lines_split_back(lines[..lines.size - 1]) }
 }
 
 // The next rule has this line's number just if the line is one of ranges, and then it's the line's.
@@ -126,8 +96,6 @@ pub proof fn finds_its_rule(text: [u8], rules: [Rule], index: Int) {
   claim (next < rules.size and rules[next].line == index + 1) == (kind is :ranges(_, _))
   claim if kind is :ranges(_, _) { then.entries == reading.entries + [entry_of(rules[next])] }
 
-  prove lines[..index + 1] == lines[..index] + [lines[index]]
-  reads_one_more(lines[..index], lines[index])
   reading_grows(lines, index + 1)
 }
 
@@ -135,23 +103,6 @@ pub proof fn finds_its_rule(text: [u8], rules: [Rule], index: Int) {
 pub spec fn are_written(lines: [List<u8>], was: Reading, rules: [Rule]) -> Bool {
   opaque
   carries(reading_of(lines), was, rules) and every line in lines { not line.has('\n') }
-}
-
-pub proof fn adds_another_line(
-  lines: [List<u8>],
-  was: Reading,
-  rules: [Rule],
-  line: [u8],
-  number: Int,
-) {
-  spec kind = kind_of(line.cut('#').0)
-
-  require are_written(lines, was, rules) and not line.has('\n')
-  require kind is not :ranges(_, _) and was.after(kind, number).faults.size == 0
-
-  claim are_written(lines + [line], was.after(kind, number), rules)
-
-  reads_one_more(lines, line)
 }
 
 pub proof fn adds_a_rule(
@@ -176,9 +127,7 @@ pub proof fn adds_a_rule(
     rules + [after],
   )
 
-  prove then.entries[was.entries.size] == entry_of(before)
   prove written_entries(rules + [after]) == written_entries(rules) + written_entries([after])
-  if written is some(kept) { reads_one_more(lines, kept) }
 }
 
 pub spec fn claim_alike(a: [Rule], b: [Rule]) -> Bool {
@@ -200,7 +149,6 @@ pub proof fn new_line_reads(name: [u8], label: [u8], clauses: Clauses) {
   claim is_line_of(name + ", " + label, name, clauses)
 
   line_reads(name, label, "", clauses)
-  prove not (name + ", " + label).has('#')
 }
 
 pub spec fn is_line_of(line: [u8], name: [u8], clauses: Clauses) -> Bool {
@@ -220,11 +168,8 @@ pub proof fn inserted_line_reads(lines: [List<u8>], at: Int, line: [u8], entry: 
 
   decreases lines.size
 
-  if at == lines.size {
-    reads_one_more(lines, line)
-  } else {
+  if at < lines.size {
     (above, last) = (lines[..lines.size - 1], lines[lines.size - 1])
-    prove above[..at] == lines[..at]
     inserted_line_reads(above, at, line, entry)
     prove lines[..at] + [line] + lines[at..] == above[..at] + [line] + above[at..] + [last]
     reads_one_more(above[..at] + [line] + above[at..], last)

@@ -5,8 +5,8 @@ import ./reading {
 }
 import ./register { Register }
 import ./rereading {
-  adds_a_rule, adds_another_line, are_written, finds_its_rule, indent_is_blank, inserted_line_reads,
-  new_line_reads, is_renumbered, lines_split_back, renumbered_line_reads,
+  adds_a_rule, are_written, finds_its_rule, indent_is_blank, inserted_line_reads, is_renumbered,
+  lines_split_back, new_line_reads, renumbered_line_reads,
 }
 import ./sheet { Sheet }
 import ./span { Numbers }
@@ -119,8 +119,6 @@ pub fn rewrite(text: Str, before: [Rule], after: [Rule]) -> Text {
       lines.push(line)
       prove if is_fit {
         are_written(lines, reading.after(kind, index + 1), after[..next])
-      } by {
-        adds_another_line(earlier, reading, after[..next], line, index + 1)
       }
     }
   }
@@ -162,7 +160,6 @@ fn respell(line: Str, numbers: Numbers) -> Text? {
     words = try comment
     indent = said[..said.size - said.trim_start().size]
     proof indent_is_blank(indent)
-    proof cut_join(indent, '#', words)
     return "{indent}#{words}"
   }
 
@@ -175,7 +172,6 @@ fn respell(line: Str, numbers: Numbers) -> Text? {
   }
 
   prove if is_fit { not renumbered.has('#') and not renumbered.has('\n') }
-  proof cut_join(renumbered, '#', comment else "")
   if comment is some(words) { "{street}, {label}  #{words}" } else { "{street}, {label}" }
 }
 
@@ -206,11 +202,10 @@ pub fn add_rule(text: Str, rule: Rule) -> Text {
     (was, new) = (reading_of(source), reading_of(lines.join("\n").parts('\n')))
     new.faults.size == was.faults.size and is_permutation(new.entries, was.entries + [entry])
   } by {
+    // The line goes where its district's heading still holds.
     prove is_under(rule.district, source, at)
     new_line_reads(rule.street_name, label, entry.clauses)
     inserted_line_reads(source, at, line, entry)
-    prove lines == source[..at] + [line.bytes] + source[at..]
-    lines_split_back(source[..at] + [line.bytes] + source[at..])
   }
 
   lines.join("\n")

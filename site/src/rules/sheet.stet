@@ -2,8 +2,8 @@
 import unicode
 import ./clauses { Fault, read_street_line, whole_line_mistake, without_comment }
 import ./reading {
-  Reading, entry_of, first_spelling_of, is_heading, is_under, key_for, kind_of, name_in_brackets,
-  reading_of, trimmed,
+  Reading, entry_of, first_spelling_of, is_heading, is_under, kind_of, name_in_brackets, reading_of,
+  trimmed,
 }
 import ./verdict { Rule, key_of }
 

@@ -68,7 +68,6 @@ pub fn Span.label(self, says_all: Bool = false) -> Text {
   if self == Span.whole(@side) { return side }
   ends = @label_ends()
   proof joins_by_space(side, ends)
-  prove ([side.bytes] + words_in(ends))[1..] == words_in(ends)
   if @side == :both and not says_all { ends } else { "{side} {ends}" }
 }
 

@@ -1,7 +1,5 @@
 // The lemmas which show that numbers read back as they were written. None of this runs.
-import ./grammar {
-  Clauses, clause_size, clauses_of, is_separator, means, past, span_of, word_size, words_in,
-}
+import ./grammar { Clauses, clause_size, clauses_of, means, past, span_of, word_size, words_in }
 import ./span { Numbers, Span }
 
 pub spec fn is_letter_or_digit(c: u8) -> Bool { c is '0'..='9' | 'A'..='Z' | 'a'..='z' }
@@ -27,10 +25,7 @@ proof fn word_ends(text: [u8], rest: [u8]) {
   require is_plain(text) and rest.size > 0 and rest[0] is ' ' | ','
   claim word_size(text + rest) == word_size(text)
 
-  if text.size > 0 {
-    prove (text + rest)[1..] == text[1..] + rest
-    word_ends(text[1..], rest)
-  }
+  if text.size > 0 { word_ends(text[1..], rest) }
 }
 
 pub proof fn words_add_up(text: [u8], rest: [u8]) {
@@ -41,22 +36,16 @@ pub proof fn words_add_up(text: [u8], rest: [u8]) {
   if text.size > 0 {
     word_ends(text, rest)
     size = max(1, word_size(text))
-    prove (text + rest)[size..] == text[size..] + rest and (text + rest)[..size] == text[..size]
     words_add_up(text[size..], rest)
   }
 }
 
-pub proof fn skips_a_space(text: [u8]) {
-  claim words_in(" " + text) == words_in(text)
-
-  prove (" " + text)[1..] == text
-}
+pub proof fn skips_a_space(text: [u8]) { claim words_in(" " + text) == words_in(text) }
 
 pub proof fn joins_by_space(a: [u8], b: [u8]) {
   require is_label(a) and is_label(b)
   claim is_label(a + " " + b) and words_in(a + " " + b) == words_in(a) + words_in(b)
 
-  skips_a_space(b)
   words_add_up(a, " " + b)
 }
 
@@ -65,7 +54,6 @@ pub proof fn joins_by_comma(a: [u8], b: [u8]) {
   claim is_label(a + ", " + b) and words_in(a + ", " + b) == words_in(a) + [",".bytes] + words_in(b)
 
   skips_a_space(b)
-  prove (", " + b)[1..] == " " + b
   words_add_up(a, ", " + b)
 }
 
@@ -74,14 +62,11 @@ pub proof fn is_keyword(word: [u8]) {
   claim is_label(word) and words_in(word) == [word]
 
   is_one_word(word)
-  prove word.map(c => c.lower_ascii()) == word
 }
 
 proof fn clause_ends(clause: [List<u8>], rest: [List<u8>], follows_a_side: Bool) {
   require span_of(clause, follows_a_side) is not none and (rest.size == 0 or rest[0] == ",")
   claim clause_size(clause + rest) == clause.size
-
-  prove every word in clause { not is_separator(word) }
 }
 
 // What can follow a list of spans: nothing, or ", except" and another list.
@@ -104,10 +89,6 @@ proof fn last_clause_reads(
   claim clauses_of(clause + ending, follows_a_side) == Clauses { spans: [span], exceptions }
 
   clause_ends(clause, ending, follows_a_side)
-  prove (clause + ending)[..clause.size] == clause and (clause + ending)[clause.size..] == ending
-  prove if ending.size > 0 {
-    past(past(ending, ","), "and") == ending[1..] and ending[1..][1..] == ending[2..]
-  }
 }
 
 proof fn first_clause_reads(
@@ -125,7 +106,6 @@ proof fn first_clause_reads(
   tail = [",".bytes] + rest
   clause_ends(clause, tail, follows_a_side)
   prove clause_size(rest) > 0
-  prove (clause + tail)[..clause.size] == clause and (clause + tail)[clause.size..] == tail
   prove past(past(tail, ","), "and") == rest
 }
 
@@ -133,10 +113,7 @@ pub proof fn joins_from_the_front(parts: [List<u8>], between: [u8]) {
   require parts.size > 1
   claim parts.join(between) == parts[0] + between + parts[1..].join(between)
 
-  if parts.size > 2 {
-    prove parts[1..][..parts.size - 2] == parts[..parts.size - 1][1..]
-    joins_from_the_front(parts[..parts.size - 1], between)
-  }
+  if parts.size > 2 { joins_from_the_front(parts[..parts.size - 1], between) }
 }
 
 // With `says_all`, the label reads as the span even after an odd or an even one.
@@ -168,7 +145,6 @@ pub proof fn list_reads_back(
   decreases spans.size
 
   first = words_in(labels[0])
-  prove spells(labels[0], spans[0], says_all)
   if spans.size == 1 {
     last_clause_reads(first, spans[0], follows_a_side, ending, exceptions)
   } else {
@@ -181,7 +157,6 @@ pub proof fn list_reads_back(
       ending,
       exceptions,
     )
-    joins_from_the_front(labels, ", ")
     joins_by_comma(labels[0], rest)
     first_clause_reads(first, spans[0], follows_a_side, words_in(rest) + ending, Clauses {
       spans: spans[1..],
@@ -212,11 +187,9 @@ pub proof fn numbers_read_back(
     excepted = exceptions.join(", ")
     ending = [",".bytes, "except".bytes] + words_in(excepted)
     list_reads_back(exceptions, numbers.exceptions, exceptions_say_all, false, [], [])
-    prove ending[2..] == words_in(excepted)
     list_reads_back(spans, numbers.spans, spans_say_all, false, ending, numbers.exceptions)
     is_keyword("except")
     joins_by_space("except", excepted)
     joins_by_comma(spans.join(", "), "except" + " " + excepted)
-    prove words_in(line_of(spans, exceptions)) == words_in(spans.join(", ")) + ending
   }
 }

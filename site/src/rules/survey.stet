@@ -67,7 +67,6 @@ fn unsettled_runs(plots: [Plot]) -> List<Run> {
   runs = runs_in(plots.filter(plot => plot.house.is_odd()))
     + runs_in(plots.filter(plot => not plot.house.is_odd()))
   prove every run in runs { run.is_among(plots) }
-  prove every plot in plots { plot.is_among(runs) }
   runs.filter(run => run.verdict is not :assigned(_)).sorted_by(run => run.houses[0])
 }
 
@@ -87,13 +86,7 @@ fn runs_in(side: [Plot]) -> List<Run> {
 
   var runs = List<Run>(), houses = List<House>()
   for i, plot in side {
-    invariant houses.size <= i and (i < side.size or houses.is_empty())
-    invariant every k in 0..houses.size {
-      side[i - houses.size + k].house == houses[k]
-        and side[i - houses.size + k].verdict == side[i].verdict
-    }
-
-    invariant every run in runs { run.is_among(side) }
+    // Each earlier plot is in a finished run, or in the one that this plot continues.
     invariant every k in 0..i {
       side[k].is_among(runs) or (houses.has(side[k].house) and side[k].verdict == side[i].verdict)
     }
