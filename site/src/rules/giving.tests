@@ -31,6 +31,9 @@ test "a gap stretches the range beside it, or else gets a line" {
 test "a range keeps its unbuilt numbers" {
   expect given("[N]\nMill, odd 1 to 99\n[S]", "99", "S", addresses: "Mill, 1, 99")
     == "[N]\nMill, odd 1 to 99, except 99\n[S]\nMill, 99"
+  end = each("1", "4")
+  expect given("[N]\nMill, 1 to 4\n[S]", end, "S", addresses: "Mill, 1, 4")
+    == "[N]\nMill, 1 to 4, except {end}\n[S]\nMill, {end}"
 }
 
 test "giving one side away leaves a range its other side, even if nothing is built there" {

@@ -219,6 +219,10 @@ fn add_all(edit houses: Set<House>, added: [House]) {
 }
 
 fn read_listing(line: Str) -> StreetLine {
+  claim if succeeds {
+    read_one_address(line) == result or (read_street_line(line) returns ranges and ranges == result)
+  }
+
   claim if succeeds and not line.has('\n') and not line.has('#') {
     is_usable_name(result.street_name)
   }

@@ -18,6 +18,8 @@ pub data Address { street: Text, house: House }
 pub data Rule { line: Int, district: Text, street: Text, street_name: Text, numbers: Numbers }
 
 pub fn Rule.covers(self, address: Address) -> Bool {
+  claim if @street == address.street { result == @numbers.has(address.house) } else { not result }
+
   @street == address.street and @numbers.has(address.house)
 }
 
