@@ -40,6 +40,11 @@ test "a mistake is explained, and its place is marked" {
   expect complaint("Mill, except 3").starts_with("except: Expected a house number")
 }
 
+test "a range after one odd house has to say its side too" {
+  expect complaint("Mill, odd 1, 5 to 9") == "5 to 9: Say whether this range is odd, even or all."
+  expect respelled("odd 1, 5, odd 7 to 9") == "1, 5, odd 7 to 9"
+}
+
 test "numbers that are written out read back with the same meaning" (numbers: Numbers, at: House) {
   spans = numbers.spans + numbers.exceptions
   has_an_empty_span =
