@@ -45,6 +45,16 @@ test "a range after one odd house has to say its side too" {
   expect respelled("odd 1, 5, odd 7 to 9") == "1, 5, odd 7 to 9"
 }
 
+test "a range with no side is refused just if odd or even was said earlier in its list" {
+  earlier =
+    "{each("", "odd ", "even ", "all ")}{each("1", "2", "1A", "1 to 1", "2 to 2B", "1 to 9")}"
+  list = "{each("", "all, except ")}{earlier}{each(", ", " and ", ", 15, ")}"
+  if complaint("Mill, {list}20") != "none" { return }
+  is_unclear = earlier.contains("odd") or earlier.contains("even")
+  expect complaint("Mill, {list}20 to 29")
+    == if is_unclear { "20 to 29: Say whether this range is odd, even or all." } else { "none" }
+}
+
 test "numbers that are written out read back with the same meaning" (numbers: Numbers, at: House) {
   spans = numbers.spans + numbers.exceptions
   has_an_empty_span =

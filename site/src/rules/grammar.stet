@@ -62,7 +62,7 @@ pub spec fn clauses_of(words: [List<u8>], follows_a_side: Bool) -> Clauses? {
     return Clauses { spans: [span], exceptions: excepted.spans + excepted.exceptions }
   }
 
-  later = try clauses_of(rest, follows_a_side or span.side != :both)
+  later = try clauses_of(rest, follows_a_side or says_odd_or_even(words))
   Clauses { spans: [span] + later.spans, exceptions: later.exceptions }
 }
 
@@ -77,6 +77,10 @@ pub spec fn clause_size(words: [List<u8>]) -> Int {
   claim every i in 0..result { not is_separator(words[i]) }
 
   if words.size == 0 or is_separator(words[0]) { 0 } else { 1 + clause_size(words[1..]) }
+}
+
+pub spec fn says_odd_or_even(words: [List<u8>]) -> Bool {
+  words.size > 0 and (words[0] == "odd" or words[0] == "even")
 }
 
 // A clause is a side, some ends, or both. After an odd or even one, a range has to name its side.

@@ -1,5 +1,5 @@
 // The lemmas which show that numbers read back as they were written. None of this runs.
-import ./grammar { Clauses, clause_size, clauses_of, means, past, span_of, word_size, words_in }
+import ./grammar { Clauses, clause_size, clauses_of, means, past, says_odd_or_even, span_of, word_size, words_in }
 import ./span { Numbers, Span }
 
 pub spec fn is_letter_or_digit(c: u8) -> Bool { c is '0'..='9' | 'A'..='Z' | 'a'..='z' }
@@ -99,7 +99,7 @@ proof fn first_clause_reads(
   later: Clauses,
 ) {
   require span_of(clause, follows_a_side) == span
-  require clauses_of(rest, follows_a_side or span.side != :both) == later
+  require clauses_of(rest, follows_a_side or says_odd_or_even(clause)) == later
   claim clauses_of(clause + [",".bytes] + rest, follows_a_side)
     == Clauses { spans: [span] + later.spans, exceptions: later.exceptions }
 
@@ -121,6 +121,7 @@ pub spec fn spells(label: [u8], span: Span, says_all: Bool) -> Bool {
   is_label(label)
     and span_of(words_in(label), false) == span
     and span_of(words_in(label), says_all) == span
+    and (span.side != :both or not says_odd_or_even(words_in(label)))
 }
 
 pub spec fn spell_all(labels: [List<u8>], spans: [Span], says_all: Bool) -> Bool {
@@ -153,7 +154,7 @@ pub proof fn list_reads_back(
       labels[1..],
       spans[1..],
       says_all,
-      follows_a_side or spans[0].side != :both,
+      follows_a_side or says_odd_or_even(first),
       ending,
       exceptions,
     )
