@@ -135,15 +135,17 @@ fn Reader.spans(edit self) -> List<Span> {
     whole is none
   }
 
-  var spans = List<Span>()
+  var spans = List<Span>(), follows_a_side = false
   loop {
-    invariant if clauses_of(@rest(), spans.any(span => span.side != :both)) is some(later) {
+    invariant if clauses_of(@rest(), follows_a_side) is some(later) {
       whole == Clauses { spans: spans + later.spans, exceptions: later.exceptions }
     } else {
       whole is none
     }
 
-    spans.push(@span(follows_a_side: spans.any(span => span.side != :both)))
+    names_a_side = @is_next("odd") or @is_next("even")
+    spans.push(@span(follows_a_side))
+    if names_a_side { follows_a_side = true }
     has_comma = @eat(",")
     has_and = @eat("and")
     if not (has_comma or has_and) or @is_next("except") { return spans }
