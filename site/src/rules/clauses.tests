@@ -40,6 +40,14 @@ test "a mistake is explained, and its place is marked" {
   expect complaint("Mill, except 3").starts_with("except: Expected a house number")
 }
 
+test "a side that comes after its range isn't said to lack a comma" {
+  (side, rest) = (each("odd", "even"), each("", ", 51", " except 13"))
+  expect complaint("Mill, 1 to 47 {side}{rest}")
+    == "{side}: Write “{side}” before its range. After a comma, it would mean that whole side."
+  expect complaint("Mill, odd 1 to 9 even 2 to 8")
+    == "even: A comma or “to” is missing before this."
+}
+
 test "a range after one odd house has to say its side too" {
   expect complaint("Mill, odd 1, 5 to 9") == "5 to 9: Say whether this range is odd, even or all."
   expect respelled("odd 1, 5, odd 7 to 9") == "1, 5, odd 7 to 9"
