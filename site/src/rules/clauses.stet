@@ -119,11 +119,22 @@ fn Reader.numbers(edit self) -> Numbers {
     exceptions.append(@spans())
   }
 
-  if @at < @words.size {
-    fail @mistake_ahead("A comma or “to” is missing before this.")
-  }
+  if @at < @words.size { fail @mistake_ahead(advice_on(@words[@at..])) }
 
   Numbers { spans, exceptions }
+}
+
+// `extra` are the words that are left over after a range.
+fn advice_on(extra: [Word]) -> Text {
+  require not extra.is_empty()
+
+  word = extra[0].text
+  ends_clause = extra.size == 1 or extra[1].text is "," | "and" | "except"
+  if ends_clause and word is "odd" | "even" {
+    return "Write “{word}” before its range. After a comma, it would mean that whole side."
+  }
+
+  "A comma or “to” is missing before this."
 }
 
 // Reads up to the end of the line or the next "except".
