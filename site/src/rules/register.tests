@@ -20,6 +20,11 @@ test "ranges and single addresses gather into streets, in order and once each" {
   expect not register.knows(Address { street: "mill road", house: House { number: 2 } })
 }
 
+test "a range within one number lists each of its letters" {
+  expect summary(Register.read("Mill, 10A to 10D, 12 to 12C, except 12B\nQuay, 1Y to 2B"))
+    == ["Mill: 10A 10B 10C 10D 12 12A 12C", "Quay: 1Y 2 2B"]
+}
+
 test "a line that can't be read adds nothing" {
   register = Register.read("Quay\n12\nQuay, all\nQuay, 1 to 90000\nLane, 4")
   expect summary(register) == ["Lane: 4"]
