@@ -96,13 +96,18 @@ spec fn lists(line: Str, address: Address) -> Bool {
     and stands_for(listing.numbers, address.house)
 }
 
-// A range stands for its plain numbers and its two ends, since few houses have a letter.
+// A range stands for its plain numbers and its two ends, since few houses have a letter. But one
+// that stays within a number, as 10A to 10D does, is a range of letters.
 spec fn stands_for(numbers: Numbers, house: House) -> Bool {
-  numbers.has(house) and any span in numbers.spans { is_plain_or_end(house, span) }
+  numbers.has(house) and any span in numbers.spans { is_meant_by(house, span) }
 }
 
-spec fn is_plain_or_end(house: House, span: Span) -> Bool {
-  span.has(house) and (house.suffix == 0 or house == span.from or house == span.to)
+spec fn is_meant_by(house: House, span: Span) -> Bool {
+  span.has(house)
+    and (house.suffix == 0
+      or house == span.from
+      or house == span.to
+      or span.from.number == span.to.number)
 }
 
 spec fn is_usable_name(name: [u8]) -> Bool {
@@ -268,7 +273,7 @@ fn houses_in(numbers: Numbers) -> List<House>? {
   var houses = List<House>()
   for at, span in numbers.spans {
     invariant every house: House {
-      houses.has(house) == any done in numbers.spans[..at] { is_plain_or_end(house, done) }
+      houses.has(house) == any done in numbers.spans[..at] { is_meant_by(house, done) }
     }
 
     if span.to.number - span.from.number > 2 * max_houses_in_street { return none }

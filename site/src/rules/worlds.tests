@@ -79,9 +79,9 @@ fn Stretch.has(self, door: Door, origin: Origin) -> Bool {
   }
 }
 
-// Among the known addresses, a range has no letters but those of its two ends.
+// Among the known addresses, a range of several numbers has no letters but those of its two ends.
 fn Stretch.lists(self, door: Door, origin: Origin) -> Bool {
-  if self is :between(range) and door.letter != "" {
+  if self is :between(range) and range.length > 0 and door.letter != "" {
     (first, last) = range.ends(origin)
     if door != first and door != last { return false }
   }
@@ -161,14 +161,17 @@ pub fn World.addresses(self) -> Text { @listings.map(it => it.label(@origin)).jo
 
 // In street order: each door that a line could name, those around and between them, and the
 // extremes.
-pub fn World.doors(self) -> List<Door> {
+pub fn World.doors(self) -> List<Door> { @doors_with("ABCZ") }
+
+fn World.doors_with(self, letters: Str) -> List<Door> {
+  suffixes: List<Text> = [""] + letters.chars.map(letter => "{letter}")
   var numbers: List<Int> = [0, 1, 99_998, 99_999]
   for number in max(0, @origin.number - 2)..=min(99_999, @origin.number + 18) {
     numbers.push_unique(number)
   }
 
   numbers.sorted()
-    .flat_map(number => ["", "A", "B", "C", "Z"].map(letter => Door { number, letter }))
+    .flat_map(number => suffixes.map(letter => Door { number, letter }))
 }
 
 pub fn World.knows(self, road: Road, door: Door) -> Bool {
@@ -176,7 +179,7 @@ pub fn World.knows(self, road: Road, door: Door) -> Bool {
 }
 
 pub fn World.known_on(self, road: Road) -> List<Door> {
-  @doors().filter(door => @knows(road, door))
+  @doors_with("ABCDEFGHIJKLMNOPQRSTUVWXYZ").filter(door => @knows(road, door))
 }
 
 // The names of the districts that claim a door, sorted.
