@@ -68,6 +68,7 @@ A definition that a proof follows could itself be wrong. So the known addresses,
 ## Where the brief was silent
 
 - A range has the letters between its ends, and none past them. `1 to 47` has 13A but not 47A, and `except 13` leaves 13A in.
+- Among the known addresses, `1 to 47A` lists its plain numbers and its two ends. A range within one number, such as `10A to 10D`, lists each letter.
 - A house number is 0 to 99,999, with at most one letter. There's no 12AA or 12½.
 - Postal and service districts are separate, so an address has one of each. Two lines of one district may claim the same address.
 - Names match whatever their case and spacing. Mill Rd isn't Mill Road, and the editor remarks on a street that has no known addresses.

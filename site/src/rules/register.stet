@@ -2,7 +2,7 @@
 import unicode
 import ./clauses { Fault, StreetLine, read_street_line, whole_line_mistake, without_comment }
 import ./grammar { house_of }
-import ./house { House, in_order }
+import ./house { House, in_order, last_suffix }
 import ./reading { is_street_name, trimmed, trimming }
 import ./span { Numbers, Span }
 import ./verdict { Address, is_key_of, key_of }
@@ -277,7 +277,7 @@ fn houses_in(numbers: Numbers) -> List<House>? {
     }
 
     if span.to.number - span.from.number > 2 * max_houses_in_street { return none }
-    houses.extend([span.from, span.to].filter(house => span.has(house)))
+    houses.extend(ends_and_letters(span).filter(house => span.has(house)))
     spec before = houses
     for number in span.from.number..span.to.number + 1 {
       invariant every house: House {
@@ -291,4 +291,9 @@ fn houses_in(numbers: Numbers) -> List<House>? {
   }
 
   in_order(houses.filter(house => not numbers.excepts(house)))
+}
+
+fn ends_and_letters(span: Span) -> List<House> {
+  if span.from.number != span.to.number { return [span.from, span.to] }
+  List.filled_by(last_suffix + 1, suffix => House { number: span.from.number, suffix })
 }

@@ -170,8 +170,7 @@ fn World.doors_with(self, letters: Str) -> List<Door> {
     numbers.push_unique(number)
   }
 
-  numbers.sorted()
-    .flat_map(number => suffixes.map(letter => Door { number, letter }))
+  numbers.sorted().flat_map(number => suffixes.map(letter => Door { number, letter }))
 }
 
 pub fn World.knows(self, road: Road, door: Door) -> Bool {

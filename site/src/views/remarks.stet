@@ -47,6 +47,6 @@ fn reminder_for(document: workspace.Document) -> Str {
   match document {
     :ranges(_) =>
       "Under each [District], write a street, a comma, and its ranges. Exceptions go last."
-    :addresses => "A range stands for its plain numbers, so list each house that has a letter."
+    :addresses => "1 to 48 stands for its plain numbers, so list the letters too, as in 10A to 10D."
   }
 }
