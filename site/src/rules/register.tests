@@ -31,6 +31,13 @@ test "a line that can't be read adds nothing" {
   expect register.faults.map(fault => fault.line) == [1, 2, 3, 4]
 }
 
+test "a street with a square bracket is refused, since no line of ranges could name it" {
+  register = Register.read(each("Mill [old], 7", "7 Mill [old]", "7 Mill]", "[Mill, 7"))
+  expect register.streets.is_empty()
+  expect register.faults.map(fault => fault.mistake.message)
+    == ["Square brackets are for districts, so use round ones in a street's name."]
+}
+
 test "a street has up to 2,000 addresses" {
   register = Register.read("Quay, odd 1 to 3999\nQuay, 3999\nQuay, 2")
   expect register.streets[0].houses.size == 2000
