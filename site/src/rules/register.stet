@@ -59,8 +59,8 @@ pub fn Register.read(text: Str) -> Register {
   claim are_distinct(result.streets)
   claim every street in result.streets { 1 <= street.houses.size <= max_houses_in_street }
 
-  // A line of ranges can name any known street, unless a bracket would make it look like a heading.
-  claim every street in result.streets { is_usable_name(street.name) }
+  // A line of ranges can name any known street, so every gap can be settled.
+  claim every street in result.streets { is_street_name(street.name) }
 
   (found, faults) = read_lines(text.split('\n').list())
   Register { streets: found.built_streets(), faults }
