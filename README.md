@@ -41,20 +41,20 @@ These hold for every text, in any call that returns. None says that a call can't
 
 - **Order.** Houses compare by number and then by suffix, and each street's known houses are in that order, once each (`house.stet`, `register.stet`).
 - **Reading the ranges.** A line is accepted just if it fits the grammar in `grammar.stet`, and then has its ranges less its exceptions. It belongs to the heading above it, and any other line that isn't blank, a comment or a heading is reported (`clauses.stet`, `span.stet`, `sheet.stet`).
-- **Reading the known addresses.** An address is known just if a line that isn't reported lists it. No street appears twice, or has over 2,000 houses (`register.stet`). That a good line isn't refused, and the limit of 30,000, are only tested.
+- **Reading the known addresses.** An address is known just if a line that isn't reported lists it. No street appears twice, has over 2,000 houses, or has a name that a line of ranges couldn't begin with (`register.stet`). That a good line isn't refused, and the limit of 30,000, are only tested.
 - **Verdicts.** An address is assigned just when one district claims it, is a gap when none does, and is otherwise an overlap that names every claimant. A street's survey has that verdict for each of its known houses (`verdict.stet`, `survey.stet`).
 - **The counts.** A district's count is of the addresses that it alone claims. The overlaps and gaps are counted apart, and every surveyed address is counted once (`survey.stet`).
 - **The lists of problems** have every known gap and overlap, with its right verdict, and assign nothing (`survey.stet`). How houses are grouped into problems, and which lines those link to, are only tested.
 - **The export** runs just when every line can be read. Its text has one row for each known address, with the district that alone claims it. A gap or an overlap has no district, and has a remark, whose wording is only tested (`export.stet`).
 - **Tidy** succeeds just when every line can be read, and its new text has no unreadable line. In that text, every known address is claimed by the same districts as before. So is any other number that was claimed, so no unbuilt house changes hands, and an unclaimed number never goes to two districts (`tidy.stet`).
 - **The check that a join has to pass** is exact, over all 2.7 million house numbers. It refuses a join only if that would lose a number, or take in a known house or another district's number (`join.stet`, `landmarks.stet`).
-- **Give to** succeeds if every line can be read, the district has a heading, and the street's name has no square bracket. Its new text has no unreadable line. In it, the given known houses are that district's alone, the street's other known houses are as they were, and nothing changes in any other street. An unbuilt number that was claimed keeps its districts, unless it's in the given range or within two numbers of its ends (`giving.stet`).
+- **Give to** succeeds if every line can be read and the district has a heading. Its new text has no unreadable line. In it, the given known houses are that district's alone, the street's other known houses are as they were, and nothing changes in any other street. An unbuilt number that was claimed keeps its districts, unless it's in the given range or within two numbers of its ends (`giving.stet`).
 
 The proofs take from Stet's libraries what it is to trim a name, when two names are the same, and how CSV is read. They stop at `site/src/rules/`: that the page passes those functions the right texts, and shows and saves what they return, is only tested.
 
 ### What's checked on every call
 
-Tidy reads its new text back, and would refuse it if a known address had moved, though that's proved not to happen. Give to makes a like check of the street that it changes. That's what refuses a street such as `Mill [old]`, which no line of ranges can name.
+Tidy reads its new text back, and would refuse it if a known address had moved, though that's proved not to happen. Give to makes a like check of the street that it changes.
 
 ### What's only tested
 
@@ -71,6 +71,7 @@ A definition that a proof follows could itself be wrong. So the known addresses,
 - Among the known addresses, `1 to 47A` lists its plain numbers and its two ends. A range within one number, such as `10A to 10D`, lists each letter.
 - A house number is 0 to 99,999, with at most one letter. There's no 12AA or 12½.
 - Postal and service districts are separate, so an address has one of each. Two lines of one district may claim the same address.
+- A street's name has no comma, `#` or square bracket.
 - Names match whatever their case and spacing. Mill Rd isn't Mill Road, and the editor remarks on a street that has no known addresses.
 - `odd 1 to 9, 21 to 29` is refused until it says whether the second range is odd, even or all.
 - A line that can't be read claims nothing. Until it's mended, the counts and explanations carry a warning, and Tidy, Give to and the export refuse to run.

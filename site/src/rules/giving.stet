@@ -69,7 +69,7 @@ pub fn give(text: Str, register: Register, gift: Gift) -> Text {
   var given = rewrite(text, sheet.rules, rules)
   if unplaced is some(rule) { given = add_rule(given, rule) }
 
-  // This only refuses a gift that can't be written, as when its street's name has a bracket.
+  // This only refuses a gift that can't be written, as when its district has no heading.
   reread = Sheet.read(given)
   spec planned = together(rules, unplaced)
   prove if gift.can_be_written(text, register) {

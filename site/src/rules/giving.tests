@@ -50,7 +50,9 @@ test "a line that has only unbuilt numbers in the given range keeps them" {
 }
 
 test "a gift that no line could say is refused" {
-  expect given("[N]", "7", "N", addresses: "Mill [old], 7") fails Refusal.would_move_an_address
+  street = Street("Mill [old]", [House { number: 7 }])
+  gift = Gift { street, houses: Span.single(street.houses[0]), district: "N" }
+  expect give("[N]", Register { streets: [street] }, gift) fails Refusal.would_move_an_address
   expect given("[N]\nMill, 7", "7", "S") fails Refusal.would_move_an_address
 }
 

@@ -110,12 +110,6 @@ spec fn is_meant_by(house: House, span: Span) -> Bool {
       or span.from.number == span.to.number)
 }
 
-spec fn is_usable_name(name: [u8]) -> Bool {
-  opaque
-
-  is_street_name(name) or name.has('[') or name.has(']')
-}
-
 spec fn are_distinct(streets: [Street]) -> Bool {
   every later in 0..streets.size {
     every earlier in 0..later { streets[earlier].key != streets[later].key }
@@ -146,7 +140,7 @@ data FoundStreet { name: Text, houses: Set<House> = Set() }
 
 type Found { streets: Map<Text, FoundStreet> = Map(), house_count: Int = 0 }
   claim every key, street in @streets {
-    is_key_of(key, street.name) and is_usable_name(street.name)
+    is_key_of(key, street.name) and is_street_name(street.name)
   }
   claim every _, street in @streets { street.houses.size <= max_houses_in_street }
 
@@ -162,7 +156,7 @@ fn Found.built_streets(self) -> List<Street> {
   }
 
   claim are_distinct(result)
-  claim every street in result { is_usable_name(street.name) }
+  claim every street in result { is_street_name(street.name) }
   claim every street in result { 1 <= street.houses.size <= max_houses_in_street }
 
   streets = @streets.values().map(street => Street(street.name, street.houses.keys()))
@@ -229,10 +223,18 @@ fn read_listing(line: Str) -> StreetLine {
   }
 
   claim if succeeds and not line.has('\n') and not line.has('#') {
-    is_usable_name(result.street_name)
+    is_street_name(result.street_name)
   }
 
-  read_one_address(line) else read_street_line(line)
+  listing = read_one_address(line) else read_street_line(line)
+  if listing.street_name.has('[') or listing.street_name.has(']') {
+    fail whole_line_mistake(
+      line,
+      "Square brackets are for districts, so use round ones in a street's name.",
+    )
+  }
+
+  listing
 }
 
 // Reads "12A Mill Road", which is how an exported list has them.
@@ -248,7 +250,8 @@ fn read_one_address(line: Str) -> StreetLine? {
   }
 
   claim if result is some(listing) and not line.has('\n') and not line.has('#') {
-    is_usable_name(listing.street_name)
+    name = listing.street_name
+    is_street_name(name) or name.has('[') or name.has(']')
   }
 
   if line.has(',') { return none }

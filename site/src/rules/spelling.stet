@@ -1,5 +1,7 @@
 // The lemmas which show that numbers read back as they were written. None of this runs.
-import ./grammar { Clauses, clause_size, clauses_of, means, past, says_odd_or_even, span_of, word_size, words_in }
+import ./grammar {
+  Clauses, clause_size, clauses_of, means, past, says_odd_or_even, span_of, word_size, words_in,
+}
 import ./span { Numbers, Span }
 
 pub spec fn is_letter_or_digit(c: u8) -> Bool { c is '0'..='9' | 'A'..='Z' | 'a'..='z' }
