@@ -25,6 +25,8 @@ test "a range within one number lists each of its letters" {
     == ["Mill: 10A 10B 10C 10D 12 12A 12C", "Quay: 1Y 2 2B"]
 }
 
+expect summary(Register.read("12\u{a0}Mill Road")) == ["Mill Road: 12"]
+
 test "a line that can't be read adds nothing" {
   register = Register.read("Quay\n12\nQuay, all\nQuay, 1 to 90000\nLane, 4")
   expect summary(register) == ["Lane: 4"]
