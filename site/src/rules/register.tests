@@ -27,6 +27,18 @@ test "a range within one number lists each of its letters" {
 
 expect summary(Register.read("12\u{a0}Mill Road")) == ["Mill Road: 12"]
 
+test "every kind of space serves wherever a plain one does" {
+  spaces = List.filled_by(0x3001, point => Char(point)).filter(c => c.is_space() and c != '\n')
+  line = each(" 12A Mill Road ", "Mill Road , odd 1 to 5 , except 3 # 7", "12 ", "12-14 Mill Road")
+  plain = Register.read(line)
+  for space in spaces {
+    spaced = Register.read(line.replace(" ", "{space}"))
+    expect spaced.streets.map(it => (it.key, it.houses))
+      == plain.streets.map(it => (it.key, it.houses))
+    expect spaced.faults.size == plain.faults.size
+  }
+}
+
 test "a line that can't be read adds nothing" {
   register = Register.read("Quay\n12\nQuay, all\nQuay, 1 to 90000\nLane, 4")
   expect summary(register) == ["Lane: 4"]
