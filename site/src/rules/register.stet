@@ -237,15 +237,17 @@ fn read_listing(line: Str) -> StreetLine {
   listing
 }
 
+const letters_and_digits = ascii_set_where(c => c is '0'..='9' | 'A'..='Z' | 'a'..='z')
+
 // Reads "12A Mill Road", which is how an exported list has them.
 fn read_one_address(line: Str) -> StreetLine? {
   claim if result is some(listing) {
     words = unicode.trim(line)
     any at in 0..words.size {
-      words[at] is ' ' | '\t'
+      trimmed(words.bytes[at..]).size < words.size - at
         and house_of(words.bytes[..at]) is some(house)
         and listing.numbers == Numbers { spans: [Span.single(house)] }
-        and listing.street_name == unicode.trim(words[at + 1..])
+        and listing.street_name == trimmed(words.bytes[at..])
     }
   }
 
@@ -255,15 +257,16 @@ fn read_one_address(line: Str) -> StreetLine? {
   }
 
   if line.has(',') { return none }
-  (number, street) = unicode.trim(line).cut_in(ascii_set(" \t"))
-  spans = [Span.single(try House.read(number))]
-  street_name = unicode.trim(try street)
-  if street_name.is_empty() { return none }
-  spec (whole, rest) = (trimmed(line), (street else "").bytes)
+  whole = unicode.trim(line)
+  size = whole.skip(0, letters_and_digits)
+  spans = [Span.single(try House.read(whole[..size]))]
+  rest = whole[size..]
+  street_name = unicode.trim(rest)
+  has_space = street_name.size < rest.size
+  if not has_space or street_name.is_empty() { return none }
   proof trimming(line)
   proof trimming(rest)
-  prove rest == whole[number.size + 1..]
-  prove every c in rest { whole.has(c) }
+  prove every c in rest.bytes { whole.bytes.has(c) }
   StreetLine { street_name, numbers: Numbers { spans } }
 }
 
