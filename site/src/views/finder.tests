@@ -61,6 +61,16 @@ test "an answer is in doubt while a line can't be read" {
   expect tab.texts(css(".other")) == ["Service district: uncertain, as a line can't be read"]
 }
 
+test "an unknown address is in doubt while a line of known addresses can't be read" {
+  tab = open_town("Quay, 1\nQuay 2", "[N]\nQuay, all")
+  expect answer(tab, "1 Quay")[0] == "is in N." and tab.count(css(".caution")) == 0
+  expect answer(tab, "2 Quay")[0] == "isn't a known address. It would be in N."
+  expect tab.texts(css(".caution"))
+    == ["Known addresses, line 2 can't be read, so this answer may be wrong."]
+  tab.click(css(".caution button"))
+  expect tab.value("Lines") == "Quay, 1\nQuay 2" and tab.texts(css(".margin .current")) == ["2"]
+}
+
 test "an empty field offers an address of each kind to try" {
   tab = open_tab("/")
   expect tab.texts(css(".samples button")) == ["1 Mill Road", "22 Mill Road", "42 Mill Road"]
