@@ -71,6 +71,18 @@ test "an unknown address is in doubt while a line of known addresses can't be re
   expect tab.value("Lines") == "Quay, 1\nQuay 2" and tab.texts(css(".margin .current")) == ["2"]
 }
 
+test "a slip in any line of any text leaves an answer as it was, or warns of it" {
+  set_time_limit(120s)
+  texts: List<Text> = ["Quay, 1\nQuay, 2", "[N]\nQuay, 1\nQuay, 2", "[X]\nQuay, 1\nQuay, 2"]
+  var slipped = copy texts
+  (which, line) = (each(0..3), each("Quay, 1", "Quay, 2"))
+  slipped[which] = texts[which].replace(line, line.replace(",", ""))
+  tab = open_town(slipped[0], slipped[1], service: slipped[2])
+  is_unchanged =
+    answer(tab, "2 Quay")[0] == "is in N." and tab.texts(css(".other")) == ["Service district: X"]
+  expect is_unchanged or tab.has_text(css(".explanation"), "can't be read")
+}
+
 test "an empty field offers an address of each kind to try" {
   tab = open_tab("/")
   expect tab.texts(css(".samples button")) == ["1 Mill Road", "22 Mill Road", "42 Mill Road"]
