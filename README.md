@@ -74,7 +74,7 @@ A definition that a proof follows could itself be wrong. So the known addresses,
 - A street's name has no comma, `#` or square bracket.
 - Names match whatever their case and spacing. Mill Rd isn't Mill Road, and the editor remarks on a street that has no known addresses.
 - `odd 1 to 9, 21 to 29` is refused until it says whether the second range is odd, even or all.
-- A line that can't be read claims nothing. Until it's mended, the counts and explanations carry a warning, and Tidy, Give to and the export refuse to run.
+- A line that can't be read claims nothing. Until it's mended, the counts and any explanation that it could change carry a warning, and Tidy, Give to and the export refuse to run.
 - Tidy joins ranges that overlap or touch, so it may take in a lettered number such as 9A if that's unknown and unclaimed. It only bridges whole numbers if you tick its box.
 - Give to hands over a problem's whole range, with any unbuilt numbers in it. If another district's line has only unbuilt numbers there, it keeps them too, and the editor remarks that both claim them.
 - There can be 30,000 known addresses, with 2,000 in a street. At that size, typing in a list with one address to a line lags by most of a second, so write them as ranges. Tidy can take many seconds if one street has hundreds of lines that overlap each other.

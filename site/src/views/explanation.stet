@@ -8,7 +8,7 @@ import ../rules/wording { in_words }
 import ../workspace { Scheme }
 import ./colors { hue_of }
 import ./give_menu { GiveMenu }
-import ./parts { DistrictName, LineLink }
+import ./parts { DistrictName, DocumentLink, LineLink }
 
 pub view Explanation(typed: Typed) {
   live verdict = judge(workspace.sheet.rules, typed.address())
@@ -32,6 +32,13 @@ pub view Explanation(typed: Typed) {
     if not workspace.sheet.faults.is_empty() {
       <p class="caution">
         <LineLink line={workspace.sheet.faults[0].line}/>
+        " can't be read, so this answer may be wrong."
+      </p>
+    }
+
+    if not @is_known and workspace.register.faults.first() is some(fault) {
+      <p class="caution">
+        <DocumentLink document={:addresses} line={fault.line}/>
         " can't be read, so this answer may be wrong."
       </p>
     }

@@ -17,6 +17,13 @@ pub view LineLink(line: Int) {
   </button>
 }
 
+// Goes to a line of any text.
+pub view DocumentLink(document: workspace.Document, line: Int) {
+  <button class="link" on.click={cursor.go_to(document, line)}>
+    "{document.title()}, line {line}"
+  </button>
+}
+
 pub view DistrictName(district: Str) {
   <span class="district" style.--hue={hue_of(district)}>{district}</span>
 }

@@ -1,10 +1,9 @@
 // How many addresses each district has, and how many are still to settle.
 import icons { Icon }
-import ../cursor
 import ../lookup
 import ../workspace { Document }
 import ./colors { hue_of }
-import ./parts { DistrictName }
+import ./parts { DistrictName, DocumentLink }
 
 live tally = workspace.tally
 
@@ -66,9 +65,7 @@ view Shares() {
 
 view Unreadable(document: Document, line: Int) {
   <p class="unreadable">
-    <button class="link" on.click={cursor.go_to(document, line)}>
-      "{document.title()}, line {line}"
-    </button>
+    <DocumentLink document={document} line={line}/>
     " can't be read, so the strips and these counts leave it out."
   </p>
 }
