@@ -13,6 +13,10 @@ test "any kind of space will do, in the known addresses as in the typed one" {
 }
 
 expect read_address(each("5 route 66", "route 66, 5"), town())?.label() == "5 Route 66"
+
+expect read_address("5 Avenue, 7", Register.read("5 Avenue, 7\nAvenue 7, 1"))?.label()
+  == "7 5 Avenue"
+
 expect read_address("3 Nowhere", town())?.label() == "3 Nowhere"
 expect read_address(each("", ",", "47", "Mill Road"), town()) is none
 
