@@ -12,6 +12,30 @@ test "any kind of space will do, in the known addresses as in the typed one" {
     and register.knows(found.address())
 }
 
+type Word = five | seven | avenue
+data Listed { first: Word, second: Word?, is_five: Bool }
+
+table spelled(word: Word) -> Str {
+  :five   => "5"
+  :seven  => "7"
+  :avenue => "Avenue"
+}
+
+fn Listed.street(self) -> Text { "{spelled(@first)} {@second.map(spelled) else ""}" }
+
+fn Listed.number(self) -> Int {
+  if @is_five { 5 } else { 7 }
+}
+
+test "no known address is read as unknown, whatever numbers the names have" (list: List<Listed>) {
+  register = Register.read(list.map(it => "{it.street()}, {it.number()}").join("\n"))
+  for it in list {
+    for text in ["{it.number()} {it.street()}", "{it.street()} {it.number()}"] {
+      expect read_address(text, register) is some(typed) and register.knows(typed.address())
+    }
+  }
+}
+
 expect read_address(each("5 route 66", "route 66, 5"), town())?.label() == "5 Route 66"
 
 expect read_address("5 Avenue, 7", Register.read("5 Avenue, 7\nAvenue 7, 1"))?.label()
