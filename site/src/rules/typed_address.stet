@@ -11,15 +11,17 @@ pub fn Typed.address(self) -> Address { Address { street: key_of(@street_name), 
 pub fn Typed.label(self) -> Text { "{@house.label()} {@street_name}" }
 
 // The number may come first or last. If both could be it, as in "Route 66 5" or "5 Route 66", a
-// reading with a known street wins, and gets that street's own spelling.
+// known address wins, and then a known street. Either gets that street's own spelling.
 pub fn read_address(text: Str, register: Register) -> Typed? {
   readings = readings_of(text).filter(reading => not reading.street_name.is_empty())
-  for reading in readings {
-    street = register.street(key_of(reading.street_name)) else continue
-    return Typed { house: reading.house, street_name: street.name }
-  }
+  on_known_streets = readings.filter_map(reading => {
+    street = try register.street(key_of(reading.street_name))
+    Typed { house: reading.house, street_name: street.name }
+  })
 
-  readings.first()
+  on_known_streets.first_where(reading => register.knows(reading.address()))
+    else on_known_streets.first()
+    else readings.first()
 }
 
 fn readings_of(text: Str) -> List<Typed> {
