@@ -17,3 +17,13 @@ test "a house, its bar, its line's number and the legend share a hue, and an ove
 
   expect tab.attribute(css(".overlap.house"), "style") == "--hue: 245; --second-hue: 150;"
 }
+
+test "the eighth district doesn't look like the sixth" {
+  tab = open_town("Quay, 1, 2", "[A]\n[B]\n[C]\n[D]\n[E]\n[F]\nQuay, 1\n[G]\n[H]\nQuay, 2")
+  hues = [".odd .house", ".even .house"].map(house => {
+    style = tab.attribute(css(house), "style") else ""
+    style.trim_prefix("--hue: ").cut(';').0.to_int() else panic("a house has a hue")
+  })
+
+  expect (hues[0] - hues[1]).abs() >= 20
+}
