@@ -35,6 +35,16 @@ test "a house that's looked up can be moved, and Undo brings it back" {
   expect tab.value("Lines") == "[N]\nQuay, all\n[S]"
 }
 
+test "settling a gap leaves another district's unbuilt numbers to it alone" {
+  tab = open_town("Mill, 1, 3, 15", "[N]\n[S]\nMill, odd 7 to 9")
+  for _ in 0..tab.count(css(".problems li")) {
+    tab.click(css(".problems li:first-child .give"))
+    tab.click(role(:menuitem, "N"))
+  }
+
+  expect tab.value("Lines") == "[N]\nMill, odd 1 to 3\nMill, 15\n[S]\nMill, odd 7 to 9"
+}
+
 test "nothing is given away while a line can't be read" {
   tab = open_town("Quay, 1", "[N]\n[S]\nQuay 1")
   give_to(tab, "Give 1 Quay to", "N")
