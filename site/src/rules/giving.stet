@@ -10,7 +10,9 @@ import ./rewriting {
 }
 import ./sheet { Sheet }
 import ./span { Numbers, Span }
-import ./verdict { Address, Rule, agree_at, is_alone, is_claimed_by, is_unclaimed, judge }
+import ./verdict {
+  Address, Rule, agree_at, is_alone, is_claimed_by, is_disputed, is_unclaimed, judge,
+}
 
 pub data Gift { street: Street, houses: Span, district: Text }
 
@@ -51,6 +53,16 @@ spec fn Gift.spares_the_rest(self, before: [Rule], after: [Rule]) -> Bool {
   }
 }
 
+// Built or not, a number that two districts claim was theirs before, and isn't in the gift.
+spec fn Gift.makes_no_overlap(self, before: [Rule], after: [Rule]) -> Bool {
+  every address: Address {
+    if is_disputed(after, address) {
+      is_disputed(before, address)
+        and not (address.street == @street.key and @houses.has(address.house))
+    }
+  }
+}
+
 pub fn give(text: Str, register: Register, gift: Gift) -> Text {
   spec before = Sheet.read(text)
   spec is_readable = before.faults.is_empty() and register.faults.is_empty()
@@ -62,6 +74,7 @@ pub fn give(text: Str, register: Register, gift: Gift) -> Text {
     succeeds
       and Sheet.read(result).faults.is_empty()
       and gift.spares_the_rest(before.rules, Sheet.read(result).rules)
+      and gift.makes_no_overlap(before.rules, Sheet.read(result).rules)
   }
 
   sheet = read_in_full(text, register)

@@ -96,3 +96,25 @@ fn expect_fair(gift: Gift, world: World, road: Road, door: Door, sheet: Sheet) {
     expect after == before or (before.is_empty() and after == [gift.district])
   }
 }
+
+test "settling a problem makes no overlap, and touches no district that it doesn't name" (
+  world: World,
+  district: District,
+) {
+  register = Register.read(world.addresses())
+  text = "[{district.name}]\n{world.ranges()}"
+  street = register.streets.first() else return
+  road = Road.from_name(street.key) else panic("a street is one of the roads")
+  for problem in survey(street, Sheet.read(text).rules).problems() {
+    gift = Gift { street, houses: problem.run.span(), district: district.name }
+    rules = Sheet.read(give(text, register, gift)).rules
+    named = problem.run.verdict.districts() + [gift.district]
+    for door in world.doors() {
+      house = House.read(door.label()) else panic("a door has a house number")
+      before = world.claimants(road, door)
+      after = judge(rules, street.address(house)).districts().sorted()
+      expect after.size <= 1 or (after == before and not gift.houses.has(house))
+      expect after.filter(it => not named.has(it)) == before.filter(it => not named.has(it))
+    }
+  }
+}
