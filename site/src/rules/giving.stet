@@ -1,6 +1,6 @@
 // Rewrites the ranges so that some houses belong to one district, and to no other.
 import ./house { House }
-import ./landmarks { meets }
+import ./landmarks { first_shared, meets }
 import ./merging { join_pair, keeps_districts, keeps_others }
 import ./reading { entry_of, is_street_name, reading_of }
 import ./rereading { claim_alike, same_entries_claim_alike }
@@ -10,9 +10,7 @@ import ./rewriting {
 }
 import ./sheet { Sheet }
 import ./span { Numbers, Span }
-import ./verdict {
-  Address, Rule, agree_at, is_alone, is_claimed_by, is_disputed, is_unclaimed, judge,
-}
+import ./verdict { Address, Rule, agree_at, is_alone, is_claimed_by, is_unclaimed, judge }
 
 pub data Gift { street: Street, houses: Span, district: Text }
 
@@ -56,9 +54,13 @@ spec fn Gift.spares_the_rest(self, before: [Rule], after: [Rule]) -> Bool {
 // Built or not, a number that two districts claim was theirs before, and isn't in the gift.
 spec fn Gift.makes_no_overlap(self, before: [Rule], after: [Rule]) -> Bool {
   every address: Address {
-    if is_disputed(after, address) {
-      is_disputed(before, address)
-        and not (address.street == @street.key and @houses.has(address.house))
+    every a: Text {
+      every b: Text {
+        if a != b and is_claimed_by(after, a, address) and is_claimed_by(after, b, address) {
+          is_claimed_by(before, a, address)
+            and not (address.street == @street.key and @houses.has(address.house))
+        }
+      }
     }
   }
 }
@@ -109,6 +111,7 @@ fn plan(before: [Rule], register: Register, gift: Gift) -> (List<Rule>, Rule?) {
   }
 
   claim gift.spares_the_rest(before, together(result.0, result.1))
+  claim gift.makes_no_overlap(before, together(result.0, result.1))
 
   var rules = withdraw_all(before, gift)
   if gift.known_houses()
@@ -133,7 +136,7 @@ fn Gift.rule(self) -> Rule {
   }
 }
 
-// No other district has the gift's known houses any more.
+// No other district has any of the gift now.
 spec fn Gift.is_freed(self, before: [Rule], after: [Rule]) -> Bool {
   every address: Address {
     every district: Text {
@@ -160,6 +163,7 @@ proof fn adding_the_gift_is_exact(gift: Gift, before: [Rule], freed: [Rule]) {
   require gift.is_freed(before, freed)
   claim gift.moves_just_its_houses(before, freed + [gift.rule()])
   claim gift.spares_the_rest(before, freed + [gift.rule()])
+  claim gift.makes_no_overlap(before, freed + [gift.rule()])
 }
 
 proof fn joining_keeps_it_exact(
@@ -170,9 +174,11 @@ proof fn joining_keeps_it_exact(
   register: Register,
 ) {
   require gift.moves_just_its_houses(before, widened) and gift.spares_the_rest(before, widened)
+  require gift.makes_no_overlap(before, widened)
   require keeps_districts(widened, after, register) and keeps_others(widened, after, gift.rule())
   claim if register.streets.has(gift.street) { gift.moves_just_its_houses(before, after) }
   claim gift.spares_the_rest(before, after)
+  claim gift.makes_no_overlap(before, after)
 
   prove every address: Address {
     every rule in before {
@@ -188,14 +194,11 @@ spec fn Gift.is_near(self, house: House) -> Bool {
     or (@houses.to < house and house.number - @houses.to.number <= 2)
 }
 
-// Another district loses the gift's known houses. It keeps its other known houses, and every number
+// Another district loses the gift, built or not. It keeps its other known houses, and every number
 // that isn't near the gift, and it gains nothing.
 spec fn Gift.leaves(self, house: House, had: Bool, has: Bool) -> Bool {
-  if @street.houses.has(house) {
-    has == (had and not @houses.has(house))
-  } else {
-    has == had or (had and @is_near(house))
-  }
+  if @houses.has(house) { return not has }
+  has == had or (had and @is_near(house) and not @street.houses.has(house))
 }
 
 spec fn is_withdrawn(before: Rule, after: Rule, gift: Gift) -> Bool {
@@ -219,9 +222,9 @@ fn withdraw(rule: Rule, gift: Gift) -> Rule {
 fn Gift.known_houses(self) -> List<House> { @street.houses.filter(house => @houses.has(house)) }
 
 fn Gift.reaches(self, numbers: Numbers) -> Bool {
-  claim result == any house in @street.houses { @houses.has(house) and numbers.has(house) }
+  claim result == any house: House { @houses.has(house) and numbers.has(house) }
 
-  @known_houses().any(house => numbers.has(house))
+  first_shared(Numbers { spans: [@houses] }, numbers) is not none
 }
 
 spec fn Gift.may_cut(self, house: House) -> Bool {

@@ -44,9 +44,9 @@ test "giving one side away leaves a range its other side, even if nothing is bui
     == "[N]\nMill, 1 to 99, except odd 11 to 99\n[S]\nMill, odd"
 }
 
-test "a line that has only unbuilt numbers in the given range keeps them" {
-  expect given("[N]\n[S]\nMill, odd 5 to 9", "odd 1 to 15", "N", addresses: "Mill, 1, 15")
-    == "[N]\nMill, odd 1 to 15\n[S]\nMill, odd 5 to 9"
+test "a district that loses a range loses its unbuilt numbers too, whichever line has them" {
+  text = "[N]\nMill, odd 1 to 15\n[S]\nMill, 1, 15\nMill, odd 5 to 9"
+  expect given(text, "odd 1 to 15", "N", addresses: "Mill, 1, 15") == "[N]\nMill, odd 1 to 15\n[S]"
 }
 
 test "a gift that no line could say is refused" {
@@ -113,7 +113,7 @@ test "settling a problem makes no overlap, and touches no district that it doesn
       house = House.read(door.label()) else panic("a door has a house number")
       before = world.claimants(road, door)
       after = judge(rules, street.address(house)).districts().sorted()
-      expect after.size <= 1 or (after == before and not gift.houses.has(house))
+      expect after.size <= 1 or (after.all(it => before.has(it)) and not gift.houses.has(house))
       expect after.filter(it => not named.has(it)) == before.filter(it => not named.has(it))
     }
   }

@@ -1,8 +1,9 @@
 // Judges every known address, and gathers the gaps and overlaps into problems to settle.
 import ./house { House }
+import ./landmarks { first_shared }
 import ./reasons { reasons_for }
 import ./register { Street }
-import ./span { Span, side_of }
+import ./span { Numbers, Span, side_of }
 import ./verdict { Rule, Verdict, is_alone, is_disputed, is_right, is_unclaimed, judge }
 
 pub data Plot { house: House, verdict: Verdict }
@@ -57,15 +58,15 @@ pub fn Survey.problems(self) -> List<Problem> {
     }
   }
 
-  unsettled_runs(@plots).map(run => Problem { run, lines: @lines_involved(run) })
+  unsettled_runs(@plots, @rules).map(run => Problem { run, lines: @lines_involved(run) })
 }
 
-fn unsettled_runs(plots: [Plot]) -> List<Run> {
+fn unsettled_runs(plots: [Plot], rules: [Rule]) -> List<Run> {
   claim every run in result { run.verdict is not :assigned(_) and run.is_among(plots) }
   claim every plot in plots { plot.verdict is :assigned(_) or plot.is_among(result) }
 
-  runs = runs_in(plots.filter(plot => plot.house.is_odd()))
-    + runs_in(plots.filter(plot => not plot.house.is_odd()))
+  runs = runs_in(plots.filter(plot => plot.house.is_odd()), rules)
+    + runs_in(plots.filter(plot => not plot.house.is_odd()), rules)
   prove every run in runs { run.is_among(plots) }
   runs.filter(run => run.verdict is not :assigned(_)).sorted_by(run => run.houses[0])
 }
@@ -80,7 +81,7 @@ spec fn Plot.is_among(self, runs: [Run]) -> Bool {
   any run in runs { run.verdict == @verdict and run.houses.has(@house) }
 }
 
-fn runs_in(side: [Plot]) -> List<Run> {
+fn runs_in(side: [Plot], rules: [Rule]) -> List<Run> {
   claim every run in result { run.is_among(side) }
   claim every plot in side { plot.is_among(result) }
 
@@ -92,12 +93,24 @@ fn runs_in(side: [Plot]) -> List<Run> {
     }
 
     houses.push(plot.house)
-    if side.get(i + 1)?.verdict != plot.verdict {
+    if i + 1 == side.size or not are_one_run(plot, side[i + 1], rules) {
       runs.push(Run { houses: houses.take(), verdict: plot.verdict })
     }
   }
 
   runs
+}
+
+// A problem is settled as one range, so it mustn't reach over another district's unbuilt numbers.
+fn are_one_run(plot: Plot, next: Plot, rules: [Rule]) -> Bool {
+  if plot.verdict != next.verdict { return false }
+  if plot.verdict is :assigned(_) { return true }
+  between = Numbers {
+    spans: [Span { side: side_of(plot.house), from: plot.house, to: next.house }],
+  }
+
+  named = plot.verdict.districts()
+  rules.all(rule => named.has(rule.district) or first_shared(between, rule.numbers) is none)
 }
 
 fn Survey.lines_involved(self, run: Run) -> List<Int> {

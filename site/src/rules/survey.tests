@@ -29,6 +29,11 @@ test "neighbors with the same trouble are one problem, which names the lines inv
     ]
 }
 
+test "a problem stops short of numbers that another district has, though nothing is built there" {
+  problems = surveyed("Mill, 6, 8, 14, 16").problems()
+  expect problems.map(problem => problem.run.span().label()) == ["even 6 to 8", "even 14 to 16"]
+}
+
 test "a disputed address is counted for neither district" {
   tally = Tally.of([surveyed("Mill, 1 to 13, 15A"), surveyed("Quay, 20, 21")])
   expect tally.assigned.map((name, count) => (name, count)) == [("North", 5), ("South", 4)]
