@@ -49,6 +49,22 @@ test "a district that loses a range loses its unbuilt numbers too, whichever lin
   expect given(text, "odd 1 to 15", "N", addresses: "Mill, 1, 15") == "[N]\nMill, odd 1 to 15\n[S]"
 }
 
+test "the unbuilt numbers that one district loses go to the other" {
+  expect given(
+    "[N]\nMill, odd 1 to 99\n[S]\nMill, 1\nMill, 99",
+    "odd 1 to 99",
+    "S",
+    addresses: "Mill, 1, 99",
+  ) == "[N]\n[S]\nMill, odd 1 to 99\nMill, 99"
+}
+
+test "a range keeps an unbuilt number next door to the gift" {
+  (text, addresses) = ("[N]\nMill, 1 to 20\n[S]", "Mill, 1, 3 to 18, 20")
+  end = each("1", "20")
+  expect given(text, end, "S", addresses: addresses)
+    == "[N]\nMill, 1 to 20, except {end}\n[S]\nMill, {end}"
+}
+
 test "a gift that no line could say is refused" {
   street = Street("Mill [old]", [House { number: 7 }])
   gift = Gift { street, houses: Span.single(street.houses[0]), district: "N" }
