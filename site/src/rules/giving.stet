@@ -65,6 +65,15 @@ spec fn Gift.makes_no_overlap(self, before: [Rule], after: [Rule]) -> Bool {
   }
 }
 
+// The district has each of the gift's plain numbers, whether or not a house is known there.
+spec fn Gift.is_handed_over(self, rules: [Rule]) -> Bool {
+  every house: House {
+    if house.suffix == 0 and @houses.has(house) {
+      is_claimed_by(rules, @district, @street.address(house))
+    }
+  }
+}
+
 pub fn give(text: Str, register: Register, gift: Gift) -> Text {
   spec before = Sheet.read(text)
   spec is_readable = before.faults.is_empty() and register.faults.is_empty()
@@ -77,6 +86,7 @@ pub fn give(text: Str, register: Register, gift: Gift) -> Text {
       and Sheet.read(result).faults.is_empty()
       and gift.spares_the_rest(before.rules, Sheet.read(result).rules)
       and gift.makes_no_overlap(before.rules, Sheet.read(result).rules)
+      and gift.is_handed_over(Sheet.read(result).rules)
   }
 
   sheet = read_in_full(text, register)
@@ -187,11 +197,11 @@ proof fn joining_keeps_it_exact(
   }
 }
 
-// The house is in the gift, or within two numbers of one of its ends and beyond that end.
+// The house is in the gift, or has a letter and is within two numbers past one of the gift's ends.
 spec fn Gift.is_near(self, house: House) -> Bool {
-  @houses.has(house)
-    or (house < @houses.from and @houses.from.number - house.number <= 2)
+  is_next_door = (house < @houses.from and @houses.from.number - house.number <= 2)
     or (@houses.to < house and house.number - @houses.to.number <= 2)
+  @houses.has(house) or (house.suffix > 0 and is_next_door)
 }
 
 // Another district loses the gift, built or not. It keeps its other known houses, and every number

@@ -108,7 +108,9 @@ fn expect_fair(gift: Gift, world: World, road: Road, door: Door, sheet: Sheet) {
     expect after == before
   } else if world.knows(road, door) {
     expect after == if gift.houses.has(house) { [gift.district] } else { before }
-  } else if not gift.houses.has(house) and not is_next_door {
+  } else if gift.houses.has(house) {
+    expect after == [gift.district] or (after.is_empty() and door.letter != "")
+  } else if door.letter == "" or not is_next_door {
     expect after == before or (before.is_empty() and after == [gift.district])
   }
 }
