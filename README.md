@@ -48,7 +48,7 @@ These hold for every text, in any call that returns. None says that a call can't
 - **The export** runs just when every line can be read. Its text has one row for each known address, with the district that alone claims it. A gap or an overlap has no district, and has a remark, whose wording is only tested (`export.stet`).
 - **Tidy** succeeds just when every line can be read, and its new text has no unreadable line. In that text, every known address is claimed by the same districts as before. So is any other number that was claimed, so no unbuilt house changes hands, and an unclaimed number never goes to two districts (`tidy.stet`).
 - **The check that a join has to pass** is exact, over all 2.7 million house numbers. It refuses a join only if that would lose a number, or take in a known house or another district's number (`join.stet`, `landmarks.stet`).
-- **Give to** succeeds if every line can be read and the district has a heading. Its new text has no unreadable line. In it, the given known houses are that district's alone, the street's other known houses are as they were, and nothing changes in any other street. An unbuilt number that was claimed keeps its districts, unless it's in the given range or within two numbers of its ends (`giving.stet`).
+- **Give to** succeeds if every line can be read and the district has a heading. Its new text has no unreadable line. In it, the given known houses are that district's alone, the street's other known houses are as they were, and nothing changes in any other street. Built or not, each plain number of the given range is that district's, no other district keeps any of the range, and no new overlap is made. Outside the range, an unbuilt number that was claimed keeps its districts, unless it has a letter and is within two numbers of an end (`giving.stet`).
 
 The proofs take from Stet's libraries what it is to trim a name, when two names are the same, and how CSV is read. They stop at `site/src/rules/`: that the page passes those functions the right texts, and shows and saves what they return, is only tested.
 
@@ -76,7 +76,7 @@ A definition that a proof follows could itself be wrong. So the known addresses,
 - `odd 1 to 9, 21 to 29` is refused until it says whether the second range is odd, even or all.
 - A line that can't be read claims nothing. Until it's mended, the counts and any explanation that it could change carry a warning, and Tidy, Give to and the export refuse to run.
 - Tidy joins ranges that overlap or touch, so it may take in a lettered number such as 9A if that's unknown and unclaimed. It only bridges whole numbers if you tick its box.
-- Give to hands over a problem's whole range, with any unbuilt numbers in it. So a gap or an overlap is split in two where a district that has no part in it claims an unbuilt number.
+- Give to hands over a problem's whole range, with any unbuilt numbers in it. So a gap or an overlap is split in two where a district that has no part in it claims an unbuilt number. Unbuilt letters can be left with no district: giving 15 away turns `odd 1 to 15` into `odd 1 to 13`, which lacks 13A.
 - There can be 30,000 known addresses, with 2,000 in a street. At that size, typing in a list with one address to a line lags by most of a second, so write them as ranges. Tidy can take many seconds if one street has hundreds of lines that overlap each other.
 - Districts get hues that are as far apart as is left. Past a dozen or so, some look alike, and it takes the line numbers or the lookup to tell them apart.
 - Undo lasts until a reload, or until another tab changes the texts.

@@ -122,18 +122,35 @@ fn plan(before: [Rule], register: Register, gift: Gift) -> (List<Rule>, Rule?) {
 
   claim gift.spares_the_rest(before, together(result.0, result.1))
   claim gift.makes_no_overlap(before, together(result.0, result.1))
+  claim gift.is_handed_over(together(result.0, result.1))
 
   var rules = withdraw_all(before, gift)
-  if gift.known_houses()
-      .all(house => judge(rules, gift.street.address(house)) == :assigned(gift.district)) {
-    return (rules, none)
-  }
+  if gift.is_already_held(rules) { return (rules, none) }
 
   spec widened = rules + [gift.rule()]
   proof adding_the_gift_is_exact(gift, before, rules)
   unplaced = place(edit rules, gift.rule(), register)
   proof joining_keeps_it_exact(gift, before, widened, together(rules, unplaced), register)
   (rules, unplaced)
+}
+
+// The district has the gift's known houses and its plain numbers, so it needs no new range.
+fn Gift.is_already_held(self, rules: [Rule]) -> Bool {
+  claim if result {
+    @is_handed_over(rules) and every house in @street.houses {
+      if @houses.has(house) { is_claimed_by(rules, @district, @street.address(house)) }
+    }
+  }
+
+  own = rules.filter(rule => rule.street == @street.key and rule.district == @district)
+  @street.houses.all(house => @is_kept_by(own, house))
+    and every number in @houses.from.number..=@houses.to.number {
+      @is_kept_by(own, House { number })
+    }
+}
+
+fn Gift.is_kept_by(self, own: [Rule], house: House) -> Bool {
+  not @houses.has(house) or own.any(rule => rule.numbers.has(house))
 }
 
 fn Gift.rule(self) -> Rule {
@@ -174,6 +191,7 @@ proof fn adding_the_gift_is_exact(gift: Gift, before: [Rule], freed: [Rule]) {
   claim gift.moves_just_its_houses(before, freed + [gift.rule()])
   claim gift.spares_the_rest(before, freed + [gift.rule()])
   claim gift.makes_no_overlap(before, freed + [gift.rule()])
+  claim gift.is_handed_over(freed + [gift.rule()])
 }
 
 proof fn joining_keeps_it_exact(
@@ -184,11 +202,11 @@ proof fn joining_keeps_it_exact(
   register: Register,
 ) {
   require gift.moves_just_its_houses(before, widened) and gift.spares_the_rest(before, widened)
-  require gift.makes_no_overlap(before, widened)
+  require gift.makes_no_overlap(before, widened) and gift.is_handed_over(widened)
   require keeps_districts(widened, after, register) and keeps_others(widened, after, gift.rule())
   claim if register.streets.has(gift.street) { gift.moves_just_its_houses(before, after) }
   claim gift.spares_the_rest(before, after)
-  claim gift.makes_no_overlap(before, after)
+  claim gift.makes_no_overlap(before, after) and gift.is_handed_over(after)
 
   prove every address: Address {
     every rule in before {
@@ -229,8 +247,6 @@ fn withdraw(rule: Rule, gift: Gift) -> Rule {
   Rule { ..rule, numbers }
 }
 
-fn Gift.known_houses(self) -> List<House> { @street.houses.filter(house => @houses.has(house)) }
-
 fn Gift.reaches(self, numbers: Numbers) -> Bool {
   claim result == any house: House { @houses.has(house) and numbers.has(house) }
 
@@ -255,7 +271,7 @@ fn shorten_all(numbers: Numbers, gift: Gift) -> Numbers {
 }
 
 // Cuts the gift off the end of a span, which reads better than an exception. It's only done if the
-// next known house is next door, so that the span doesn't lose a stretch of unbuilt numbers too.
+// next known house is next door, so that the span doesn't lose an unbuilt number too.
 fn shorten(span: Span, gift: Gift) -> Span? {
   claim every house: House {
     has = result is some(shorter) and shorter.has(house)
@@ -275,15 +291,23 @@ fn shorten(span: Span, gift: Gift) -> Span? {
   }
 
   (first, last) = (kept[0], kept[kept.size - 1])
-  if has_end and last < gift.houses.from and gift.houses.from.number - last.number <= 2 {
+  if has_end and are_next_door(last, gift.houses.from, span) {
     return span.between(span.from, last)
   }
 
-  if has_start and gift.houses.to < first and first.number - gift.houses.to.number <= 2 {
+  if has_start and are_next_door(gift.houses.to, first, span) {
     return span.between(first, span.to)
   }
 
   span
+}
+
+// Whatever the span has between the two houses is a letter.
+fn are_next_door(low: House, high: House, span: Span) -> Bool {
+  if high <= low or high.number - low.number > 2 { return false }
+  every number in low.number + 1..=high.number {
+    House { number } == high or not span.has(House { number })
+  }
 }
 
 // Stretches one of the district's lines over the new one if that's safe, or else returns it.
