@@ -32,6 +32,13 @@ test "a joined line keeps all that was typed before its comma" {
   expect tidied("[N]\n\u{a0}Pier: east , 1, 3").text == "[N]\n\u{a0}Pier: east , odd 1 to 3"
 }
 
+// This has to stay within a test's usual limit on work, so don't give it more time.
+test "a line that lists 200 houses one by one is tidied at once" {
+  listed = List.filled_by(200, i => "{2 * i + 1}").join(", ")
+  expect tidied("[N]\nMill, {listed}", addresses: "Mill, 1 to 400").text
+    == "[N]\nMill, odd 1 to 399"
+}
+
 test "nothing is tidied while a line can't be read" {
   expect tidied("[N]\nMill, 1\nMill, 3\nMill, 5 to") fails Refusal.unreadable_ranges
   expect tidied("[N]\nMill, 1\nMill, 3", addresses: "Mill 1A") fails Refusal.unreadable_addresses
