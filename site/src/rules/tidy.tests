@@ -32,11 +32,21 @@ test "a joined line keeps all that was typed before its comma" {
   expect tidied("[N]\n\u{a0}Pier: east , 1, 3").text == "[N]\n\u{a0}Pier: east , odd 1 to 3"
 }
 
-// This has to stay within a test's usual limit on work, so don't give it more time.
+// These two have to stay within a test's usual limit on work, so don't give them more time.
 test "a line that lists 200 houses one by one is tidied at once" {
   listed = List.filled_by(200, i => "{2 * i + 1}").join(", ")
   expect tidied("[N]\nMill, {listed}", addresses: "Mill, 1 to 400").text
     == "[N]\nMill, odd 1 to 399"
+}
+
+test "a long list on one line is tidied as far as it is with a house to each line" {
+  (step, order, reach) = (each(1, 2, 4), each(1, 299, 77), each(Reach.all))
+  houses = List.filled_by(300, i => "{1 + step * (i * order % 300)}")
+  lettered = List.filled_by(each(0, 30, 300), i => "Mill, {1 + step * (i * 7 % 300)}A")
+  register = Register.read((houses.map(house => "Mill, {house}") + lettered).join("\n"))
+  on_one_line = tidy("[N]\nMill, {houses.join(", ")}", register, reach)
+  on_many = tidy("[N]\nMill, {houses.join("\nMill, ")}", register, reach)
+  expect on_one_line.joins == on_many.joins
 }
 
 test "nothing is tidied while a line can't be read" {
