@@ -77,7 +77,7 @@ A definition that a proof follows could itself be wrong. So the known addresses,
 - A line that can't be read claims nothing. Until it's mended, the counts and any explanation that it could change carry a warning, and Tidy, Give to and the export refuse to run.
 - Tidy joins ranges that overlap or touch, so it may take in a lettered number such as 9A if that's unknown and unclaimed. It only bridges whole numbers if you tick its box.
 - Give to hands over a problem's whole range, with any unbuilt numbers in it. So a gap or an overlap is split in two where a district that has no part in it claims an unbuilt number. Unbuilt letters can be left with no district: giving 15 away turns `odd 1 to 15` into `odd 1 to 13`, which lacks 13A.
-- There can be 30,000 known addresses, with 2,000 in a street. At that size, typing in a list with one address to a line lags by most of a second, so write them as ranges. Tidy can take many seconds if one street has hundreds of lines that overlap each other.
+- There can be 30,000 known addresses, with 2,000 in a street. At that size, typing in a list with one address to a line lags by most of a second, so write them as ranges. Tidy takes about 25 seconds over 30,000 lines of ranges. It can also take several if one street has hundreds of lines that overlap each other, or if you tick its box when one district has two long lists for a street that can't be joined.
 - Districts get hues that are as far apart as is left. Past a dozen or so, some look alike, and it takes the line numbers or the lookup to tell them apart.
 - Undo lasts until a reload, or until another tab changes the texts.
 

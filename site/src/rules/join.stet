@@ -7,7 +7,7 @@ import ./span { Numbers, Side, Span, side_of }
 pub type Reach = touching | distant
 
 // The ways to write `a` and `b` as one line, with two of their spans made into one.
-// To shorten a line by itself, pass no `b`. These are only guesses, which `obstacle` judges.
+// For two spans of `a` itself, pass no `b`. These are only guesses, which `obstacle` judges.
 pub fn proposals(a: Numbers, b: read Numbers?, reach: Reach) -> List<Numbers> {
   spec are_writable = a.is_writable() and if b is some(line) { line.is_writable() }
   claim if are_writable {
@@ -29,6 +29,37 @@ pub fn proposals(a: Numbers, b: read Numbers?, reach: Reach) -> List<Numbers> {
 
   found
 }
+
+// The line with each span joined to an earlier one that it safely can be, or none if none can.
+// Judging the whole line for each join would take minutes if it lists hundreds of houses. So this
+// makes them all in one pass, and its answer is one more guess for `obstacle` to judge.
+pub fn shortened(line: Numbers, reach: Reach, known: [House], rivals: [Numbers]) -> Numbers? {
+  claim if line.is_writable() and result is some(shorter) { shorter.is_writable() }
+
+  in_the_way = houses_in_the_way(line, known, rivals)
+  var spans = List<Span>()
+  for span in line.spans {
+    partner = spans.find_last_where(
+      earlier => are_within(earlier, span, reach)
+        and not passes_over(hull(earlier, span), in_the_way)
+    )
+
+    if partner is some(at) { spans[at] = hull(spans[at], span) } else { spans.push(span) }
+  }
+
+  if spans.size == line.spans.size { return none }
+  Numbers { spans, exceptions: exceptions_still_needed(spans, line, Numbers { spans: [] }) }
+}
+
+// What a line mustn't take in: known houses, and a landmark for each stretch that a rival has.
+fn houses_in_the_way(line: Numbers, known: [House], rivals: [Numbers]) -> List<House> {
+  contested = rivals.flat_map(
+    rival => landmarks(line.parts() + rival.parts()).filter(house => rival.has(house))
+  )
+  (known + contested).filter(house => not line.has(house) and not line.excepts(house))
+}
+
+fn passes_over(span: Span, houses: [House]) -> Bool { houses.any(house => span.has(house)) }
 
 fn are_within(a: Span, b: Span, reach: Reach) -> Bool {
   if reach == :distant and side_taken(a) == side_taken(b) { return true }
@@ -59,11 +90,14 @@ fn hull(a: Span, b: Span) -> Span {
 fn exceptions_still_needed(spans: [Span], a: Numbers, b: Numbers) -> List<Span> {
   claim every span in result { a.exceptions.has(span) or b.exceptions.has(span) }
 
+  exceptions = a.exceptions + b.exceptions
+  if exceptions.is_empty() { return [] }
   unwanted = landmarks(spans + a.parts() + b.parts())
+    .filter(house => exceptions.any(exception => exception.has(house)))
     .filter(house => spans.any(span => span.has(house)) and not a.has(house) and not b.has(house))
 
   var needed = List<Span>()
-  for exception in a.exceptions + b.exceptions {
+  for exception in exceptions {
     if unwanted.any(house => exception.has(house)) { needed.push_unique(exception) }
   }
 

@@ -1,6 +1,6 @@
 // Joins every pair of ranges that can safely be joined.
 import ./house { House }
-import ./join { Obstacle, Reach, obstacle, proposals }
+import ./join { Obstacle, Reach, obstacle, proposals, shortened }
 import ./register { Register }
 import ./rewriting { are_renumbered, are_writable }
 import ./span { Numbers }
@@ -70,7 +70,7 @@ pub fn merge(rules: [Rule], register: Register, reach: Reach) -> List<Rule> {
 }
 
 // Moves the rule at `second` into the one at `first`, if two of their spans can safely be one.
-// If the two positions are the same, it looks for two such spans within that rule.
+// If the two positions are the same, it joins such spans within that rule.
 pub fn join_pair(
   edit rules: List<Rule>,
   first: Size,
@@ -91,7 +91,7 @@ pub fn join_pair(
   claim if are_writable(old rules) { are_renumbered(old rules, rules) }
 
   if not are_partners(rules[first], rules[second]) { return false }
-  joined = proposals_for(rules, first, second, reach)
+  joined = proposals_for(rules, first, second, register, reach)
       .first_where(proposal => obstacle_to(proposal, rules, first, second, register) is none)
     else return false
 
@@ -102,11 +102,21 @@ pub fn join_pair(
 
 fn are_partners(a: Rule, b: Rule) -> Bool { a.street == b.street and a.district == b.district }
 
-fn proposals_for(rules: [Rule], first: Size, second: Size, reach: Reach) -> List<Numbers> {
+fn proposals_for(
+  rules: [Rule],
+  first: Size,
+  second: Size,
+  register: Register,
+  reach: Reach,
+) -> List<Numbers> {
   require first < rules.size and second < rules.size
 
-  if first == second { return proposals(rules[first].numbers, none, reach) }
-  proposals(rules[first].numbers, rules[second].numbers, reach)
+  rule = rules[first]
+  if first != second { return proposals(rule.numbers, rules[second].numbers, reach) }
+  if rule.numbers.spans.size < 2 { return [] }
+  shorter = shortened(rule.numbers, reach, known_on(register, rule.street), rivals_of(rule, rules))
+    else return []
+  [shorter]
 }
 
 fn obstacle_to(
@@ -149,7 +159,8 @@ pub fn left_apart(merged: [Rule], register: Register) -> List<LeftApart> {
   for first, rule in merged {
     for second in first..merged.size {
       if not are_partners(rule, merged[second]) { continue }
-      proposal = proposals_for(merged, first, second, :touching).first() else continue
+      other: read Numbers? = if first == second { none } else { merged[second].numbers }
+      proposal = proposals(rule.numbers, other, :touching).first() else continue
       reason = obstacle_to(proposal, merged, first, second, register) else continue
       pairs.push(LeftApart { first: rule, second: merged[second], obstacle: reason })
     }

@@ -1,4 +1,5 @@
 import ./sheet { Sheet }
+import ./worlds { World }
 
 fn merged(ranges: Str, addresses: Str = "", reach: Reach = :touching) -> List<Text> {
   merge(Sheet.read(ranges).rules, Register.read(addresses), reach).map(rule => rule.numbers.label())
@@ -28,4 +29,14 @@ test "a known house between two ranges keeps them apart" {
 test "two districts can't both take in the same empty numbers" {
   ranges = "[N]\nMill, 1, 21\n[S]\nMill, 7, 13"
   expect merged(ranges, reach: :distant) == ["1, 21", "odd 7 to 13"]
+}
+
+test "no line is left with two ranges that could safely be one" (world: World, reach: Reach) {
+  register = Register.read(world.addresses())
+  rules = merge(Sheet.read(world.ranges()).rules, register, reach)
+  for at, rule in rules {
+    for proposal in proposals(rule.numbers, none, reach) {
+      expect obstacle_to(proposal, rules, at, at, register) is not none
+    }
+  }
 }

@@ -39,14 +39,14 @@ test "a line that lists 200 houses one by one is tidied at once" {
     == "[N]\nMill, odd 1 to 399"
 }
 
-test "a long list on one line is tidied as far as it is with a house to each line" {
+test "a long list on one line is tidied until no two of its ranges can be joined" {
   (step, order, reach) = (each(1, 2, 4), each(1, 299, 77), each(Reach.all))
   houses = List.filled_by(300, i => "{1 + step * (i * order % 300)}")
   lettered = List.filled_by(each(0, 30, 300), i => "Mill, {1 + step * (i * 7 % 300)}A")
   register = Register.read((houses.map(house => "Mill, {house}") + lettered).join("\n"))
-  on_one_line = tidy("[N]\nMill, {houses.join(", ")}", register, reach)
-  on_many = tidy("[N]\nMill, {houses.join("\nMill, ")}", register, reach)
-  expect on_one_line.joins == on_many.joins
+  text = tidy("[N]\nMill, {houses.join(", ")}", register, reach).text
+  one_to_a_line = Sheet.read(text).rules[0].numbers.spans.map(span => "Mill, {span.label()}")
+  expect tidy("[N]\n{one_to_a_line.join("\n")}", register, reach).joins == 0
 }
 
 test "nothing is tidied while a line can't be read" {
