@@ -79,7 +79,8 @@ test "before and after tidying, every known or claimed number is where a plain m
     for door in world.doors() {
       expected = world.claimants(road, door)
       expect claimants(before, road, door) == expected
-      if world.knows(road, door) or not expected.is_empty() {
+      needs_the_box = reach == :touching and door.letter == ""
+      if world.knows(road, door) or not expected.is_empty() or needs_the_box {
         expect claimants(after, road, door) == expected
       } else {
         expect claimants(after, road, door).size <= 1
