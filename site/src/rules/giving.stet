@@ -51,14 +51,16 @@ spec fn Gift.spares_the_rest(self, before: [Rule], after: [Rule]) -> Bool {
   }
 }
 
-// Built or not, a number that two districts claim was theirs before, and isn't in the gift.
+// Built or not, a number in the gift has no other district. Elsewhere, a number that two districts
+// claim was theirs before.
 spec fn Gift.makes_no_overlap(self, before: [Rule], after: [Rule]) -> Bool {
   every address: Address {
     every a: Text {
       every b: Text {
-        if a != b and is_claimed_by(after, a, address) and is_claimed_by(after, b, address) {
+        if address.street == @street.key and @houses.has(address.house) {
+          a == @district or not is_claimed_by(after, a, address)
+        } else if a != b and is_claimed_by(after, a, address) and is_claimed_by(after, b, address) {
           is_claimed_by(before, a, address)
-            and not (address.street == @street.key and @houses.has(address.house))
         }
       }
     }
