@@ -9,6 +9,16 @@ It's written in Stet, whose pages are experimental. It has only been tried in Ch
     stet prove
     stet release        # writes the site to site/dist
 
+## Questions for the owner
+
+- **Should these lines be refused?** Each is read without a remark, and may not mean what the clerk did. Refusing them would also refuse some lines that are meant as written.
+  - `1 to 47, odd` is both sides up to 47, and every odd number.
+  - `odd and even 1 to 20` is every odd number, and the even ones up to 20.
+  - `1 to 1,200` is house 1 and house 200.
+- **Should Give to move unbuilt numbers?** If one district has `odd 1 to 99`, another has `1, 99`, and only those two are built, giving the overlap to the second hands it 3 to 97 as well. It could move just the known houses, at the cost of longer lines.
+- **Is a minute's work too much to lose in a crash?** A browser that's killed can lose its latest saves. Stet has storage that outlasts that, but the texts that clerks already have would need moving to it.
+- **Is 1 MB enough for a file?** 30,000 addresses with one to a line can be more than that. Such a text can be downloaded, but has to be pasted back in.
+
 ## Using it
 
 The first visit has an example town, with a few mistakes to find.
@@ -44,7 +54,7 @@ These hold for every text, in any call that returns. None says that a call can't
 - **Reading the known addresses.** An address is known just if a line that isn't reported lists it. No street appears twice, has over 2,000 houses, or has a name that a line of ranges couldn't begin with (`register.stet`). That a good line isn't refused, and the limit of 30,000, are only tested.
 - **Verdicts.** An address is assigned just when one district claims it, is a gap when none does, and is otherwise an overlap that names every claimant. A street's survey has that verdict for each of its known houses (`verdict.stet`, `survey.stet`).
 - **The counts.** A district's count is of the addresses that it alone claims. The overlaps and gaps are counted apart, and every surveyed address is counted once (`survey.stet`).
-- **The lists of problems** have every known gap and overlap, with its right verdict, and assign nothing (`survey.stet`). How houses are grouped into problems, and which lines those link to, are only tested.
+- **The lists of problems** have every known gap and overlap, with its right verdict, and assign nothing (`survey.stet`). How houses are grouped into problems, and which lines those link to, are only tested. So it's only tested that settling a problem takes nothing from a district that has no part in it.
 - **The export** runs just when every line can be read. Its text has one row for each known address, with the district that alone claims it. A gap or an overlap has no district, and has a remark, whose wording is only tested (`export.stet`).
 - **Tidy** succeeds just when every line can be read, and its new text has no unreadable line. In that text, every known address is claimed by the same districts as before. So is any other number that was claimed, so no unbuilt house changes hands, and an unclaimed number never goes to two districts (`tidy.stet`).
 - **The check that a join has to pass** is exact, over all 2.7 million house numbers. It refuses a join only if that would lose a number, or take in a known house or another district's number (`join.stet`, `landmarks.stet`).
@@ -58,7 +68,7 @@ Tidy reads its new text back, and would refuse it if a known address had moved, 
 
 ### What's only tested
 
-- That Tidy finds the joins there are to make, and that it and Give to keep comments and the spelling of other lines. Tidy needn't find the shortest text.
+- That Tidy finds the joins there are to make, bridges whole numbers only on request, and is quick on a long line, and that it and Give to keep comments and the spelling of other lines. Tidy needn't find the shortest text.
 - Reading a typed address, that names match whatever their case and spacing, and what a mistake's message says.
 - Rules 4 and 5, on generated towns. Rule 5 is measured in windows from 320 to 1,280 pixels wide, without an on-screen keyboard.
 - The explanations, the editor's remarks, and all that the page draws, saves and undoes. The page's tests run in Chromium, and include a region of 30,000 addresses.
@@ -79,7 +89,7 @@ A definition that a proof follows could itself be wrong. So the known addresses,
 - Give to hands over a problem's whole range, with any unbuilt numbers in it. So a gap or an overlap is split in two where a district that has no part in it claims an unbuilt number. Unbuilt letters can be left with no district: giving 15 away turns `odd 1 to 15` into `odd 1 to 13`, which lacks 13A.
 - There can be 30,000 known addresses, with 2,000 in a street. At that size, typing in a list with one address to a line lags by most of a second, so write them as ranges. Tidy takes about 25 seconds over 30,000 lines of ranges. It can also take several if one street has hundreds of lines that overlap each other, or if you tick its box when one district has two long lists for a street that can't be joined.
 - Districts get hues that are as far apart as is left. Past a dozen or so, some look alike, and it takes the line numbers or the lookup to tell them apart.
-- Undo lasts until a reload, or until another tab changes the texts.
+- Undo lasts until a reload, or until another tab changes the texts. While the caret is in the editor, Ctrl+Z doesn't undo a Tidy or a Give to, so use the button.
 
 ## The code
 
