@@ -63,6 +63,30 @@ test "a range with no side is refused just if odd or even was said earlier in it
     == if is_unclear { "20 to 29: Say whether this range is odd, even or all." } else { "none" }
 }
 
+test "a whole side beside a range that names no side is refused, with what was probably meant" {
+  (clauses, blamed, meant) = each(
+    ("1 to 47, odd", "1 to 47, odd", "odd 1 to 47"),
+    ("5, EVEN, 2–8a, 9", "EVEN, 2–8a", "even 2 to 8A"),
+    ("1 to 20, odd and even", "1 to 20, odd", "all 1 to 20"),
+    ("1 to 20, all", "1 to 20, all", "all 1 to 20"),
+    ("all, 1 to 20", "all, 1 to 20", "all 1 to 20"),
+    ("1 to 9, odd, 2 to 8, even", "1 to 9, odd", "odd 1 to 9"),
+    ("4A to 4C, odd", "4A to 4C, odd", "all 4A to 4C"),
+    ("all, except 1 to 9, odd", "1 to 9, odd", "odd 1 to 9"),
+    ("all except 9 to end except odd", "9 to end except odd", "odd 9 to end"),
+  )
+
+  expect complaint("Mill, {clauses}")
+    == "{blamed}: A side with no numbers is that whole side. Write “{meant}” instead, "
+      + "or name the range's side too if the whole side is meant."
+}
+
+test "a whole side that “and” joins to a range is refused" {
+  expect complaint("Mill, {each("", "4, ", "all, except ")}odd and even 1 to 20")
+    == "odd and even 1 to 20: Give each side its own numbers, "
+      + "or use a comma in place of “and” if the whole side is meant."
+}
+
 test "numbers that are written out read back with the same meaning" (numbers: Numbers, at: House) {
   spans = numbers.spans + numbers.exceptions
   has_an_empty_span =

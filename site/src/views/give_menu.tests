@@ -59,3 +59,15 @@ test "a gift changes the kind of district that's shown, and leaves the other tex
   give_to(tab, "Give 1 Quay to", "Monday")
   expect all_texts(tab) == ["[N]", "[Monday]\nQuay, 1", "Quay, 1"]
 }
+
+test "a gift can be excepted beside a whole side" {
+  tab = open_town(
+    "Mill Road, 1 to 48",
+    "[North]\nMill Road, all, except odd\n[South]\nMill Road, even 4 to 8",
+  )
+
+  give_to(tab, "Give even 4 to 8 Mill Road to", "South")
+  expect tab.texts(css(".legend span")).join(", ")
+    == "North, 21, South, 3, Claimed twice, 0, Left out, 24"
+  expect tab.count(css(".margin .faulty")) == 0
+}

@@ -1,4 +1,4 @@
-import test_tabs { css }
+import test_tabs { css, open_tab }
 import ../helpers { open_town }
 
 with test_tabs
@@ -21,4 +21,47 @@ test "the known addresses have remarks of their own, and a flood of them is cut 
   tab.click("Known addresses")
   expect tab.count(css(".remarks .fault")) == 50
   expect tab.is_visible("And 3 more.")
+}
+
+test "a side with no numbers that would be misread claims nothing, and stops Tidy and the export" {
+  clauses = each(
+    "1 to 47, odd",
+    "1 to 20, odd and even",
+    "1 to 20, all",
+    "all, 1 to 20",
+    "all, except 1 to 9, odd",
+    "odd and even 1 to 20",
+  )
+
+  tab = open_town("Mill Road, 1 to 48", "[North]\nMill Road, {clauses}")
+  expect tab.texts(css(".margin .faulty")) == ["2"]
+  expect tab.texts(css(".headline")) == ["Assigned: 0 of 48 addresses."]
+  tab.click("More")
+  tab.click("Export postal districts as CSV")
+  expect tab.downloads().is_empty()
+  tab.click("Tidy")
+  expect tab.has_text(css("dialog"), "Mend the lines that can't be read first")
+}
+
+test "a whole side that can't be misread is accepted" {
+  (clauses, count) = each(
+    ("odd and even", 48),
+    ("odd, even 1 to 20", 34),
+    ("all 1 to 20, odd", 34),
+    ("odd 9 to 13, even", 27),
+    ("4, odd", 25),
+    ("1 to 47, except odd", 23),
+    ("all, except odd, 4", 23),
+    ("odd 1 to 9 and even 2 to 10", 10),
+  )
+
+  tab = open_town("Mill Road, 1 to 48", "[North]\nMill Road, {clauses}")
+  expect tab.count(css(".margin .faulty")) == 0
+  expect tab.texts(css(".districts span")) == ["North", "{count}"]
+}
+
+test "the example town has no mistake" {
+  tab = open_tab("/")
+  tab.click(each("Postal", "Service", "Known addresses"))
+  expect tab.count(css(".margin .faulty")) == 0
 }

@@ -67,3 +67,13 @@ test "Tidy previews and changes the kind of district that's shown, and no other 
   tab.click("Make 1 join")
   expect all_texts(tab) == ["[N]\nQuay, 5, 7", "[Monday]\nQuay, odd 1 to 3", "Quay, 1"]
 }
+
+test "a range that's joined beside a whole side still names its side" {
+  tab = open_town("Mill Road, 1 to 48", "[North]\nMill Road, all 1 to 9, odd\nMill Road, 10 to 20")
+  expect tab.texts(css(".headline")) == ["Assigned: 34 of 48 addresses."]
+  tab.click("Tidy")
+  tab.click("Make 1 join")
+  expect tab.value("Lines") == "[North]\nMill Road, all 1 to 20, odd"
+  expect tab.texts(css(".headline")) == ["Assigned: 34 of 48 addresses."]
+  expect tab.count(css(".margin .faulty")) == 0
+}
