@@ -87,6 +87,72 @@ test "a whole side that “and” joins to a range is refused" {
       + "or use a comma in place of “and” if the whole side is meant."
 }
 
+type Kind = whole_side | house | range
+
+table Clause      | text: Str      | kind: Kind  | side: Str {
+  odd_side        | "odd"          | :whole_side | "odd"
+  even_side       | "Even"         | :whole_side | "even"
+  street          | "all"          | :whole_side | "all"
+  house           | "4"            | :house      | ""
+  odd_house       | "odd 5A"       | :house      | "odd"
+  house_to_itself | "7 to 7"       | :house      | ""
+  range           | "1 to 20"      | :range      | ""
+  letters         | "4A-4C"        | :range      | ""
+  every_number    | "0 to end"     | :range      | ""
+  odd_range       | "odd 0 to end" | :range      | "odd"
+  full_range      | "all 3–9"      | :range      | "all"
+}
+
+table Joint  | text: Str {
+  comma      | ", "
+  bare_and   | " and "
+  comma_and  | ", and "
+  except     | " except "
+  and_except | " and except "
+}
+
+type Later = List<(Joint, Clause)> where it.size <= 5
+
+// A plain model of which lines are mistakes, which knows the clauses and never sees their text.
+fn is_unclear(first: Clause, later: [(Joint, Clause)]) -> Bool {
+  var lists: List<List<Clause>> = [[first], []], previous = first, has_said_a_side = false
+  for (joint, clause) in later {
+    if previous.side is "odd" | "even" { has_said_a_side = true }
+    is_excepted = joint is :except | :and_except
+    if is_excepted { has_said_a_side = false }
+    if clause.kind == :range and clause.side == "" and has_said_a_side { return true }
+    if previous.kind == :whole_side and joint == :bare_and and clause.kind == :range { return true }
+    lists[if is_excepted or not lists[1].is_empty() { 1 } else { 0 }].push(clause)
+    previous = clause
+  }
+
+  lists.any(
+    list => list.any(it => it.kind == :whole_side)
+      and list.any(it => it.kind == :range and it.side == "")
+  )
+}
+
+fn expect_as_modeled(first: Clause, later: [(Joint, Clause)]) {
+  clauses = first.text + later.map(((joint, clause)) => joint.text + clause.text).join("")
+  expect (complaint("Mill, {clauses}") != "none") == is_unclear(first, later)
+  if not is_unclear(first, later) { expect complaint("Mill, {respelled(clauses)}") == "none" }
+}
+
+test "any three clauses are refused just if they're unclear, and else can be written back" {
+  first = each(Clause.all)
+  steps = Joint.all.flat_map(joint => Clause.all.map(clause => (joint, clause)))
+  for second in steps {
+    for third in steps { expect_as_modeled(first, [second, third]) }
+  }
+}
+
+test "a longer line is refused just if it's unclear, and else can be written back" (
+  first: Clause,
+  later: Later,
+) {
+  expect_as_modeled(first, later)
+}
+
 test "numbers that are written out read back with the same meaning" (numbers: Numbers, at: House) {
   spans = numbers.spans + numbers.exceptions
   has_an_empty_span =

@@ -5,12 +5,15 @@ import ./span { Numbers, Side, Span }
 
 // The text says just these ranges and these exceptions, in this order.
 pub spec fn means(text: [u8], numbers: Numbers) -> Bool {
-  clauses_of(words_in(text), false) is some(clauses)
-    and clauses.spans == numbers.spans
-    and clauses.exceptions == numbers.exceptions
+  meaning_of(text) == Clauses { spans: numbers.spans, exceptions: numbers.exceptions }
 }
 
-pub spec fn has_meaning(text: [u8]) -> Bool { clauses_of(words_in(text), false) is not none }
+pub spec fn has_meaning(text: [u8]) -> Bool { meaning_of(text) is not none }
+
+// A text that's likely to be misread has no meaning, even if its clauses are in order.
+pub spec fn meaning_of(text: [u8]) -> Clauses? {
+  if has_loose_side(words_in(text)) { none } else { clauses_of(words_in(text), false) }
+}
 
 // Any of Unicode's spaces parts two words. A comma is a word, a dash is "to", and case is ignored.
 pub spec fn words_in(text: [u8]) -> List<List<u8>> {
@@ -114,6 +117,48 @@ pub spec fn ends_of(words: [List<u8>]) -> (House, House)? {
   if words.size == 1 { return (from, from) }
   if words.size != 3 or words[1] != "to" { return none }
   if words[2] == "end" { (from, last_house) } else { (from, try house_of(words[2])) }
+}
+
+// A whole side could be taken as the side of a range, as in "1 to 47, odd" or "odd and even 1 to
+// 20". The clauses before the first "except" are one list, and all that follow it are another.
+pub spec fn has_loose_side(words: [List<u8>]) -> Bool {
+  except = words.find("except".bytes) else words.size
+  is_mixed(words[..except])
+    or is_mixed(words[except..])
+    or any at in 0..words.size { leads_into_range(words, at) }
+}
+
+pub spec fn is_mixed(list: [List<u8>]) -> Bool {
+  (any at in 0..list.size { is_whole_side(list, at) })
+    and any at in 0..list.size { is_sideless_range(list, at) }
+}
+
+// A whole side, "and", and then a range, with or without a side.
+pub spec fn leads_into_range(words: [List<u8>], at: Int) -> Bool {
+  is_whole_side(words, at)
+    and at + 2 < words.size
+    and words[at + 1] == "and"
+    and is_range(words, if side_named(words[at + 2]) is none { at + 2 } else { at + 3 })
+}
+
+// "odd", "even" or "all", with no numbers of its own.
+pub spec fn is_whole_side(words: [List<u8>], at: Int) -> Bool {
+  starts_clause(words, at)
+    and side_named(words[at]) is not none
+    and (at + 1 == words.size or is_separator(words[at + 1]))
+}
+
+pub spec fn is_sideless_range(words: [List<u8>], at: Int) -> Bool {
+  starts_clause(words, at) and is_range(words, at)
+}
+
+// A single house isn't a range, even if it's written "5 to 5".
+pub spec fn is_range(words: [List<u8>], at: Int) -> Bool {
+  0 <= at <= words.size - 3 and ends_of(words[at..at + 3]) is some((from, to)) and from < to
+}
+
+pub spec fn starts_clause(words: [List<u8>], at: Int) -> Bool {
+  0 <= at < words.size and (at == 0 or is_separator(words[at - 1]))
 }
 
 // A number up to 99,999, and at most one letter.

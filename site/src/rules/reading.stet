@@ -1,7 +1,7 @@
 // What a whole text of ranges means. None of this runs: it's the definition that `Sheet.read` is
 // proved to follow, for every text.
 import unicode
-import ./grammar { Clauses, clauses_of, words_in }
+import ./grammar { Clauses, meaning_of }
 import ./verdict { Rule, key_of }
 
 // What one line is, whatever the lines around it. A broken heading has no name.
@@ -20,7 +20,7 @@ pub spec fn kind_of(line: [u8]) -> Kind {
   if trimmed(line).size == 0 { return :blank }
   if is_heading(line) { return :heading(name_in_brackets(trimmed(line))) }
   (street, some(rest)) = line.cut(',') else return :unreadable
-  clauses = clauses_of(words_in(rest), false) else return :unreadable
+  clauses = meaning_of(rest) else return :unreadable
   if trimmed(street).size == 0 { :unreadable } else { :ranges(trimmed(street), clauses) }
 }
 

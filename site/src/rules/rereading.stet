@@ -1,5 +1,5 @@
 // The lemmas which show that a rewritten text reads back as its rules. None of this runs.
-import ./grammar { Clauses, clauses_of, words_in }
+import ./grammar { Clauses, meaning_of, words_in }
 import ./reading {
   Entry, Reading, entry_of, is_heading, is_street_name, is_text, is_under, key_for, kind_of,
   reading_of, trimmed,
@@ -15,7 +15,7 @@ pub spec fn is_renumbered(new: [u8], line: [u8], clauses: Clauses) -> Bool {
 // A line that keeps its street and gets new numbers is a line of those numbers.
 pub proof fn renumbered_line_reads(line: [u8], label: [u8], padding: [u8], clauses: Clauses) {
   require kind_of(line) is :ranges(_, _)
-  require is_label(label) and clauses_of(words_in(label), false) == clauses
+  require is_label(label) and meaning_of(label) == clauses
   require padding == "" or padding == "  "
   claim is_renumbered(line.cut(',').0 + ", " + label + padding, line, clauses)
 
@@ -28,7 +28,7 @@ proof fn line_reads(street: [u8], label: [u8], padding: [u8], clauses: Clauses) 
     and not street.has(',')
     and not street.has('[')
     and not street.has(']')
-  require is_label(label) and clauses_of(words_in(label), false) == clauses
+  require is_label(label) and meaning_of(label) == clauses
   require padding == "" or padding == "  "
   claim kind_of(street + ", " + label + padding) == :ranges(trimmed(street), clauses)
 
@@ -145,7 +145,7 @@ pub proof fn same_entries_claim_alike(reread: [Rule], written: [Rule]) {
 }
 
 pub proof fn new_line_reads(name: [u8], label: [u8], clauses: Clauses) {
-  require is_street_name(name) and is_label(label) and clauses_of(words_in(label), false) == clauses
+  require is_street_name(name) and is_label(label) and meaning_of(label) == clauses
   claim is_line_of(name + ", " + label, name, clauses)
 
   line_reads(name, label, "", clauses)
