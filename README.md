@@ -12,8 +12,6 @@ It's written in Stet, whose pages are experimental. It has only been tried in Ch
 ## Questions for the owner
 
 - **Should these lines be refused?** Each is read without a remark, and may not mean what the clerk did. Refusing them would also refuse some lines that are meant as written.
-  - `1 to 47, odd` is both sides up to 47, and every odd number.
-  - `odd and even 1 to 20` is every odd number, and the even ones up to 20.
   - `1 to 1,200` is house 1 and house 200.
 - **Should Give to move unbuilt numbers?** If one district has `odd 1 to 99`, another has `1, 99`, and only those two are built, giving the overlap to the second hands it 3 to 97 as well. It could move just the known houses, at the cost of longer lines.
 - **Is a minute's work too much to lose in a crash?** A browser that's killed can lose its latest saves. Stet has storage that outlasts that, but the texts that clerks already have would need moving to it.
@@ -50,7 +48,7 @@ The first visit has an example town, with a few mistakes to find.
 These hold for every text, in any call that returns. None says that a call can't panic or take too long.
 
 - **Order.** Houses compare by number and then by suffix, and each street's known houses are in that order, once each (`house.stet`, `register.stet`).
-- **Reading the ranges.** A line is accepted just if it fits the grammar in `grammar.stet`, and then has its ranges less its exceptions. It belongs to the heading above it, and any other line that isn't blank, a comment or a heading is reported (`clauses.stet`, `span.stet`, `sheet.stet`).
+- **Reading the ranges.** A line is accepted just if it fits the grammar in `grammar.stet`, and then has its ranges less its exceptions. It belongs to the heading above it, and any other line that isn't blank, a comment or a heading is reported (`clauses.stet`, `loose_sides.stet`, `span.stet`, `sheet.stet`).
 - **Reading the known addresses.** An address is known just if a line that isn't reported lists it. No street appears twice, has over 2,000 houses, or has a name that a line of ranges couldn't begin with (`register.stet`). That a good line isn't refused, and the limit of 30,000, are only tested.
 - **Verdicts.** An address is assigned just when one district claims it, is a gap when none does, and is otherwise an overlap that names every claimant. A street's survey has that verdict for each of its known houses (`verdict.stet`, `survey.stet`).
 - **The counts.** A district's count is of the addresses that it alone claims. The overlaps and gaps are counted apart, and every surveyed address is counted once (`survey.stet`).
@@ -84,7 +82,10 @@ A definition that a proof follows could itself be wrong. So the known addresses,
 - A street's name has no comma, `#` or square bracket.
 - Names match whatever their case and spacing. Mill Rd isn't Mill Road, and the editor remarks on a street that has no known addresses.
 - `odd 1 to 9, 21 to 29` is refused until it says whether the second range is odd, even or all.
-- A line that can't be read claims nothing. Until it's mended, the counts and any explanation that it could change carry a warning, and Tidy, Give to and the export refuse to run.
+- `odd`, `even` or `all` with no numbers of its own is a whole side. A line is refused if that could be misread, in any of the three texts:
+  - One list has both a whole side and a range that names no side, as `1 to 47, odd` does. The clauses before the first `except` are one list, and all those after it are another. A single house isn't a range, even as `5 to 5`. So `all 1 to 20, odd`, `4, odd` and `1 to 47, except odd` are fine.
+  - A whole side is followed by `and`, with no comma, and then by a range, as in `odd and even 1 to 20`. `odd, even 1 to 20` and `odd and even` are fine.
+- A line that can't be read claims nothing, even if it was saved earlier. Until it's mended, the counts and any explanation that it could change carry a warning, and Tidy, Give to and the export refuse to run.
 - Tidy joins ranges that overlap or touch, so it may take in a lettered number such as 9A if that's unknown and unclaimed. It only bridges whole numbers if you tick its box.
 - Give to hands over a problem's whole range, with any unbuilt numbers in it. So a gap or an overlap is split in two where a district that has no part in it claims an unbuilt number. Unbuilt letters can be left with no district: giving 15 away turns `odd 1 to 15` into `odd 1 to 13`, which lacks 13A.
 - There can be 30,000 known addresses, with 2,000 in a street. At that size, typing in a list with one address to a line lags by most of a second, so write them as ranges. Tidy takes about 25 seconds over 30,000 lines of ranges. It can also take several if one street has hundreds of lines that overlap each other, or if you tick its box when one district has two long lists for a street that can't be joined.

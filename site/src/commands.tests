@@ -27,7 +27,7 @@ test "letters typed in the editor are only text" {
   expect tab.value("Lines") == "tn" and tab.count(css("dialog, .verdict")) == 0
 }
 
-test "every example in Help can be read" {
+test "every example in Help can be read, but for those that it calls refused" {
   set_time_limit(120s)
   tab = open_tab("/")
   tab.click("Help")
@@ -35,9 +35,12 @@ test "every example in Help can be read" {
   tab.click("Close")
   tab.type("Lines", examples[..6].join("\n"))
   tab.click("Known addresses")
-  tab.type("Lines", examples[6..].join("\n"))
+  tab.type("Lines", examples[6..8].join("\n"))
   expect tab.texts(css(".headline")) == ["Assigned: 48 of 49 addresses."]
   expect tab.count(css(".unreadable")) == 0
+  tab.click("Postal")
+  tab.type("Lines", ([examples[0]] + examples[8..]).join("\n"))
+  expect examples.size == 10 and tab.texts(css(".margin .faulty")) == ["2", "3"]
 }
 
 test "the arrow keys walk along a strip and across the road" {

@@ -5,6 +5,7 @@ import ./grammar {
   span_of, word_size, words_in,
 }
 import ./house { House, last_house, max_number }
+import ./loose_sides { refuse_loose_sides }
 import ./span { Numbers, Side, Span }
 
 // Why a line can't be read. `start` and `end` are the bytes of the line that are at fault.
@@ -39,11 +40,24 @@ pub fn read_street_line(line: Str) -> StreetLine {
     fail whole_line_mistake(line, "Write the street, a comma, and then its numbers.")
   }
 
-  var reader = Reader { words: split_words(line, street.size + 1), line_size: line.size }
+  words = split_words(line, street.size + 1)
+  refuse_loose_sides(words)
+  var reader = Reader { words, line_size: line.size }
   StreetLine { street_name, numbers: reader.numbers() }
 }
 
-data Word { text: Text, start: Size, end: Size }
+pub data Word { text: Text, start: Size, end: Size }
+
+pub fn Word.side(self) -> Side? {
+  match @text {
+    "odd" => :odd
+    "even" => :even
+    "all" => :both
+    else => none
+  }
+}
+
+pub fn Word.parts_clauses(self) -> Bool { @text is "," | "and" | "except" }
 
 fn is_punctuation(c: Char) -> Bool { c is ',' | '-' | '–' | '—' }
 
@@ -84,7 +98,7 @@ fn size_of_word(text: Str) -> Size {
   }
 }
 
-spec fn texts_of(words: [Word]) -> List<List<u8>> { words.map(word => word.text.bytes) }
+pub spec fn texts_of(words: [Word]) -> List<List<u8>> { words.map(word => word.text.bytes) }
 
 type Reader { words: List<Word>, line_size: Size, at: Size = 0 }
   claim @at <= @words.size
@@ -129,7 +143,7 @@ fn advice_on(extra: [Word]) -> Text {
   require not extra.is_empty()
 
   word = extra[0].text
-  ends_clause = extra.size == 1 or extra[1].text is "," | "and" | "except"
+  ends_clause = extra.size == 1 or extra[1].parts_clauses()
   if ends_clause and word is "odd" | "even" {
     return "Write “{word}” before its range. After a comma, it would mean that whole side."
   }
@@ -199,10 +213,9 @@ fn Reader.side(edit self) -> Side? {
   claim result == if words.size > 0 { side_named(words[0]) } else { none }
   claim @rest() == if result is none { words } else { words[1..] }
 
-  if @eat("odd") { return :odd }
-  if @eat("even") { return :even }
-  if @eat("all") { return :both }
-  none
+  side = try @words.get(@at)?.side()
+  @at += 1
+  side
 }
 
 fn Reader.house(edit self) -> House {
@@ -222,7 +235,7 @@ fn Reader.house(edit self) -> House {
 fn Reader.is_between_spans(self) -> Bool {
   claim result == (@rest().size == 0 or is_separator(@rest()[0]))
 
-  @at == @words.size or @is_next(",") or @is_next("and") or @is_next("except")
+  @at == @words.size or @words[@at].parts_clauses()
 }
 
 fn Reader.is_next(self, text: Str) -> Bool { @words.get(@at) is some(word) and word.text == text }

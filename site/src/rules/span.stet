@@ -58,7 +58,7 @@ pub spec fn Span.is_writable(self) -> Bool {
   (@from.number != @to.number or @has(@from)) and (@from != @to or @side == :both)
 }
 
-// With `says_all`, a range on both sides says so, to tell it from an odd or even one beside it.
+// With `says_all`, a range on both sides says so, to tell it from a side that's named beside it.
 pub fn Span.label(self, says_all: Bool = false) -> Text {
   claim if @is_writable() { spells(result, self, says_all) }
 
@@ -85,7 +85,10 @@ fn Span.label_ends(self) -> Text {
   "{from} to {to}"
 }
 
-fn names_a_side(spans: [Span]) -> Bool { spans.any(span => span.side != :both) }
+// Beside an odd or even range, or a whole side, a range that names no side would be refused.
+fn names_a_side(spans: [Span]) -> Bool {
+  spans.any(span => span.side != :both or span == Span.whole(:both))
+}
 
 fn label_each(spans: [Span]) -> List<Text> {
   claim if every span in spans { span.is_writable() } {

@@ -1,6 +1,7 @@
 // The lemmas which show that numbers read back as they were written. None of this runs.
 import ./grammar {
-  Clauses, clause_size, clauses_of, means, past, says_odd_or_even, span_of, word_size, words_in,
+  Clauses, clause_size, clauses_of, has_loose_side, is_sideless_range, is_whole_side, means, past,
+  says_odd_or_even, span_of, word_size, words_in,
 }
 import ./span { Numbers, Span }
 
@@ -124,12 +125,39 @@ pub spec fn spells(label: [u8], span: Span, says_all: Bool) -> Bool {
     and span_of(words_in(label), false) == span
     and span_of(words_in(label), says_all) == span
     and (span.side != :both or not says_odd_or_even(words_in(label)))
+    and if says_all or span != Span.whole(span.side) { is_clear(words_in(label), says_all) }
 }
 
 pub spec fn spell_all(labels: [List<u8>], spans: [Span], says_all: Bool) -> Bool {
   labels.size == spans.size and every i in 0..spans.size {
-    spells(labels[i], spans[i], says_all) and (says_all or spans[i].side == :both)
+    spells(labels[i], spans[i], says_all)
+      and (says_all or (spans[i].side == :both and spans[i] != Span.whole(:both)))
   }
+}
+
+// Only commas part the clauses. Each range names its side, or else there's no whole side.
+spec fn is_clear(words: [List<u8>], says_all: Bool) -> Bool {
+  every at, word in words {
+    word != "and"
+      and word != "except"
+      and not if says_all { is_sideless_range(words, at) } else { is_whole_side(words, at) }
+  }
+}
+
+proof fn stays_clear(a: [List<u8>], b: [List<u8>], says_all: Bool) {
+  require is_clear(a, says_all) and is_clear(b, says_all)
+  claim is_clear(a + [",".bytes] + b, says_all)
+}
+
+proof fn has_no_loose_side(
+  list: [List<u8>],
+  says_all: Bool,
+  excepted: [List<u8>],
+  excepted_say_all: Bool,
+) {
+  require is_clear(list, says_all) and is_clear(excepted, excepted_say_all)
+  claim not has_loose_side(list)
+  claim not has_loose_side(list + [",".bytes, "except".bytes] + excepted)
 }
 
 pub proof fn list_reads_back(
@@ -142,7 +170,7 @@ pub proof fn list_reads_back(
 ) {
   require spans.size > 0 and spell_all(labels, spans, says_all) and (says_all or not follows_a_side)
   require is_ending(ending, exceptions)
-  claim is_label(labels.join(", "))
+  claim is_label(labels.join(", ")) and is_clear(words_in(labels.join(", ")), says_all)
   claim clauses_of(words_in(labels.join(", ")) + ending, follows_a_side)
     == Clauses { spans, exceptions }
   decreases spans.size
@@ -161,6 +189,7 @@ pub proof fn list_reads_back(
       exceptions,
     )
     joins_by_comma(labels[0], rest)
+    stays_clear(first, words_in(rest), says_all)
     first_clause_reads(first, spans[0], follows_a_side, words_in(rest) + ending, Clauses {
       spans: spans[1..],
       exceptions,
@@ -186,6 +215,7 @@ pub proof fn numbers_read_back(
 
   if exceptions.size == 0 {
     list_reads_back(spans, numbers.spans, spans_say_all, false, [], [])
+    has_no_loose_side(words_in(spans.join(", ")), spans_say_all, [], false)
   } else {
     excepted = exceptions.join(", ")
     ending = [",".bytes, "except".bytes] + words_in(excepted)
@@ -194,5 +224,11 @@ pub proof fn numbers_read_back(
     is_keyword("except")
     joins_by_space("except", excepted)
     joins_by_comma(spans.join(", "), "except" + " " + excepted)
+    has_no_loose_side(
+      words_in(spans.join(", ")),
+      spans_say_all,
+      words_in(excepted),
+      exceptions_say_all,
+    )
   }
 }

@@ -89,11 +89,23 @@ fn Stretch.lists(self, door: Door, origin: Origin) -> Bool {
   @has(door, origin)
 }
 
+// The page refuses "odd and even 1 to 9", so a whole side has a comma before a range.
+fn joined_by_and(stretches: [Stretch], labels: [Text]) -> Text {
+  var text = labels[0]
+  for i in 1..labels.size {
+    needs_comma =
+      stretches[i - 1] is :onward(_, none) and stretches[i] is :between(_) | :onward(_, some(_))
+    text.add("{if needs_comma { "," } else { "" }} and {labels[i]}")
+  }
+
+  text
+}
+
 fn written(road: Road, stretches: [Stretch], holes: [Stretch], origin: Origin, hand: Hand) -> Text {
   claimed = stretches.map(it => it.label(origin, hand))
   excepted = holes.map(it => it.label(origin, hand))
   if hand == :hasty {
-    clauses = ([claimed.join(" and ")] + excepted).join(" except\u{a0}")
+    clauses = ([joined_by_and(stretches, claimed)] + excepted).join(" except\u{a0}")
     return "\t{road.name} ,{clauses} # see [plan], 4".upper_ascii()
   }
 

@@ -20,6 +20,18 @@ const address_examples: List<(Text, Text)> = [
   ("2A Pippin Close", "One address, so you can paste a list of them."),
 ]
 
+const refused_examples: List<(Text, Text)> = [
+  (
+    "Mill Road, 1 to 47, odd",
+    "Write odd 1 to 47. Beside a whole side, a range has to name its own side. The clauses after "
+      + "except are a list of their own.",
+  ),
+  (
+    "Mill Road, odd and even 1 to 20",
+    "Give each side its numbers. If the whole odd side is meant, put a comma after it.",
+  ),
+]
+
 pub view Help(on.close) {
   <dialog.Dialog class="help" aria-labelledby="help-title" on.close={on.close()}>
     <h2 id="help-title" tabindex="-1" autofocus>"How to write the lines"</h2>
@@ -27,6 +39,8 @@ pub view Help(on.close) {
     <Examples examples={range_examples}/>
     <h3>"Known addresses"</h3>
     <Examples examples={address_examples}/>
+    <h3>"Refused, because they could be misread"</h3>
+    <Examples examples={refused_examples}/>
     <h3>"Keys"</h3>
     <p class="muted">
       "The arrow keys walk along a strip. In the editor, press Escape and then Tab to move on."
