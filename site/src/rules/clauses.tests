@@ -87,6 +87,19 @@ test "a whole side that “and” joins to a range is refused" {
       + "or use a comma in place of “and” if the whole side is meant."
 }
 
+test "a comma in a large number is refused, before whatever mistake it leads to" {
+  (clauses, blamed) = each(
+    ("1 to 1,200", "1,200"),
+    ("5 to 12,000A, 7", "12,000"),
+    ("é, 1,3,500–600", "3,500"),
+    ("odd, 1,201 to 1,209", "1,201"),
+  )
+
+  expect complaint("Rüe, {clauses}")
+    == "{blamed}: Write a large number without a comma, as in 1200. "
+      + "For two houses, put a space after the comma."
+}
+
 type Kind = whole_side | house | range
 
 table Clause      | text: Str      | kind: Kind  | side: Str {

@@ -52,6 +52,22 @@ test "a street with a square bracket is refused, since no line of ranges could n
     == ["Square brackets are for districts, so use round ones in a street's name."]
 }
 
+test "a line with a comma in a large number lists nothing" {
+  register = Register.read("Mill Road, {each("1,200", "1,200A", "101,103")}")
+  expect register.streets.is_empty() and register.faults.map(fault => fault.line) == [1]
+}
+
+test "other commas between digits do no harm" {
+  (line, listed) = each(
+    ("Mill Road, 1,3,5", "Mill Road: 1 3 5"),
+    ("Mill Road, 1001,1003", "Mill Road: 1001 1003"),
+    ("Route 9,100 to 102", "Route 9: 100 101 102"),
+    ("Mill Road, 7  # 1,200 homes", "Mill Road: 7"),
+  )
+
+  expect summary(Register.read(line)) == [listed]
+}
+
 test "a street has up to 2,000 addresses" {
   register = Register.read("Quay, odd 1 to 3999\nQuay, 3999\nQuay, 2")
   expect register.streets[0].houses.size == 2000

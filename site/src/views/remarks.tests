@@ -1,5 +1,5 @@
 import test_tabs { css, open_tab }
-import ../helpers { open_town }
+import ../helpers { houses, open_town }
 
 with test_tabs
 
@@ -58,6 +58,17 @@ test "a whole side that can't be misread is accepted" {
   tab = open_town("Mill Road, 1 to 48", "[North]\nMill Road, {clauses}")
   expect tab.count(css(".margin .faulty")) == 0
   expect tab.texts(css(".districts span")) == ["North", "{count}"]
+}
+
+test "a comma in a large number claims nothing until it's mended" {
+  tab = open_town("Mill Road, 1, 200, 1200", "[North]\nMill Road, 1 to 1,200")
+  expect tab.texts(css(".margin .faulty")) == ["2"]
+  expect tab.texts(css(".headline")) == ["Assigned: 0 of 3 addresses."]
+  tab.type("Lines", "[North]\nMill Road, 1 to 1200")
+  expect houses(tab) == ["1 Mill Road: North", "200 Mill Road: North", "1200 Mill Road: North"]
+  tab.type("Lines", "[North]\nMill Road, 1 to 1, 200")
+  expect houses(tab)
+    == ["1 Mill Road: North", "200 Mill Road: North", "1200 Mill Road: no district"]
 }
 
 test "the example town has no mistake" {
