@@ -100,6 +100,21 @@ test "a comma in a large number is refused, before whatever mistake it leads to"
       + "For two houses, put a space after the comma."
 }
 
+test "no house is read as two, when it's written as the page itself writes a count" (house: House) {
+  written = house.label().replace("{house.number}", house.number.with_commas())
+  for clauses in [written, "0 to {written}", "{written}-end", "all except 7, {written}, 5"] {
+    expect (complaint("Route 9,{clauses}") == "none") == (house.number < 1000)
+  }
+}
+
+test "a comma parts two houses unless it has a digit before it and just three digits after it" {
+  (before, digits) = (each("1", "1001", "1A", "1 ", "odd"), each(1..=5))
+  (space, after) = (each("", " ", "\u{a0}"), each("", "B", ",7", " except 7"))
+  is_split = before is "1" | "1001" and space == "" and digits == 3
+  line = "Route 9,{before},{space}{"2".repeat(digits)}{after}"
+  expect (complaint(line) != "none") == is_split
+}
+
 type Kind = whole_side | house | range
 
 table Clause      | text: Str      | kind: Kind  | side: Str {

@@ -12,8 +12,21 @@ pub spec fn has_meaning(text: [u8]) -> Bool { meaning_of(text) is not none }
 
 // A text that's likely to be misread has no meaning, even if its clauses are in order.
 pub spec fn meaning_of(text: [u8]) -> Clauses? {
-  if has_loose_side(words_in(text)) { none } else { clauses_of(words_in(text), false) }
+  if splits_a_number(text) or has_loose_side(words_in(text)) { return none }
+  clauses_of(words_in(text), false)
 }
+
+// A comma has a digit right before it, and exactly three right after it, as in "1,200".
+pub spec fn splits_a_number(text: [u8]) -> Bool {
+  any at in 1..text.size {
+    text[at] == ','
+      and is_digit_at(text, at - 1)
+      and (every after in at + 1..=at + 3 { is_digit_at(text, after) })
+      and not is_digit_at(text, at + 4)
+  }
+}
+
+spec fn is_digit_at(text: [u8], at: Int) -> Bool { 0 <= at < text.size and text[at] is '0'..='9' }
 
 // Any of Unicode's spaces parts two words. A comma is a word, a dash is "to", and case is ignored.
 pub spec fn words_in(text: [u8]) -> List<List<u8>> {
