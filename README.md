@@ -11,8 +11,6 @@ It's written in Stet, whose pages are experimental. It has only been tried in Ch
 
 ## Questions for the owner
 
-- **Should these lines be refused?** Each is read without a remark, and may not mean what the clerk did. Refusing them would also refuse some lines that are meant as written.
-  - `1 to 1,200` is house 1 and house 200.
 - **Should Give to move unbuilt numbers?** If one district has `odd 1 to 99`, another has `1, 99`, and only those two are built, giving the overlap to the second hands it 3 to 97 as well. It could move just the known houses, at the cost of longer lines.
 - **Is a minute's work too much to lose in a crash?** A browser that's killed can lose its latest saves. Stet has storage that outlasts that, but the texts that clerks already have would need moving to it.
 - **Is 1 MB enough for a file?** 30,000 addresses with one to a line can be more than that. Such a text can be downloaded, but has to be pasted back in.
@@ -85,6 +83,7 @@ A definition that a proof follows could itself be wrong. So the known addresses,
 - `odd`, `even` or `all` with no numbers of its own is a whole side. A line is refused if that could be misread, in any of the three texts:
   - One list has both a whole side and a range that names no side, as `1 to 47, odd` does. The clauses before the first `except` are one list, and all those after it are another. A single house isn't a range, even as `5 to 5`. So `all 1 to 20, odd`, `4, odd` and `1 to 47, except odd` are fine.
   - A whole side is followed by `and`, with no comma, and then by a range, as in `odd and even 1 to 20`. `odd, even 1 to 20` and `odd and even` are fine.
+- In all three texts, a comma among a line's numbers is refused if a digit is right before it and exactly three are right after it. So write `1200` for one house, or `1, 200` for two. `1,3,5` is fine, and the comma that ends a street's name doesn't count, as in `Route 9,100`.
 - A line that can't be read claims nothing, even if it was saved earlier. Until it's mended, the counts and any explanation that it could change carry a warning, and Tidy, Give to and the export refuse to run.
 - Tidy joins ranges that overlap or touch, so it may take in a lettered number such as 9A if that's unknown and unclaimed. It only bridges whole numbers if you tick its box.
 - Give to hands over a problem's whole range, with any unbuilt numbers in it. So a gap or an overlap is split in two where a district that has no part in it claims an unbuilt number. Unbuilt letters can be left with no district: giving 15 away turns `odd 1 to 15` into `odd 1 to 13`, which lacks 13A.

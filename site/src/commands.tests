@@ -40,7 +40,7 @@ test "every example in Help can be read, but for those that it calls refused" {
   expect tab.count(css(".unreadable")) == 0
   tab.click("Postal")
   tab.type("Lines", ([examples[0]] + examples[8..]).join("\n"))
-  expect examples.size == 10 and tab.texts(css(".margin .faulty")) == ["2", "3"]
+  expect examples.size == 11 and tab.texts(css(".margin .faulty")) == ["2", "3", "4"]
 }
 
 test "the arrow keys walk along a strip and across the road" {

@@ -2,7 +2,7 @@
 import unicode
 import ./grammar {
   Clauses, clause_size, clauses_of, has_meaning, house_of, is_separator, means, past, side_named,
-  span_of, word_size, words_in,
+  span_of, splits_a_number, word_size, words_in,
 }
 import ./house { House, last_house, max_number }
 import ./loose_sides { refuse_loose_sides }
@@ -40,10 +40,34 @@ pub fn read_street_line(line: Str) -> StreetLine {
     fail whole_line_mistake(line, "Write the street, a comma, and then its numbers.")
   }
 
+  refuse_split_numbers(line, street.size + 1)
   words = split_words(line, street.size + 1)
   refuse_loose_sides(words)
   var reader = Reader { words, line_size: line.size }
   StreetLine { street_name, numbers: reader.numbers() }
+}
+
+const digits = ascii_set_where(c => c is '0'..='9')
+
+// "1,200" could be one house or two. The line's numbers begin at `from`.
+fn refuse_split_numbers(line: [u8], from: Size) {
+  require from <= line.size
+  claim fails == splits_a_number(line[from..])
+
+  for at in from + 1..line.size {
+    if line[at] != ',' or not digits.has(line[at - 1]) or line.skip(at + 1, digits) != at + 4 {
+      continue
+    }
+
+    var start = at - 1
+    while start > from and digits.has(line[start - 1]) { start -= 1 }
+    fail Mistake {
+      message: "Write a large number without a comma, as in 1200. "
+        + "For two houses, put a space after the comma.",
+      start,
+      end: at + 4,
+    }
+  }
 }
 
 pub data Word { text: Text, start: Size, end: Size }

@@ -108,10 +108,10 @@ test "no house is read as two, when it's written as the page itself writes a cou
 }
 
 test "a comma parts two houses unless it has a digit before it and just three digits after it" {
-  (before, digits) = (each("1", "1001", "1A", "1 ", "odd"), each(1..=5))
+  (before, count) = (each("1", "1001", "1A", "1 ", "odd"), each(1..=5))
   (space, after) = (each("", " ", "\u{a0}"), each("", "B", ",7", " except 7"))
-  is_split = before is "1" | "1001" and space == "" and digits == 3
-  line = "Route 9,{before},{space}{"2".repeat(digits)}{after}"
+  is_split = before is "1" | "1001" and space == "" and count == 3
+  line = "Route 9,{before},{space}{"2".repeat(count)}{after}"
   expect (complaint(line) != "none") == is_split
 }
 

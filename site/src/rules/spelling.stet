@@ -11,9 +11,13 @@ spec fn is_plain(text: [u8]) -> Bool {
   every c in text { is_letter_or_digit(c) or c is ' ' | ',' }
 }
 
-// Such a text can't start a comment or a new line, or make its line look like a heading.
+// Such a text can't start a comment or a new line, make its line look like a heading, or have a
+// comma inside a number.
 pub spec fn is_label(text: [u8]) -> Bool {
-  is_plain(text) and text.size > 0 and is_letter_or_digit(text[text.size - 1])
+  is_plain(text)
+    and text.size > 0
+    and is_letter_or_digit(text[text.size - 1])
+    and every at in 1..text.size { text[at - 1] != ',' or text[at] == ' ' }
 }
 
 pub proof fn is_one_word(text: [u8]) {

@@ -30,6 +30,11 @@ const refused_examples: List<(Text, Text)> = [
     "Mill Road, odd and even 1 to 20",
     "Give each side its numbers. If the whole odd side is meant, put a comma after it.",
   ),
+  (
+    "Mill Road, 1 to 1,200",
+    "Write 1200, or 1, 200 for two houses. A comma can't come between a digit and exactly three "
+      + "more, in the known addresses either.",
+  ),
 ]
 
 pub view Help(on.close) {
