@@ -37,14 +37,30 @@ test "a dropped file replaces the open text, which can be downloaded and undone"
   expect houses(tab) == ["1 Quay: N"]
 }
 
+test "30,000 addresses, one to a line, can be downloaded and opened again" {
+  set_time_limit(180s)
+  listed = List.filled_by(30_000, i => "{i % 50 + 1} Sir Winston Churchill Avenue {i / 50}")
+  tab = open_town(listed.join("\n"), "")
+  tab.click("Known addresses")
+  tab.click("Download this text")
+  tab.click("More")
+  tab.click("Start with nothing")
+  tab.click("Replace")
+  expect tab.value("Lines") == ""
+  tab.add_file("backup.txt", "text/plain", tab.downloads()[0].text().bytes)
+  tab.drop_files("Lines", ["backup.txt"])
+  expect tab.texts(css(".headline")) == ["Assigned: 0 of 30,000 addresses."]
+  expect tab.value("Lines") == listed.join("\n")
+}
+
 test "a file that's too large or isn't text changes nothing" {
   tab = open_town("Quay, 1", "[N]")
   tab.add_file("photo.jpg", "image/jpeg", [0xff, 0xd8, 0xff])
-  tab.add_file("huge.txt", "text/plain", "#".repeat(1_000_001).bytes)
+  tab.add_file("huge.txt", "text/plain", "#".repeat(5_000_001).bytes)
   tab.drop_files("Lines", ["photo.jpg"])
   expect tab.is_visible("photo.jpg isn't UTF-8 text.")
   tab.drop_files("Lines", ["huge.txt"])
-  expect tab.is_visible("huge.txt is over 1 MB, which is too large.")
+  expect tab.is_visible("huge.txt is over 5 MB, which is too large.")
   expect tab.value("Lines") == "[N]"
 }
 
