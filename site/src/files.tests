@@ -53,6 +53,21 @@ test "30,000 addresses, one to a line, can be downloaded and opened again" {
   expect tab.value("Lines") == listed.join("\n")
 }
 
+test "a file of 5,000,000 bytes opens and downloads whole, even if the browser can't save it" {
+  set_time_limit(180s)
+  (title, is_full) = each(("Postal", false), ("Service", true), ("Known addresses", false))
+  largest = "# {"é".repeat(48)} \n".repeat(50_000)
+  expect largest.size == 5_000_000
+  tab = open_town("Quay, 1", "[N]")
+  tab.set_storage_full(is_full)
+  tab.click(title)
+  tab.add_file("largest.txt", "text/plain", largest.bytes)
+  tab.drop_files("Lines", ["largest.txt"])
+  tab.click("Download this text")
+  expect tab.downloads()[0].text() == largest
+  expect tab.screen().contains("couldn't be saved") == is_full
+}
+
 test "a file that's too large or isn't text changes nothing" {
   tab = open_town("Quay, 1", "[N]")
   tab.add_file("photo.jpg", "image/jpeg", [0xff, 0xd8, 0xff])
