@@ -13,7 +13,6 @@ It's written in Stet, whose pages are experimental. It has only been tried in Ch
 
 - **Should Give to move unbuilt numbers?** If one district has `odd 1 to 99`, another has `1, 99`, and only those two are built, giving the overlap to the second hands it 3 to 97 as well. It could move just the known houses, at the cost of longer lines.
 - **Is a minute's work too much to lose in a crash?** A browser that's killed can lose its latest saves. Stet has storage that outlasts that, but the texts that clerks already have would need moving to it.
-- **Is 1 MB enough for a file?** 30,000 addresses with one to a line can be more than that. Such a text can be downloaded, but has to be pasted back in.
 
 ## Using it
 
@@ -88,6 +87,7 @@ A definition that a proof follows could itself be wrong. So the known addresses,
 - Tidy joins ranges that overlap or touch, so it may take in a lettered number such as 9A if that's unknown and unclaimed. It only bridges whole numbers if you tick its box.
 - Give to hands over a problem's whole range, with any unbuilt numbers in it. So a gap or an overlap is split in two where a district that has no part in it claims an unbuilt number. Unbuilt letters can be left with no district: giving 15 away turns `odd 1 to 15` into `odd 1 to 13`, which lacks 13A.
 - There can be 30,000 known addresses, with 2,000 in a street. At that size, typing in a list with one address to a line lags by most of a second, so write them as ranges. Tidy takes about 25 seconds over 30,000 lines of ranges. It can also take several if one street has hundreds of lines that overlap each other, or if you tick its box when one district has two long lists for a street that can't be joined.
+- A file of up to 5,000,000 bytes can be opened. The browser keeps about that much for all three texts together, and a notice says when it can't save. Such a file opens in a few seconds, but can take minutes if it has millions of lines, or one line with a hundred thousand ranges.
 - Districts get hues that are as far apart as is left. Past a dozen or so, some look alike, and it takes the line numbers or the lookup to tell them apart.
 - Undo lasts until a reload, or until another tab changes the texts. While the caret is in the editor, Ctrl+Z doesn't undo a Tidy or a Give to, so use the button.
 

@@ -4,8 +4,8 @@ import widgets/toasts
 import ./rules/export { assignments_csv }
 import ./workspace
 
-// The browser keeps about 5 MB for the page, and there are three texts.
-const max_file_bytes = 1_000_000
+// That's about all that the browser keeps for the page. If a text won't fit, the save says so.
+const max_file_bytes = 5_000_000
 
 // Replaces the text that's in the editor, as a step that can be undone.
 pub action open(file: File) {
@@ -13,7 +13,7 @@ pub action open(file: File) {
 
   (target, name) = (workspace.document, Files.name(file))
   if Files.size(file) > max_file_bytes {
-    return toasts.show("{name} is over 1 MB, which is too large.", kind: :error)
+    return toasts.show("{name} is over 5 MB, which is too large.", kind: :error)
   }
 
   text =
