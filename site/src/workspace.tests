@@ -1,4 +1,4 @@
-import test_tabs { open_tab, wait }
+import test_tabs { BrowserTab, open_tab, wait }
 import ./helpers { houses, open_town }
 
 with test_tabs
@@ -40,4 +40,31 @@ test "Undo can't erase another tab's work" {
   expect tab.is_enabled("Undo")
   open_tab("/").type("Lines", "[S]")
   expect tab.value("Lines") == "[S]" and tab.is_disabled("Undo")
+}
+
+const notice = "The saved texts couldn't be read"
+
+fn held_by(tab: BrowserTab) -> Text { tab.stored(:local, "street-ranges") else "nothing" }
+
+test "damaged data is kept, and can be downloaded, until the clerk agrees to start over" {
+  set_time_limit(120s)
+  tab = open_town("Quay, 1", "[Nörth]\nQuay, 1")
+  damaged = held_by(tab)[..held_by(tab).size - 10]
+  tab.store(:local, "street-ranges", damaged)
+  tab.reload()
+  expect tab.is_visible(notice)
+  tab.click("Download the saved data")
+  expect tab.downloads().map(file => file.text()) == [damaged]
+  for key in ["x", "t", "ctrl+z", "ctrl+shift+z"] { tab.press(key) }
+  tab.click("Start over")
+  tab.click("Cancel")
+  expect tab.is_visible(notice) and held_by(tab) == damaged
+  tab.reload()
+  expect tab.is_visible(notice) and held_by(tab) == damaged
+  tab.click("Start over")
+  tab.click("Erase and start over")
+  expect not tab.is_visible(notice) and tab.value("Lines") == "" and tab.is_disabled("Undo")
+  tab.type("Lines", "[South]")
+  tab.reload()
+  expect not tab.is_visible(notice) and tab.value("Lines") == "[South]"
 }
