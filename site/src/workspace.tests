@@ -1,4 +1,4 @@
-import test_tabs { BrowserTab, open_tab, wait }
+import test_tabs { BrowserTab, css, open_blank_tab, open_tab, role, wait }
 import ./helpers { houses, open_town }
 
 with test_tabs
@@ -67,4 +67,97 @@ test "damaged data is kept, and can be downloaded, until the clerk agrees to sta
   tab.type("Lines", "[South]")
   tab.reload()
   expect not tab.is_visible(notice) and tab.value("Lines") == "[South]"
+}
+
+test "whatever is wrong with the saved data, it's reported and downloaded as it is" {
+  damaged = each(
+    "",
+    "null",
+    `{"postal":"[N]","service":""}`,
+    `{"postal":7,"service":"","addresses":""}`,
+    `{"postal":"","service":"","addresses":""}}`,
+    "\u{feff} [Nörth]\r\n\u{0}🏠\r",
+  )
+
+  tab = open_blank_tab()
+  tab.store(:local, "street-ranges", damaged)
+  tab.visit("/")
+  expect tab.is_visible(notice)
+  expect tab.texts(css("button")) == ["Download the saved data", "Start over"]
+  tab.click("Download the saved data")
+  expect tab.downloads().map(file => file.text()) == [damaged] and held_by(tab) == damaged
+}
+
+type Edit = typing | opening | tidying | giving | undoing | redoing | clearing
+
+fn make(edit_made: Edit, tab: BrowserTab) {
+  match edit_made {
+    :typing => tab.type("Lines", "[S]")
+    :opening => {
+      tab.add_file("new.txt", "text/plain", "[S]".bytes)
+      tab.drop_files("Lines", ["new.txt"])
+    }
+    :tidying => {
+      tab.click("Tidy")
+      tab.click("Make 1 join")
+    }
+    :giving => {
+      tab.click("Give 8 Quay to")
+      tab.click(role(:menuitem, "N"))
+    }
+    :undoing => tab.click("Undo")
+    :redoing => tab.click("Redo")
+    :clearing => {
+      tab.click("More")
+      tab.click("Start with nothing")
+      tab.click("Replace")
+    }
+  }
+}
+
+// A tab that was asleep doesn't hear what another one wrote.
+test "no edit writes over data that was damaged while the page was open" {
+  set_time_limit(120s)
+  tab = open_town("Quay, 1, 8", "")
+  tab.type("Lines", "[N]\nQuay, 1, 3")
+  wait(3s)
+  tab.type("Lines", "[N]")
+  tab.click("Undo")
+  tab.store(:local, "street-ranges", "damaged", is_heard: false)
+  make(each(Edit.all), tab)
+  expect held_by(tab) == "damaged"
+  expect tab.is_visible(notice) and tab.count(css(".toast")) == 0
+}
+
+test "agreeing to replace the texts isn't agreeing to erase data that's damaged meanwhile" {
+  tab = open_town("Quay, 1", "[N]")
+  tab.click("More")
+  tab.click("Load the example town")
+  tab.store(:local, "street-ranges", "damaged")
+  tab.click("Replace")
+  expect held_by(tab) == "damaged" and tab.is_visible(notice)
+}
+
+test "starting over can't erase what another tab has typed since it started over" {
+  set_time_limit(120s)
+  first = open_town("Quay, 1", "[N]")
+  first.store(:local, "street-ranges", "damaged")
+  second = open_tab("/")
+  for tab in [first, second] { tab.click("Start over") }
+  second.click("Erase and start over")
+  second.type("Lines", "[S]")
+  first.click("Erase and start over")
+  first.reload()
+  expect first.value("Lines") == "[S]" and second.value("Lines") == "[S]"
+}
+
+test "starting over frees the room that the damaged data took" {
+  tab = open_blank_tab()
+  tab.store(:local, "street-ranges", "x".repeat(each(10, 4_000_000)))
+  tab.visit("/")
+  tab.click("Start over")
+  tab.click("Erase and start over")
+  tab.type("Lines", "[S]")
+  tab.reload()
+  expect tab.value("Lines") == "[S]" and tab.stored_keys(:local) == ["street-ranges"]
 }
