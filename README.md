@@ -30,6 +30,7 @@ The first visit has an example town, with a few mistakes to find.
 - **Give to** settles a gap or an overlap, or moves one house, by rewriting the lines.
 - **Tidy** shows the ranges that it can safely join, and why it left others apart, before it changes anything.
 - The texts are saved in the browser as you type. They can be opened from files and downloaded, and the assignments can be exported as CSV.
+- If the saved texts can't be read, a notice takes the place of the page. It offers to download the saved data as it is, or to start over, which asks first, erases that data and leaves three empty texts.
 
 ## The rules that it keeps
 
@@ -39,6 +40,8 @@ The first visit has an example town, with a few mistakes to find.
 4. The page never says that nothing matches an address that it knows. A known address gets its explanation alone, and so does an unknown one that has no suggestions. "No matches" is only for text that lacks a house number or a street, and has no suggestions.
 5. Once a known address is typed in full, its house is wholly on the screen and clear of the lookup panel, and its answer is in sight.
 6. Give to moves the houses that it's given, and no other known address.
+7. Tidy and Give to never write a line that the page then refuses, and they work on every text that can be read.
+8. Saved data that can't be read stays exactly as it is until the clerk agrees to start over.
 
 ### What's proved
 
@@ -54,8 +57,9 @@ These hold for every text, in any call that returns. None says that a call can't
 - **Tidy** succeeds just when every line can be read, and its new text has no unreadable line. In that text, every known address is claimed by the same districts as before. So is any other number that was claimed, so no unbuilt house changes hands, and an unclaimed number never goes to two districts (`tidy.stet`).
 - **The check that a join has to pass** is exact, over all 2.7 million house numbers. It refuses a join only if that would lose a number, or take in a known house or another district's number (`join.stet`, `landmarks.stet`).
 - **Give to** succeeds if every line can be read and the district has a heading. Its new text has no unreadable line. In it, the given known houses are that district's alone, the street's other known houses are as they were, and nothing changes in any other street. Built or not, each plain number of the given range is that district's, no other district keeps any of the range, and no new overlap is made. Outside the range, an unbuilt number that was claimed keeps its districts, unless it has a letter and is within two numbers of an end (`giving.stet`).
+- **Saving.** No click, key or task saves anything unless it has first found that what's saved can be read, or the clerk has answered yes to erasing it (`app.stet`). That the look at the saved data gives the right answer, and comes just before the save, is only tested, as are the notice and its download.
 
-The proofs take from Stet's libraries what it is to trim a name, when two names are the same, and how CSV is read. They stop at `site/src/rules/`: that the page passes those functions the right texts, and shows and saves what they return, is only tested.
+The proofs take from Stet's libraries what it is to trim a name, when two names are the same, how CSV is read, and how a page runs. But for saving, they stop at `site/src/rules/`: that the page passes those functions the right texts, and shows and saves what they return, is only tested.
 
 ### What's checked on every call
 

@@ -1,5 +1,5 @@
 import test_tabs { BrowserTab, css, open_tab }
-import ./helpers { houses, open_town }
+import ./helpers { all_texts, houses, open_town }
 
 with test_tabs
 
@@ -55,6 +55,15 @@ test "typing still works when the browser can't save" {
   tab.set_storage_full(true)
   tab.type("Lines", "[South]\nMill, 1")
   expect houses(tab) == ["1 Mill: South"]
+}
+
+test "a text that the browser couldn't save outlasts an edit to another" {
+  tab = open_town("Mill, 1", "[North]")
+  tab.set_storage_full(true)
+  tab.type("Lines", "[South]")
+  tab.click("Service")
+  tab.type("Lines", "[Monday]")
+  expect all_texts(tab) == ["[South]", "[Monday]", "Mill, 1"]
 }
 
 test "with no known addresses, the page says where to start" {

@@ -18,16 +18,18 @@ pub action open(file: File) {
 
   text =
     await Files.read_text(file) else return toasts.show("{name} isn't UTF-8 text.", kind: :error)
-  workspace.replace_text(
-    target,
-    text.trim_prefix("\u{feff}").replace("\r\n", "\n").replace("\r", "\n"),
-  )
+  lines = text.trim_prefix("\u{feff}").replace("\r\n", "\n").replace("\r", "\n")
+  if not workspace.replace_text(target, lines) { return }
   toasts.show("Opened {name} in {target.title()}. Undo brings back what was there.")
 }
 
 pub fn download_text() {
   name = workspace.document.title().lower_ascii().replace(" ", "-")
   Files.download(File([workspace.text], "{name}.txt"))
+}
+
+pub fn download_saved_data() {
+  if workspace.saved_data() is some(saved) { Files.download(File([saved], "saved-data.txt")) }
 }
 
 pub fn export_assignments() {

@@ -34,6 +34,8 @@ const example_town = Texts {
   addresses: example.addresses,
 }
 
+const no_texts = Texts { postal: "", service: "", addresses: "" }
+
 fn Texts.of(self, document: Document) -> edit Text {
   match document {
     :ranges(:postal) => @postal
@@ -42,8 +44,13 @@ fn Texts.of(self, document: Document) -> edit Text {
   }
 }
 
+const storage_key = "street-ranges"
+
 // Undo would erase what another tab has saved, so a change from outside ends the history.
-live store = storage.slot("street-ranges", example_town, on.outside_change: forget_history())
+live store = storage.slot(storage_key, example_town, on.outside_change: forget_history())
+
+// While this is true, the texts here are the example town's and not the clerk's.
+pub live is_unreadable = @store.is_unreadable
 
 var history = History<Texts>.new(max_steps: 200)
 
@@ -79,23 +86,21 @@ pub fn type_into(target: Document, typed: Str) {
   continues = @last_typed is some(last) and last.0 == target and now - last.1 < typing_pause
   if not continues { @history.record(@store.value) }
   @last_typed = (target, now)
-  @store.change(texts => texts.of(target) = typed)
+  _ = save_text(target, typed)
 }
 
-// Changes a whole text as one step, and shows it.
-pub fn replace_text(target: Document, replacement: Str) {
+// Changes a whole text as one step, and shows it. Returns false if the saved data can't be read.
+pub fn replace_text(target: Document, replacement: Str) -> Bool {
   if replacement != @store.value.of(target) { begin_step() }
-  @store.change(texts => texts.of(target) = replacement)
   open(target)
+  save_text(target, replacement)
 }
 
 pub type Start = empty | example
 
 pub fn start_over(start: Start) {
   begin_step()
-  @store.set(
-    if start == :example { example_town } else { Texts { postal: "", service: "", addresses: "" } }
-  )
+  save_texts(if start == :example { example_town } else { no_texts })
 }
 
 fn begin_step() {
@@ -120,11 +125,39 @@ pub fn redo() {
 fn restore(texts: Texts) {
   changed = documents.filter(it => texts.of(it) != @store.value.of(it))
   if not changed.has(@document) and changed.first() is some(first) { open(first) }
-  @store.set(texts)
+  save_texts(texts)
   @last_typed = none
 }
 
 fn forget_history() {
   @history.clear()
   @last_typed = none
+}
+
+fn save_text(target: Document, replacement: Str) -> Bool {
+  if not can_read_saved() { return false }
+  @store.change(texts => texts.of(target) = replacement)
+  true
+}
+
+fn save_texts(texts: Texts) {
+  if can_read_saved() { @store.set(texts) }
+}
+
+// A tab that was asleep can have missed a write, so this looks again.
+fn can_read_saved() -> Bool {
+  @store.read_again()
+  not @store.is_unreadable
+}
+
+pub fn saved_data() -> Text? { Storage.get(:local, storage_key) }
+
+pub fn erase_unreadable() {
+  // Another tab may have started over already, and have new work.
+  if can_read_saved() { return }
+
+  // The slot would keep a copy of what it replaces, which could leave no room for the new texts.
+  _ = Storage.set(:local, storage_key, none)
+  @store.set(no_texts)
+  forget_history()
 }

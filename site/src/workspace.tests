@@ -92,7 +92,7 @@ type Edit = typing | opening | tidying | giving | undoing | redoing | clearing
 
 fn make(edit_made: Edit, tab: BrowserTab) {
   match edit_made {
-    :typing => tab.type("Lines", "[S]")
+    :typing => tab.press_in("Lines", "x")
     :opening => {
       tab.add_file("new.txt", "text/plain", "[S]".bytes)
       tab.drop_files("Lines", ["new.txt"])

@@ -27,6 +27,6 @@ fn hand_over(gift: Gift) {
     return
   }
 
-  workspace.replace_text(:ranges(workspace.scheme), text)
+  if not workspace.replace_text(:ranges(workspace.scheme), text) { return }
   toasts.show("Gave {gift.street.name}, {gift.houses.label()} to {gift.district}.", kind: :success)
 }

@@ -23,7 +23,7 @@ pub view TidyDialog(on.close) {
 
   fn apply() {
     :ready(tidied) = copy @outcome else return
-    workspace.replace_text(:ranges(workspace.scheme), tidied.text)
+    if not workspace.replace_text(:ranges(workspace.scheme), tidied.text) { return on.close() }
     toasts.show(
       "Made {tidied.joins.with_noun("join", "joins")}. No known address changed district.",
       kind: :success,
