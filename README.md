@@ -9,11 +9,6 @@ It's written in Stet, whose pages are experimental. It has only been tried in Ch
     stet prove
     stet release        # writes the site to site/dist
 
-## Questions for the owner
-
-- **Should Give to move unbuilt numbers?** If one district has `odd 1 to 99`, another has `1, 99`, and only those two are built, giving the overlap to the second hands it 3 to 97 as well. It could move just the known houses, at the cost of longer lines.
-- **Is a minute's work too much to lose in a crash?** A browser that's killed can lose its latest saves. Stet has storage that outlasts that, but the texts that clerks already have would need moving to it.
-
 ## Using it
 
 The first visit has an example town, with a few mistakes to find.
@@ -74,25 +69,26 @@ Tidy reads its new text back, and would refuse it if a known address had moved, 
 
 A definition that a proof follows could itself be wrong. So the known addresses, verdicts, counts, problems, export, Tidy and Give to are also compared with a plain model (`worlds.tests`). Its generated registries have numbers around 0, 100 and 99,999, several letters, open ends, several exceptions to a line, and ranges of known addresses.
 
-## Where the brief was silent
+## Other rules and limits
 
 - A range has the letters between its ends, and none past them. `1 to 47` has 13A but not 47A, and `except 13` leaves 13A in.
 - Among the known addresses, `1 to 47A` lists its plain numbers and its two ends. A range within one number, such as `10A to 10D`, lists each letter.
 - A house number is 0 to 99,999, with at most one letter. There's no 12AA or 12½.
 - Postal and service districts are separate, so an address has one of each. Two lines of one district may claim the same address.
 - A street's name has no comma, `#` or square bracket.
-- Names match whatever their case and spacing. Mill Rd isn't Mill Road, and the editor remarks on a street that has no known addresses.
+- Names match whatever their case and spacing, so two that differ only in the kind of space are the same name. Mill Rd isn't Mill Road, and the editor remarks on a street that has no known addresses.
 - `odd 1 to 9, 21 to 29` is refused until it says whether the second range is odd, even or all.
 - `odd`, `even` or `all` with no numbers of its own is a whole side. A line is refused if that could be misread, in any of the three texts:
   - One list has both a whole side and a range that names no side, as `1 to 47, odd` does. The clauses before the first `except` are one list, and all those after it are another. A single house isn't a range, even as `5 to 5`. So `all 1 to 20, odd`, `4, odd` and `1 to 47, except odd` are fine.
   - A whole side is followed by `and`, with no comma, and then by a range, as in `odd and even 1 to 20`. `odd, even 1 to 20` and `odd and even` are fine.
 - In all three texts, a comma among a line's numbers is refused if a digit is right before it and exactly three are right after it. So write `1200` for one house, or `1, 200` for two. `1,3,5` is fine, and the comma that ends a street's name doesn't count, as in `Route 9,100`.
-- A line that can't be read claims nothing, even if it was saved earlier. Until it's mended, the counts and any explanation that it could change carry a warning, and Tidy, Give to and the export refuse to run.
+- A line that can't be read claims nothing, even if it was saved before a rule refused it. Until it's mended, the counts and any explanation that it could change carry a warning, and Tidy, Give to and the export refuse to run.
 - Tidy joins ranges that overlap or touch, so it may take in a lettered number such as 9A if that's unknown and unclaimed. It only bridges whole numbers if you tick its box.
-- Give to hands over a problem's whole range, with any unbuilt numbers in it. So a gap or an overlap is split in two where a district that has no part in it claims an unbuilt number. Unbuilt letters can be left with no district: giving 15 away turns `odd 1 to 15` into `odd 1 to 13`, which lacks 13A.
+- Give to hands over a problem's whole range, built or not. If one district has `odd 1 to 99`, another has `1, 99`, and only those two are built, giving the overlap to the second hands it 3 to 97 as well. A gap or an overlap is split in two where a district that has no part in it claims an unbuilt number. An unbuilt letter in or next to the range can be left with no district: giving 15 away turns `odd 1 to 15` into `odd 1 to 13`, which lacks 13A.
 - There can be 30,000 known addresses, with 2,000 in a street. At that size, typing in a list with one address to a line lags by most of a second, so write them as ranges. Tidy takes about 25 seconds over 30,000 lines of ranges. It can also take several if one street has hundreds of lines that overlap each other, or if you tick its box when one district has two long lists for a street that can't be joined.
 - A file of up to 5,000,000 bytes can be opened. The browser keeps about that much for all three texts together, and a notice says when it can't save. Such a file opens in a few seconds, but can take minutes if it has millions of lines, or one line with a hundred thousand ranges.
 - Districts get hues that are as far apart as is left. Past a dozen or so, some look alike, and it takes the line numbers or the lookup to tell them apart.
+- A browser that crashes or is killed can lose the last minute of saves.
 - Undo lasts until a reload, or until another tab changes the texts. While the caret is in the editor, Ctrl+Z doesn't undo a Tidy or a Give to, so use the button.
 
 ## The code
