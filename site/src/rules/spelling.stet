@@ -160,7 +160,6 @@ proof fn has_no_loose_side(
   excepted_say_all: Bool,
 ) {
   require is_clear(list, says_all) and is_clear(excepted, excepted_say_all)
-  claim not has_loose_side(list)
   claim not has_loose_side(list + [",".bytes, "except".bytes] + excepted)
 }
 
@@ -219,7 +218,6 @@ pub proof fn numbers_read_back(
 
   if exceptions.size == 0 {
     list_reads_back(spans, numbers.spans, spans_say_all, false, [], [])
-    has_no_loose_side(words_in(spans.join(", ")), spans_say_all, [], false)
   } else {
     excepted = exceptions.join(", ")
     ending = [",".bytes, "except".bytes] + words_in(excepted)
