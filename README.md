@@ -25,7 +25,30 @@ The first visit has an example town, with a few mistakes to find.
 - **Give to** settles a gap or an overlap, or moves one house, by rewriting the lines.
 - **Tidy** shows the ranges that it can safely join, and why it left others apart, before it changes anything.
 - The texts are saved in the browser as you type. They can be opened from files and downloaded, and the assignments can be exported as CSV.
-- If the saved texts can't be read, a notice takes the place of the page. It offers to download the saved data as it is, or to start over, which asks first, erases that data and leaves three empty texts.
+- If the saved texts or the agreed version can't be read, a notice takes the place of the page. It offers to download that data as it is, or to start over, which asks first and erases only what can't be read. Erased texts leave three empty ones.
+
+### What has changed since the agreed version
+
+The **More** menu has these. There's at most one agreed version, and none at first.
+
+- **Mark as agreed** saves a copy of all three texts in the browser, with the date. It names any unreadable line and refuses, though gaps and overlaps don't stop it. It asks before it replaces an agreed version. If the browser can't save the copy, it says so and changes nothing.
+- **Go back to the agreed version** restores the three texts exactly, as one step that Undo reverses.
+- **Forget the agreed version** asks first, and leaves the texts alone.
+- **Export the changes** downloads a CSV file with a row for each changed address, and its district or problem before and now.
+
+For the kind of district that's shown, an address has changed if just one version knows it, or if the set of districts that claim it differs. Unbuilt numbers don't count, and a renamed district is another district.
+
+| Kind | The address |
+|-|-|
+| New | is known only now |
+| Removed | is known only in the agreed version |
+| Moved | went from one district alone to another alone |
+| Settled | went from a gap or an overlap to one district |
+| Unsettled | changed in any other way, so it's now a gap or an overlap |
+
+A changed house has a diamond on its strip, and looking it up also says what it was, even if it's been removed. The number of changes is under the district counts, and opens a list. That begins with what each district gained and lost, where an overlap counts for none. Then come the streets, in the strips' order, with those that are gone last. Neighbors on one side with the same before and after make one entry, unless either version has another address between them. Choosing an entry looks up its first house.
+
+While the shown ranges or the known addresses have an unreadable line, no changes are shown or exported, and the page links to that line.
 
 ## The rules that it keeps
 
@@ -37,6 +60,8 @@ The first visit has an example town, with a few mistakes to find.
 6. Give to moves the houses that it's given, and no other known address.
 7. Tidy and Give to never write a line that the page then refuses, and they work on every text that can be read.
 8. Saved data that can't be read stays exactly as it is until the clerk agrees to start over.
+9. Every address that changed is reported exactly once, with its true before and after, and no other address is.
+10. The agreed version changes only when the clerk agrees another, forgets it, or erases unreadable data.
 
 ### What's proved
 
