@@ -1,5 +1,6 @@
 // Finds the addresses that have changed between two versions of the texts.
 import ./house { House, in_order }
+import ./register { Street }
 import ./survey { Plot, Survey }
 import ./verdict { Verdict, key_of }
 
@@ -24,37 +25,41 @@ table kind_of(before: Verdict?, after: Verdict?) -> Kind {
   _                  | _                  => :unsettled
 }
 
-// One street's changes, in house order. It's named as it is now, unless it's gone.
-pub data ChangedStreet { key key: Text, name: Text, changes: List<Change> }
+// `houses` are those that either version knows. Both lists are in house order.
+pub data ChangedStreet { key key: Text, name: Text, houses: List<House>, changes: List<Change> }
+
+pub fn ChangedStreet.change_at(self, house: House) -> Change? {
+  change = try @changes.get(@changes.partition_point(it => it.house < house))
+  if change.house == house { change } else { none }
+}
 
 // The streets are in their present order, followed by those that are gone, in their old order.
 pub fn compare(before: [Survey], now: [Survey]) -> List<ChangedStreet> {
   var changed = List<ChangedStreet>(), names = Names {}
-  for street in now {
-    earlier = before.find_where(it => it.street.key == street.street.key)
+  for it in now {
+    earlier = before.find_where(other => other.street.key == it.street.key)
     old_plots: [Plot] = if earlier is some(at) { before[at].plots } else { [] }
-    changes = changes_between(old_plots, street.plots, edit names)
-    changed.push(ChangedStreet { key: street.street.key, name: street.street.name, changes })
+    changed.push(compare_street(it.street, old_plots, it.plots, edit names))
   }
 
-  for street in before {
-    if now.any(it => it.street.key == street.street.key) { continue }
-    changes = changes_between(street.plots, [], edit names)
-    changed.push(ChangedStreet { key: street.street.key, name: street.street.name, changes })
+  for it in before {
+    if now.any(other => other.street.key == it.street.key) { continue }
+    changed.push(compare_street(it.street, it.plots, [], edit names))
   }
 
   changed.retain(street => not street.changes.is_empty())
   changed
 }
 
-fn changes_between(before: [Plot], now: [Plot], edit names: Names) -> List<Change> {
+fn compare_street(street: Street, before: [Plot], now: [Plot], edit names: Names) -> ChangedStreet {
+  houses = in_order(before.map(plot => plot.house) + now.map(plot => plot.house))
   var changes = List<Change>()
-  for house in in_order(before.map(plot => plot.house) + now.map(plot => plot.house)) {
+  for house in houses {
     change = Change { house, before: verdict_at(before, house), after: verdict_at(now, house) }
     if not names.are_alike(change.before, change.after) { changes.push(change) }
   }
 
-  changes
+  ChangedStreet { key: street.key, name: street.name, houses, changes }
 }
 
 fn verdict_at(plots: [Plot], house: House) -> Verdict? {

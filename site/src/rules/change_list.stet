@@ -1,0 +1,74 @@
+// Sums the changes up, as runs of neighbors and as each district's gains and losses.
+import ./changes { Change, ChangedStreet }
+import ./house { House }
+import ./span { Span, side_of }
+import ./verdict { Verdict, key_of }
+
+// Neighbors on one side of a street, which all have the same before and after.
+pub data Entry { changes: List<Change> } where not changes.is_empty()
+
+pub fn Entry.first(self) -> Change { @changes[0] }
+
+pub fn Entry.span(self) -> Span {
+  (from, to) = (@changes[0].house, @changes[@changes.size - 1].house)
+  if from == to { Span.single(from) } else { Span { side: side_of(from), from, to } }
+}
+
+pub fn entries_of(street: ChangedStreet) -> List<Entry> {
+  entries = entries_along(street.houses.filter(house => house.is_odd()), street)
+    + entries_along(street.houses.filter(house => not house.is_odd()), street)
+  entries.sorted_by(entry => entry.changes[0].house)
+}
+
+fn entries_along(side: [House], street: ChangedStreet) -> List<Entry> {
+  var entries = List<Entry>(), run = List<Change>()
+  for i, house in side {
+    change = street.change_at(house) else continue
+    run.push(change)
+    goes_on = i + 1 < side.size
+      and street.change_at(side[i + 1]) is some(next)
+      and is_same(change.before, next.before)
+      and is_same(change.after, next.after)
+    if not goes_on { entries.push(Entry { changes: run.take() }) }
+  }
+
+  entries
+}
+
+// One version spells each district in one way, but may name an overlap's in any order.
+fn is_same(a: Verdict?, b: Verdict?) -> Bool {
+  a.map(it => it.districts().sorted()) == b.map(it => it.districts().sorted())
+}
+
+pub data Balance { district: Text, gained: Int, lost: Int }
+
+// Each district that has gained or lost an address, in the order and spelling of `districts`. Those
+// that are gone come after, in the order of `old_districts`.
+pub fn balances(
+  streets: [ChangedStreet],
+  old_districts: [Text],
+  districts: [Text],
+) -> List<Balance> {
+  var gains = Map<Text, Int>(), losses = Map<Text, Int>()
+  for street in streets {
+    for change in street.changes {
+      if change.after is some(:assigned(district)) { gains.get_or_insert(district, 0) += 1 }
+      if change.before is some(:assigned(district)) { losses.get_or_insert(district, 0) += 1 }
+    }
+  }
+
+  var by_key = Map.of(
+    districts,
+    district => (
+      key_of(district),
+      Balance { district, gained: gains.get(district) else 0, lost: 0 },
+    ),
+  )
+
+  for district in old_districts {
+    edit balance = by_key.get_or_insert(key_of(district), Balance { district, gained: 0, lost: 0 })
+    balance.lost = losses.get(district) else 0
+  }
+
+  by_key.values().filter(balance => balance.gained + balance.lost > 0)
+}
