@@ -1,13 +1,18 @@
-// Writes every known address and its district as CSV, for a spreadsheet.
+// Writes every known address and its district as CSV, for a spreadsheet, or just the changes.
 import csv
+import ./changes { Change, compare }
 import ./house { House }
 import ./register { Register, Street }
 import ./rewriting { read_in_full }
 import ./sheet { Sheet }
-import ./survey { Plot, survey }
-import ./verdict { Rule, is_alone, is_disputed, is_right, is_unclaimed }
+import ./survey { Plot, Survey, survey }
+import ./verdict { Rule, Verdict, is_alone, is_disputed, is_right, is_unclaimed }
 
-const header: List<Text> = ["Street", "Number", "District", "Problem"]
+const assignments_header: List<Text> = ["Street", "Number", "District", "Problem"]
+
+const changes_header: List<Text> = [
+  "Street", "Number", "Change", "District before", "Problem before", "District now", "Problem now",
+]
 
 // Excel needs this mark to read the file as UTF-8.
 const byte_order_mark = "\u{feff}"
@@ -16,16 +21,25 @@ pub fn assignments_csv(ranges: Str, register: Register) -> Text {
   claim succeeds == (Sheet.read(ranges).faults.is_empty() and register.faults.is_empty())
   claim if succeeds {
     any rows: List<List<Text>> {
-      is_file_of(result, rows)
+      is_file_of(result, assignments_header, rows)
         and are_right(rows, Sheet.read(ranges).rules, known_houses(register.streets))
     }
   }
 
-  file_of(rows_for(register.streets, read_in_full(ranges, register).rules))
+  file_of(assignments_header, rows_for(register.streets, read_in_full(ranges, register).rules))
+}
+
+pub fn changes_csv(agreed: [Survey], ranges: Str, register: Register) -> Text {
+  rules = read_in_full(ranges, register).rules
+  changed = compare(agreed, register.streets.map(street => survey(street, rules)))
+  file_of(
+    changes_header,
+    changed.flat_map(street => street.changes.map(change => row_for_change(street.name, change))),
+  )
 }
 
 // The file is the header and then these rows, which a reader of CSV gets back cell for cell.
-spec fn is_file_of(file: [u8], rows: [List<Text>]) -> Bool {
+spec fn is_file_of(file: [u8], header: List<Text>, rows: [List<Text>]) -> Bool {
   file.starts_with(byte_order_mark)
     and csv.is_written_table(file[byte_order_mark.size..], [header] + rows, ',', true)
 }
@@ -77,17 +91,31 @@ fn row_for(street: Street, plot: Plot) -> List<Text> {
     }
   }
 
-  match plot.verdict {
-    :assigned(district) => [street.name, plot.house.label(), district, ""]
-    else => [street.name, plot.house.label(), "", plot.verdict.label()]
+  (district, problem) = cells_for(plot.verdict)
+  [street.name, plot.house.label(), district, problem]
+}
+
+fn row_for_change(street_name: Str, change: Change) -> List<Text> {
+  (before, now) = (cells_for(change.before), cells_for(change.after))
+  [street_name, change.house.label(), change.kind().label, before.0, before.1, now.0, now.1]
+}
+
+// An address's district and its problem, which are both empty if it isn't known.
+fn cells_for(verdict: read Verdict?) -> (Text, Text) {
+  match verdict {
+    none => ("", "")
+    some(:assigned(district)) => (district, "")
+    some(problem) => ("", problem.label())
   }
 }
 
-fn file_of(rows: [List<Text>]) -> Text {
-  proved require every row in rows { row.size > 0 }
-  claim is_file_of(result, rows)
+fn file_of(header: List<Text>, rows: [List<Text>]) -> Text {
+  proved require header.size > 0 and every row in rows { row.size > 0 }
+  claim is_file_of(result, header, rows)
 
-  var writer = csv.Writer.for_people(',', [:words, :general, :words, :words])
+  formats: List<csv.ColumnFormat> =
+    header.map(name => if name == "Number" { :general } else { :words })
+  var writer = csv.Writer.for_people(',', formats)
   lines = [header] + rows
   for at, line in lines {
     // What has been written so far reads back as the lines before this one.
