@@ -1,5 +1,5 @@
 import json
-import test_tabs { BrowserTab, css, open_blank_tab }
+import test_tabs { BrowserTab, css, open_blank_tab, open_tab }
 
 // Opens the page on a town that was saved earlier.
 pub fn open_town(addresses: Text, postal: Text, service: Text = "") -> BrowserTab {
@@ -31,4 +31,24 @@ pub fn all_texts(tab: BrowserTab) -> List<Text> {
     tab.click(title)
     tab.value("Lines")
   })
+}
+
+pub fn choose(tab: BrowserTab, item: Str) {
+  tab.click("More")
+  tab.click(item)
+}
+
+// Opens the example town, marked as agreed.
+pub fn open_agreed_example() -> BrowserTab {
+  tab = open_tab("/")
+  choose(tab, "Mark as agreed")
+  tab
+}
+
+// Changes part of the open text, in one edit.
+pub fn rewrite(tab: BrowserTab, from: Str, to: Str) {
+  text = tab.value("Lines")
+  expect text.count(from) == 1
+  tab.press_in("Lines", "ctrl+a")
+  tab.paste("Lines", text.replace(from, to))
 }

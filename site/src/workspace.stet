@@ -25,8 +25,8 @@ pub fn Document.title(self) -> Str {
   }
 }
 
-data Texts { postal: Text, service: Text, addresses: Text }
-Texts is Json
+pub data Texts { postal: Text, service: Text, addresses: Text }
+pub Texts is Json
 
 const example_town = Texts {
   postal: example.postal,
@@ -36,12 +36,23 @@ const example_town = Texts {
 
 const no_texts = Texts { postal: "", service: "", addresses: "" }
 
-fn Texts.of(self, document: Document) -> edit Text {
+pub fn Texts.of(self, document: Document) -> edit Text {
   match document {
     :ranges(:postal) => @postal
     :ranges(:service) => @service
     :addresses => @addresses
   }
+}
+
+// The first line that can't be read, in any of the three.
+pub fn Texts.first_fault(self) -> (Document, Int)? {
+  for it in documents {
+    source = @of(it)
+    found = if it is :addresses { Register.read(source).faults } else { Sheet.read(source).faults }
+    if found.first() is some(fault) { return (it, fault.line) }
+  }
+
+  none
 }
 
 const storage_key = "street-ranges"
@@ -74,6 +85,8 @@ pub live tally = Tally.of(@surveys)
 
 pub live faults = if @document is :addresses { @register.faults } else { @sheet.faults }
 
+pub fn all_texts() -> Texts { @store.value }
+
 pub fn sheet_of(its_scheme: Scheme) -> Sheet { Sheet.read(@store.value.of(:ranges(its_scheme))) }
 
 pub fn open(chosen: Document) {
@@ -101,6 +114,14 @@ pub type Start = empty | example
 pub fn start_over(start: Start) {
   begin_step()
   save_texts(if start == :example { example_town } else { no_texts })
+}
+
+// Changes all three texts as one step. Returns false if the saved data can't be read.
+pub fn go_back_to(earlier: Texts) -> Bool {
+  if not can_read_saved() { return false }
+  begin_step()
+  restore(earlier)
+  true
 }
 
 fn begin_step() {
@@ -145,7 +166,7 @@ fn save_texts(texts: Texts) {
 }
 
 // A tab that was asleep can have missed a write, so this looks again.
-fn can_read_saved() -> Bool {
+pub fn can_read_saved() -> Bool {
   @store.read_again()
   not @store.is_unreadable
 }

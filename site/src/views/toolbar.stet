@@ -2,6 +2,7 @@
 import icons { Icon }
 import widgets/dialog
 import widgets/menus
+import ../agreed
 import ../commands
 import ../files
 import ../workspace
@@ -41,11 +42,19 @@ pub view Toolbar() {
 }
 
 view MoreMenu() {
-  <menus.Menu class="ghost icon" aria-label="More" data-tip="Export, or start over">
+  <menus.Menu class="ghost icon" aria-label="More" data-tip="Export, agree, or start over">
     view label() { <Icon name={icons.ellipsis}/> }
     <menus.MenuItem on.click={files.export_assignments()}>
       "Export {workspace.scheme.name} districts as CSV"
     </menus.MenuItem>
+    <hr/>
+    <menus.MenuItem on.click={agreed.mark()}>"Mark as agreed"</menus.MenuItem>
+    if agreed.version is not none {
+      <menus.MenuItem on.click={agreed.go_back()}>"Go back to the agreed version"</menus.MenuItem>
+      <menus.MenuItem on.click={agreed.forget()}>"Forget the agreed version"</menus.MenuItem>
+    }
+
+    <hr/>
     <menus.MenuItem on.click={ask_to_start_over(:empty)}>"Start with nothing"</menus.MenuItem>
     <menus.MenuItem on.click={ask_to_start_over(:example)}>"Load the example town"</menus.MenuItem>
   </menus.Menu>

@@ -1,0 +1,123 @@
+import test_tabs { BrowserTab, css, open_blank_tab, open_tab }
+import ./example
+import ./helpers { all_texts, choose, open_agreed_example, open_town }
+
+with test_tabs
+
+fn held_by(tab: BrowserTab) -> Text? { tab.stored(:local, "street-ranges-agreed") }
+
+fn version_in(tab: BrowserTab) -> Version? { json.try_decode<Version>(try held_by(tab)) }
+
+test "Mark as agreed keeps all three texts with the clerk's date, despite gaps and overlaps" {
+  tab = open_blank_tab()
+  tab.set_time_zone("Pacific/Honolulu")
+  tab.visit("/")
+  expect held_by(tab) is none
+  choose(tab, "Mark as agreed")
+  kept = version_in(tab) else panic("a version is saved")
+  expect "{kept.date}" == "2027-02-28"
+  expect kept.texts
+    == Texts { postal: example.postal, service: example.service, addresses: example.addresses }
+}
+
+test "Mark as agreed names an unreadable line in any text, without asking" {
+  set_time_limit(120s)
+  (title, text) =
+    each(("Postal", "[N]\nQuay, 1 to"), ("Service", "\nQuay, 1"), ("Known addresses", "\nQuay"))
+  tab = open_agreed_example()
+  before = held_by(tab)
+  tab.click(title)
+  tab.type("Lines", text)
+  tab.click("Postal")
+  choose(tab, "Mark as agreed")
+  expect tab.is_visible("{title}, line 2 can't be read, so nothing was marked as agreed.")
+  expect held_by(tab) == before and tab.count(css("dialog")) == 0
+}
+
+test "replacing and forgetting ask first, leave the texts alone, and can't be undone" {
+  set_time_limit(120s)
+  (item, accept) = each(("Mark as agreed", "Replace"), ("Forget the agreed version", "Forget"))
+  tab = open_town("Quay, 1", "[N]")
+  choose(tab, "Mark as agreed")
+  tab.type("Lines", "[S]")
+  for answer in ["Cancel", accept] {
+    expect version_in(tab)?.texts.postal == "[N]"
+    choose(tab, item)
+    tab.click(answer)
+  }
+
+  expect all_texts(tab) == ["[S]", "", "Quay, 1"]
+  tab.click("Undo")
+  expect tab.value("Lines") == "[N]"
+  expect if accept == "Forget" {
+    held_by(tab) is none
+  } else {
+    version_in(tab)?.texts.postal == "[S]"
+  }
+}
+
+test "going back restores the three texts exactly, as one step" {
+  set_time_limit(120s)
+  tab = open_agreed_example()
+  choose(tab, "Go back to the agreed version")
+  expect tab.is_disabled("Undo")
+  choose(tab, "Start with nothing")
+  tab.click("Replace")
+  tab.type("Lines", "Quay, 1 to")
+  choose(tab, "Go back to the agreed version")
+  expect all_texts(tab) == [example.postal, example.service, example.addresses]
+  tab.click("Undo")
+  expect all_texts(tab) == ["Quay, 1 to", "", ""]
+}
+
+test "if the browser can't save a first copy, there's no agreed version" {
+  tab = open_town("Quay, 1", "[N]")
+  tab.set_storage_full(true)
+  choose(tab, "Mark as agreed")
+  expect tab.is_visible("The browser couldn't save the agreed version, so nothing has changed.")
+  tab.set_storage_full(false)
+  tab.type("Lines", "[S]")
+  tab.click("More")
+  expect held_by(tab) is none and not tab.is_visible("Go back to the agreed version")
+}
+
+test "another tab's agreement is heard, and doesn't end this tab's Undo" {
+  first = open_town("Quay, 1", "[N]")
+  first.type("Lines", "[S]")
+  choose(open_tab("/"), "Mark as agreed")
+  first.click("Undo")
+  expect first.value("Lines") == "[N]"
+  choose(first, "Go back to the agreed version")
+  expect first.value("Lines") == "[S]"
+}
+
+test "a tab that missed an agreement still asks before replacing it" {
+  elsewhere = held_by(open_agreed_example())
+  tab = open_tab("/", browser: "other")
+  tab.type("Lines", "[S]")
+  tab.store(:local, "street-ranges-agreed", elsewhere, is_heard: false)
+  choose(tab, "Mark as agreed")
+  tab.click("Cancel")
+  expect held_by(tab) == elsewhere
+}
+
+test "a line that another tab breaks while the question is open isn't agreed" {
+  first = open_agreed_example()
+  before = held_by(first)
+  choose(first, "Mark as agreed")
+  open_tab("/").type("Lines", "Quay")
+  first.click("Replace")
+  expect held_by(first) == before
+  expect first.is_visible("Postal, line 1 can't be read, so nothing was marked as agreed.")
+}
+
+test "going back can be undone to work that this tab had missed" {
+  tab = open_town("Quay, 1", "[N]")
+  choose(tab, "Mark as agreed")
+  missed = `{"postal":"[S]","service":"","addresses":""}`
+  tab.store(:local, "street-ranges", missed, is_heard: false)
+  choose(tab, "Go back to the agreed version")
+  expect tab.value("Lines") == "[N]"
+  tab.click("Undo")
+  expect tab.value("Lines") == "[S]"
+}
