@@ -13,13 +13,16 @@ pub Version is Json { is_saved = true }
 const storage_key = "street-ranges-agreed"
 
 // A slot would go on showing a version that it had failed to save, so this is only what's stored.
-var saved: Text? = Storage.get(:local, storage_key)
+var saved = saved_data()
 live other_tabs = storage.watch(storage_key, on.outside_change: look_again())
 
-pub live version: Version? = if @saved is some(stored) {
-  json.try_decode<Version>(stored)
-} else {
-  none
+pub live version: Version? = if @saved is some(stored) { read_version(stored) } else { none }
+pub live is_unreadable = @saved is not none and @version is none
+
+// No version is agreed with an unreadable line, so one that has any is damaged.
+fn read_version(stored: Str) -> Version? {
+  found = try json.try_decode<Version>(stored)
+  if found.texts.first_fault() is none { found } else { none }
 }
 
 pub action mark() {
@@ -94,10 +97,18 @@ fn agrees_to_forget() -> Bool {
 // A tab that was asleep can have missed a write, so this looks again.
 fn can_read_saved() -> Bool {
   look_again()
-  workspace.can_read_saved()
+  workspace.can_read_saved() and not @is_unreadable
 }
 
-fn look_again() { @saved = Storage.get(:local, storage_key) }
+pub fn saved_data() -> Text? { Storage.get(:local, storage_key) }
+
+pub fn erase_unreadable() {
+  // Another tab may have erased it already, and agreed a new version.
+  look_again()
+  if @is_unreadable { _ = save(none) }
+}
+
+fn look_again() { @saved = saved_data() }
 
 fn save(stored: Str?) -> Bool {
   is_saved = Storage.set(:local, storage_key, stored)

@@ -121,3 +121,83 @@ test "going back can be undone to work that this tab had missed" {
   tab.click("Undo")
   expect tab.value("Lines") == "[S]"
 }
+
+const notice = "The agreed version couldn't be read"
+
+fn start_over(tab: BrowserTab) {
+  tab.click("Start over")
+  tab.click("Erase and start over")
+}
+
+test "a damaged agreed version is kept until the clerk erases it, which leaves the texts" {
+  set_time_limit(120s)
+  damaged = each(
+    "",
+    "null",
+    `{"texts":{"postal":"[Nörth]","service":"","addr`,
+    `{"texts":{"postal":"","service":"","addresses":""},"date":"2027-02-30"}`,
+    `{"texts":{"postal":"","service":"Quay, 1 to","addresses":""},"date":"2027-03-01"}`,
+  )
+
+  tab = open_town("Quay, 1", "[N]")
+  tab.store(:local, "street-ranges-agreed", damaged)
+  expect tab.is_visible(notice)
+  tab.click("Start over")
+  tab.click("Cancel")
+  tab.reload()
+  tab.click("Download the saved data")
+  expect tab.downloads().map(file => file.text()) == [damaged] and held_by(tab) == damaged
+  start_over(tab)
+  expect held_by(tab) is none and all_texts(tab) == ["[N]", "", "Quay, 1"]
+}
+
+test "erasing damaged texts leaves the agreed version to go back to" {
+  tab = open_agreed_example()
+  tab.store(:local, "street-ranges", "damaged")
+  start_over(tab)
+  choose(tab, "Go back to the agreed version")
+  expect tab.value("Lines") == example.postal
+}
+
+test "if both are damaged, both are downloaded, and erased together" {
+  tab = open_blank_tab()
+  tab.store(:local, "street-ranges", "first")
+  tab.store(:local, "street-ranges-agreed", "second")
+  tab.visit("/")
+  expect tab.is_visible("The saved texts and the agreed version couldn't be read")
+  tab.click("Download the saved data")
+  expect tab.downloads().map(file => file.text()) == ["first", "second"]
+  start_over(tab)
+  expect tab.value("Lines") == "" and tab.stored_keys(:local) == ["street-ranges"]
+}
+
+test "no yes covers data that's damaged while the question is open" {
+  set_time_limit(120s)
+  key = each("street-ranges", "street-ranges-agreed")
+  other_key = if key == "street-ranges" { "street-ranges-agreed" } else { "street-ranges" }
+  accept = each("Replace", "Forget", "Erase and start over")
+  tab = open_agreed_example()
+  match accept {
+    "Replace" => choose(tab, "Mark as agreed")
+    "Forget" => choose(tab, "Forget the agreed version")
+    else => {
+      tab.store(:local, other_key, "damaged earlier")
+      tab.click("Start over")
+    }
+  }
+
+  tab.store(:local, key, "damaged", is_heard: false)
+  tab.click(accept)
+  tab.reload()
+  expect tab.stored(:local, key) == "damaged" and tab.is_visible("Download the saved data")
+}
+
+test "starting over can't erase a version that another tab has agreed since" {
+  tab = open_agreed_example()
+  sound = held_by(tab)
+  tab.store(:local, "street-ranges-agreed", "damaged")
+  tab.click("Start over")
+  tab.store(:local, "street-ranges-agreed", sound, is_heard: false)
+  tab.click("Erase and start over")
+  expect held_by(tab) == sound and not tab.is_visible(notice)
+}

@@ -1,6 +1,7 @@
 import widgets/dialog
 import widgets/toasts
 import widgets/tooltips
+import ./agreed
 import ./commands
 import ./views/damage_notice { DamageNotice }
 import ./views/help { Help }
@@ -15,10 +16,11 @@ claim before Storage.set {
 }
 
 claim before workspace.erase_unreadable() { dialog.confirm returned true }
+claim before agreed.erase_unreadable() { dialog.confirm returned true }
 
 view Page() {
-  <div class="app" on.keydown={if not workspace.is_unreadable { commands.press(event) }}>
-    if workspace.is_unreadable {
+  <div class="app" on.keydown={if not damage_notice.is_needed { commands.press(event) }}>
+    if damage_notice.is_needed {
       <DamageNotice/>
     } else {
       <Toolbar/>

@@ -1,6 +1,7 @@
 // Opens and downloads files.
 import browser
 import widgets/toasts
+import ./agreed
 import ./rules/export { assignments_csv }
 import ./workspace
 
@@ -29,7 +30,13 @@ pub fn download_text() {
 }
 
 pub fn download_saved_data() {
-  if workspace.saved_data() is some(saved) { Files.download(File([saved], "saved-data.txt")) }
+  if workspace.is_unreadable and workspace.saved_data() is some(saved) {
+    Files.download(File([saved], "saved-data.txt"))
+  }
+
+  if agreed.is_unreadable and agreed.saved_data() is some(saved) {
+    Files.download(File([saved], "saved-agreed-version.txt"))
+  }
 }
 
 pub fn export_assignments() {

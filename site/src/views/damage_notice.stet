@@ -1,16 +1,28 @@
 // Takes the place of the whole page while what the browser has saved can't be read.
 import icons { Icon }
 import widgets/dialog
+import ../agreed
 import ../files
 import ../workspace
+
+table Damage | subject: Str | outcome: Str {
+  texts | "The saved texts" | "You'll start with three empty texts"
+  agreed | "The agreed version" | "You'll keep your texts, with no agreed version"
+  both | "The saved texts and the agreed version" | "You'll start with three empty texts and no agreed version"
+}
+
+pub live is_needed = workspace.is_unreadable or agreed.is_unreadable
+
+live damage: Damage = if not agreed.is_unreadable { :texts } else if workspace.is_unreadable { :both } else { :agreed }
 
 pub view DamageNotice() {
   <main class="flow narrow">
     <div class="stack" role="alert">
-      <h1>"The saved texts couldn't be read"</h1>
+      <h1>"{@damage.subject} couldn't be read"</h1>
       <p>
         "What this browser saved for Street Ranges is damaged, and has been left as it is. "
         "Download it first, since your lines may still be found in it with a text editor."
+        if @damage == :both { " It comes as two files." }
       </p>
     </div>
     <div class="row">
@@ -25,13 +37,17 @@ pub view DamageNotice() {
 action ask_to_erase() {
   skip if running
 
-  if await agrees_to_erase() { workspace.erase_unreadable() }
+  // The answer doesn't cover anything that's damaged while the question is open.
+  asked = @damage
+  if not await agrees_to_erase(asked) { return }
+  if asked != :texts { agreed.erase_unreadable() }
+  if asked != :agreed { workspace.erase_unreadable() }
 }
 
-fn agrees_to_erase() -> Bool {
+fn agrees_to_erase(asked: Damage) -> Bool {
   await dialog.confirm(
     "Erase the saved data?",
-    detail: "You'll start with three empty texts, and Undo can't bring the data back.",
+    detail: "{asked.outcome}, and Undo can't bring the data back.",
     accept: "Erase and start over",
     is_destructive: true,
   )
