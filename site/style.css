@@ -28,6 +28,9 @@
 
 .app { display: grid; grid-template: auto minmax(0, 1fr) / minmax(0, 1fr); height: 100dvh; }
 
+/* A changed house's diamond, which is smaller and plainer than the flag of a gap or an overlap. */
+.change-mark { display: inline-block; width: 0.42rem; height: 0.42rem; rotate: 45deg; background: var(--foreground); }
+
 /* In a narrow window, the whole page scrolls. */
 @media (width < 1000px) {
   .app { display: block; height: auto; }

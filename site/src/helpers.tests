@@ -52,3 +52,22 @@ pub fn rewrite(tab: BrowserTab, from: Str, to: Str) {
   tab.press_in("Lines", "ctrl+a")
   tab.paste("Lines", text.replace(from, to))
 }
+
+// Moves 19 to 22 Market Street from Orchard Hill to Old Town.
+pub fn move_market_boundary(tab: BrowserTab) {
+  rewrite(tab, "11 to 18", "11 to 22")
+  rewrite(tab, "19 to 30", "23 to 30")
+}
+
+// Makes changes of four kinds in the example town's Mill Road.
+pub fn rework_mill_road(tab: BrowserTab) {
+  tab.click("Known addresses")
+  rewrite(tab, "10A, 47A, 47B", "3A, 47A, 47B, 49")
+  tab.click("Postal")
+  rewrite(tab, "even 14 to 24", "even 14 to 20")
+  rewrite(tab, "even 22 to 40", "even 22 to 38")
+  rewrite(tab, "even 46 to 48", "even 46 to 48, 13")
+}
+
+// The number of changes, as the page has it, or "" if it shows none.
+pub fn change_count(tab: BrowserTab) -> Text { tab.texts(css(".change-count strong")).join("") }

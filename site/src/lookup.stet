@@ -1,4 +1,5 @@
 // The address that's being looked up, whether it was typed or picked on a strip.
+import ./comparison
 import ./rules/house { House }
 import ./rules/typed_address { read_address }
 import ./workspace
@@ -8,7 +9,7 @@ pub const chosen_id = "chosen-house"
 
 pub var query = ""
 
-pub live typed = read_address(@query, workspace.register)
+pub live typed = read_address(@query, workspace.register, formerly: comparison.formerly_known)
 pub live address = @typed?.address()
 
 pub fn pick(house: House, street_name: Str) { @query = "{house.label()} {street_name}" }

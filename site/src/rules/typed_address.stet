@@ -11,15 +11,18 @@ pub fn Typed.address(self) -> Address { Address { street: key_of(@street_name), 
 pub fn Typed.label(self) -> Text { "{@house.label()} {@street_name}" }
 
 // The number may come first or last. If both could be it, as in "Route 66 5" or "5 Route 66", a
-// known address wins, and then a known street. Either gets that street's own spelling.
-pub fn read_address(text: Str, register: Register) -> Typed? {
+// known address wins, then one that was `formerly` known, and then a known street. Each gets that
+// street's own spelling.
+pub fn read_address(text: Str, register: Register, formerly: Register = Register {}) -> Typed? {
   readings = readings_of(text).filter(reading => not reading.street_name.is_empty())
   on_known_streets = readings.filter_map(reading => {
-    street = try register.street(key_of(reading.street_name))
+    key = key_of(reading.street_name)
+    street = try (register.street(key) else formerly.street(key))
     Typed { house: reading.house, street_name: street.name }
   })
 
   on_known_streets.first_where(reading => register.knows(reading.address()))
+    else on_known_streets.first_where(reading => formerly.knows(reading.address()))
     else on_known_streets.first()
     else readings.first()
 }
@@ -37,10 +40,15 @@ fn readings_of(text: Str) -> List<Typed> {
 
 const most_suggestions = 8
 
-// Known addresses that begin as the text does. There are none once it names one in full.
-pub fn suggestions(text: Str, register: Register) -> List<Text> {
+// Known addresses that begin as the text does. There are none once it names one in full, or one
+// that was `formerly` known.
+pub fn suggestions(text: Str, register: Register, formerly: Register = Register {}) -> List<Text> {
   if text.is_blank() { return [] }
-  if read_address(text, register) is some(typed) and register.knows(typed.address()) { return [] }
+  if read_address(text, register, formerly: formerly)?.address() is some(address)
+      and (register.knows(address) or formerly.knows(address)) {
+    return []
+  }
+
   (number, street_part) = match readings_of(text).first() {
     some(reading) => (reading.house.label(), key_of(reading.street_name))
     none => ("", key_of(text))

@@ -49,3 +49,18 @@ expect suggestions("47 mi", town()) == ["47 Mill Road", "47A Mill Road"]
 expect suggestions("rout", town()) == ["4 Route 66", "5 Route 66"]
 expect suggestions("47 Mill Road", town()).is_empty()
 expect suggestions("lane", Register.read("Lane, 1 to 50")).size == 8
+
+test "a removed address is read in its street's spelling, and gets no suggestions to cover it" {
+  (now, formerly) =
+    (Register.read("Avenue 7, 50"), Register.read("AVENUE 7, 5\n5 Avenue, 7\n3 Lane, 1"))
+  expect read_address("3 lane 1", now, formerly: formerly)?.label() == "1 3 Lane"
+  expect read_address("5 avenue 7", now, formerly: formerly)?.label() == "5 Avenue 7"
+  expect suggestions("5 avenue 7", now) == ["50 Avenue 7"]
+  expect suggestions("5 avenue 7", now, formerly: formerly).is_empty()
+}
+
+expect read_address(
+  "5 Avenue 7",
+  Register.read("5 Avenue, 7"),
+  formerly: Register.read("Avenue 7, 5"),
+)?.label() == "7 5 Avenue"

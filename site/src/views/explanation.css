@@ -9,6 +9,7 @@ p, h3, ul, li { margin: 0; }
 }
 .verdict h3 { font-size: 1.15rem; }
 .verdict p { font-size: 0.95rem; }
+.verdict .was { margin-top: 0.3rem; font-size: 0.88rem; }
 .verdict.gap { background: var(--gap-wash); color: var(--gap-ink); }
 .verdict.overlap { background: var(--overlap-wash); color: var(--overlap-ink); }
 .verdict.unknown { background: var(--muted); color: inherit; }

@@ -1,4 +1,5 @@
 // Says which district has an address, and why.
+import ../comparison
 import ../rules/house { House }
 import ../rules/reasons { Bearing, reasons_for }
 import ../rules/span { Span }
@@ -28,6 +29,9 @@ pub view Explanation(typed: Typed) {
       <p>
         if @is_known { {sentence(@verdict)} } else { {sentence_if_unknown(@verdict)} }
       </p>
+      if comparison.change_at(typed.address()) is some(change) {
+        <p class="was">"In the agreed version, it {sentence_before(change.before)}"</p>
+      }
     </div>
     if not workspace.sheet.faults.is_empty() {
       <p class="caution">
@@ -81,6 +85,15 @@ fn sentence_if_unknown(verdict: Verdict) -> Text {
     :gap => "isn't a known address, and no district claims it."
     :assigned(district) => "isn't a known address. It would be in {district}."
     :overlap(districts) => "isn't a known address. It would be claimed by {in_words(districts)}."
+  }
+}
+
+fn sentence_before(verdict: Verdict?) -> Text {
+  match verdict {
+    none => "wasn't a known address."
+    some(:gap) => "was in no district."
+    some(:assigned(district)) => "was in {district}."
+    some(:overlap(districts)) => "was claimed by {in_words(districts)}."
   }
 }
 

@@ -1,6 +1,7 @@
 // The field for looking up an address, with the answer under it.
 import icons { Icon }
 import widgets/combobox { Combobox }
+import ../comparison
 import ../lookup
 import ../rules/typed_address { suggestions }
 import ../workspace
@@ -14,7 +15,7 @@ pub view Finder() {
         id="address"
         placeholder="Number and street"
         text={lookup.query}
-        options={suggestions(lookup.query, workspace.register)}
+        options={suggestions(lookup.query, workspace.register, formerly: comparison.formerly_known)}
         // An address has its explanation, which a message here would cover and might contradict.
         no_options={if lookup.typed is none { "No matches" } else { "" }}
         on.input={lookup.search(value)}

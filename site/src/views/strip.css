@@ -93,6 +93,8 @@
 .gap .flag::before { content: "?"; }
 .overlap .flag::before { content: "!"; }
 
+.change-mark { position: absolute; top: 0.15rem; left: 0.1rem; outline: 1.5px solid var(--card); }
+
 /* A tree stands where there's no house. */
 .vacant {
   background:

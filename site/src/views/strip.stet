@@ -1,4 +1,5 @@
 // The drawing of one street.
+import ../comparison
 import ../cursor
 import ../lookup
 import ../rules/house { House }
@@ -10,6 +11,9 @@ import ./colors { hue_of }
 pub view Strip(survey: Survey) {
   live laid_out = columns(survey)
   live longest_label = survey.plots.map(plot => plot.house.label().size).max() else 0
+  live changed = Set.of(
+    comparison.streets.first_where(it => it.key == survey.street.key)?.changes.map(it => it.house) else []
+  )
 
   // Tab stops at one house in each street, and the arrow keys reach the others.
   live tab_stop = if lookup.address is some(address)
@@ -48,11 +52,11 @@ pub view Strip(survey: Survey) {
     for i, column in @laid_out[@shown.start..@shown.end] key i {
       <div class="column">
         <div class="kerb odd">
-          <Frontage slot={column.odd} street={survey.street} tab_stop={@tab_stop}/>
+          <Frontage slot={column.odd} street={survey.street} tab_stop={@tab_stop} changed={@changed}/>
         </div>
         <div class="road"></div>
         <div class="kerb even">
-          <Frontage slot={column.even} street={survey.street} tab_stop={@tab_stop}/>
+          <Frontage slot={column.even} street={survey.street} tab_stop={@tab_stop} changed={@changed}/>
         </div>
       </div>
     }
@@ -82,9 +86,9 @@ table step_for(key: Str) -> Step? {
   else         => none
 }
 
-view Frontage(slot: Slot, street: Street, tab_stop: House) {
+view Frontage(slot: Slot, street: Street, tab_stop: House, changed: Set<House>) {
   if slot.plot is some(plot) {
-    <Building plot={plot} street={street} is_tab_stop={plot.house == tab_stop}/>
+    <Building plot={plot} street={street} is_tab_stop={plot.house == tab_stop} is_changed={changed.has(plot.house)}/>
   } else {
     <div class="vacant"></div>
   }
@@ -94,7 +98,7 @@ view Frontage(slot: Slot, street: Street, tab_stop: House) {
   }
 }
 
-view Building(plot: Plot, street: Street, is_tab_stop: Bool) {
+view Building(plot: Plot, street: Street, is_tab_stop: Bool, is_changed: Bool) {
   live hues = plot.verdict.districts().map(district => hue_of(district))
   live is_chosen = lookup.address == street.address(plot.house)
 
@@ -103,15 +107,17 @@ view Building(plot: Plot, street: Street, is_tab_stop: Bool) {
     class="house plain"
     tabindex={if is_tab_stop { 0 } else { -1 }}
     class.chosen={@is_chosen}
+    class.changed={is_changed}
     class.gap={plot.verdict is :gap}
     class.overlap={plot.verdict is :overlap(_)}
     style.--hue={@hues.get(0)}
     style.--second-hue={@hues.get(1)}
-    aria-label="{plot.house.label()} {street.name}: {plot.verdict.label()}"
+    aria-label="{plot.house.label()} {street.name}: {plot.verdict.label()}{if is_changed { ", changed" } else { "" }}"
     on.click={lookup.pick(plot.house, street.name)}
   >
     {plot.house.label()}
     if plot.verdict is not :assigned(_) { <span class="flag"></span> }
+    if is_changed { <span class="change-mark"></span> }
   </button>
 }
 

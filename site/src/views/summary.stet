@@ -2,6 +2,7 @@
 import icons { Icon }
 import ../lookup
 import ../workspace { Document }
+import ./change_count { ChangeCount }
 import ./colors { hue_of }
 import ./parts { DistrictName, DocumentLink }
 
@@ -39,6 +40,8 @@ pub view Summary() {
         "Next problem"<Icon name={icons.arrow_down}/>
       </button>
     }
+
+    <ChangeCount/>
   </section>
 }
 

@@ -1,0 +1,39 @@
+// What has changed since the agreed version, for the kind of district that's shown.
+import ./agreed
+import ./rules/changes { Change, ChangedStreet, compare }
+import ./rules/register { Register }
+import ./rules/sheet { Sheet }
+import ./rules/survey { survey }
+import ./rules/verdict { Address }
+import ./workspace { Document }
+
+live old_register = Register.read(agreed.version?.texts.addresses else "")
+live old_sheet = Sheet.read(agreed.version?.texts.of(:ranges(workspace.scheme)) else "")
+live old_surveys = @old_register.streets.map(street => survey(street, @old_sheet.rules))
+
+// A half-typed line would look like a boundary change, so nothing is compared while there is one.
+pub live unreadable_line: (Document, Int)? = if workspace.sheet.faults.first() is some(fault) {
+  (:ranges(workspace.scheme), fault.line)
+} else if workspace.register.faults.first() is some(fault) {
+  (:addresses, fault.line)
+} else {
+  none
+}
+
+live is_compared = agreed.version is not none and @unreadable_line is none
+
+pub live streets: List<ChangedStreet> = if @is_compared {
+  compare(@old_surveys, workspace.surveys)
+} else {
+  []
+}
+
+pub live count = @streets.sum(street => street.changes.size)
+
+// The addresses that were known, which can be looked up even if they've been removed.
+pub live formerly_known = if @is_compared { @old_register } else { Register {} }
+
+pub fn change_at(address: Address) -> Change? {
+  street = try @streets.first_where(it => it.key == address.street)
+  street.change_at(address.house)
+}
