@@ -1,5 +1,6 @@
 // What has changed since the agreed version, for the kind of district that's shown.
 import ./agreed
+import ./rules/change_list { balances }
 import ./rules/changes { Change, ChangedStreet, compare }
 import ./rules/register { Register }
 import ./rules/sheet { Sheet }
@@ -9,7 +10,7 @@ import ./workspace { Document }
 
 live old_register = Register.read(agreed.version?.texts.addresses else "")
 live old_sheet = Sheet.read(agreed.version?.texts.of(:ranges(workspace.scheme)) else "")
-live old_surveys = @old_register.streets.map(street => survey(street, @old_sheet.rules))
+pub live old_surveys = @old_register.streets.map(street => survey(street, @old_sheet.rules))
 
 // A half-typed line would look like a boundary change, so nothing is compared while there is one.
 pub live unreadable_line: (Document, Int)? = if workspace.sheet.faults.first() is some(fault) {
@@ -29,6 +30,7 @@ pub live streets: List<ChangedStreet> = if @is_compared {
 }
 
 pub live count = @streets.sum(street => street.changes.size)
+pub live district_balances = balances(@streets, @old_sheet.districts(), workspace.districts)
 
 // The addresses that were known, which can be looked up even if they've been removed.
 pub live formerly_known = if @is_compared { @old_register } else { Register {} }

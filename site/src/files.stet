@@ -2,7 +2,8 @@
 import browser
 import widgets/toasts
 import ./agreed
-import ./rules/export { assignments_csv }
+import ./comparison
+import ./rules/export { assignments_csv, changes_csv }
 import ./workspace
 
 // That's about all that the browser keeps for the page. If a text won't fit, the save says so.
@@ -45,4 +46,14 @@ pub fn export_assignments() {
   }
 
   Files.download(File([table_text], "{workspace.scheme.name}-districts.csv"))
+}
+
+pub fn export_changes() {
+  table_text = changes_csv(
+    comparison.old_surveys, workspace.ranges_text, workspace.register,
+  ) catch refusal {
+    return toasts.show(refusal.message, kind: :warning)
+  }
+
+  Files.download(File([table_text], "{workspace.scheme.name}-changes.csv"))
 }

@@ -70,4 +70,4 @@ pub fn rework_mill_road(tab: BrowserTab) {
 }
 
 // The number of changes, as the page has it, or "" if it shows none.
-pub fn change_count(tab: BrowserTab) -> Text { tab.texts(css(".change-count strong")).join("") }
+pub fn change_count(tab: BrowserTab) -> Text { tab.texts(css(".change-count .total")).join("") }

@@ -1,7 +1,7 @@
 // The address that's being looked up, whether it was typed or picked on a strip.
 import ./comparison
 import ./rules/house { House }
-import ./rules/typed_address { read_address }
+import ./rules/typed_address { Typed, read_address }
 import ./workspace
 
 // The id of the house on the strips that has this address.
@@ -18,6 +18,13 @@ pub fn search(text: Str) {
   @query = text
   found = @address else return
   if workspace.register.knows(found) { show_chosen_house(found.street) }
+}
+
+// A removed "7 Avenue 5" could be read as a known house on 7 Avenue. Then its number goes last.
+pub fn go_to(house: House, street_name: Str) {
+  wanted = Typed { house, street_name }
+  search(wanted.label())
+  if @address != wanted.address() { search("{street_name} {house.label()}") }
 }
 
 // A long list scrolls to its row again once that's drawn. A street can be taller than the window,

@@ -1,4 +1,5 @@
 // Sums the changes up, as runs of neighbors and as each district's gains and losses.
+import fields
 import ./changes { Change, ChangedStreet }
 import ./house { House }
 import ./span { Span, side_of }
@@ -41,6 +42,7 @@ fn is_same(a: Verdict?, b: Verdict?) -> Bool {
 }
 
 pub data Balance { district: Text, gained: Int, lost: Int }
+pub Balance is fields.Fields
 
 // Each district that has gained or lost an address, in the order and spelling of `districts`. Those
 // that are gone come after, in the order of `old_districts`.

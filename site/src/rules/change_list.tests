@@ -88,3 +88,9 @@ test "the gains and losses are a plain model's" (revision: Revision) {
       .sorted_by(it => it.district)
     == expected.filter(it => it.gained > 0 or it.lost > 0).sorted_by(it => it.district)
 }
+
+test "600 streets that change hands have an entry for each side" {
+  addresses = List.filled_by(600, street => "Road {street}, 1 to 50").join("\n")
+  lines = List.filled_by(600, street => "Road {street}, all").join("\n")
+  expect listed((addresses, "[North]\n{lines}"), (addresses, "[South]\n{lines}")).size == 1200
+}

@@ -1,4 +1,3 @@
-import ./register { Register }
 import ./revisions { Revision, surveys_of }
 
 // Each version is its known addresses and its ranges.

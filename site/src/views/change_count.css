@@ -1,1 +1,1 @@
-.change-count { margin: 0; padding-top: 0.6rem; border-top: 1px solid var(--border); }
+.change-count { padding-top: 0.6rem; border-top: 1px solid var(--border); }

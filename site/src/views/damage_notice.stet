@@ -5,15 +5,21 @@ import ../agreed
 import ../files
 import ../workspace
 
-table Damage | subject: Str | outcome: Str {
-  texts | "The saved texts" | "You'll start with three empty texts"
-  agreed | "The agreed version" | "You'll keep your texts, with no agreed version"
-  both | "The saved texts and the agreed version" | "You'll start with three empty texts and no agreed version"
+table Damage | subject: Str                             | outcome: Str {
+  texts      | "The saved texts"                        | "You'll start with three empty texts"
+  agreed     | "The agreed version"                     | "You'll keep your texts, with no agreed version"
+  both       | "The saved texts and the agreed version" | "You'll start with three empty texts and no agreed version"
 }
 
 pub live is_needed = workspace.is_unreadable or agreed.is_unreadable
 
-live damage: Damage = if not agreed.is_unreadable { :texts } else if workspace.is_unreadable { :both } else { :agreed }
+live damage: Damage = if not agreed.is_unreadable {
+  :texts
+} else if workspace.is_unreadable {
+  :both
+} else {
+  :agreed
+}
 
 pub view DamageNotice() {
   <main class="flow narrow">

@@ -12,7 +12,8 @@ pub view Strip(survey: Survey) {
   live laid_out = columns(survey)
   live longest_label = survey.plots.map(plot => plot.house.label().size).max() else 0
   live changed = Set.of(
-    comparison.streets.first_where(it => it.key == survey.street.key)?.changes.map(it => it.house) else []
+    comparison.streets.first_where(it => it.key == survey.street.key)?.changes.map(it => it.house)
+      else []
   )
 
   // Tab stops at one house in each street, and the arrow keys reach the others.
@@ -52,11 +53,21 @@ pub view Strip(survey: Survey) {
     for i, column in @laid_out[@shown.start..@shown.end] key i {
       <div class="column">
         <div class="kerb odd">
-          <Frontage slot={column.odd} street={survey.street} tab_stop={@tab_stop} changed={@changed}/>
+          <Frontage
+            slot={column.odd}
+            street={survey.street}
+            tab_stop={@tab_stop}
+            changed={@changed}
+          />
         </div>
         <div class="road"></div>
         <div class="kerb even">
-          <Frontage slot={column.even} street={survey.street} tab_stop={@tab_stop} changed={@changed}/>
+          <Frontage
+            slot={column.even}
+            street={survey.street}
+            tab_stop={@tab_stop}
+            changed={@changed}
+          />
         </div>
       </div>
     }
@@ -88,7 +99,12 @@ table step_for(key: Str) -> Step? {
 
 view Frontage(slot: Slot, street: Street, tab_stop: House, changed: Set<House>) {
   if slot.plot is some(plot) {
-    <Building plot={plot} street={street} is_tab_stop={plot.house == tab_stop} is_changed={changed.has(plot.house)}/>
+    <Building
+      plot={plot}
+      street={street}
+      is_tab_stop={plot.house == tab_stop}
+      is_changed={changed.has(plot.house)}
+    />
   } else {
     <div class="vacant"></div>
   }
