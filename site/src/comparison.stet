@@ -10,7 +10,7 @@ import ./workspace { Document }
 
 live old_register = Register.read(agreed.version?.texts.addresses else "")
 live old_sheet = Sheet.read(agreed.version?.texts.of(:ranges(workspace.scheme)) else "")
-pub live old_surveys = @old_register.streets.map(street => survey(street, @old_sheet.rules))
+pub live old_surveys = @old_register.streets.map(it => survey(it, @old_sheet.rules))
 
 // A half-typed line would look like a boundary change, so nothing is compared while there is one.
 pub live unreadable_line: (Document, Int)? = if workspace.sheet.faults.first() is some(fault) {
@@ -29,13 +29,12 @@ pub live streets: List<ChangedStreet> = if @is_compared {
   []
 }
 
-pub live count = @streets.sum(street => street.changes.size)
+pub live count = @streets.sum(it => it.changes.size)
 pub live district_balances = balances(@streets, @old_sheet.districts(), workspace.districts)
 
 // The addresses that were known, which can be looked up even if they've been removed.
 pub live formerly_known = if @is_compared { @old_register } else { Register {} }
 
-pub fn change_at(address: Address) -> Change? {
-  street = try @streets.first_where(it => it.key == address.street)
-  street.change_at(address.house)
-}
+pub fn street(key: Str) -> ChangedStreet? { @streets.first_where(it => it.key == key) }
+
+pub fn change_at(address: Address) -> Change? { street(address.street)?.change_at(address.house) }

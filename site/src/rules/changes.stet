@@ -1,5 +1,5 @@
 // Finds the addresses that have changed between two versions of the texts.
-import ./house { House, in_order }
+import ./house { House }
 import ./register { Street }
 import ./survey { Plot, Survey }
 import ./verdict { Verdict, key_of }
@@ -36,35 +36,59 @@ pub fn ChangedStreet.change_at(self, house: House) -> Change? {
 // The streets are in their present order, followed by those that are gone, in their old order.
 pub fn compare(before: [Survey], now: [Survey]) -> List<ChangedStreet> {
   var changed = List<ChangedStreet>(), names = Names {}
+  old_places = places_of(before)
   for it in now {
-    earlier = before.find_where(other => other.street.key == it.street.key)
-    old_plots: [Plot] = if earlier is some(at) { before[at].plots } else { [] }
+    old_plots: [Plot] = if old_places.get(it.street.key) is some(at) {
+      before[at].plots
+    } else {
+      []
+    }
+
     changed.push(compare_street(it.street, old_plots, it.plots, edit names))
   }
 
+  places = places_of(now)
   for it in before {
-    if now.any(other => other.street.key == it.street.key) { continue }
-    changed.push(compare_street(it.street, it.plots, [], edit names))
+    if not places.has(it.street.key) {
+      changed.push(compare_street(it.street, it.plots, [], edit names))
+    }
   }
 
   changed.retain(street => not street.changes.is_empty())
   changed
 }
 
-fn compare_street(street: Street, before: [Plot], now: [Plot], edit names: Names) -> ChangedStreet {
-  houses = in_order(before.map(plot => plot.house) + now.map(plot => plot.house))
-  var changes = List<Change>()
-  for house in houses {
-    change = Change { house, before: verdict_at(before, house), after: verdict_at(now, house) }
-    if not names.are_alike(change.before, change.after) { changes.push(change) }
-  }
+fn places_of(surveys: [Survey]) -> Map<Text, Int> {
+  var places = Map<Text, Int>()
+  for at, it in surveys { places[it.street.key] = at }
+  places
+}
 
+fn compare_street(street: Street, before: [Plot], now: [Plot], edit names: Names) -> ChangedStreet {
+  var changes = side_by_side(before, now)
+  houses = changes.map(it => it.house)
+  changes.retain(it => not names.are_alike(it.before, it.after))
   ChangedStreet { key: street.key, name: street.name, houses, changes }
 }
 
-fn verdict_at(plots: [Plot], house: House) -> Verdict? {
-  plot = try plots.get(plots.partition_point(it => it.house < house))
-  if plot.house == house { plot.verdict } else { none }
+// Each house that either version knows, whether or not it has changed.
+fn side_by_side(before: [Plot], now: [Plot]) -> List<Change> {
+  var pairs = List<Change>(), i = 0, j = 0
+  while i < before.size or j < now.size {
+    if j == now.size or (i < before.size and before[i].house < now[j].house) {
+      pairs.push(Change { house: before[i].house, before: before[i].verdict, after: none })
+      i += 1
+    } else if i == before.size or now[j].house < before[i].house {
+      pairs.push(Change { house: now[j].house, before: none, after: now[j].verdict })
+      j += 1
+    } else {
+      pairs.push(Change { house: now[j].house, before: before[i].verdict, after: now[j].verdict })
+      i += 1
+      j += 1
+    }
+  }
+
+  pairs
 }
 
 // Remembers the keys of districts' names, which are too slow to work out for every address.
@@ -81,6 +105,7 @@ fn Names.key(edit self, name: Str) -> Text {
 fn Names.are_alike(edit self, before: Verdict?, after: Verdict?) -> Bool {
   if before == after { return true }
   (some(was), some(now)) = (before, after) else return false
+  if was is :assigned(first) and now is :assigned(second) { return @key(first) == @key(second) }
   old_keys = was.districts().map(name => @key(name))
   new_keys = now.districts().map(name => @key(name))
   old_keys.all(key => new_keys.has(key)) and new_keys.all(key => old_keys.has(key))

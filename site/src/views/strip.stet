@@ -11,10 +11,7 @@ import ./colors { hue_of }
 pub view Strip(survey: Survey) {
   live laid_out = columns(survey)
   live longest_label = survey.plots.map(plot => plot.house.label().size).max() else 0
-  live changed = Set.of(
-    comparison.streets.first_where(it => it.key == survey.street.key)?.changes.map(it => it.house)
-      else []
-  )
+  live changed = comparison.street(survey.street.key)
 
   // Tab stops at one house in each street, and the arrow keys reach the others.
   live tab_stop = if lookup.address is some(address)
@@ -30,6 +27,10 @@ pub view Strip(survey: Survey) {
     column_of(@laid_out, @tab_stop) else panic("every known house has a column")
   live shown = @all_stretches.first_where(stretch => @tab_stop_column < stretch.end)
     else panic("every column is in a stretch")
+
+  fn has_changed(slot: Slot) -> Bool {
+    slot.plot is some(plot) and @changed?.change_at(plot.house) is not none
+  }
 
   fn press(key: KeyEvent) {
     step = step_for(key.key) else return
@@ -57,7 +58,7 @@ pub view Strip(survey: Survey) {
             slot={column.odd}
             street={survey.street}
             tab_stop={@tab_stop}
-            changed={@changed}
+            is_changed={has_changed(column.odd)}
           />
         </div>
         <div class="road"></div>
@@ -66,7 +67,7 @@ pub view Strip(survey: Survey) {
             slot={column.even}
             street={survey.street}
             tab_stop={@tab_stop}
-            changed={@changed}
+            is_changed={has_changed(column.even)}
           />
         </div>
       </div>
@@ -97,13 +98,13 @@ table step_for(key: Str) -> Step? {
   else         => none
 }
 
-view Frontage(slot: Slot, street: Street, tab_stop: House, changed: Set<House>) {
+view Frontage(slot: Slot, street: Street, tab_stop: House, is_changed: Bool) {
   if slot.plot is some(plot) {
     <Building
       plot={plot}
       street={street}
       is_tab_stop={plot.house == tab_stop}
-      is_changed={changed.has(plot.house)}
+      is_changed={is_changed}
     />
   } else {
     <div class="vacant"></div>
@@ -123,7 +124,6 @@ view Building(plot: Plot, street: Street, is_tab_stop: Bool, is_changed: Bool) {
     class="house plain"
     tabindex={if is_tab_stop { 0 } else { -1 }}
     class.chosen={@is_chosen}
-    class.changed={is_changed}
     class.gap={plot.verdict is :gap}
     class.overlap={plot.verdict is :overlap(_)}
     style.--hue={@hues.get(0)}
