@@ -15,6 +15,7 @@ test "the keys that Help lists do what it says" {
   expect tab.is_enabled("Undo")
   tab.press("?")
   expect tab.is_visible("How to write the lines")
+  expect tab.is_visible("Changes since the agreed version")
   tab.press("escape")
   tab.press("ctrl+k")
   expect tab.is_focused("Look up an address")

@@ -37,6 +37,14 @@ const refused_examples: List<(Text, Text)> = [
   ),
 ]
 
+const change_kinds: List<(Text, Text)> = [
+  ("New", "It's known only now."),
+  ("Removed", "It's known only in the agreed version."),
+  ("Moved", "It went from one district to another. A renamed district is another district."),
+  ("Settled", "It went from a gap or an overlap to one district."),
+  ("Unsettled", "Its districts changed, and it's now a gap or an overlap."),
+]
+
 pub view Help(on.close) {
   <dialog.Dialog class="help" aria-labelledby="help-title" on.close={on.close()}>
     <h2 id="help-title" tabindex="-1" autofocus>"How to write the lines"</h2>
@@ -46,6 +54,7 @@ pub view Help(on.close) {
     <Examples examples={address_examples}/>
     <h3>"Refused, because they could be misread"</h3>
     <Examples examples={refused_examples}/>
+    <AgreedVersion/>
     <h3>"Keys"</h3>
     <p class="muted">
       "The arrow keys walk along a strip. In the editor, press Escape and then Tab to move on."
@@ -53,6 +62,25 @@ pub view Help(on.close) {
     <shortcuts.Sheet commands={commands.all}/>
     <footer><button on.click={on.close()}>"Close"</button></footer>
   </dialog.Dialog>
+}
+
+view AgreedVersion() {
+  <h3>"Changes since the agreed version"</h3>
+  <p>
+    "In the More menu, Mark as agreed keeps a copy of all three texts. From there you can also go "
+    "back to that version, forget it, or export the changes as CSV."
+  </p>
+  <p>
+    "A known address that has changed gets a diamond, and looking it up says what it was. The "
+    "number under the district counts opens a list of them all. None are shown while a line of "
+    "the shown ranges or the known addresses can't be read."
+  </p>
+  <dl class="examples">
+    for (kind, meaning) in change_kinds key kind {
+      <dt><span class="badge">{kind}</span></dt>
+      <dd>{meaning}</dd>
+    }
+  </dl>
 }
 
 view Examples(examples: [(Text, Text)]) {
