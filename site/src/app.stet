@@ -18,6 +18,24 @@ claim before Storage.set {
 claim before workspace.erase_unreadable() { dialog.confirm returned true }
 claim before agreed.erase_unreadable() { dialog.confirm returned true }
 
+// The agreed version changes only by these three, and one that's there goes only after a yes.
+claim never uses Storage.set except [
+  agreed.save,
+  workspace.save_text,
+  workspace.save_texts,
+  workspace.erase_unreadable,
+]
+
+claim never uses agreed.save except [agreed.mark, agreed.forget, agreed.erase_unreadable]
+
+claim before agreed.save(_) {
+  agreed.is_first returned true or dialog.confirm returned true
+}
+
+claim before agreed.save(_) {
+  agreed.can_read_saved returned true or damage_notice.agrees_to_erase returned true
+}
+
 view Page() {
   <div class="app" on.keydown={if not damage_notice.is_needed { commands.press(event) }}>
     if damage_notice.is_needed {

@@ -4,13 +4,13 @@ import ./rules/change_list { balances }
 import ./rules/changes { Change, ChangedStreet, compare }
 import ./rules/register { Register }
 import ./rules/sheet { Sheet }
-import ./rules/survey { survey }
+import ./rules/survey { survey_all }
 import ./rules/verdict { Address }
 import ./workspace { Document }
 
 live old_register = Register.read(agreed.version?.texts.addresses else "")
 live old_sheet = Sheet.read(agreed.version?.texts.of(:ranges(workspace.scheme)) else "")
-pub live old_surveys = @old_register.streets.map(it => survey(it, @old_sheet.rules))
+pub live old_surveys = survey_all(@old_register, @old_sheet.rules)
 
 // A half-typed line would look like a boundary change, so nothing is compared while there is one.
 pub live unreadable_line: (Document, Int)? = if workspace.sheet.faults.first() is some(fault) {

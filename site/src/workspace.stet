@@ -6,7 +6,7 @@ import extra/undo { History }
 import ./example
 import ./rules/register { Register }
 import ./rules/sheet { Sheet }
-import ./rules/survey { Tally, survey }
+import ./rules/survey { Tally, survey_all }
 
 // An address has one district of each kind, so the two kinds never overlap each other.
 pub table Scheme | title: Str {
@@ -80,7 +80,7 @@ live addresses_text = @store.value.addresses
 pub live register = Register.read(@addresses_text)
 pub live sheet = Sheet.read(@ranges_text)
 pub live districts = @sheet.districts()
-pub live surveys = @register.streets.map(street => survey(street, @sheet.rules))
+pub live surveys = survey_all(@register, @sheet.rules)
 pub live tally = Tally.of(@surveys)
 
 pub live faults = if @document is :addresses { @register.faults } else { @sheet.faults }

@@ -16,30 +16,61 @@ pub fn Entry.span(self) -> Span {
 }
 
 pub fn entries_of(street: ChangedStreet) -> List<Entry> {
+  // An entry has only real changes, which all have its before and after.
+  claim every entry in result { entry.is_drawn_from(street) }
+
+  // No change goes unlisted.
+  claim every house in street.houses {
+    if street.change_at(house) is some(change) {
+      any entry in result { entry.changes.has(change) }
+    }
+  }
+
   entries = entries_along(street.houses.filter(house => house.is_odd()), street)
     + entries_along(street.houses.filter(house => not house.is_odd()), street)
   entries.sorted_by(entry => entry.changes[0].house)
 }
 
+spec fn Entry.is_drawn_from(self, street: ChangedStreet) -> Bool {
+  every it in @changes { street.changes.has(it) and fare_alike(it, @changes[0]) }
+}
+
 fn entries_along(side: [House], street: ChangedStreet) -> List<Entry> {
+  claim every entry in result { entry.is_drawn_from(street) }
+  claim every house in side {
+    if street.change_at(house) is some(change) {
+      any entry in result { entry.changes.has(change) }
+    }
+  }
+
   var entries = List<Entry>(), run = List<Change>()
   for i, house in side {
+    invariant run.is_empty()
+      or (i < side.size
+        and street.change_at(side[i]) is some(next)
+        and every it in run { street.changes.has(it) and fare_alike(it, next) })
+    invariant every k in 0..i {
+      if street.change_at(side[k]) is some(it) {
+        run.has(it) or any entry in entries { entry.changes.has(it) }
+      }
+    }
+
     change = street.change_at(house) else continue
     run.push(change)
-    goes_on = i + 1 < side.size
-      and street.change_at(side[i + 1]) is some(next)
-      and is_same(change.before, next.before)
-      and is_same(change.after, next.after)
+    goes_on =
+      i + 1 < side.size and street.change_at(side[i + 1]) is some(next) and fare_alike(change, next)
     if not goes_on { entries.push(Entry { changes: run.take() }) }
   }
 
   entries
 }
 
-// One version spells each district in one way, but may name an overlap's in any order.
-fn is_same(a: Verdict?, b: Verdict?) -> Bool {
-  a.map(it => it.districts().sorted()) == b.map(it => it.districts().sorted())
+fn fare_alike(a: Change, b: Change) -> Bool {
+  claimants(a.before) == claimants(b.before) and claimants(a.after) == claimants(b.after)
 }
+
+// One version spells each district in one way, but may name an overlap's in any order.
+fn claimants(verdict: Verdict?) -> List<Text>? { verdict.map(it => it.districts().sorted()) }
 
 pub data Balance { district: Text, gained: Int, lost: Int }
 pub Balance is fields.Fields

@@ -16,7 +16,13 @@ pub table Kind | label: Str {
   unsettled    | "Unsettled"
 }
 
-pub fn Change.kind(self) -> Kind { kind_of(@before, @after) }
+pub fn Change.kind(self) -> Kind {
+  // Whatever the kind is called, an address that's left with no one district isn't shown as mended.
+  claim if result is :moved | :settled { @after is some(:assigned(_)) }
+  claim if result == :unsettled { @after is some(:gap) | some(:overlap(_)) }
+
+  kind_of(@before, @after)
+}
 
 table kind_of(before: Verdict?, after: Verdict?) -> Kind {
   none               | _                  => :new
@@ -33,6 +39,10 @@ pub spec fn are_in_order(changes: [Change]) -> Bool {
   every later in 0..changes.size {
     every earlier in 0..later { changes[earlier].house < changes[later].house }
   }
+}
+
+pub spec fn ChangedStreet.is_orderly(self) -> Bool {
+  are_in_order(@changes) and every it in @changes { @houses.has(it.house) }
 }
 
 pub fn ChangedStreet.change_at(self, house: House) -> Change? {
@@ -69,7 +79,7 @@ pub spec fn is_alike(before: Verdict?, after: Verdict?) -> Bool {
   }
 }
 
-spec fn are_among(names: [Text], others: [Text]) -> Bool {
+pub spec fn are_among(names: [Text], others: [Text]) -> Bool {
   every name in names {
     any other in others { key_for(name) == key_for(other) }
   }
@@ -126,7 +136,7 @@ pub fn compare(before: [Survey], now: [Survey]) -> List<ChangedStreet> {
   }
 
   // None is reported twice.
-  claim every street in result { are_in_order(street.changes) }
+  claim every street in result { street.is_orderly() }
   claim if are_sound { are_distinct(result) }
 
   // Each has its true before and after.
@@ -186,7 +196,7 @@ proof fn reports_if_changed(
 // Each street that either version has, even if nothing in it has changed.
 fn compare_all(before: [Survey], now: [Survey]) -> List<ChangedStreet> {
   spec are_sound = has_no_street_twice(before) and has_no_street_twice(now)
-  claim every street in result { are_in_order(street.changes) }
+  claim every street in result { street.is_orderly() }
   claim have_all(result, before) and have_all(result, now)
   claim if are_sound { are_distinct(result) }
   claim if are_sound {
@@ -248,7 +258,7 @@ fn places_of(surveys: [Survey]) -> Map<Text, Int> {
 
 fn compare_street(street: Street, before: [Plot], now: [Plot], edit names: Names) -> ChangedStreet {
   proved require are_ascending(before) and are_ascending(now)
-  claim result.key == street.key and result.is_between(before, now)
+  claim result.key == street.key and result.is_orderly() and result.is_between(before, now)
 
   pairs = side_by_side(before, now)
   var changes = List<Change>()

@@ -1,11 +1,11 @@
 // Writes every known address and its district as CSV, for a spreadsheet, or just the changes.
 import csv
-import ./changes { Change, compare }
+import ./changes { Change, ChangedStreet, compare }
 import ./house { House }
 import ./register { Register, Street }
 import ./rewriting { read_in_full }
 import ./sheet { Sheet }
-import ./survey { Plot, Survey, survey }
+import ./survey { Plot, Survey, survey, survey_all }
 import ./verdict { Rule, Verdict, is_alone, is_disputed, is_right, is_unclaimed }
 
 const assignments_header: List<Text> = ["Street", "Number", "District", "Problem"]
@@ -30,12 +30,16 @@ pub fn assignments_csv(ranges: Str, register: Register) -> Text {
 }
 
 pub fn changes_csv(agreed: [Survey], ranges: Str, register: Register) -> Text {
-  rules = read_in_full(ranges, register).rules
-  changed = compare(agreed, register.streets.map(street => survey(street, rules)))
-  file_of(
-    changes_header,
-    changed.flat_map(street => street.changes.map(change => row_for_change(street.name, change))),
-  )
+  claim succeeds == (Sheet.read(ranges).faults.is_empty() and register.faults.is_empty())
+  claim if succeeds {
+    found = compare(agreed, survey_all(register, Sheet.read(ranges).rules))
+    any rows: List<List<Text>> {
+      is_file_of(result, changes_header, rows) and tell_of(rows, named_changes(found))
+    }
+  }
+
+  changed = compare(agreed, survey_all(register, read_in_full(ranges, register).rules))
+  file_of(changes_header, rows_for_changes(changed))
 }
 
 // The file is the header and then these rows, which a reader of CSV gets back cell for cell.
@@ -95,7 +99,49 @@ fn row_for(street: Street, plot: Plot) -> List<Text> {
   [street.name, plot.house.label(), district, problem]
 }
 
+spec fn named_changes(streets: [ChangedStreet]) -> List<(Text, Change)> {
+  streets.flat_map(street => street.changes.map(change => (street.name, change)))
+}
+
+// There's one row for each change, in order.
+spec fn tell_of(rows: [List<Text>], changes: [(Text, Change)]) -> Bool {
+  rows.size == changes.size and every i in 0..rows.size {
+    rows[i].size == 7 and tells_of(rows[i], changes[i].0, changes[i].1)
+  }
+}
+
+spec fn tells_of(row: [Text], street_name: Text, change: Change) -> Bool {
+  opaque
+  row.size == 7
+    and row[0] == street_name
+    and row[1] == change.house.label()
+    and row[2] == change.kind().label
+    and are_cells_of(row[3], row[4], change.before)
+    and are_cells_of(row[5], row[6], change.after)
+}
+
+spec fn are_cells_of(district: Text, problem: Text, verdict: Verdict?) -> Bool {
+  if verdict is some(:assigned(name)) {
+    district == name and problem == ""
+  } else {
+    district == "" and (problem == "") == (verdict is none)
+  }
+}
+
+fn rows_for_changes(streets: [ChangedStreet]) -> List<List<Text>> {
+  claim tell_of(result, named_changes(streets))
+
+  var rows = List<List<Text>>()
+  for street in streets {
+    rows.append(street.changes.map(change => row_for_change(street.name, change)))
+  }
+
+  rows
+}
+
 fn row_for_change(street_name: Str, change: Change) -> List<Text> {
+  claim result.size == 7 and tells_of(result, street_name, change)
+
   (before, now) = (cells_for(change.before), cells_for(change.after))
   [street_name, change.house.label(), change.kind().label, before.0, before.1, now.0, now.1]
 }

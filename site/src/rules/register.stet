@@ -110,7 +110,7 @@ spec fn is_meant_by(house: House, span: Span) -> Bool {
       or span.from.number == span.to.number)
 }
 
-spec fn are_distinct(streets: [Street]) -> Bool {
+pub spec fn are_distinct(streets: [Street]) -> Bool {
   every later in 0..streets.size {
     every earlier in 0..later { streets[earlier].key != streets[later].key }
   }

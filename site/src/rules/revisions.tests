@@ -2,7 +2,7 @@
 import ./changes { ChangedStreet, compare }
 import ./register { Register }
 import ./sheet { Sheet }
-import ./survey { Survey, survey }
+import ./survey { Survey, survey_all }
 import ./worlds { Door, Line, Listing, Origin, Road, World }
 
 pub type Era = both | before | now
@@ -39,8 +39,7 @@ pub fn Revision.texts(self, era: Era) -> (Text, Text) {
 }
 
 pub fn surveys_of(addresses: Str, ranges: Str) -> List<Survey> {
-  rules = Sheet.read(ranges).rules
-  Register.read(addresses).streets.map(street => survey(street, rules))
+  survey_all(Register.read(addresses), Sheet.read(ranges).rules)
 }
 
 pub fn Revision.compared(self) -> List<ChangedStreet> {

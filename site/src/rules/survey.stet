@@ -2,7 +2,7 @@
 import ./house { House }
 import ./landmarks { first_shared }
 import ./reasons { reasons_for }
-import ./register { Street }
+import ./register { Register, Street }
 import ./span { Numbers, Span, side_of }
 import ./verdict { Rule, Verdict, is_alone, is_disputed, is_right, is_unclaimed, judge }
 
@@ -28,6 +28,19 @@ pub fn survey(street: Street, all_rules: [Rule]) -> Survey {
   rules = all_rules.filter(rule => rule.street == street.key)
   plots = street.houses.map(house => Plot { house, verdict: judge(rules, street.address(house)) })
   Survey { street, rules, plots }
+}
+
+pub fn survey_all(register: Register, rules: [Rule]) -> List<Survey> {
+  claim are_surveys_of(result, register, rules)
+
+  register.streets.map(street => survey(street, rules))
+}
+
+pub spec fn are_surveys_of(surveys: [Survey], register: Register, rules: [Rule]) -> Bool {
+  surveys.size == register.streets.size and every i, it in surveys {
+    it.street == register.streets[i]
+      and every plot in it.plots { is_right(plot.verdict, rules, it.street.address(plot.house)) }
+  }
 }
 
 // Known houses that stand next to each other on one side of a street, and share a verdict.
