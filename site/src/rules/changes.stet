@@ -263,7 +263,9 @@ fn compare_street(street: Street, before: [Plot], now: [Plot], edit names: Names
   pairs = side_by_side(before, now)
   var changes = List<Change>()
   for at, pair in pairs {
-    invariant changes == pairs[..at].filter(it => not is_alike(it.before, it.after))
+    invariant are_in_order(changes)
+    invariant every it in changes { pairs[..at].has(it) and not is_alike(it.before, it.after) }
+    invariant every it in pairs[..at] { is_alike(it.before, it.after) or changes.has(it) }
 
     if not names.are_alike(pair.before, pair.after) { changes.push(pair) }
   }
