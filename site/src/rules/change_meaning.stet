@@ -21,6 +21,7 @@ pub proof fn changed_means(address: Address, before: Version, now: Version) {
   verdict_is_true(address, now)
   if verdict_of(address, before.surveys) is some(was)
       and verdict_of(address, now.surveys) is some(it) {
+    // Neither version has a claimant that the other lacks.
     among_means(address, was, before.rules, it, now.rules)
     among_means(address, it, now.rules, was, before.rules)
   }

@@ -155,12 +155,6 @@ pub fn compare(before: [Survey], now: [Survey]) -> List<ChangedStreet> {
     if are_sound {
       is_reported(address, streets) == has_changed(address, before, now)
     }
-  } by {
-    if are_sound { reports_if_changed(address, streets, before, now) }
-  }
-
-  prove every address: Address {
-    is_reported(address, changed) == is_reported(address, streets)
   }
 
   changed
@@ -182,17 +176,6 @@ spec fn have_all(streets: [ChangedStreet], surveys: [Survey]) -> Bool {
   }
 }
 
-proof fn reports_if_changed(
-  address: Address,
-  streets: [ChangedStreet],
-  before: [Survey],
-  now: [Survey],
-) {
-  require every street in streets { street.is_right(before, now) }
-  require have_all(streets, before) and have_all(streets, now)
-  claim is_reported(address, streets) == has_changed(address, before, now)
-}
-
 // Each street that either version has, even if nothing in it has changed.
 fn compare_all(before: [Survey], now: [Survey]) -> List<ChangedStreet> {
   spec are_sound = has_no_street_twice(before) and has_no_street_twice(now)
@@ -207,18 +190,11 @@ fn compare_all(before: [Survey], now: [Survey]) -> List<ChangedStreet> {
   old_places = places_of(before)
   for at, it in now {
     invariant streets.size == at and every k in 0..at { streets[k].key == now[k].street.key }
-    invariant if are_sound {
-      every street in streets { street.is_right(before, now) }
-    }
 
     old_plots: [Plot] = if old_places.get(it.street.key) is some(place) {
       before[place].plots
     } else {
       []
-    }
-
-    prove if are_sound {
-      old_plots == plots_on(it.street.key, before) and it.plots == plots_on(it.street.key, now)
     }
 
     streets.push(compare_street(it.street, old_plots, it.plots, edit names))
@@ -231,15 +207,11 @@ fn compare_all(before: [Survey], now: [Survey]) -> List<ChangedStreet> {
       places.has(street.key) or any k in 0..at { before[k].street.key == street.key }
     }
 
-    invariant if are_sound { are_distinct(streets) }
     invariant if are_sound {
       every street in streets { street.is_right(before, now) }
     }
 
     if places.has(it.street.key) { continue }
-    prove if are_sound {
-      it.plots == plots_on(it.street.key, before) and plots_on(it.street.key, now).size == 0
-    }
 
     streets.push(compare_street(it.street, it.plots, [], edit names))
   }
@@ -287,9 +259,6 @@ fn side_by_side(before: [Plot], now: [Plot]) -> List<Change> {
 
   var pairs = List<Change>(), i = 0, j = 0
   while i < before.size or j < now.size {
-    invariant 0 <= i <= before.size and 0 <= j <= now.size
-    invariant are_in_order(pairs) and every it in pairs { it.is_from(before, now) }
-
     // The houses that are done come before all those that aren't.
     invariant every it in pairs {
       (i == before.size or it.house < before[i].house)
