@@ -6,6 +6,7 @@ import ./workspace
 
 // The id of the house on the strips that has this address.
 pub const chosen_id = "chosen-house"
+pub const answer_id = "answer"
 
 pub var query = ""
 
@@ -22,9 +23,18 @@ pub fn search(text: Str) {
 
 // A removed "7 Avenue 5" could be read as a known house on 7 Avenue. Then its number goes last.
 pub fn go_to(house: House, street_name: Str) {
+  show_answer()
   wanted = Typed { house, street_name }
   search(wanted.label())
   if @address != wanted.address() { search("{street_name} {house.label()}") }
+}
+
+// The panel may have been scrolled down to the counts.
+action show_answer() {
+  restart if running
+
+  await next_draw()
+  Window.scroll_into_view(answer_id)
 }
 
 // A long list scrolls to its row again once that's drawn. A street can be taller than the window,

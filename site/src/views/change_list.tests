@@ -112,7 +112,7 @@ test "an entry finds its removed house, even if that could be read as a known on
 
 test "in any window the list fits, and choosing an entry leaves its house and answer in sight" {
   set_time_limit(120s)
-  (width, height) = each((320, 568), (390, 800), (800, 390), (1280, 600))
+  (width, height) = each((320, 568), (390, 800), (800, 390), (1280, 600), (1000, 450))
   tab = open_agreed_example()
   rework_mill_road(tab)
   tab.resize(width, height)
@@ -122,11 +122,18 @@ test "in any window the list fits, and choosing an entry leaves its house and an
   expect not tab.overflows_horizontally(css(".balances"))
   close = tab.bounding_box("Close")
   expect close.y + close.height <= F64(height) and close.x + close.width <= F64(width)
-  tab.click(css(".entry", showing: "3A"))
-  (house, answer) = (tab.bounding_box(css(".chosen")), tab.bounding_box(css(".verdict")))
-  panel = tab.bounding_box(css(".dock, aside"))
-  expect 0.0 <= house.y and house.y + house.height <= F64(height) and not house.overlaps(panel)
-  expect panel.y <= answer.y and answer.y + answer.height <= F64(height)
+  tab.click("Close")
+  for range in ["3A", "13", "10A", "even 22 to 24"] {
+    open_list(tab)
+    tab.click(css(".entry", showing: range))
+    (panel, answer) = (tab.bounding_box(css(".dock, aside")), tab.bounding_box(css(".verdict")))
+    expect panel.y <= answer.y and answer.y + answer.height <= F64(height)
+
+    // A removed house isn't drawn.
+    if range == "10A" { continue }
+    house = tab.bounding_box(css(".chosen"))
+    expect 0.0 <= house.y and house.y + house.height <= F64(height) and not house.overlaps(panel)
+  }
 }
 
 test "30,000 changes are listed and exported, and outlast a copy that can't be saved" {

@@ -4,6 +4,7 @@ p, h3, ul, li { margin: 0; }
 .verdict {
   padding: 0.75rem 0.9rem;
   border-radius: 0.6rem;
+  scroll-margin-block: 5rem 0.5rem;
   background: oklch(var(--wall-tone) var(--hue) / 0.55);
   overflow-wrap: anywhere;
 }

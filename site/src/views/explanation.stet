@@ -1,5 +1,6 @@
 // Says which district has an address, and why.
 import ../comparison
+import ../lookup
 import ../rules/house { House }
 import ../rules/reasons { Bearing, reasons_for }
 import ../rules/span { Span }
@@ -18,6 +19,7 @@ pub view Explanation(typed: Typed) {
 
   <div class="explanation">
     <div
+      id={lookup.answer_id}
       class="verdict"
       class.gap={@verdict is :gap}
       class.overlap={@verdict is :overlap(_)}
