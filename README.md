@@ -77,7 +77,9 @@ These hold for every text, in any call that returns. None says that a call can't
 - **Tidy** succeeds just when every line can be read, and its new text has no unreadable line. In that text, every known address is claimed by the same districts as before. So is any other number that was claimed, so no unbuilt house changes hands, and an unclaimed number never goes to two districts (`tidy.stet`).
 - **The check that a join has to pass** is exact, over all 2.7 million house numbers. It refuses a join only if that would lose a number, or take in a known house or another district's number (`join.stet`, `landmarks.stet`).
 - **Give to** succeeds if every line can be read and the district has a heading. Its new text has no unreadable line. In it, the given known houses are that district's alone, the street's other known houses are as they were, and nothing changes in any other street. Built or not, each plain number of the given range is that district's, no other district keeps any of the range, and no new overlap is made. Outside the range, an unbuilt number that was claimed keeps its districts, unless it has a letter and is within two numbers of an end (`giving.stet`).
-- **Saving.** No click, key or task saves anything unless it has first found that what's saved can be read, or the clerk has answered yes to erasing it (`app.stet`). That the look at the saved data gives the right answer, and comes just before the save, is only tested, as are the notice and its download.
+- **The changes.** The comparison has an address just if one version alone knows it, or the districts that claim it differ. It has each once, with its right verdict in both versions (`changes.stet`, `change_meaning.stet`). Their export runs just when every line of the shown ranges and the known addresses can be read, and has one row for each, with its district before and now (`export.stet`). Every change is in an entry of the list, and an entry has only changes that share its before and after (`change_list.stet`).
+- **Saving.** No click, key or task saves anything unless it has first found that what's saved can be read, or the clerk has answered yes to erasing unreadable data (`app.stet`). That the look at the saved data gives the right answer and comes just before the save, and that a yes erases only what it was asked about, are only tested, as are the notice and its download.
+- **The agreed version** is saved or removed only by marking, forgetting or erasing, and only after a yes or a look that found none (`app.stet`). What those write, and that saving the texts doesn't touch it, are only tested.
 
 The proofs take from Stet's libraries what it is to trim a name, when two names are the same, how CSV is read, and how a page runs. But for saving, they stop at `site/src/rules/`: that the page passes those functions the right texts, and shows and saves what they return, is only tested.
 
@@ -89,6 +91,7 @@ Tidy reads its new text back, and would refuse it if a known address had moved, 
 
 - That Tidy finds the joins there are to make, bridges whole numbers only on request, and is quick on a long line, and that it and Give to keep comments and the spelling of other lines. Tidy needn't find the shortest text.
 - Reading a typed address, that names match whatever their case and spacing, and what a mistake's message says.
+- Each change's kind, the order of the streets, where an entry ends, that no change is in two entries, and each district's gains and losses. These are compared with a plain model, on generated pairs of versions (`revisions.tests`). That no change shows beside an unreadable line is tested on the page.
 - Rules 4 and 5, on generated towns. Rule 5 is measured in windows from 320 to 1,280 pixels wide, without an on-screen keyboard.
 - The explanations, the editor's remarks, and all that the page draws, saves and undoes. The page's tests run in Chromium, and include a region of 30,000 addresses.
 
@@ -111,15 +114,18 @@ A definition that a proof follows could itself be wrong. So the known addresses,
 - Tidy joins ranges that overlap or touch, so it may take in a lettered number such as 9A if that's unknown and unclaimed. It only bridges whole numbers if you tick its box.
 - Give to hands over a problem's whole range, built or not. If one district has `odd 1 to 99`, another has `1, 99`, and only those two are built, giving the overlap to the second hands it 3 to 97 as well. A gap or an overlap is split in two where a district that has no part in it claims an unbuilt number. An unbuilt letter in or next to the range can be left with no district: giving 15 away turns `odd 1 to 15` into `odd 1 to 13`, which lacks 13A.
 - There can be 30,000 known addresses, with 2,000 in a street. At that size, typing in a list with one address to a line lags by most of a second, so write them as ranges. Tidy takes about 25 seconds over 30,000 lines of ranges. It can also take several if one street has hundreds of lines that overlap each other, or if you tick its box when one district has two long lists for a street that can't be joined.
-- A file of up to 5,000,000 bytes can be opened. The browser keeps about that much for all three texts together, and a notice says when it can't save. Such a file opens in a few seconds, but can take minutes if it has millions of lines, or one line with a hundred thousand ranges.
+- The list of changes names only the districts that gained or lost an address. A street or a district is spelled as it is now, unless it's gone, but an address's before is spelled as it was agreed. A removed house isn't drawn.
+- With 30,000 changes, the list opens in under half a second, and typing lags up to about half as long again as with no agreed version. Those were measured by hand.
+- Mark as agreed copies the texts as they are when its question is answered. Its date is the clerk's own. A saved agreed version that has an unreadable line counts as unreadable data.
+- A file of up to 5,000,000 bytes can be opened. The browser keeps about that much for all three texts and the agreed version together, and a notice says when it can't save. Such a file opens in a few seconds, but can take minutes if it has millions of lines, or one line with a hundred thousand ranges.
 - Districts get hues that are as far apart as is left. Past a dozen or so, some look alike, and it takes the line numbers or the lookup to tell them apart.
 - A browser that crashes or is killed can lose the last minute of saves.
 - Undo lasts until a reload, or until another tab changes the texts. While the caret is in the editor, Ctrl+Z doesn't undo a Tidy or a Give to, so use the button.
 
 ## The code
 
-- `site/src/rules/` has the rules, with no vars or views. `house`, `span` and `verdict` are the place to start. `grammar` and `reading` define what a text means, and `spelling` and `rereading` have the lemmas by which a written text reads back. Those four never run.
-- `site/src/workspace.stet` has the saved texts and what follows from them. `lookup`, `cursor`, `commands` and `files` have the rest of the state.
+- `site/src/rules/` has the rules, with no vars or views. `house`, `span` and `verdict` are the place to start. `grammar` and `reading` define what a text means, `spelling` and `rereading` have the lemmas by which a written text reads back, and `change_meaning` has those that tie a change to the texts. Those five never run.
+- `site/src/workspace.stet` has the saved texts and what follows from them. `agreed` has the agreed version, and `comparison` what has changed since. `lookup`, `cursor`, `commands` and `files` have the rest of the state.
 - `site/src/views/` draws it, with a style sheet beside each view.
 
-It uses Stet's look, code field, diff view, panes, undo, uploads, icons, tabs, combobox, menus, dialogs, toasts, tooltips and shortcuts. It leaves out extra/zoomable, because a strip wraps to fit and needs no panning, and extra/data_table, because the page has no table. The editor has its own line numbers, since the code field's can't take a district's color.
+It uses Stet's look, code field, diff view, data table, panes, undo, uploads, icons, tabs, combobox, menus, dialogs, toasts, tooltips and shortcuts. It leaves out extra/zoomable, because a strip wraps to fit and needs no panning. The gains and losses are a data table, but the entries under them aren't, since each is a button, in a fixed order. The editor has its own line numbers, since the code field's can't take a district's color.

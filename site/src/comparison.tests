@@ -42,6 +42,8 @@ test "an edit that moves no known address is no change" {
   expect (tab.value("Lines") == example.postal) == (made == :nothing)
   expect tab.texts(css(".change-count")) == ["No changes since the version agreed on Mar 1, 2027."]
   expect marked(tab).is_empty()
+  choose(tab, "Export the changes")
+  expect tab.downloads()[0].text().lines().size == 1
 }
 
 test "a moved boundary is counted, marked and explained, after a reload and in a second tab too" {
