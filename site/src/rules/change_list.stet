@@ -1,6 +1,6 @@
 // Sums the changes up, as runs of neighbors and as each district's gains and losses.
 import fields
-import ./changes { Change, ChangedStreet }
+import ./changes { Change, ChangedStreet, is_alike }
 import ./house { House }
 import ./span { Span, side_of }
 import ./verdict { Verdict, key_of }
@@ -66,6 +66,8 @@ fn entries_along(side: [House], street: ChangedStreet) -> List<Entry> {
 }
 
 fn fare_alike(a: Change, b: Change) -> Bool {
+  claim if result { is_alike(a.before, b.before) and is_alike(a.after, b.after) }
+
   claimants(a.before) == claimants(b.before) and claimants(a.after) == claimants(b.after)
 }
 

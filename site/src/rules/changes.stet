@@ -3,7 +3,7 @@ import ./house { House }
 import ./reading { key_for }
 import ./register { Street }
 import ./survey { Plot, Survey }
-import ./verdict { Address, Verdict, key_of }
+import ./verdict { Address, Verdict, is_key_of, key_of }
 
 // A verdict is none if that version doesn't know the address. Each has its own version's spelling.
 pub data Change { house: House, before: Verdict?, after: Verdict? }
@@ -41,8 +41,10 @@ pub spec fn are_in_order(changes: [Change]) -> Bool {
   }
 }
 
-pub spec fn ChangedStreet.is_orderly(self) -> Bool {
-  are_in_order(@changes) and every it in @changes { @houses.has(it.house) }
+pub spec fn ChangedStreet.is_well_formed(self) -> Bool {
+  is_key_of(@key, @name)
+    and are_in_order(@changes)
+    and every it in @changes { @houses.has(it.house) }
 }
 
 pub fn ChangedStreet.change_at(self, house: House) -> Change? {
@@ -135,8 +137,8 @@ pub fn compare(before: [Survey], now: [Survey]) -> List<ChangedStreet> {
     }
   }
 
-  // None is reported twice.
-  claim every street in result { street.is_orderly() }
+  // None is reported twice, or under another street's name.
+  claim every street in result { street.is_well_formed() }
   claim if are_sound { are_distinct(result) }
 
   // Each has its true before and after.
@@ -179,7 +181,7 @@ spec fn have_all(streets: [ChangedStreet], surveys: [Survey]) -> Bool {
 // Each street that either version has, even if nothing in it has changed.
 fn compare_all(before: [Survey], now: [Survey]) -> List<ChangedStreet> {
   spec are_sound = has_no_street_twice(before) and has_no_street_twice(now)
-  claim every street in result { street.is_orderly() }
+  claim every street in result { street.is_well_formed() }
   claim have_all(result, before) and have_all(result, now)
   claim if are_sound { are_distinct(result) }
   claim if are_sound {
@@ -230,7 +232,7 @@ fn places_of(surveys: [Survey]) -> Map<Text, Int> {
 
 fn compare_street(street: Street, before: [Plot], now: [Plot], edit names: Names) -> ChangedStreet {
   proved require are_ascending(before) and are_ascending(now)
-  claim result.key == street.key and result.is_orderly() and result.is_between(before, now)
+  claim result.key == street.key and result.is_well_formed() and result.is_between(before, now)
 
   pairs = side_by_side(before, now)
   var changes = List<Change>()
