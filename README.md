@@ -27,6 +27,12 @@ The first visit has an example town, with a few mistakes to find.
 - The texts are saved in the browser as you type. They can be opened from files and downloaded, and the assignments can be exported as CSV.
 - If the saved texts or the agreed version can't be read, a notice takes the place of the page. It offers to download that data as it is, or to start over, which asks first and erases only what can't be read. Erased texts leave three empty ones.
 
+### One district's list
+
+Each district in the counts has a button that downloads its addresses, as in `postal-Orchard Hill.csv`, with the columns `Street,Number,District`. The streets are in the strips' order, and each has its odd side and then its even side, in house order. The list comes from the texts as they are now, and a district with no addresses gets only the header. While the shown ranges or the known addresses have an unreadable line, it refuses, as the full export does.
+
+**An address that another district claims too is in neither's list,** by rule 2 below, so a list has as many rows as the district's count. The download then comes with a warning that says how many were left out, and names the first. The ticket asked for every address that the district's lines take in, which would have sent two crews to one door, with nothing in either file to show it.
+
 ### What has changed since the agreed version
 
 The **More** menu has these. There's at most one agreed version, and none at first.
@@ -53,7 +59,7 @@ While the shown ranges or the known addresses have an unreadable line, no change
 ## The rules that it keeps
 
 1. House numbers sort by number and then by suffix, so 9 precedes 10 and 10A precedes 11.
-2. An address claimed by two districts is never silently assigned. It's drawn as an overlap, counts for neither, and has no district in the export.
+2. An address claimed by two districts is never silently assigned. It's drawn as an overlap, counts for neither, has no district in the export, and is in no district's list.
 3. Tidying leaves every known address in the same district, and every known gap and overlap as it was.
 4. The page never says that nothing matches an address that it knows. A known address gets its explanation alone, and so does an unknown one that has no suggestions. "No matches" is only for text that lacks a house number or a street, and has no suggestions.
 5. Once a known address is typed in full, its house is wholly on the screen and clear of the lookup panel, and its answer is in sight.
@@ -62,6 +68,8 @@ While the shown ranges or the known addresses have an unreadable line, no change
 8. Saved data that can't be read stays exactly as it is until the clerk agrees to start over.
 9. Every address that changed is reported exactly once, with its true before and after, and no other address is.
 10. The agreed version changes only when the clerk agrees another, forgets it, or erases unreadable data.
+11. A district's list has only known addresses, and none of them twice.
+12. Downloading a list changes nothing that's saved.
 
 ### What's proved
 
