@@ -1,10 +1,11 @@
-// Writes every known address and its district as CSV, for a spreadsheet, or just the changes.
+// Writes CSV for a spreadsheet: every known address, just the changes, or one district's list.
 import csv
 import ./changes { Change, ChangedStreet, compare }
 import ./house { House }
 import ./register { Register, Street }
-import ./rewriting { read_in_full }
+import ./rewriting { read_in_full, refuse_unreadable }
 import ./sheet { Sheet }
+import ./stops { stops_of }
 import ./survey { Plot, Survey, survey, survey_all }
 import ./verdict { Rule, Verdict, is_alone, is_disputed, is_right, is_unclaimed }
 
@@ -13,6 +14,8 @@ const assignments_header: List<Text> = ["Street", "Number", "District", "Problem
 const changes_header: List<Text> = [
   "Street", "Number", "Change", "District before", "Problem before", "District now", "Problem now",
 ]
+
+const district_header: List<Text> = ["Street", "Number", "District"]
 
 // Excel needs this mark to read the file as UTF-8.
 const byte_order_mark = "\u{feff}"
@@ -40,6 +43,14 @@ pub fn changes_csv(agreed: [Survey], ranges: Str, register: Register) -> Text {
 
   changed = compare(agreed, survey_all(register, read_in_full(ranges, register).rules))
   file_of(changes_header, rows_for_changes(changed))
+}
+
+// This takes the register's surveys by the sheet's rules, since with thousands of streets it would
+// take seconds to make them again.
+pub fn district_csv(district: Text, sheet: Sheet, register: Register, surveys: [Survey]) -> Text {
+  refuse_unreadable(sheet, register)
+  stops = stops_of(district, surveys)
+  file_of(district_header, stops.map(stop => [stop.street_name, stop.house.label(), district]))
 }
 
 // The file is the header and then these rows, which a reader of CSV gets back cell for cell.

@@ -1,6 +1,6 @@
 import ./revisions { Revision, surveys_of }
 import ./rewriting { Refusal }
-import ./worlds { Road, World }
+import ./worlds { District, Road, World }
 
 test "the export has a row for each known address, with a plain model's district" (world: World) {
   file = assignments_csv(world.ranges(), Register.read(world.addresses()))
@@ -56,7 +56,62 @@ test "a name that a spreadsheet would misread is written as in the other export"
   cell = csv.rows(assignments_csv(ranges, register), ',')[1][2]
   expect csv.rows(changes_csv([], ranges, register), ',')[1][5] == cell
   expect csv.rows(changes_csv(surveys_of("Quay, 1", ranges), "", Register {}), ',')[1][3] == cell
+  expect csv.rows(list_of(name, "Quay, 1", ranges), ',')[1][2] == cell
 }
 
 expect changes_csv([], "[N]\nMill, 1", Register.read("Mill 1")) fails Refusal.unreadable_addresses
 expect changes_csv([], "[N]\nMill 1", Register.read("Mill, 1")) fails Refusal.unreadable_ranges
+
+fn list_of(district: Text, addresses: Str, ranges: Str) -> Text {
+  (sheet, register) = (Sheet.read(ranges), Register.read(addresses))
+  district_csv(district, sheet, register, survey_all(register, sheet.rules))
+}
+
+test "a district's list has a plain model's rows, by street and then by side" (world: World) {
+  streets = Register.read(world.addresses()).streets
+  for district in District.all {
+    var expected: List<List<Text>> = [["Street", "Number", "District"]]
+    for street in streets {
+      road = Road.from_name(street.name.lower_ascii()) else panic("a world has only its roads")
+      own = world.known_on(road).filter(door => world.claimants(road, door) == [district.name])
+      for door in own.sorted_by(it => it.number % 2 == 0) {
+        expected.push([street.name, door.label(), district.name])
+      }
+    }
+
+    expect csv.rows(list_of(district.name, world.addresses(), world.ranges()), ',') == expected
+  }
+}
+
+test "a list follows the strips, and has each known address once, however it's claimed" {
+  ranges = "[North]\nBank, 2\nQuay, 9 to 12, except 11\n[South]\nBank, 1\n[NORTH]\nquay, 10, 50"
+  expect list_of("North", "Quay, 8 to 13, 10A, 11A, 12A\nBank, 1 to 2", ranges)
+      .split_text("\r\n")
+      .list()
+    == [
+      "\u{feff}Street,Number,District",
+      "Quay,9,North",
+      "Quay,11A,North",
+      "Quay,10,North",
+      "Quay,10A,North",
+      "Quay,12,North",
+      "Bank,2,North",
+      "",
+    ]
+}
+
+test "a name with a comma is quoted, and a district with no addresses gets only the header" {
+  (ranges, header) =
+    ("[Côte, East]\nQuay, 1\n[West]\nQuay, 3 to 9", "\u{feff}Street,Number,District\r\n")
+  expect list_of("Côte, East", "Quay, 1", ranges) == "{header}Quay,1,\"Côte, East\"\r\n"
+  expect list_of("West", "Quay, 1", ranges) == header
+}
+
+test "an address that two districts claim is in neither's list" {
+  ranges = "[N]\nQuay, 1 to 2\n[S]\nQuay, 2 to 3"
+  expect csv.rows(list_of("N", "Quay, 1 to 3", ranges), ',')[1..] == [["Quay", "1", "N"]]
+  expect csv.rows(list_of("S", "Quay, 1 to 3", ranges), ',')[1..] == [["Quay", "3", "S"]]
+}
+
+expect list_of("N", "Mill 1", "[N]\nMill, 1") fails Refusal.unreadable_addresses
+expect list_of("N", "Mill, 1", "[N]\nMill, 1\n[S]\nMill 1") fails Refusal.unreadable_ranges

@@ -26,9 +26,13 @@ pub fn read_in_full(text: Str, register: Register) -> Sheet {
   }
 
   sheet = Sheet.read(text)
+  refuse_unreadable(sheet, register)
+  sheet
+}
+
+pub fn refuse_unreadable(sheet: Sheet, register: Register) {
   if not sheet.faults.is_empty() { fail Refusal.unreadable_ranges }
   if not register.faults.is_empty() { fail Refusal.unreadable_addresses }
-  sheet
 }
 
 // The text has no fault, and these are its rules.
