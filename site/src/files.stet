@@ -3,7 +3,7 @@ import browser
 import widgets/toasts
 import ./agreed
 import ./comparison
-import ./rules/export { assignments_csv, changes_csv }
+import ./rules/export { assignments_csv, changes_csv, district_csv }
 import ./workspace
 
 // That's about all that the browser keeps for the page. If a text won't fit, the save says so.
@@ -56,4 +56,14 @@ pub fn export_changes() {
   }
 
   Files.download(File([table_text], "{workspace.scheme.name}-changes.csv"))
+}
+
+pub fn export_district(district: Text) {
+  table_text = district_csv(
+    district, workspace.sheet, workspace.register, workspace.surveys,
+  ) catch refusal {
+    return toasts.show(refusal.message, kind: :warning)
+  }
+
+  Files.download(File([table_text], "{workspace.scheme.name}-{district}.csv"))
 }

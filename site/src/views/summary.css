@@ -11,8 +11,13 @@ p { margin: 0; }
 .shares .gap, .gap .name::before { background: var(--gap-color); }
 
 .legend { display: grid; gap: 0.3rem; margin: 0; padding: 0; list-style: none; font-variant-numeric: tabular-nums; }
-.districts { max-height: 24vh; overflow-y: auto; }
-.legend li { display: flex; justify-content: space-between; gap: 1rem; margin: 0; }
+.districts { gap: 0; max-height: 24vh; overflow-y: auto; }
+
+/* The last column is for a district's button, and every row has it so that the counts line up. */
+.legend li { display: grid; grid-template-columns: minmax(0, 1fr) auto 2.25rem; align-items: center; gap: 0.5rem; margin: 0; }
+
+/* The list scrolls, which would cut off a ring around the button. */
+.districts button { justify-self: end; outline-offset: -2px; }
 .legend .overlap { color: var(--overlap-ink); font-weight: 600; }
 .legend .gap { color: var(--gap-ink); font-weight: 600; }
 .legend .none { color: var(--muted-foreground); font-weight: 400; }

@@ -1,5 +1,6 @@
 // How many addresses each district has, and how many are still to settle.
 import icons { Icon }
+import ../files
 import ../lookup
 import ../workspace { Document }
 import ./change_count { ChangeCount }
@@ -17,6 +18,7 @@ pub view Summary() {
       for district in workspace.districts {
         <li>
           <DistrictName district={district}/><span>{@tally.count_of(district).with_commas()}</span>
+          <ListButton district={district}/>
         </li>
       }
     </ul>
@@ -43,6 +45,18 @@ pub view Summary() {
 
     <ChangeCount/>
   </section>
+}
+
+// A `data-tip` would cover the next district's button.
+view ListButton(district: Str) {
+  <button
+    class="ghost icon small"
+    aria-label="Download the addresses of {district}"
+    title="Download its addresses as CSV"
+    on.click={files.export_district(district)}
+  >
+    <Icon name={icons.download}/>
+  </button>
 }
 
 fn headline() -> Text {

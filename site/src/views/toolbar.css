@@ -11,6 +11,6 @@ h1 :global(svg) { color: var(--primary-text); }
 
 @media (width < 30rem) {
   .toolbar { gap: 0; padding-inline: 0.6rem; }
-  h1 { font-size: 0.95rem; }
+  h1 { font-size: 0.95rem; white-space: normal; }
   h1 :global(svg), .primary :global(svg) { display: none; }
 }
