@@ -4,6 +4,7 @@ import widgets/toasts
 import ./agreed
 import ./comparison
 import ./rules/export { assignments_csv, changes_csv, district_csv }
+import ./rules/stops { disputed_stops_of }
 import ./workspace
 
 // That's about all that the browser keeps for the page. If a text won't fit, the save says so.
@@ -66,4 +67,18 @@ pub fn export_district(district: Text) {
   }
 
   Files.download(File([table_text], "{workspace.scheme.name}-{district}.csv"))
+  warn_of_disputed(district)
+}
+
+// The warning stays longer than most, since the browser may be asking where to save the file.
+fn warn_of_disputed(district: Text) {
+  disputed = disputed_stops_of(district, workspace.surveys)
+  first = disputed.first() else return
+  (count, address) = (disputed.size.with_noun("address", "addresses"), "{first.house.label()} {first.street_name}")
+  which = if disputed.size == 1 { "It's" } else { "The first is" }
+  toasts.show(
+    "The list for {district} leaves out {count} that another district claims too. {which} {address}.",
+    kind: :warning,
+    duration: 15s,
+  )
 }

@@ -17,3 +17,14 @@ fn stops_on(surveyed: Survey, district: Text) -> List<Stop> {
   by_side = own.filter(plot => plot.house.is_odd()) + own.filter(plot => not plot.house.is_odd())
   by_side.map(plot => Stop { street_name: surveyed.street.name, house: plot.house })
 }
+
+// What the district's lines take in but its list leaves out, since another district claims it too.
+pub fn disputed_stops_of(district: Text, surveys: [Survey]) -> List<Stop> {
+  surveys.flat_map(surveyed => disputed_stops_on(surveyed, district))
+}
+
+fn disputed_stops_on(surveyed: Survey, district: Text) -> List<Stop> {
+  surveyed.plots
+    .filter(plot => plot.verdict is :overlap(districts) and districts.has(district))
+    .map(plot => Stop { street_name: surveyed.street.name, house: plot.house })
+}

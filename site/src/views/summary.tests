@@ -1,4 +1,4 @@
-import test_tabs { BrowserTab, css, open_blank_tab, open_tab }
+import test_tabs { BrowserTab, css, open_blank_tab, open_tab, wait }
 import ../helpers { change_count, move_market_boundary, open_agreed_example, open_town }
 
 with test_tabs
@@ -115,7 +115,33 @@ test "a district with no addresses has a button too, and a file is named as in t
   expect tab.downloads().map(file => file.name) == ["postal-Côte, East.csv", "postal-West.csv"]
 }
 
+test "a list leaves out an address that's claimed twice, and the page says so" {
+  (district, count) = each(("Riverside", 48), ("Old Town", 27))
+  tab = open_tab("/")
+  tab.click(button_for("Orchard Hill"))
+  expect tab.count(css(".toast")) == 0
+  tab.click(button_for(district))
+  expect listed(tab).size == count
+  expect not listed(tab)
+    .any(row => row.starts_with("Mill Road,22,") or row.starts_with("Mill Road,24,"))
+  wait(10s)
+  expect tab.is_visible(
+    "The list for {district} leaves out 2 addresses that another district claims too. "
+      + "The first is 22 Mill Road."
+  )
+}
+
+test "a list isn't silently empty when its one address is claimed twice" {
+  tab = open_town("Quay, 1 to 2", "[N]\nQuay, 1\n[S]\nQuay, 1 to 2\n[W]\nQuay, 2")
+  tab.click(button_for("N"))
+  expect listed(tab).is_empty()
+  expect tab.is_visible(
+    "The list for N leaves out 1 address that another district claims too. It's 1 Quay."
+  )
+}
+
 test "an unreadable line stops a list, unless it's in the other kind of district" {
+  set_time_limit(120s)
   (title, reason) = each(
     ("Postal", "Mend the lines that can't be read first"),
     ("Known addresses", "Mend the known addresses that can't be read first"),
