@@ -54,6 +54,7 @@ pub view Help(on.close) {
     <Examples examples={address_examples}/>
     <h3>"Refused, because they could be misread"</h3>
     <Examples examples={refused_examples}/>
+    <DistrictList/>
     <AgreedVersion/>
     <h3>"Keys"</h3>
     <p class="muted">
@@ -62,6 +63,15 @@ pub view Help(on.close) {
     <shortcuts.Sheet commands={commands.all}/>
     <footer><button on.click={on.close()}>"Close"</button></footer>
   </dialog.Dialog>
+}
+
+view DistrictList() {
+  <h3>"One district's list"</h3>
+  <p>
+    "The button beside a district's count downloads its addresses as CSV, with each street's odd "
+    "side and then its even side. An address that's claimed twice is in no list until it's "
+    "settled, and a warning says so."
+  </p>
 }
 
 view AgreedVersion() {
