@@ -60,6 +60,8 @@ pub fn export_changes() {
 }
 
 pub fn export_district(district: Text) {
+  claim never uses Storage
+
   table_text = district_csv(
     district, workspace.sheet, workspace.register, workspace.surveys,
   ) catch refusal {
@@ -74,7 +76,8 @@ pub fn export_district(district: Text) {
 fn warn_of_disputed(district: Text) {
   disputed = disputed_stops_of(district, workspace.surveys)
   first = disputed.first() else return
-  (count, address) = (disputed.size.with_noun("address", "addresses"), "{first.house.label()} {first.street_name}")
+  (count, address) =
+    (disputed.size.with_noun("address", "addresses"), "{first.house.label()} {first.street_name}")
   which = if disputed.size == 1 { "It's" } else { "The first is" }
   toasts.show(
     "The list for {district} leaves out {count} that another district claims too. {which} {address}.",

@@ -4,9 +4,10 @@ import ./changes { Change, ChangedStreet, compare }
 import ./house { House }
 import ./register { Register, Street }
 import ./rewriting { read_in_full, refuse_unreadable }
+import ./round { round_of }
 import ./sheet { Sheet }
 import ./stops { stops_of }
-import ./survey { Plot, Survey, survey, survey_all }
+import ./survey { Plot, Survey, are_surveys_of, survey, survey_all }
 import ./verdict { Rule, Verdict, is_alone, is_disputed, is_right, is_unclaimed }
 
 const assignments_header: List<Text> = ["Street", "Number", "District", "Problem"]
@@ -48,6 +49,16 @@ pub fn changes_csv(agreed: [Survey], ranges: Str, register: Register) -> Text {
 // This takes the register's surveys by the sheet's rules, since with thousands of streets it would
 // take seconds to make them again.
 pub fn district_csv(district: Text, sheet: Sheet, register: Register, surveys: [Survey]) -> Text {
+  claim succeeds == (sheet.faults.is_empty() and register.faults.is_empty())
+  claim if succeeds and are_surveys_of(surveys, register, sheet.rules) {
+    round = round_of(district, register.streets, sheet.rules)
+    any rows: List<List<Text>> {
+      is_file_of(result, district_header, rows)
+        and rows.size == round.size
+        and every i, stop in round { rows[i] == [stop.street_name, stop.house.label(), district] }
+    }
+  }
+
   refuse_unreadable(sheet, register)
   stops = stops_of(district, surveys)
   file_of(district_header, stops.map(stop => [stop.street_name, stop.house.label(), district]))

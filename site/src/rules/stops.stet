@@ -1,6 +1,9 @@
 // Picks out the addresses that one district's crew calls at.
 import ./house { House }
-import ./survey { Survey }
+import ./register { Register }
+import ./round { alone_among, round_of, round_on }
+import ./survey { Survey, are_surveys_of }
+import ./verdict { Rule, is_right }
 
 // `street_name` is spelled as on the strips.
 pub data Stop { street_name: Text, house: House }
@@ -8,14 +11,54 @@ pub data Stop { street_name: Text, house: House }
 // The known addresses that the district alone claims, a street at a time. To list one that another
 // district claims too would be to assign it.
 pub fn stops_of(district: Text, surveys: [Survey]) -> List<Stop> {
+  claim every register: Register {
+    every rules: List<Rule> {
+      if are_surveys_of(surveys, register, rules) {
+        result == round_of(district, register.streets, rules)
+      }
+    }
+  }
+
   surveys.flat_map(surveyed => stops_on(surveyed, district))
 }
 
 // A crew works one side at a time.
 fn stops_on(surveyed: Survey, district: Text) -> List<Stop> {
-  own = surveyed.plots.filter(plot => plot.verdict == :assigned(district))
-  by_side = own.filter(plot => plot.house.is_odd()) + own.filter(plot => not plot.house.is_odd())
-  by_side.map(plot => Stop { street_name: surveyed.street.name, house: plot.house })
+  claim every rules: List<Rule> {
+    if is_judged_by(surveyed, rules) { result == round_on(surveyed.street, district, rules) }
+  }
+
+  own = own_houses(surveyed, district)
+  by_side = own.filter(house => house.is_odd()) + own.filter(house => not house.is_odd())
+  by_side.map(house => Stop { street_name: surveyed.street.name, house })
+}
+
+fn own_houses(surveyed: Survey, district: Text) -> List<House> {
+  spec street = surveyed.street
+  claim every rules: List<Rule> {
+    if is_judged_by(surveyed, rules) {
+      result == alone_among(street.houses, street, district, rules)
+    }
+  }
+
+  var own = List<House>()
+  for at, plot in surveyed.plots {
+    invariant every rules: List<Rule> {
+      if is_judged_by(surveyed, rules) {
+        own == alone_among(street.houses[..at], street, district, rules)
+      }
+    }
+
+    if plot.verdict == :assigned(district) { own.push(plot.house) }
+  }
+
+  own
+}
+
+spec fn is_judged_by(surveyed: Survey, rules: [Rule]) -> Bool {
+  every plot in surveyed.plots {
+    is_right(plot.verdict, rules, surveyed.street.address(plot.house))
+  }
 }
 
 // What the district's lines take in but its list leaves out, since another district claims it too.
