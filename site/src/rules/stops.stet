@@ -19,7 +19,20 @@ pub fn stops_of(district: Text, surveys: [Survey]) -> List<Stop> {
     }
   }
 
-  surveys.flat_map(surveyed => stops_on(surveyed, district))
+  var stops = List<Stop>()
+  for at, surveyed in surveys {
+    invariant every register: Register {
+      every rules: List<Rule> {
+        if are_surveys_of(surveys, register, rules) {
+          stops == round_of(district, register.streets[..at], rules)
+        }
+      }
+    }
+
+    stops.append(stops_on(surveyed, district))
+  }
+
+  stops
 }
 
 // A crew works one side at a time.
