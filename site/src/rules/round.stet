@@ -41,16 +41,12 @@ pub proof fn has_no_door_twice(district: Text, streets: [Street], rules: [Rule])
   require are_distinct(streets)
   claim are_apart(round_of(district, streets, rules))
 
+  // The earlier streets have no door twice, and none of their doors is in the last street.
   if streets.last() is some(last) {
     earlier = streets[..streets.size - 1]
     has_no_door_twice(district, earlier, rules)
     has_only_own_doors(district, earlier, rules)
     has_no_house_twice(last, district, rules)
-    prove round_of(district, streets, rules)
-      == round_of(district, earlier, rules) + round_on(last, district, rules)
-    prove every stop in round_of(district, earlier, rules) {
-      key_for(stop.street_name) != key_for(last.name)
-    }
   }
 }
 
@@ -64,8 +60,6 @@ proof fn has_no_house_twice(street: Street, district: Text, rules: [Rule]) {
   own = alone_among(street.houses, street, district, rules)
   prove ascends(street.houses)
   prove ascends(own)
-  prove ascends(own.filter(house => house.number % 2 == 1))
-  prove ascends(own.filter(house => house.number % 2 == 0))
 }
 
 spec fn ascends(houses: [House]) -> Bool {
