@@ -73,24 +73,26 @@ While the shown ranges or the known addresses have an unreadable line, no change
 
 ### What's proved
 
-These hold for every text, in any call that returns. None says that a call can't panic or take too long.
+These hold for every text, in any call that returns. None says that a call can't panic or take too long. Here "every line" means those of the shown ranges and the known addresses, so a bad line in Service doesn't stop Postal's Tidy or export.
 
 - **Order.** Houses compare by number and then by suffix, and each street's known houses are in that order, once each (`house.stet`, `register.stet`).
 - **Reading the ranges.** A line is accepted just if it fits the grammar in `grammar.stet`, and then has its ranges less its exceptions. It belongs to the heading above it, and any other line that isn't blank, a comment or a heading is reported (`clauses.stet`, `loose_sides.stet`, `span.stet`, `sheet.stet`).
-- **Reading the known addresses.** An address is known just if a line that isn't reported lists it. No street appears twice, has over 2,000 houses, or has a name that a line of ranges couldn't begin with (`register.stet`). That a good line isn't refused, and the limit of 30,000, are only tested.
-- **Verdicts.** An address is assigned just when one district claims it, is a gap when none does, and is otherwise an overlap that names every claimant. A street's survey has that verdict for each of its known houses (`verdict.stet`, `survey.stet`).
-- **The counts.** A district's count is of the addresses that it alone claims. The overlaps and gaps are counted apart, and every surveyed address is counted once (`survey.stet`).
+- **Reading the known addresses.** An address is known just if a line that isn't reported lists it. No street appears twice, has over 2,000 houses, or has a name that a line of ranges couldn't begin with (`register.stet`). The streets' order and spelling, the limit of 30,000, and that a good line isn't refused are only tested. A very long range is refused even if its exceptions leave few houses (REVIEWS.md, bug 3).
+- **Verdicts.** An address is assigned just when one district claims it, is a gap when none does, and is otherwise an overlap that names every claimant. Every known address is given that verdict (`verdict.stet`, `survey.stet`).
+- **The counts.** A district's count is of the addresses that it alone claims. The overlaps and gaps are counted apart, and every known address is counted once (`survey.stet`).
 - **The lists of problems** have every known gap and overlap, with its right verdict, and assign nothing (`survey.stet`). How houses are grouped into problems, and which lines those link to, are only tested. So it's only tested that settling a problem takes nothing from a district that has no part in it.
-- **The export** runs just when every line can be read. Its text has one row for each known address, with the district that alone claims it. A gap or an overlap has no district, and has a remark, whose wording is only tested (`export.stet`).
+- **The export** runs just when every line can be read. It has one row for each known address, with the district that alone claims it. A gap or an overlap has no district, and has a remark, whose wording is only tested (`export.stet`).
 - **Tidy** succeeds just when every line can be read, and its new text has no unreadable line. In that text, every known address is claimed by the same districts as before. So is any other number that was claimed, so no unbuilt house changes hands, and an unclaimed number never goes to two districts (`tidy.stet`).
 - **The check that a join has to pass** is exact, over all 2.7 million house numbers. It refuses a join only if that would lose a number, or take in a known house or another district's number (`join.stet`, `landmarks.stet`).
-- **Give to** succeeds if every line can be read and the district has a heading. Its new text has no unreadable line. In it, the given known houses are that district's alone, the street's other known houses are as they were, and nothing changes in any other street. Built or not, each plain number of the given range is that district's, no other district keeps any of the range, and no new overlap is made. Outside the range, an unbuilt number that was claimed keeps its districts, unless it has a letter and is within two numbers of an end (`giving.stet`).
-- **The changes.** The comparison has an address just if one version alone knows it, or the districts that claim it differ. It has each once, with its right verdict in both versions (`changes.stet`, `change_meaning.stet`). Their export runs just when every line of the shown ranges and the known addresses can be read, and has one row for each, with its district before and now (`export.stet`). Every change is in an entry of the list, and an entry has only changes that share its before and after (`change_list.stet`).
-- **A district's list** is written just when every line of the shown ranges and the known addresses can be read. Given the surveys of those texts, it has a row for each known address that the district alone claims, by street, then odd before even, then in house order (`export.stet`, `stops.stet`). No row is for an unknown address or one that another district claims, and no address has two (`round.stet`). Downloading it never touches the browser's storage (`files.stet`). The file's name, and the warning of what's left out, are only tested.
-- **Saving.** No click, key or task saves anything unless it has first found that what's saved can be read, or the clerk has answered yes to erasing unreadable data (`app.stet`). That the look at the saved data gives the right answer and comes just before the save, and that a yes erases only what it was asked about, are only tested, as are the notice and its download.
-- **The agreed version** is saved or removed only by marking, forgetting or erasing, and only after a yes or a look that found none (`app.stet`). What those write, and that saving the texts doesn't touch it, are only tested.
+- **Give to** succeeds if every line can be read and the district has a heading. Its new text has no unreadable line. In it, the given known houses are that district's alone, the street's other known houses are as they were, and nothing changes in any other street. Built or not, each plain number of the given range is that district's, no other district keeps any of the range, and no new overlap is made. Outside the range, an unbuilt number that was claimed keeps its districts, unless it has a letter and is within two numbers of an end. One that was unclaimed may go to the same district as the range (`giving.stet`).
+- **The changes.** The comparison has an address just if one version alone knows it, or the districts that claim it differ. It has each once, with its right verdict in both versions (`changes.stet`, `change_meaning.stet`). Their export runs just when every line can be read, and has one row for each, with its district before and now (`export.stet`). Every change is in an entry of the list, and an entry has only changes that share its before and after (`change_list.stet`).
+- **A district's list** is written just when every line can be read. It has one row for each known address that the district alone claims, and no other rows. They go a street at a time, with the odd side first and each side in house order (`export.stet`, `stops.stet`, `round.stet`). Downloading it never touches the browser's storage (`files.stet`). The file's name, and the warning of what's left out, are only tested.
+- **Saving.** Before any save, the page has checked that the saved data can be read, or the clerk has agreed to erase it (`app.stet`). That the check is right and comes just before the save, and that a yes erases only what it was asked about, are only tested, as are the notice and its download. So rule 8 isn't proved, and nor is it proved that one tab spares another's work. Undo can break both after a save has failed (REVIEWS.md, bugs 1 and 2).
+- **The agreed version.** Only marking, forgetting and erasing call the code that saves it, and only after the clerk has said yes or the page has found no agreed version (`app.stet`). What they write, and that saving the texts doesn't touch it, are only tested.
 
-The proofs take from Stet's libraries what it is to trim a name, when two names are the same, how CSV is read, and how a page runs. But for what's saved, they stop at `site/src/rules/`: that the page passes those functions the right texts, and shows and saves what they return, is only tested.
+What's proved of a CSV file holds once a leading `'` is taken off its cells. The files have one before a name that a spreadsheet might run or take for a number, such as `02134` or `E1`, and Excel shows it.
+
+The proofs rely on Stet's libraries for trimming and matching names, reading CSV, and how a page runs. Apart from the steps of saving, they cover only `site/src/rules/`. That the page gives those rules the current texts and verdicts, and shows and saves their answers, is only tested.
 
 ### What's checked on every call
 
