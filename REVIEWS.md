@@ -36,3 +36,39 @@ I tried the released page in Chromium. On 538 random towns, Tidy, Give to, the n
 - **A district's name of 240 bytes downloads nothing,** and the page doesn't say so. One of 200 works.
 - **With 30,000 one-house streets,** loading takes 10 s and so does each key. With 3,000 streets a key takes 0.3 s. Tidy froze the page for 13 s over 30,000 lines of ranges.
 - **On a 320-pixel phone, the lists' warnings cover the buttons.** After Riverside's and Old Town's, Orchard Hill's can't be tapped until one goes or is dismissed.
+
+## 2027-01-09, second review, at 185c87a
+
+I tried the released page in Chromium, with real key presses, where the first review hadn't looked: the editor's own undo around the page's rewrites, long histories, composed input, oddly encoded files, blocked storage, time zones, and fast typing beside a slow tab. I also tried rule 5 in short and sideways windows, line links and the list of changes at 30,000 addresses, up to 1,500 districts, and 2,000 lines on one street. About 7,000 random clicks and edits caused no panic, and the editor always matched what was saved.
+
+I didn't try bugs 1 to 3 again, since the code hasn't changed. The numbers go on from them.
+
+### Bugs
+
+**4. After the page has rewritten a text, Ctrl+Z in the editor adds old lines to it, and they're saved.**
+
+- Input: the known addresses are `Quay, 1 to 9`, and Postal has `[South]` and `Quay, 5 to 9`. In the editor, press Ctrl+A, and paste `[North]`, `Quay, 1 to 2` and `Quay, 3 to 4`. Every line ends in a newline. Tidy, and make the join. Click in the editor, and press Ctrl+Z once.
+- Right: nothing changes, since README.md says that Ctrl+Z there doesn't undo a Tidy. Going back to an earlier text would be fair too.
+- Seen: Postal is `[North]`, `Quay, 1 to 4`, `[South]`, `Quay, 5 to 9`, which it never was. The deleted district has five houses again, there's no remark, and the page says "Every known address has exactly one district." It's still so after a reload. The Undo button reverses it, if the clerk notices, but the lines go at the very end of the text.
+- The same happens after Give to, opening a file, the Undo button, or an edit in another tab. Ctrl+A, Delete, the Undo button and then Ctrl+Z leaves the whole text there twice.
+- Redo garbles lines too. In the example town, type `Mill Road, 44` on the empty last line, and Tidy. In the editor, press Ctrl+Z four times, which shows nothing, and then Ctrl+Shift+Z. The last line becomes `Pippin Close, odd 1 to 13, evenMMill Road, 44`.
+
+**5. Undo stops after 200 steps, so texts that it promised to bring back are lost.**
+
+- Input: on `Quay, 1 to 9`, choose Start with nothing, and Replace. Make 201 small edits. I typed one character in Service and Postal by turns. Then press Undo until it's disabled.
+- Right: the old texts come back. The question says "Undo can bring them back until you reload or close this page", and README.md says that Undo lasts until a reload or another tab's change. Neither gives a limit.
+- Seen: Undo was disabled after 200 presses, with Postal and the known addresses empty. A pause of two seconds in typing begins a new step, so one sitting can use them up.
+
+**6. Turkish names don't match across case.**
+
+- Input: the known addresses are `IŞIK SOKAK, 1 to 4`, and `[N]` has `Işık Sokak, all`. Look up `1 ışık sokak`.
+- Right: it's in N. Those are one name in capitals and in small letters, and README.md says that names match whatever their case.
+- Seen: it "isn't a known address, and no district claims it", and N's list has none of the four. It's minor, since the editor remarks on the line.
+
+### For the owner to decide
+
+- **A house that's added at the end of a known line with `except` is dropped, with no remark.** In the example town, add `, 49, 12A` to `Mill Road, 1 to 48, except 31, 33`. Both are read as exceptions, so neither is drawn, shown as a gap or exported. The same slip in Postal gets a remark.
+- **Tidy erases that slip in Postal, and its remark with it.** `Quay, odd 1 to 9, except 5, even 2 to 8` and `Quay, odd 11 to 19` become `Quay, odd 1 to 19, except 5`. No address moves, and the preview shows it.
+- **Tidy parts a comment from its range.** If that second line ends in `# by order 7`, the comment is left on a line of its own, where it seems to be about whatever comes next.
+- **The lookup denies a known house that's typed as `10 A Mill Road`.** It says that it "isn't a known address, and no district claims it", and that no line names "A Mill Road", though 10A is Riverside's.
+- **Ctrl+Z in the lookup field goes on into the editor,** once the field is empty, and takes back what was last typed there.
