@@ -1,5 +1,5 @@
 import json
-import test_tabs { BrowserTab, css, open_blank_tab, open_tab }
+import test_tabs { BrowserTab, css, open_blank_tab, open_tab, role, wait }
 
 // Opens the page on a town that was saved earlier.
 pub fn open_town(addresses: Text, postal: Text, service: Text = "") -> BrowserTab {
@@ -71,3 +71,43 @@ pub fn rework_mill_road(tab: BrowserTab) {
 
 // The number of changes, as the page has it, or "" if it shows none.
 pub fn change_count(tab: BrowserTab) -> Text { tab.texts(css(".change-count .total")).join("") }
+
+// Every way that the clerk can change the texts.
+pub type Edit = typing | opening | tidying | giving | undoing | redoing | clearing | going_back
+
+// Opens a town where each edit would change Postal, which has been typed in.
+pub fn open_for_any_edit() -> BrowserTab {
+  tab = open_town("Quay, 1, 8", "[A]")
+  choose(tab, "Mark as agreed")
+  tab.click("Dismiss")
+  tab.type("Lines", "[N]\nQuay, 1, 3")
+  wait(3s)
+  tab.type("Lines", "[N]")
+  tab.click("Undo")
+  tab
+}
+
+pub fn make(edit_made: Edit, tab: BrowserTab) {
+  match edit_made {
+    :typing => tab.press_in("Lines", "x")
+    :opening => {
+      tab.add_file("new.txt", "text/plain", "[S]".bytes)
+      tab.drop_files("Lines", ["new.txt"])
+    }
+    :tidying => {
+      tab.click("Tidy")
+      tab.click("Make 1 join")
+    }
+    :giving => {
+      tab.click("Give 8 Quay to")
+      tab.click(role(:menuitem, "N"))
+    }
+    :undoing => tab.click("Undo")
+    :redoing => tab.click("Redo")
+    :clearing => {
+      choose(tab, "Start with nothing")
+      tab.click("Replace")
+    }
+    :going_back => choose(tab, "Go back to the agreed version")
+  }
+}

@@ -1,5 +1,5 @@
-import test_tabs { BrowserTab, css, open_blank_tab, open_tab, role, wait }
-import ./helpers { houses, open_town }
+import test_tabs { BrowserTab, css, open_blank_tab, open_tab, wait }
+import ./helpers { Edit, houses, make, open_for_any_edit, open_town }
 
 with test_tabs
 
@@ -88,41 +88,10 @@ test "whatever is wrong with the saved data, it's reported and downloaded as it 
   expect tab.downloads().map(file => file.text()) == [damaged] and held_by(tab) == damaged
 }
 
-type Edit = typing | opening | tidying | giving | undoing | redoing | clearing
-
-fn make(edit_made: Edit, tab: BrowserTab) {
-  match edit_made {
-    :typing => tab.press_in("Lines", "x")
-    :opening => {
-      tab.add_file("new.txt", "text/plain", "[S]".bytes)
-      tab.drop_files("Lines", ["new.txt"])
-    }
-    :tidying => {
-      tab.click("Tidy")
-      tab.click("Make 1 join")
-    }
-    :giving => {
-      tab.click("Give 8 Quay to")
-      tab.click(role(:menuitem, "N"))
-    }
-    :undoing => tab.click("Undo")
-    :redoing => tab.click("Redo")
-    :clearing => {
-      tab.click("More")
-      tab.click("Start with nothing")
-      tab.click("Replace")
-    }
-  }
-}
-
 // A tab that was asleep doesn't hear what another one wrote.
 test "no edit writes over data that was damaged while the page was open" {
   set_time_limit(120s)
-  tab = open_town("Quay, 1, 8", "")
-  tab.type("Lines", "[N]\nQuay, 1, 3")
-  wait(3s)
-  tab.type("Lines", "[N]")
-  tab.click("Undo")
+  tab = open_for_any_edit()
   tab.store(:local, "street-ranges", "damaged", is_heard: false)
   make(each(Edit.all), tab)
   expect held_by(tab) == "damaged"

@@ -1,6 +1,6 @@
 import test_tabs { BrowserTab, open_tab }
 import ../example
-import ../helpers { open_town }
+import ../helpers { Edit, make, open_for_any_edit, open_town, rewrite }
 
 with test_tabs
 
@@ -63,4 +63,40 @@ test "Ctrl+Z after the Undo button doesn't leave the text there twice" {
   tab.click("Undo")
   tab.press_in("Lines", "ctrl+z")
   expect tab.value("Lines") == example.postal
+}
+
+// Each kind of key that the browser keeps an undo step for. The code field handles the last two.
+const typed_keys = ["ctrl+a", "#", "left", "y", "delete", "z", "backspace", "enter", "tab"]
+
+// The browser has one list of steps for the whole page, so the keys reach the editor from any
+// field.
+test "whatever changes the text, undoing and redoing only make texts that it has been" {
+  set_time_limit(120s)
+  change = each(Edit.all.map(it => some(it)) + [none])
+  field = each("Lines", "Look up an address")
+  tab = open_for_any_edit()
+  var had: List<Text> = ["[A]", tab.value("Lines")]
+  if change != some(:redoing) {
+    tab.press_in("Lines", "ctrl+a")
+    tab.paste("Lines", "[N]\nQuay, 3, 1")
+    had.push(tab.value("Lines"))
+  }
+
+  // Typing a text a key at a time passes through each of its beginnings.
+  had.extend(List.filled_by(15, size => "[N]\nQuay, 1, 3".first_bytes(size)))
+  if change is some(made) { make(made, tab) } else { rewrite(open_tab("/"), "[N]", "[East]") }
+  had.push(tab.value("Lines"))
+  for typed in [0, typed_keys.size] {
+    for key in typed_keys[..typed] {
+      tab.press_in("Lines", key)
+      had.push(tab.value("Lines"))
+    }
+
+    for keys in List.filled(typed + 2, "ctrl+z")
+        + ["ctrl+y"]
+        + List.filled(typed + 1, "ctrl+shift+z") {
+      tab.press_in(field, keys)
+      expect had.has(tab.value("Lines"))
+    }
+  }
 }
