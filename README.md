@@ -70,6 +70,7 @@ While the shown ranges or the known addresses have an unreadable line, no change
 10. The agreed version changes only when the clerk agrees another, forgets it, or erases unreadable data.
 11. A district's list has only known addresses, and none of them twice.
 12. Downloading a list changes nothing that's saved.
+13. Undoing or redoing never makes a text that the clerk never had.
 
 ### What's proved
 
@@ -104,6 +105,7 @@ Tidy reads its new text back, and would refuse it if a known address had moved, 
 - Reading a typed address, that names match whatever their case and spacing, and what a mistake's message says.
 - Each change's kind, the order of the streets, where an entry ends, that no change is in two entries, and each district's gains and losses. These are compared with a plain model, on generated pairs of versions (`revisions.tests`). That no change shows beside an unreadable line is tested on the page.
 - Rules 4 and 5, on generated towns. Rule 5 is measured in windows from 320 to 1,280 pixels wide, without an on-screen keyboard.
+- Rule 13, with real keys after each kind of edit. It relies on the browser dropping a field's undo steps along with the field.
 - The explanations, the editor's remarks, and all that the page draws, saves and undoes. The page's tests run in Chromium, and include a region of 30,000 addresses.
 
 A definition that a proof follows could itself be wrong. So the known addresses, verdicts, counts, problems, export, districts' lists, Tidy and Give to are also compared with a plain model (`worlds.tests`). Its generated registries have numbers around 0, 100 and 99,999, several letters, open ends, several exceptions to a line, and ranges of known addresses.
@@ -132,7 +134,8 @@ A definition that a proof follows could itself be wrong. So the known addresses,
 - A file of up to 5,000,000 bytes can be opened. The browser keeps about that much for all three texts and the agreed version together, and a notice says when it can't save. Such a file opens in a few seconds, but can take minutes if it has millions of lines, or one line with a hundred thousand ranges.
 - Districts get hues that are as far apart as is left. Past a dozen or so, some look alike, and it takes the line numbers or the lookup to tell them apart.
 - A browser that crashes or is killed can lose the last minute of saves.
-- Undo lasts until a reload, or until another tab changes the texts. While the caret is in the editor, Ctrl+Z doesn't undo a Tidy or a Give to, so use the button.
+- Undo goes back up to 200 steps, and lasts until a reload, or until another tab changes the texts.
+- In the editor, Ctrl+Z and Ctrl+Shift+Z undo and redo only what's been typed since the page last rewrote that text. They leave the rewrite alone, whether it came from Tidy, Give to, a file, the More menu, the Undo and Redo buttons or another tab. Outside a field, they act as those buttons do.
 
 ## The code
 

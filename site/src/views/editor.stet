@@ -59,6 +59,11 @@ fn open_first(chosen: [File]) {
 // CodeField edits a var of its own, so that's kept in step with the saved text in both directions.
 view Field(document: Document, text: Str) {
   var draft: Text = text
+
+  // The browser's undo steps only fit the text that they were typed in, and last as long as their
+  // field does. So a text that wasn't typed here gets a new field.
+  var rewrites = 0
+  var had_focus = false
   live marks = workspace.faults.map(fault => Mark {
     line: fault.line,
     start: fault.mistake.start,
@@ -68,7 +73,10 @@ view Field(document: Document, text: Str) {
   task follow_saved_text {
     restart on text
 
+    if @draft == text { return }
+    @had_focus = window.document.active_element?.id == cursor.field_id
     @draft = text
+    @rewrites += 1
   }
 
   task save_draft {
@@ -80,6 +88,7 @@ view Field(document: Document, text: Str) {
   <div class="ruled">
     <Margin/>
     <CodeField
+      key={@rewrites}
       id={cursor.field_id}
       aria-label="Lines"
       language="ini"
@@ -87,6 +96,7 @@ view Field(document: Document, text: Str) {
       marks={@marks}
       placeholder={placeholder_for(document)}
       value={edit @draft}
+      on.mount={if @had_focus { element.focus(prevent_scroll: true) }}
       on.keyup={follow_caret(event.handle)}
       on.pointerup={follow_caret(event.handle)}
     />

@@ -1,4 +1,4 @@
-import test_tabs { BrowserTab, open_tab }
+import test_tabs { BrowserTab, css, open_tab }
 import ../example
 import ../helpers { Edit, make, open_for_any_edit, open_town, rewrite }
 
@@ -99,4 +99,14 @@ test "whatever changes the text, undoing and redoing only make texts that it has
       expect had.has(tab.value("Lines"))
     }
   }
+}
+
+test "a rewrite leaves the editor scrolled where it was" {
+  tab = open_town("Quay, 1", "[N]\n{"#\n".repeat(200)}")
+  tab.click("Lines")
+  tab.scroll_by(css(".sheet"), 0.0, 1000.0)
+  before = tab.bounding_box("Lines")
+  expect before.y < 0.0
+  rewrite(open_tab("/"), "[N]", "[S]")
+  expect tab.value("Lines").starts_with("[S]") and tab.bounding_box("Lines") == before
 }
