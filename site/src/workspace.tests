@@ -1,4 +1,4 @@
-import test_tabs { BrowserTab, css, open_blank_tab, open_tab, wait }
+import test_tabs { BrowserTab, css, open_blank_tab, open_tab, role, wait }
 import ./helpers { Edit, houses, make, open_for_any_edit, open_town }
 
 with test_tabs
@@ -129,4 +129,30 @@ test "starting over frees the room that the damaged data took" {
   tab.type("Lines", "[S]")
   tab.reload()
   expect tab.value("Lines") == "[S]" and tab.stored_keys(:local) == ["street-ranges"]
+}
+
+const unsaved = "Your changes couldn't be saved"
+
+fn says_unsaved(tab: BrowserTab) -> Bool { tab.screen().contains(unsaved) }
+
+fn dismiss_all(tab: BrowserTab) {
+  while tab.count(role(:button, "Dismiss")) > 0 { tab.click(role(:button, "Dismiss")) }
+}
+
+test "the sign of unsaved changes can't be dismissed, and goes once they're saved" {
+  tab = open_town("Quay, 1", "[N]")
+  tab.resize(each(1280, 320), 568)
+  tab.set_storage_full(true)
+  tab.type("Lines", "[S]")
+  expect says_unsaved(tab)
+  dismiss_all(tab)
+  wait(1m)
+  expect says_unsaved(tab)
+  tab.type("Lines", "[T]")
+  expect says_unsaved(tab) and tab.has_text(role(:alert), unsaved)
+  tab.set_storage_full(false)
+  tab.type("Lines", "[U]")
+  expect not says_unsaved(tab)
+  tab.reload()
+  expect tab.value("Lines") == "[U]"
 }
