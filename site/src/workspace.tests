@@ -156,3 +156,20 @@ test "the sign of unsaved changes can't be dismissed, and goes once they're save
   tab.reload()
   expect tab.value("Lines") == "[U]"
 }
+
+test "after any edit, the page says that it isn't saved just when a reload would lose it" {
+  set_time_limit(120s)
+  tab = open_for_any_edit()
+  tab.set_storage_full(true)
+  tab.click("Service")
+  tab.type("Lines", "[X]")
+  tab.click("Undo")
+  tab.click("Postal")
+  dismiss_all(tab)
+  tab.set_storage_full(each(true, false))
+  make(each(Edit.all), tab)
+  dismiss_all(tab)
+  (shown, is_said) = (helpers.all_texts(tab), says_unsaved(tab))
+  tab.reload()
+  expect is_said == (helpers.all_texts(tab) != shown)
+}
