@@ -27,6 +27,10 @@ The first visit has an example town, with a few mistakes to find.
 - The texts are saved in the browser as you type. They can be opened from files and downloaded, and the assignments can be exported as CSV.
 - If the saved texts or the agreed version can't be read, a notice takes the place of the page. It offers to download that data as it is, or to start over, which asks first and erases only what can't be read. Erased texts leave three empty ones.
 
+### When changes can't be saved
+
+For as long as any change isn't saved, a notice under the toolbar says so, and a screen reader hears it. It can't be dismissed, and covers nothing. In a narrow window, where it scrolls with the page, the lookup panel has a reminder too. Each edit tries to save again, as does **Try again**.
+
 ### One district's list
 
 Each district in the counts has a button that downloads its addresses, as in `postal-Orchard Hill.csv`, with the columns `Street,Number,District`. The streets are in the strips' order, and each has its odd side and then its even side, in house order. The list comes from the texts as they are now, and a district with no addresses gets only the header. While the shown ranges or the known addresses have an unreadable line, it refuses, as the full export does.
@@ -71,6 +75,7 @@ While the shown ranges or the known addresses have an unreadable line, no change
 11. A district's list has only known addresses, and none of them twice.
 12. Downloading a list changes nothing that's saved.
 13. Undoing or redoing never makes a text that the clerk never had.
+14. The page never leaves a change unsaved without saying so.
 
 ### What's proved
 

@@ -8,6 +8,7 @@ import ./views/help { Help }
 import ./views/layout { Layout }
 import ./views/tidy_dialog { TidyDialog }
 import ./views/toolbar { Toolbar }
+import ./views/unsaved_notice { UnsavedNotice }
 import ./workspace
 
 // Nothing is saved unless what's there has just been read, or the clerk has agreed to erase it.
@@ -41,7 +42,7 @@ view Page() {
     if damage_notice.is_needed {
       <DamageNotice/>
     } else {
-      <Toolbar/>
+      <div><Toolbar/><UnsavedNotice/></div>
       <Layout/>
       if commands.dialog == some(:tidy) { <TidyDialog on.close={commands.close_dialog()}/> }
       if commands.dialog == some(:help) { <Help on.close={commands.close_dialog()}/> }

@@ -58,10 +58,12 @@ pub fn Texts.first_fault(self) -> (Document, Int)? {
 const storage_key = "street-ranges"
 
 // Undo would erase what another tab has saved, so a change from outside ends the history.
-live store = storage.slot(storage_key, example_town, on.outside_change: forget_history())
+live store =
+  storage.slot(storage_key, example_town, shows_notice: false, on.outside_change: forget_history())
 
 // While this is true, the texts here are the example town's and not the clerk's.
 pub live is_unreadable = @store.is_unreadable
+pub live is_unsaved = @store.has_failed
 
 var history = History<Texts>.new(max_steps: 200)
 
@@ -160,6 +162,8 @@ fn save_text(target: Document, replacement: Str) -> Bool {
   @store.change(texts => texts.of(target) = replacement)
   true
 }
+
+pub fn save_again() { save_texts(all_texts()) }
 
 fn save_texts(texts: Texts) {
   if can_read_saved() { @store.set(texts) }

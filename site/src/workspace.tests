@@ -173,3 +173,14 @@ test "after any edit, the page says that it isn't saved just when a reload would
   tab.reload()
   expect is_said == (helpers.all_texts(tab) != shown)
 }
+
+test "Try again saves the changes once there's room" {
+  tab = open_town("Quay, 1", "[N]")
+  tab.set_storage_full(true)
+  tab.type("Lines", "[S]")
+  tab.click("Try again")
+  expect says_unsaved(tab)
+  tab.set_storage_full(false)
+  tab.click("Try again")
+  expect not says_unsaved(tab) and open_tab("/").value("Lines") == "[S]"
+}

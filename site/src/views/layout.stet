@@ -4,6 +4,7 @@ import ./editor { Editor }
 import ./finder { Finder }
 import ./streets { Streets }
 import ./summary { Summary }
+import ./unsaved_notice { UnsavedReminder }
 
 const three_panes = [
   Pane { label: "Editor", size: 380, least: 300 },
@@ -29,7 +30,7 @@ pub view Layout() {
       <div class="upper"><Editor/></div>
       <Streets/>
       <Summary/>
-      <div class="dock"><Finder/></div>
+      <div class="dock"><UnsavedReminder/><div class="finding"><Finder/></div></div>
     } else {
       <Panes panes={three_panes}>
         view pane(index) {

@@ -138,3 +138,21 @@ test "on any device, each address that's typed leaves its house and its answer i
     expect_in_sight(tab, text, address, device.width, device.height)
   }
 }
+
+test "on any device, the sign of unsaved changes stays in sight, and hides nothing" {
+  set_time_limit(120s)
+  device = each(Device.all)
+  tab = open_tab("/")
+  tab.resize(device.width, device.height)
+  tab.set_storage_full(true)
+  tab.press_in("Lines", "space")
+  notice = tab.bounding_box(css("div.unsaved"))
+  expect not notice.overlaps(tab.bounding_box(css(".toolbar")))
+  expect not notice.overlaps(tab.bounding_box(css("main")))
+  expect not tab.overflows_horizontally(css("html"))
+  expect_in_sight(tab, "2A Pippin Close", "2A Pippin Close", device.width, device.height)
+  window = BoundingBox { x: 0.0, y: 0.0, width: F64(device.width), height: F64(device.height) }
+  signs = tab.bounding_boxes(css(".unsaved"))
+  expect signs.any(sign => is_within(sign, window))
+  expect not signs.any(sign => sign.overlaps(tab.bounding_box(css(".verdict"))))
+}
