@@ -184,3 +184,54 @@ test "Try again saves the changes once there's room" {
   tab.click("Try again")
   expect not says_unsaved(tab) and open_tab("/").value("Lines") == "[S]"
 }
+
+const clash = "Another tab has changed the saved texts"
+
+// Postal is "[S]" on the screen and "[N]" in storage, which has room again.
+fn open_after_failed_save() -> BrowserTab {
+  tab = open_town("Quay, 1", "[N]")
+  tab.set_storage_full(true)
+  tab.type("Lines", "[S]")
+  tab.set_storage_full(false)
+  tab
+}
+
+fn open_with_more_addresses() -> BrowserTab {
+  tab = open_tab("/")
+  tab.click("Known addresses")
+  tab.type("Lines", "Quay, 1 to 9")
+  tab
+}
+
+// Undo may no longer be offered.
+fn attempt(edit_made: Edit, tab: BrowserTab) {
+  if edit_made == :undoing and tab.is_disabled("Undo") { return }
+  if edit_made == :redoing and tab.is_disabled("Redo") { return }
+  make(edit_made, tab)
+}
+
+test "after a failed save, a tab spares another's work, says so, and keeps its own text" {
+  set_time_limit(120s)
+  edit_made = each(Edit.undoing, :typing, :opening, :clearing)
+  first = open_after_failed_save()
+  second = open_with_more_addresses()
+  attempt(edit_made, first)
+  expect second.value("Lines") == "Quay, 1 to 9"
+  expect held_by(first) == `{"postal":"[N]","service":"","addresses":"Quay, 1 to 9"}`
+  expect first.has_text(role(:alert), clash)
+  first.click("Download this text")
+  expect first.downloads()[0].text() == if edit_made == :typing { "[S]x" } else { "[S]" }
+}
+
+test "after a failed save, damaged data gets its notice, and Undo leaves it" {
+  damaged = `{"postal":"precious`
+  tab = open_after_failed_save()
+  tab.store(:local, "street-ranges", damaged, is_heard: each(true, false))
+  if tab.count(role(:button, "Undo")) > 0 { tab.click("Undo") }
+  for _ in 0..2 {
+    expect tab.is_visible(notice)
+    tab.click("Download the saved data")
+    expect tab.downloads().last()?.text() == damaged
+    tab.reload()
+  }
+}
