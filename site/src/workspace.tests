@@ -235,3 +235,31 @@ test "after a failed save, damaged data gets its notice, and Undo leaves it" {
     tab.reload()
   }
 }
+
+// A tab that was asleep doesn't hear a write, and one whose save failed has nowhere to show it.
+test "no edit writes over anything that's saved and that this tab hasn't shown" {
+  set_time_limit(120s)
+  (has_failed, is_heard) = each((false, false), (true, false), (true, true))
+  theirs = each(`{"postal":"[Theirs]","service":"","addresses":"Quay, 1, 8"}`, "damaged")
+  edit_made = each(Edit.all)
+  tab = open_for_any_edit()
+  if has_failed {
+    tab.set_storage_full(true)
+    tab.click("Service")
+    tab.paste("Lines", "[Mine]")
+    wait(3s)
+    tab.paste("Lines", "#")
+    tab.click("Undo")
+    tab.click("Postal")
+    tab.set_storage_full(false)
+  }
+
+  tab.store(:local, "street-ranges", theirs, is_heard: is_heard)
+  if tab.count(role(:button, "Tidy")) > 0 { attempt(edit_made, tab) }
+  expect held_by(tab) == theirs
+  expect tab.is_visible(notice) == (theirs == "damaged")
+  expect says_unsaved(tab) == (has_failed or edit_made == :typing)
+  if theirs == "damaged" { return }
+  expect tab.screen().contains(clash)
+  expect helpers.all_texts(tab)[1] == if has_failed { "[Mine]" } else { "" }
+}
