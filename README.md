@@ -31,6 +31,12 @@ The first visit has an example town, with a few mistakes to find.
 
 For as long as any change isn't saved, a notice under the toolbar says so, and a screen reader hears it. It can't be dismissed, and covers nothing. In a narrow window, where it scrolls with the page, the lookup panel has a reminder too. Each edit tries to save again, as does **Try again**.
 
+If another tab changes the saved texts meanwhile, the notice says that too, and this tab's texts stay on the screen, to be downloaded. Nothing is saved until you choose **Keep this tab's texts** or **Use the other tab's texts**. Each takes all three texts, asks first, and can't be undone. A yes doesn't cover what the other tab saves while the question is open. Until you choose, you can type, but Undo, Redo, Tidy, Give to, opening a file, starting over and going back all refuse.
+
+A tab that was asleep can have missed another's save. Its next edit then only shows that work, and says so. Typing isn't dropped: it's saved if it's in a text that the other tab left alone, and otherwise brings the same choice.
+
+If the saved data is damaged meanwhile, it gets its usual notice, and the unsaved texts can be downloaded from there. Starting over drops them, and its question says so.
+
 ### One district's list
 
 Each district in the counts has a button that downloads its addresses, as in `postal-Orchard Hill.csv`, with the columns `Street,Number,District`. The streets are in the strips' order, and each has its odd side and then its even side, in house order. The list comes from the texts as they are now, and a district with no addresses gets only the header. While the shown ranges or the known addresses have an unreadable line, it refuses, as the full export does.
@@ -76,6 +82,7 @@ While the shown ranges or the known addresses have an unreadable line, no change
 12. Downloading a list changes nothing that's saved.
 13. Undoing or redoing never makes a text that the clerk never had.
 14. The page never leaves a change unsaved without saying so.
+15. No tab erases saved work that it hasn't shown, or damaged data, without asking.
 
 ### What's proved
 
@@ -93,7 +100,7 @@ These hold for every text, in any call that returns. None says that a call can't
 - **Give to** succeeds if every line can be read and the district has a heading. Its new text has no unreadable line. In it, the given known houses are that district's alone, the street's other known houses are as they were, and nothing changes in any other street. Built or not, each plain number of the given range is that district's, no other district keeps any of the range, and no new overlap is made. Outside the range, an unbuilt number that was claimed keeps its districts, unless it has a letter and is within two numbers of an end. One that was unclaimed may go to the same district as the range (`giving.stet`).
 - **The changes.** The comparison has an address just if one version alone knows it, or the districts that claim it differ. It has each once, with its right verdict in both versions (`changes.stet`, `change_meaning.stet`). Their export runs just when every line can be read, and has one row for each, with its district before and now (`export.stet`). Every change is in an entry of the list, and an entry has only changes that share its before and after (`change_list.stet`).
 - **A district's list** is written just when every line can be read. It has one row for each known address that the district alone claims, and no other rows. They go a street at a time, with the odd side first and each side in house order (`export.stet`, `stops.stet`, `round.stet`). Downloading it never touches the browser's storage (`files.stet`). The file's name, and the warning of what's left out, are only tested.
-- **Saving.** Before any save, the page has checked that the saved data can be read, or the clerk has agreed to erase it (`app.stet`). That the check is right and comes just before the save, and that a yes erases only what it was asked about, are only tested, as are the notice and its download. So rule 8 isn't proved, and nor is it proved that one tab spares another's work. Undo can break both after a save has failed (REVIEWS.md, bugs 1 and 2).
+- **Saving.** Before any save, the page has checked that the saved data can be read, or the clerk has agreed to erase it (`app.stet`). Before the texts are saved, it has also checked that it may replace what's there, and either side of a clash between tabs is dropped only after a yes. Going by what the page last read, it may replace only texts that it has shown, or the very ones that a yes was about. What it reads never drops its unsaved changes, and texts that differ from readable saved ones always count as unsaved (`copies.stet`). That the page reads the storage rightly, and just before the save, is only tested, as are the notices, their downloads, and which damaged data a yes erases. So rules 8, 14 and 15 are proved only in part. They're tested with each kind of edit, after a failed save, a missed one, or both.
 - **The agreed version.** Only marking, forgetting and erasing call the code that saves it, and only after the clerk has said yes or the page has found no agreed version (`app.stet`). What they write, and that saving the texts doesn't touch it, are only tested.
 
 What's proved of a CSV file holds once a leading `'` is taken off its cells. The files have one before a name that a spreadsheet might run or take for a number, such as `02134` or `E1`, and Excel shows it.
@@ -110,7 +117,7 @@ Tidy reads its new text back, and would refuse it if a known address had moved, 
 - Reading a typed address, that names match whatever their case and spacing, and what a mistake's message says.
 - Each change's kind, the order of the streets, where an entry ends, that no change is in two entries, and each district's gains and losses. These are compared with a plain model, on generated pairs of versions (`revisions.tests`). That no change shows beside an unreadable line is tested on the page.
 - Rules 4 and 5, on generated towns. Rule 5 is measured in windows from 320 to 1,280 pixels wide, without an on-screen keyboard.
-- Rule 13, with real keys after each kind of edit. It relies on the browser dropping a field's undo steps along with the field.
+- Rule 13, with real keys after each kind of edit. It relies on the browser dropping a field's undo steps when the field is taken out of the page and put back, as Chromium does.
 - The explanations, the editor's remarks, and all that the page draws, saves and undoes. The page's tests run in Chromium, and include a region of 30,000 addresses.
 
 A definition that a proof follows could itself be wrong. So the known addresses, verdicts, counts, problems, export, districts' lists, Tidy and Give to are also compared with a plain model (`worlds.tests`). Its generated registries have numbers around 0, 100 and 99,999, several letters, open ends, several exceptions to a line, and ranges of known addresses.
@@ -138,7 +145,7 @@ A definition that a proof follows could itself be wrong. So the known addresses,
 - Mark as agreed copies the texts as they are when its question is answered. Its date is the clerk's own. A saved agreed version that has an unreadable line counts as unreadable data.
 - A file of up to 5,000,000 bytes can be opened. The browser keeps about that much for all three texts and the agreed version together, and a notice says when it can't save. Such a file opens in a few seconds, but can take minutes if it has millions of lines, or one line with a hundred thousand ranges.
 - Districts get hues that are as far apart as is left. Past a dozen or so, some look alike, and it takes the line numbers or the lookup to tell them apart.
-- A browser that crashes or is killed can lose the last minute of saves.
+- A browser that crashes or is killed can lose the last minute of saves. It has no lock on its storage, so if two tabs save within a few milliseconds of each other, one's change can be lost.
 - Undo goes back up to 200 steps, and lasts until a reload, or until another tab changes the texts.
 - In the editor, Ctrl+Z and Ctrl+Shift+Z undo and redo only what's been typed since the page last rewrote that text. They leave the rewrite alone, whether it came from Tidy, Give to, a file, the More menu, the Undo and Redo buttons or another tab. Outside a field, they act as those buttons do.
 

@@ -39,4 +39,7 @@
 /* Toasts go in the empty middle of the toolbar, where they hide nothing. */
 @media (width >= 1000px) {
   .toasts { --toasts-inset: 0.25rem 20rem auto auto; }
+
+  /* There they would cover the notice of unsaved changes. */
+  .app:has(.unsaved) .toasts { --toasts-inset: auto 20rem 1rem auto; }
 }

@@ -69,7 +69,7 @@ fn agrees_to_replace() -> Bool {
 }
 
 pub fn go_back() {
-  if not can_read_saved() { return }
+  if not workspace.may_rewrite() or not can_read_saved() { return }
   texts = copy @version?.texts else return
   if texts == workspace.all_texts() { return toasts.show("The texts are already as agreed.") }
   if not workspace.go_back_to(texts) { return }

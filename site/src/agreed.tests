@@ -111,11 +111,13 @@ test "a line that another tab breaks while the question is open isn't agreed" {
   expect first.is_visible("Postal, line 1 can't be read, so nothing was marked as agreed.")
 }
 
-test "going back can be undone to work that this tab had missed" {
+test "going back first shows work that this tab had missed, and can then be undone to it" {
   tab = open_town("Quay, 1", "[N]")
   choose(tab, "Mark as agreed")
   missed = `{"postal":"[S]","service":"","addresses":""}`
   tab.store(:local, "street-ranges", missed, is_heard: false)
+  choose(tab, "Go back to the agreed version")
+  expect tab.value("Lines") == "[S]" and tab.stored(:local, "street-ranges") == missed
   choose(tab, "Go back to the agreed version")
   expect tab.value("Lines") == "[N]"
   tab.click("Undo")

@@ -3,6 +3,7 @@ import widgets/toasts
 import widgets/tooltips
 import ./agreed
 import ./commands
+import ./rules/copies
 import ./views/damage_notice { DamageNotice }
 import ./views/help { Help }
 import ./views/layout { Layout }
@@ -19,13 +20,17 @@ claim before Storage.set {
 claim before workspace.erase_unreadable() { dialog.confirm returned true }
 claim before agreed.erase_unreadable() { dialog.confirm returned true }
 
+// The texts only replace what this tab has shown, or what the clerk has let go.
+claim before workspace.write(_) {
+  workspace.can_read_saved returned true and copies.Copies.may_save returned true
+}
+
+// Either tab's side of a clash goes only after a yes.
+claim before workspace.save_over(_) { dialog.confirm returned true }
+claim before workspace.take_saved() { dialog.confirm returned true }
+
 // The agreed version changes only by these three, and one that's there goes only after a yes.
-claim never uses Storage.set except [
-  agreed.save,
-  workspace.save_text,
-  workspace.save_texts,
-  workspace.erase_unreadable,
-]
+claim never uses Storage.set except [agreed.save, workspace.write, workspace.erase_unreadable]
 
 claim never uses agreed.save except [agreed.mark, agreed.forget, agreed.erase_unreadable]
 
@@ -39,10 +44,13 @@ claim before agreed.save(_) {
 
 view Page() {
   <div class="app" on.keydown={if not damage_notice.is_needed { commands.press(event) }}>
+    <div>
+      if not damage_notice.is_needed { <Toolbar/> }
+      <UnsavedNotice/>
+    </div>
     if damage_notice.is_needed {
       <DamageNotice/>
     } else {
-      <div><Toolbar/><UnsavedNotice/></div>
       <Layout/>
       if commands.dialog == some(:tidy) { <TidyDialog on.close={commands.close_dialog()}/> }
       if commands.dialog == some(:help) { <Help on.close={commands.close_dialog()}/> }

@@ -26,9 +26,13 @@ pub action open(file: File) {
   toasts.show("Opened {name} in {target.title()}. Undo brings back what was there.")
 }
 
-pub fn download_text() {
-  name = workspace.document.title().lower_ascii().replace(" ", "-")
-  Files.download(File([workspace.text], "{name}.txt"))
+pub fn download_text(text: workspace.Document) {
+  name = text.title().lower_ascii().replace(" ", "-")
+  Files.download(File([workspace.all_texts().of(text)], "{name}.txt"))
+}
+
+pub fn download_all_texts() {
+  for text in workspace.documents { download_text(text) }
 }
 
 pub fn download_saved_data() {

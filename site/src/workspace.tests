@@ -263,3 +263,53 @@ test "no edit writes over anything that's saved and that this tab hasn't shown" 
   expect tab.screen().contains(clash)
   expect helpers.all_texts(tab)[1] == if has_failed { "[Mine]" } else { "" }
 }
+
+test "typing takes in a change that this tab had missed in another text" {
+  tab = open_town("Quay, 1", "[N]")
+  missed = `{"postal":"[N]","service":"[X]","addresses":"Quay, 1"}`
+  tab.store(:local, "street-ranges", missed, is_heard: false)
+  tab.press_in("Lines", "#")
+  expect held_by(tab) == missed.replace("[N]", "[N]#") and not says_unsaved(tab)
+}
+
+test "the clerk chooses whose texts to keep, and both tabs go on from those" {
+  set_time_limit(120s)
+  (choice, accept, kept) = each(
+    ("Keep this tab's texts", "Erase and save these", "[S]||Quay, 1"),
+    ("Use the other tab's texts", "Drop them", "[N]||Quay, 1 to 9"),
+  )
+
+  first = open_after_failed_save()
+  second = open_with_more_addresses()
+  for answer in ["Cancel", accept] {
+    expect first.value("Lines") == "[S]" and second.value("Lines") == "Quay, 1 to 9"
+    first.click(choice)
+    first.click(answer)
+  }
+
+  expect not says_unsaved(first) and first.is_disabled("Undo")
+  for tab in [first, second] { expect helpers.all_texts(tab).join("|") == kept }
+  first.type("Lines", "Quay, 2")
+  expect second.value("Lines") == "Quay, 2"
+}
+
+test "agreeing to erase another tab's work doesn't cover what it saves meanwhile" {
+  first = open_after_failed_save()
+  _ = open_with_more_addresses()
+  first.click("Keep this tab's texts")
+  later = each(`{"postal":"[Later]","service":"","addresses":""}`, "damaged")
+  first.store(:local, "street-ranges", later, is_heard: each(true, false))
+  first.click("Erase and save these")
+  expect held_by(first) == later and says_unsaved(first)
+}
+
+test "unsaved changes can be downloaded from the notice of damaged data, and erasing warns of them" {
+  tab = open_after_failed_save()
+  tab.store(:local, "street-ranges", "damaged")
+  tab.click("Download this tab's texts")
+  expect tab.downloads().map(file => file.text()).sorted() == ["", "Quay, 1", "[S]"]
+  tab.click("Start over")
+  expect tab.has_text(css("dialog"), "This tab's unsaved changes go too.")
+  tab.click("Erase and start over")
+  expect tab.value("Lines") == "" and not says_unsaved(tab)
+}

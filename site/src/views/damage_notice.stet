@@ -51,9 +51,11 @@ action ask_to_erase() {
 }
 
 fn agrees_to_erase(asked: Damage) -> Bool {
+  loses_changes = asked != :agreed and workspace.is_unsaved
+  also = if loses_changes { " This tab's unsaved changes go too." } else { "" }
   await dialog.confirm(
     "Erase the saved data?",
-    detail: "{asked.outcome}, and Undo can't bring the data back.",
+    detail: "{asked.outcome}, and Undo can't bring the data back.{also}",
     accept: "Erase and start over",
     is_destructive: true,
   )

@@ -46,7 +46,7 @@ view FileButtons() {
     class="ghost icon small"
     aria-label="Download this text"
     data-tip="Download this text"
-    on.click={files.download_text()}
+    on.click={files.download_text(workspace.document)}
   >
     <Icon name={icons.download}/>
   </button>
@@ -59,11 +59,6 @@ fn open_first(chosen: [File]) {
 // CodeField edits a var of its own, so that's kept in step with the saved text in both directions.
 view Field(document: Document, text: Str) {
   var draft: Text = text
-
-  // The browser's undo steps only fit the text that they were typed in, and last as long as their
-  // field does. So a text that wasn't typed here gets a new field.
-  var rewrites = 0
-  var had_focus = false
   live marks = workspace.faults.map(fault => Mark {
     line: fault.line,
     start: fault.mistake.start,
@@ -74,9 +69,8 @@ view Field(document: Document, text: Str) {
     restart on text
 
     if @draft == text { return }
-    @had_focus = window.document.active_element?.id == cursor.field_id
     @draft = text
-    @rewrites += 1
+    forget_typing()
   }
 
   task save_draft {
@@ -88,7 +82,6 @@ view Field(document: Document, text: Str) {
   <div class="ruled">
     <Margin/>
     <CodeField
-      key={@rewrites}
       id={cursor.field_id}
       aria-label="Lines"
       language="ini"
@@ -96,11 +89,20 @@ view Field(document: Document, text: Str) {
       marks={@marks}
       placeholder={placeholder_for(document)}
       value={edit @draft}
-      on.mount={if @had_focus { element.focus(prevent_scroll: true) }}
       on.keyup={follow_caret(event.handle)}
       on.pointerup={follow_caret(event.handle)}
     />
   </div>
+}
+
+// The browser's undo steps only fit the text that they were typed in, and it drops them when their
+// field leaves the page. A new `key` would do that too, but Stet would then say that typing was
+// lost.
+fn forget_typing() {
+  field = document.get_element_by_id(cursor.field_id) else return
+  had_focus = document.active_element?.id == cursor.field_id
+  _ = field.parent_node?.insert_before(field, field.next_sibling)
+  if had_focus { field.focus(prevent_scroll: true) }
 }
 
 fn placeholder_for(document: Document) -> Str {

@@ -33,6 +33,16 @@ test "Ctrl+Z leaves another tab's text alone, and the editor keeps the focus" {
   expect tab.value("Lines") == "[East]\nt"
 }
 
+test "typing on after another tab's edit brings no warning of lost text" {
+  tab = open_town("Quay, 1", "[N]")
+  tab.press_in("Lines", "x")
+  open_tab("/").type("Lines", "[S]")
+  tab.press("y")
+  expect tab.value("Lines") == "[S]y" and not tab.screen().contains("You had typed")
+  tab.press("ctrl+z")
+  expect tab.value("Lines") == "[S]"
+}
+
 test "after a Tidy, the keys undo and redo only what's typed next" {
   tab = open_tab("/")
   tab.press_in("Lines", "ctrl+end")
