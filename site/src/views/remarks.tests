@@ -1,5 +1,5 @@
 import test_tabs { css, open_tab }
-import ../helpers { houses, open_town }
+import ../helpers { choose, houses, open_town, rewrite }
 
 with test_tabs
 
@@ -75,4 +75,29 @@ test "the example town has no mistake" {
   tab = open_tab("/")
   tab.click(each("Postal", "Service", "Known addresses"))
   expect tab.count(css(".margin .faulty")) == 0
+}
+
+test "a house that's added after except stays an exception, and gets a remark" {
+  (line, named, count) = each(
+    ("1 to 48, except 31, 33", none, 109),
+    ("1 to 48, except 31, 33, 49, 12A", some("49"), 109),
+    ("1 to 48, except 31, 33, 12A", some("12A"), 109),
+    ("1 to 48, 49, 12A, except 31, 33", none, 111),
+  )
+
+  tab = open_tab("/")
+  tab.click("Known addresses")
+  rewrite(tab, "1 to 48, except 31, 33", line)
+  expect tab.texts(css(".remarks li"))
+    == if named is some(house) {
+      [
+        "Line 4: The exception {house} takes out no address of this line. Houses go before “except”.",
+      ]
+    } else {
+      []
+    }
+
+  expect tab.has_text(css(".headline"), "of {count} addresses.")
+  choose(tab, "Export postal districts as CSV")
+  expect tab.downloads().size == 1
 }
