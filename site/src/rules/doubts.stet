@@ -1,4 +1,5 @@
 // Finds lines that can be read, but may not mean what was intended. No strip would show these.
+import ./clauses { Fault }
 import ./landmarks { first_shared, meets }
 import ./register { Register }
 import ./span { Numbers }
@@ -45,3 +46,5 @@ fn hidden_overlap(rule: Rule, earlier: [Rule], register: Register) -> Text? {
 
   none
 }
+
+pub fn doubts_about_addresses(_text: Str, _faults: [Fault]) -> List<Doubt> { [] }

@@ -1,4 +1,5 @@
 import ./sheet { Sheet }
+import ./worlds { Listing, Origin, Road, World }
 
 fn doubts(ranges: Str) -> List<Text> {
   doubts_about(Sheet.read(ranges).rules, Register.read("Mill Road, 1 to 20\nMill Race, 1"))
@@ -23,4 +24,33 @@ test "an overlap is questioned only if no strip shows it" {
     == ["4: N also claims 31, on line 2. No house is known there."]
   expect doubts("[N]\nMill Road, odd\n[S]\nMill Road, 19 to 40").is_empty()
   expect doubts("[N]\nMill Road, odd\nMill Road, 31\n[S]\nMill Road, even").is_empty()
+}
+
+fn address_doubts(addresses: Str) -> List<Text> {
+  doubts_about_addresses(addresses, Register.read(addresses).faults)
+    .map(doubt => "{doubt.line}: {doubt.message}")
+}
+
+fn known_from(listing: Listing, origin: Origin) -> Int {
+  Road.all.sum(road => World { origin, lines: [], listings: [listing] }.known_on(road).size)
+}
+
+test "a known line is questioned for its first exception that takes out no address" (
+  listing: Listing,
+  origin: Origin,
+) {
+  found = address_doubts(World { origin, lines: [], listings: [listing] }.addresses())
+  :houses(road, range, extra, holes, hand) = listing else {
+    expect found.is_empty()
+    return
+  }
+
+  in_full = known_from(:houses(road, range, extra, [], hand), origin)
+  idle = holes
+    .map(hole => Listing.houses(road, range, extra, [hole], hand))
+    .first_where(alone => known_from(alone, origin) == in_full)
+  expect found.size == if idle is none { 0 } else { 1 }
+  if idle is some(alone) {
+    expect found == address_doubts(World { origin, lines: [], listings: [alone] }.addresses())
+  }
 }

@@ -1,7 +1,7 @@
 // What the editor has to say about the open text, which goes underneath it.
 import icons { Icon }
 import ../cursor
-import ../rules/doubts { Doubt, doubts_about }
+import ../rules/doubts { Doubt, doubts_about, doubts_about_addresses }
 import ../workspace
 
 // A pasted file of the wrong kind has a mistake on every line.
@@ -10,7 +10,7 @@ const most_shown = 50
 data Remark { key line: Int, message: Text, is_fault: Bool }
 
 live doubts: List<Doubt> = if workspace.document is :addresses {
-  []
+  doubts_about_addresses(workspace.text, workspace.register.faults)
 } else {
   doubts_about(workspace.sheet.rules, workspace.register)
 }
