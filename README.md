@@ -90,7 +90,7 @@ These hold for every text, in any call that returns. None says that a call can't
 
 - **Order.** Houses compare by number and then by suffix, and each street's known houses are in that order, once each (`house.stet`, `register.stet`).
 - **Reading the ranges.** A line is accepted just if it fits the grammar in `grammar.stet`, and then has its ranges less its exceptions. It belongs to the heading above it, and any other line that isn't blank, a comment or a heading is reported (`clauses.stet`, `loose_sides.stet`, `span.stet`, `sheet.stet`).
-- **Reading the known addresses.** An address is known just if a line that isn't reported lists it. No street appears twice, has over 2,000 houses, or has a name that a line of ranges couldn't begin with (`register.stet`). The streets' order and spelling, the limit of 30,000, and that a good line isn't refused are only tested. A very long range is refused even if its exceptions leave few houses (REVIEWS.md, bug 3).
+- **Reading the known addresses.** An address is known just if a line that isn't reported lists it. No street appears twice, has over 2,000 houses, or has a name that a line of ranges couldn't begin with (`register.stet`). The streets' order and spelling, the limit of 30,000, and that a good line isn't refused are only tested. The exception that a remark names takes out no address, and one is found whenever there is such an exception. That it's the first, and that every line is looked at, are only tested. A very long range is refused even if its exceptions leave few houses (REVIEWS.md, bug 3).
 - **Verdicts.** An address is assigned just when one district claims it, is a gap when none does, and is otherwise an overlap that names every claimant. Every known address is given that verdict (`verdict.stet`, `survey.stet`).
 - **The counts.** A district's count is of the addresses that it alone claims. The overlaps and gaps are counted apart, and every known address is counted once (`survey.stet`).
 - **The lists of problems** have every known gap and overlap, with its right verdict, and assign nothing (`survey.stet`). How houses are grouped into problems, and which lines those link to, are only tested. So it's only tested that settling a problem takes nothing from a district that has no part in it.
@@ -126,6 +126,7 @@ A definition that a proof follows could itself be wrong. So the known addresses,
 
 - A range has the letters between its ends, and none past them. `1 to 47` has 13A but not 47A, and `except 13` leaves 13A in.
 - Among the known addresses, `1 to 47A` lists its plain numbers and its two ends. A range within one number, such as `10A to 10D`, lists each letter.
+- Everything after `except` is an exception. A known line gets a remark that names the first one that takes out no address, such as 49 or 12A in `1 to 48, except 31, 49, 12A`. As in the ranges, each is judged against what comes before `except`, so one that repeats another gets none. A remark like this blocks nothing.
 - A house number is 0 to 99,999, with at most one letter. There's no 12AA or 12½.
 - Postal and service districts are separate, so an address has one of each. Two lines of one district may claim the same address.
 - A street's name has no comma, `#` or square bracket.

@@ -1,7 +1,7 @@
 // Finds lines that can be read, but may not mean what was intended. No strip would show these.
-import ./clauses { Fault }
+import ./clauses { Fault, read_street_line, without_comment }
 import ./landmarks { first_shared, meets }
-import ./register { Register }
+import ./register { Register, first_idle_exception }
 import ./span { Numbers }
 import ./verdict { Rule }
 
@@ -47,4 +47,24 @@ fn hidden_overlap(rule: Rule, earlier: [Rule], register: Register) -> Text? {
   none
 }
 
-pub fn doubts_about_addresses(_text: Str, _faults: [Fault]) -> List<Doubt> { [] }
+// A line that's at fault has its own remark already.
+pub fn doubts_about_addresses(text: Str, faults: [Fault]) -> List<Doubt> {
+  faulty = Set.of(faults.map(fault => Int(fault.line)))
+  var doubts = List<Doubt>()
+  for index, whole_line in text.split('\n').list() {
+    if faulty.has(index + 1) { continue }
+    message = house_after_except(without_comment(whole_line)) else continue
+    doubts.push(Doubt { line: index + 1, message })
+  }
+
+  doubts
+}
+
+// This catches "1 to 48, except 31, 49", where 49 was meant to be listed.
+fn house_after_except(line: Str) -> Text? {
+  // This runs at every key, so most lines aren't read again.
+  if not line.lower_ascii().contains("except") { return none }
+  listing = read_street_line(line) catch _ { return none }
+  idle = try first_idle_exception(listing.numbers)
+  "The exception {idle.label()} takes out no address of this line. Houses go before “except”."
+}

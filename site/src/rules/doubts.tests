@@ -31,6 +31,15 @@ fn address_doubts(addresses: Str) -> List<Text> {
     .map(doubt => "{doubt.line}: {doubt.message}")
 }
 
+expect address_doubts(each("Quay, 1 to 9, 5A, except 5A", "Quay, 1 to 9, except 8 to 20"))
+  .is_empty()
+
+expect address_doubts("Quay, 11  # except 4\n\nQuay, 1 to 9, EXCEPT 3, odd 11 to 15, 5A")
+  == ["3: The exception odd 11 to 15 takes out no address of this line. Houses go before “except”."]
+
+// It has too many addresses, and the editor has room for one remark on a line.
+expect address_doubts("Quay, 1 to 3000, except 4000").is_empty()
+
 fn known_from(listing: Listing, origin: Origin) -> Int {
   Road.all.sum(road => World { origin, lines: [], listings: [listing] }.known_on(road).size)
 }

@@ -270,11 +270,30 @@ fn read_one_address(line: Str) -> StreetLine? {
   StreetLine { street_name, numbers: Numbers { spans } }
 }
 
+// The first exception that has none of the addresses that a known line's ranges stand for.
+pub fn first_idle_exception(numbers: Numbers) -> Span? {
+  claim if result is some(idle) { numbers.exceptions.has(idle) and not takes_out(idle, numbers) }
+  claim if result is none and numbers.spans.all(span => not is_too_long(span)) {
+    every exception in numbers.exceptions { takes_out(exception, numbers) }
+  }
+
+  listed = try houses_in(Numbers { spans: numbers.spans })
+  numbers.exceptions.first_where(exception => not listed.any(house => exception.has(house)))
+}
+
+spec fn takes_out(exception: Span, numbers: Numbers) -> Bool {
+  any house: House { exception.has(house) and stands_for(Numbers { spans: numbers.spans }, house) }
+}
+
+fn is_too_long(span: Span) -> Bool { span.to.number - span.from.number > 2 * max_houses_in_street }
+
 // Returns none if a range is too long for any street.
 fn houses_in(numbers: Numbers) -> List<House>? {
   claim if result is some(houses) {
     every house: House { houses.has(house) == stands_for(numbers, house) }
   }
+
+  claim if result is none { numbers.spans.any(span => is_too_long(span)) }
 
   var houses = List<House>()
   for at, span in numbers.spans {
@@ -282,7 +301,7 @@ fn houses_in(numbers: Numbers) -> List<House>? {
       houses.has(house) == any done in numbers.spans[..at] { is_meant_by(house, done) }
     }
 
-    if span.to.number - span.from.number > 2 * max_houses_in_street { return none }
+    if is_too_long(span) { return none }
     houses.extend(ends_and_letters(span).filter(house => span.has(house)))
     spec before = houses
     for number in span.from.number..span.to.number + 1 {
