@@ -1,5 +1,5 @@
 import test_tabs { BrowserTab, css, open_tab, role }
-import ../helpers { open_town }
+import ../helpers { open_town, rewrite }
 import ../rules/worlds { District, Door, Road, Spot, World }
 
 with test_tabs
@@ -181,4 +181,21 @@ test "any address is answered in the open, unless it begins a known one that's o
   expect heading.lower_ascii() == "{door.label()} {road.name}".lower_ascii()
   expect named.sorted() == town.claimants(road, door)
   expect sentence.starts_with("isn't a known address") == not is_known
+}
+
+test "a house number that's typed with a space or a comma in it is found, if it's known" {
+  tab = open_tab("/")
+  tab.click("Known addresses")
+  rewrite(tab, "2A Pippin Close", "Mill Road, 1190 to 1210\nA Street, 12\nStreet, 12A")
+  for (text, heading, sentence) in [
+    ("10 A Mill Road", "10A Mill Road", "is in Riverside."),
+    ("mill road 10 a", "10A Mill Road", "is in Riverside."),
+    ("47 B Mill Road", "47B Mill Road", "is in no district."),
+    ("11 A Mill Road", "11 A Mill Road", "isn't a known address, and no district claims it."),
+    ("1,200 Mill Road", "1200 Mill Road", "is in no district."),
+    ("12 A Street", "12 A Street", "is in no district."),
+  ] {
+    tab.type("Look up an address", text)
+    expect uncovered_answer(tab) == [heading, sentence]
+  }
 }

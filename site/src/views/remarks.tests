@@ -101,3 +101,16 @@ test "a house that's added after except stays an exception, and gets a remark" {
   choose(tab, "Export postal districts as CSV")
   expect tab.downloads().size == 1
 }
+
+test "a known line whose street begins like the rest of a number is read as before, with a remark" {
+  made_up = ["A Mill Road", "to 14 Mill Road", "- 14 Mill Road", "1/2 Mill Road"]
+  sound = "12A Mill Road\n12 Old Mill Road\n12 5th Avenue\n12 Tower Hill\nA Street, 12"
+  tab = open_town("{made_up.map(street => "12 {street}\n").join("")}{sound}", "")
+  tab.click("Known addresses")
+  expect tab.texts(css(".remarks li")) == List.filled_by(4, i => {
+    "Line {i + 1}: This is house 12 in a street called “{made_up[i]}”. If that's wrong, write the "
+      + "street, a comma, and then its numbers."
+  })
+
+  expect houses(tab)[..4] == made_up.map(street => "12 {street}: no district")
+}
