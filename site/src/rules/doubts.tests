@@ -63,3 +63,13 @@ test "a known line is questioned for its first exception that takes out no addre
     expect found == address_doubts(World { origin, lines: [], listings: [alone] }.addresses())
   }
 }
+
+test "one address, number first, is questioned just if its street could be more of the number" {
+  doubtful = ["A", "z", "É", "to", "TO", "and", "-", "&", "1/2", "11/16", "½"]
+  sound = ["Old", "5th", "5", "Tower", "Andover", "AB", "A1", "St.", "N/A", "1/", "&c", "Ås"]
+  word = each(doubtful[..] + sound)
+  name = "{word}{each("", " Mill Road", "\u{a0}14 Mill Road")}"
+  found = address_doubts("{each("12", " 7B ")} {name}  # A note, 4")
+  expect found.size == if doubtful.has(word) { 1 } else { 0 }
+  expect found.all(it => it.contains("“{name}”")) and address_doubts("{name}, 12").is_empty()
+}

@@ -64,3 +64,45 @@ expect read_address(
   Register.read("5 Avenue, 7"),
   formerly: Register.read("Avenue 7, 5"),
 )?.label() == "7 5 Avenue"
+
+// Some of these end as a number might begin, or begin as one might end.
+table Name | text: Str {
+  plain    | "Mill Road"
+  lettered | "A Street"
+  bare     | "Street"
+  route    | "Route 9"
+  spur     | "Route 9 B"
+  hundred  | "100 Mile Road"
+}
+
+table Size | whole: Str | grouped: Str {
+  small    | "12"       | "12"
+  hundreds | "100"      | "100"
+  large    | "1200"     | "1,200"
+  huge     | "12100"    | "12,100"
+}
+
+data Home { name: Name, size: Size, has_letter: Bool }
+
+fn Home.label(self) -> Text { "{@size.whole}{if @has_letter { "A" } else { "" }}" }
+
+// Without its spaces and commas, and with the number on either side.
+fn squeezed(found: Typed) -> List<Text> {
+  [found.label(), "{found.street_name} {found.house.label()}"].map(it => it.replace(" ", ""))
+}
+
+test "a known address is found however its number is spaced, and one that's typed exactly wins" (
+  home: Home,
+  others: List<Home>,
+) {
+  register = Register.read((others + [home]).map(it => "{it.name.text}, {it.label()}").join("\n"))
+  exact = "{home.label()} {home.name.text}"
+  expect read_address(exact, register)?.label() == exact
+  letter = if home.has_letter { each("A", " A") } else { "" }
+  number = "{each(home.size.whole, home.size.grouped)}{letter}"
+  name = home.name.text
+  text = each("{number} {name}", "{number}, {name}", "{name} {number}", "{name},{number}")
+  found = read_address(text.lower_ascii(), register) else panic("it has a number and a street")
+  expect register.knows(found.address())
+  expect squeezed(found).has(text.replace(" ", "").replace(",", ""))
+}
