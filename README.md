@@ -131,6 +131,7 @@ A definition that a proof follows could itself be wrong. So the known addresses,
 - Postal and service districts are separate, so an address has one of each. Two lines of one district may claim the same address.
 - A street's name has no comma, `#` or square bracket.
 - Names match whatever their case and spacing, so two that differ only in the kind of space are the same name. Mill Rd isn't Mill Road, and the editor remarks on a street that has no known addresses.
+- In the lookup, an address that's known as it's typed wins. Otherwise the page tries joining a lone letter to the number before it, and dropping a comma between a digit and exactly three more. If that gives a known address, as `10 A Mill Road` or `1,200 Mill Road` may, that one is explained.
 - `odd 1 to 9, 21 to 29` is refused until it says whether the second range is odd, even or all.
 - `odd`, `even` or `all` with no numbers of its own is a whole side. A line is refused if that could be misread, in any of the three texts:
   - One list has both a whole side and a range that names no side, as `1 to 47, odd` does. The clauses before the first `except` are one list, and all those after it are another. A single house isn't a range, even as `5 to 5`. So `all 1 to 20, odd`, `4, odd` and `1 to 47, except odd` are fine.

@@ -11,8 +11,9 @@ pub fn Typed.address(self) -> Address { Address { street: key_of(@street_name), 
 pub fn Typed.label(self) -> Text { "{@house.label()} {@street_name}" }
 
 // The number may come first or last. If both could be it, as in "Route 66 5" or "5 Route 66", a
-// known address wins, then one that was `formerly` known, and then a known street. Each gets that
-// street's own spelling.
+// known address wins. Next comes one that's known once a split number such as "10 A" or "1,200" is
+// joined, then one that was `formerly` known, and then a known street. Each gets that street's own
+// spelling.
 pub fn read_address(text: Str, register: Register, formerly: Register = Register {}) -> Typed? {
   readings = readings_of(text).filter(reading => not reading.street_name.is_empty())
   on_known_streets = readings.filter_map(reading => {
@@ -22,6 +23,7 @@ pub fn read_address(text: Str, register: Register, formerly: Register = Register
   })
 
   on_known_streets.first_where(reading => register.knows(reading.address()))
+    else first_known(joined_readings_of(text), register)
     else on_known_streets.first_where(reading => formerly.knows(reading.address()))
     else on_known_streets.first()
     else readings.first()
@@ -36,6 +38,56 @@ fn readings_of(text: Str) -> List<Typed> {
     house: try House.read(number),
     street_name: street.join(" "),
   })
+}
+
+fn first_known(readings: [Typed], register: Register) -> Typed? {
+  found = try readings.first_where(reading => register.knows(reading.address()))
+  street = try register.street(found.address().street)
+  Typed { house: found.house, street_name: street.name }
+}
+
+// `may_join` is for a lone letter after a number, or exactly three digits after a digit and a
+// comma.
+data Token { text: Text, may_join: Bool }
+
+const digits = ascii_set_where(c => c is '0'..='9')
+
+fn ends_in_digit(text: Str) -> Bool { text.bytes.last() is some(last) and digits.has(last) }
+
+fn words_of(text: Str) -> List<Token> {
+  var words = List<Token>(), comma_follows_digit = false
+  for part in text.split(',') {
+    for i, word in unicode.words(part) {
+      is_thousands = i == 0 and comma_follows_digit and part.skip(0, digits) == 3
+      is_letter = word.size == 1 and word[0] is 'A'..='Z' | 'a'..='z'
+      is_suffix = is_letter and ends_in_digit(words.last()?.text else "")
+      words.push(Token { text: word, may_join: is_thousands or is_suffix })
+    }
+
+    comma_follows_digit = ends_in_digit(part)
+  }
+
+  words
+}
+
+fn joined(words: [Token]) -> Text {
+  words.map(word => if word.may_join { word.text } else { " {word.text}" }).join("").trim()
+}
+
+// A number can be in three pieces, as "1,200 A" is.
+fn joined_readings_of(text: Str) -> List<Typed> {
+  words = words_of(text)
+  var readings = List<Typed>()
+  for size in 1..min(4, words.size) {
+    rest = words.size - size
+    for (number, street) in [(words[..size], words[size..]), (words[rest..], words[..rest])] {
+      house = House.read(joined(number)) else continue
+      readings.push(Typed { house, street_name: street.map(word => word.text).join(" ") })
+      readings.push(Typed { house, street_name: joined(street) })
+    }
+  }
+
+  readings
 }
 
 const most_suggestions = 8

@@ -65,6 +65,26 @@ expect read_address(
   formerly: Register.read("Avenue 7, 5"),
 )?.label() == "7 5 Avenue"
 
+test "a split number is joined only to give a known address" {
+  register = Register.read("Quay, 10A, 120, 1200, 1200B, 12000\nRoute 9A, 5")
+  (text, read) = each(
+    ("1,200 b quay", "1200B Quay"),
+    ("5 route 9 a", "5 Route 9A"),
+    ("11 A Quay", "11 A Quay"),
+    ("1, 200 Quay", "1 200 Quay"),
+    ("1 ,200 Quay", "1 200 Quay"),
+    ("1 200 Quay", "1 200 Quay"),
+    ("1,20 Quay", "1 20 Quay"),
+    ("1,2000 Quay", "1 2000 Quay"),
+  )
+
+  expect read_address(text, register)?.label() == read
+}
+
+expect read_address("12 A Quay", Register.read("Quay, 12A"), formerly: Register.read("12 A Quay"))
+    ?.label()
+  == "12A Quay"
+
 // Some of these end as a number might begin, or begin as one might end.
 table Name | text: Str {
   plain    | "Mill Road"
