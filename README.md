@@ -127,6 +127,7 @@ A definition that a proof follows could itself be wrong. So the known addresses,
 - A range has the letters between its ends, and none past them. `1 to 47` has 13A but not 47A, and `except 13` leaves 13A in.
 - Among the known addresses, `1 to 47A` lists its plain numbers and its two ends. A range within one number, such as `10A to 10D`, lists each letter.
 - Everything after `except` is an exception. A known line gets a remark that names the first one that takes out no address, such as 49 or 12A in `1 to 48, except 31, 49, 12A`. As in the ranges, each is judged against what comes before `except`, so one that repeats another gets none. A remark like this blocks nothing.
+- A known line with no comma is one address, and all that follows its number is the street. So `12 to 14 Mill Road` is house 12 in "to 14 Mill Road". It gets a remark that names the street if that name's first word is a single letter, `to`, `and`, `-`, `&`, or a fraction such as `1/2` or `½`. No other first word gets one, so `12 bis Mill Road` and `12 14 Mill Road` make up a street in silence. For a real street such as A Street, write `A Street, 12`.
 - A house number is 0 to 99,999, with at most one letter. There's no 12AA or 12½.
 - Postal and service districts are separate, so an address has one of each. Two lines of one district may claim the same address.
 - A street's name has no comma, `#` or square bracket.
@@ -157,4 +158,4 @@ A definition that a proof follows could itself be wrong. So the known addresses,
 - `site/src/workspace.stet` has the saved texts and what follows from them. `agreed` has the agreed version, and `comparison` what has changed since. `lookup`, `cursor`, `commands` and `files` have the rest of the state.
 - `site/src/views/` draws it, with a style sheet beside each view.
 
-It uses Stet's look, code field, diff view, data table, panes, undo, uploads, icons, tabs, combobox, menus, dialogs, toasts, tooltips and shortcuts. It leaves out extra/zoomable, because a strip wraps to fit and needs no panning. The gains and losses are a data table, but the entries under them aren't, since each is a button, in a fixed order. The editor has its own line numbers, since the code field's can't take a district's color.
+It uses Stet's look, code field, diff view, data table, panes, undo, uploads, icons, tabs, combobox, menus, dialogs, toasts, tooltips and shortcuts. It saves the texts without the storage slot, which only reads them, since a slot stops following other tabs once a save has failed. The notice of unsaved changes isn't a toast, which could be dismissed. It leaves out extra/zoomable, because a strip wraps to fit and needs no panning. The gains and losses are a data table, but the entries under them aren't, since each is a button, in a fixed order. The editor has its own line numbers, since the code field's can't take a district's color.

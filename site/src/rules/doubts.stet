@@ -1,7 +1,8 @@
 // Finds lines that can be read, but may not mean what was intended. No strip would show these.
+import unicode
 import ./clauses { Fault, read_street_line, without_comment }
 import ./landmarks { first_shared, meets }
-import ./register { Register, first_idle_exception }
+import ./register { Register, first_idle_exception, read_one_address }
 import ./span { Numbers }
 import ./verdict { Rule }
 
@@ -53,11 +54,34 @@ pub fn doubts_about_addresses(text: Str, faults: [Fault]) -> List<Doubt> {
   var doubts = List<Doubt>()
   for index, whole_line in text.split('\n').list() {
     if faulty.has(index + 1) { continue }
-    message = house_after_except(without_comment(whole_line)) else continue
+    line = without_comment(whole_line)
+    message = made_up_street(line) else house_after_except(line) else continue
     doubts.push(Doubt { line: index + 1, message })
   }
 
   doubts
+}
+
+// This catches "12 A Mill Road" and "12 to 14 Mill Road", where the street takes part of the
+// number.
+fn made_up_street(line: Str) -> Text? {
+  listing = try read_one_address(line)
+  name = listing.street_name
+  if not could_follow_number(unicode.words(name)[0]) { return none }
+  "This is house {listing.numbers.label()} in a street called “{name}”. If that's wrong, write the "
+    + "street, a comma, and then its numbers."
+}
+
+fn could_follow_number(word: Str) -> Bool {
+  if word.char_count() == 1 and word.chars.all(unicode.is_letter) { return true }
+  word.lower_ascii() is "to" | "and" | "-" | "&" or is_fraction(word)
+}
+
+fn is_fraction(word: Str) -> Bool {
+  (top, some(bottom)) = word.cut('/')
+    else return word.char_count() == 1 and word.chars.all(c => c is '¼'..='¾' | '⅐'..='⅞')
+
+  top.parse_digits(10) is not none and bottom.parse_digits(10) is not none
 }
 
 // This catches "1 to 48, except 31, 49", where 49 was meant to be listed.

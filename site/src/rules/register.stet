@@ -240,7 +240,7 @@ fn read_listing(line: Str) -> StreetLine {
 const letters_and_digits = ascii_set_where(c => c is '0'..='9' | 'A'..='Z' | 'a'..='z')
 
 // Reads "12A Mill Road", which is how an exported list has them.
-fn read_one_address(line: Str) -> StreetLine? {
+pub fn read_one_address(line: Str) -> StreetLine? {
   claim if result is some(listing) {
     words = unicode.trim(line)
     any at in 0..words.size {
