@@ -41,5 +41,5 @@
   .toasts { --toasts-inset: 0.25rem 20rem auto auto; }
 
   /* There they would cover the notice of unsaved changes. */
-  .app:has(.unsaved) .toasts { --toasts-inset: auto 20rem 1rem auto; }
+  .app.is-unsaved .toasts { --toasts-inset: auto 20rem 1rem auto; }
 }

@@ -43,7 +43,11 @@ claim before agreed.save(_) {
 }
 
 view Page() {
-  <div class="app" on.keydown={if not damage_notice.is_needed { commands.press(event) }}>
+  <div
+    class="app"
+    class.is-unsaved={workspace.is_unsaved}
+    on.keydown={if not damage_notice.is_needed { commands.press(event) }}
+  >
     <div>
       if not damage_notice.is_needed { <Toolbar/> }
       <UnsavedNotice/>

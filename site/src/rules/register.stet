@@ -272,7 +272,10 @@ pub fn read_one_address(line: Str) -> StreetLine? {
 
 // The first exception that has none of the addresses that a known line's ranges stand for.
 pub fn first_idle_exception(numbers: Numbers) -> Span? {
-  claim if result is some(idle) { numbers.exceptions.has(idle) and not takes_out(idle, numbers) }
+  claim if result is some(idle) {
+    numbers.exceptions.has(idle) and not takes_out(idle, numbers)
+  }
+
   claim if result is none and numbers.spans.all(span => not is_too_long(span)) {
     every exception in numbers.exceptions { takes_out(exception, numbers) }
   }
@@ -282,7 +285,9 @@ pub fn first_idle_exception(numbers: Numbers) -> Span? {
 }
 
 spec fn takes_out(exception: Span, numbers: Numbers) -> Bool {
-  any house: House { exception.has(house) and stands_for(Numbers { spans: numbers.spans }, house) }
+  any house: House {
+    exception.has(house) and stands_for(Numbers { spans: numbers.spans }, house)
+  }
 }
 
 fn is_too_long(span: Span) -> Bool { span.to.number - span.from.number > 2 * max_houses_in_street }
