@@ -150,11 +150,11 @@ A definition that a proof follows could itself be wrong. So the known addresses,
 - Districts get hues that are as far apart as is left. Past a dozen or so, some look alike, and it takes the line numbers or the lookup to tell them apart.
 - A browser that crashes or is killed can lose the last minute of saves. It has no lock on its storage, so if two tabs save within a few milliseconds of each other, one's change can be lost.
 - Undo goes back up to 200 steps, and lasts until a reload, or until another tab changes the texts.
-- In the editor, Ctrl+Z and Ctrl+Shift+Z undo and redo only what's been typed since the page last rewrote that text. They leave the rewrite alone, whether it came from Tidy, Give to, a file, the More menu, the Undo and Redo buttons or another tab. Outside a field, they act as those buttons do.
+- In the editor, Ctrl+Z and Ctrl+Shift+Z undo and redo only what's been typed since the page last rewrote that text. They leave the rewrite alone, whether it came from Tidy, Give to, a file, the More menu, the Undo and Redo buttons or another tab. Outside a field, they act as those buttons do. In a text of 30,000 lines, a rewrite takes a little over a second, measured by hand.
 
 ## The code
 
-- `site/src/rules/` has the rules, with no vars or views. `house`, `span` and `verdict` are the place to start. `grammar` and `reading` define what a text means, `round` what a district's list has, `spelling` and `rereading` have the lemmas by which a written text reads back, and `change_meaning` has those that tie a change to the texts. Those six never run.
+- `site/src/rules/` has the rules, with no vars or views. `house`, `span` and `verdict` are the place to start, and `copies` says when a tab may save. `grammar` and `reading` define what a text means, `round` what a district's list has, `spelling` and `rereading` have the lemmas by which a written text reads back, and `change_meaning` has those that tie a change to the texts. Those six never run.
 - `site/src/workspace.stet` has the saved texts and what follows from them. `agreed` has the agreed version, and `comparison` what has changed since. `lookup`, `cursor`, `commands` and `files` have the rest of the state.
 - `site/src/views/` draws it, with a style sheet beside each view.
 

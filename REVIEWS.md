@@ -1,5 +1,7 @@
 # Reviews
 
+Bugs 1, 2 and 4 have been fixed since, and 3, 5 and 6 are open. README.md says what holds today.
+
 ## 2027-01-09, at 0816a25
 
 I tried the released page in Chromium. On 538 random towns, Tidy, Give to, the number of changes and the districts' lists all matched a separate model. I also tried odd names and pasted addresses, up to 30,000 addresses in many shapes, a 320-pixel phone, keys in menus, Undo in the editor, two tabs (one frozen, or reached by Back), and full storage. The 30,000 of a district's list took under 0.2 s.
