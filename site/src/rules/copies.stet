@@ -9,7 +9,9 @@ pub type Copies<T> {
 }
 
 // `blank` stands in for saved work that can't be read.
-pub fn Copies.new<T: Copy>(saved: T?, blank: T) -> Copies<T> {
+pub fn Copies.new<T: Copy + Equal>(saved: T?, blank: T) -> Copies<T> {
+  claim result.base == result.shown and result.saved == saved and not result.is_unsaved()
+
   Copies { shown: saved else blank, saved, base: saved else blank }
 }
 
@@ -37,6 +39,7 @@ pub fn Copies.hear<T: Copy + Equal + Owned>(edit self, found: T?) {
 
   // Damaged data is never replaced, and nor is work that this tab hasn't shown.
   claim if @may_save() { found == some(@shown) or found == some(old @base) }
+  claim @base == @shown or @base == old @base
 
   // A tab keeps its unsaved changes, and follows the others if it has none.
   claim if old @shown != old @base { @shown == old @shown }
@@ -47,7 +50,14 @@ pub fn Copies.hear<T: Copy + Equal + Owned>(edit self, found: T?) {
 }
 
 // Drops this tab's changes.
-pub fn Copies.take_saved<T: Copy>(edit self) {
+pub fn Copies.take_saved<T: Copy + Equal>(edit self) {
+  claim @saved == old @saved
+  claim if @saved is some(saved) {
+    @shown == saved and @base == saved
+  } else {
+    @shown == old @shown and @base == old @base
+  }
+
   saved = copy @saved else return
   @shown = saved
   @base = saved
@@ -57,7 +67,7 @@ pub fn Copies.take_saved<T: Copy>(edit self) {
 pub fn Copies.let_go<T: Copy + Equal + Owned>(edit self, theirs: T) {
   // The yes covers nothing that's been saved since the question.
   claim @may_save() == (@saved == some(theirs) or old @may_save())
-  claim @shown == old @shown
+  claim @shown == old @shown and (@base == theirs or @base == old @base)
 
   if @saved == some(theirs) { @base = theirs }
 }
