@@ -90,7 +90,7 @@ These hold for every text, in any call that returns. None says that a call can't
 
 - **Order.** Houses compare by number and then by suffix, and each street's known houses are in that order, once each (`house.stet`, `register.stet`).
 - **Reading the ranges.** A line is accepted just if it fits the grammar in `grammar.stet`, and then has its ranges less its exceptions. It belongs to the heading above it, and any other line that isn't blank, a comment or a heading is reported (`clauses.stet`, `loose_sides.stet`, `span.stet`, `sheet.stet`).
-- **Reading the known addresses.** An address is known just if a line that isn't reported lists it. No street appears twice, has over 2,000 houses, or has a name that a line of ranges couldn't begin with (`register.stet`). The streets' order and spelling, the limit of 30,000, and that a good line isn't refused are only tested. The exception that a remark names takes out no address, and one is found whenever there is such an exception. That it's the first, and that every line is looked at, are only tested. A very long range is refused even if its exceptions leave few houses (REVIEWS.md, bug 3).
+- **Reading the known addresses.** An address is known just if a line that isn't reported lists it. No street appears twice, has over 2,000 houses, or has a name that a line of ranges couldn't begin with (`register.stet`). The streets' order and spelling, the limit of 30,000, and that a good line isn't refused are only tested. The exception that a remark names takes out no address, and one is found whenever there is such an exception. That it's the first, and that every line is looked at, are only tested.
 - **Verdicts.** An address is assigned just when one district claims it, is a gap when none does, and is otherwise an overlap that names every claimant. Every known address is given that verdict (`verdict.stet`, `survey.stet`).
 - **The counts.** A district's count is of the addresses that it alone claims. The overlaps and gaps are counted apart, and every known address is counted once (`survey.stet`).
 - **The lists of problems** have every known gap and overlap, with its right verdict, and assign nothing (`survey.stet`). How houses are grouped into problems, and which lines those link to, are only tested. So it's only tested that settling a problem takes nothing from a district that has no part in it.
@@ -126,12 +126,13 @@ A definition that a proof follows could itself be wrong. So the known addresses,
 
 - A range has the letters between its ends, and none past them. `1 to 47` has 13A but not 47A, and `except 13` leaves 13A in.
 - Among the known addresses, `1 to 47A` lists its plain numbers and its two ends. A range within one number, such as `10A to 10D`, lists each letter.
+- A known range whose ends are over 4,000 apart is refused, even if its exceptions leave few houses.
 - Everything after `except` is an exception. A known line gets a remark that names the first one that takes out no address, such as 49 or 12A in `1 to 48, except 31, 49, 12A`. As in the ranges, each is judged against what comes before `except`, so one that repeats another gets none. A remark like this blocks nothing.
 - A known line with no comma is one address, and all that follows its number is the street. So `12 to 14 Mill Road` is house 12 in "to 14 Mill Road". It gets a remark that names the street if that name's first word is a single letter, `to`, `and`, `-`, `&`, or a fraction such as `1/2` or `½`. No other first word gets one, so `12 bis Mill Road` and `12 14 Mill Road` make up a street in silence. For a real street such as A Street, write `A Street, 12`.
 - A house number is 0 to 99,999, with at most one letter. There's no 12AA or 12½.
 - Postal and service districts are separate, so an address has one of each. Two lines of one district may claim the same address.
 - A street's name has no comma, `#` or square bracket.
-- Names match whatever their case and spacing, so two that differ only in the kind of space are the same name. Mill Rd isn't Mill Road, and the editor remarks on a street that has no known addresses.
+- Names match whatever their case and spacing, so two that differ only in the kind of space are the same name. Turkish `IŞIK` isn't `Işık`, a curly apostrophe isn't a straight one, and Mill Rd isn't Mill Road, but the editor remarks on a street that has no known addresses.
 - In the lookup, an address that's known as it's typed wins. Otherwise the page tries joining a lone letter to the number before it, and dropping a comma between a digit and exactly three more. If that gives a known address, as `10 A Mill Road` or `1,200 Mill Road` may, that one is explained.
 - `odd 1 to 9, 21 to 29` is refused until it says whether the second range is odd, even or all.
 - `odd`, `even` or `all` with no numbers of its own is a whole side. A line is refused if that could be misread, in any of the three texts:
@@ -140,17 +141,18 @@ A definition that a proof follows could itself be wrong. So the known addresses,
 - In all three texts, a comma among a line's numbers is refused if a digit is right before it and exactly three are right after it. So write `1200` for one house, or `1, 200` for two. `1,3,5` is fine, and the comma that ends a street's name doesn't count, as in `Route 9,100`.
 - A line that can't be read claims nothing, even if it was saved before a rule refused it. Until it's mended, the counts and any explanation that it could change carry a warning, and Tidy, Give to, the export and a district's list refuse to run.
 - Tidy joins ranges that overlap or touch, so it may take in a lettered number such as 9A if that's unknown and unclaimed. It only bridges whole numbers if you tick its box.
+- When Tidy joins lines, it drops an exception that took nothing out, and its remark goes with it. The comment of a line that's joined into another is left on a line of its own.
 - Give to hands over a problem's whole range, built or not. If one district has `odd 1 to 99`, another has `1, 99`, and only those two are built, giving the overlap to the second hands it 3 to 97 as well. A gap or an overlap is split in two where a district that has no part in it claims an unbuilt number. An unbuilt letter in or next to the range can be left with no district: giving 15 away turns `odd 1 to 15` into `odd 1 to 13`, which lacks 13A.
-- There can be 30,000 known addresses, with 2,000 in a street. At that size, typing in a list with one address to a line lags by most of a second, so write them as ranges. Tidy takes about 25 seconds over 30,000 lines of ranges. It can also take several if one street has hundreds of lines that overlap each other, or if you tick its box when one district has two long lists for a street that can't be joined.
+- There can be 30,000 known addresses, with 2,000 in a street. At that size, typing in a list with one address to a line lags by most of a second, so write them as ranges. 30,000 streets of one house take 5 to 10 seconds to load. Tidy takes about 25 seconds over 30,000 lines of ranges. It can also take several if one street has hundreds of lines that overlap each other, or if you tick its box when one district has two long lists for a street that can't be joined.
 - The list of changes names only the districts that gained or lost an address. A street or a district is spelled as it is now, unless it's gone, but an address's before is spelled as it was agreed. A removed house isn't drawn.
 - With 30,000 changes, the list opens in under half a second, and typing lags up to about half as long again as with no agreed version. Those were measured by hand.
-- A district's list of 30,000 addresses downloads in about a tenth of a second, measured by hand. The browser replaces any character that a file's name can't have, such as `/`.
+- A district's list of 30,000 addresses downloads in about a tenth of a second, measured by hand. The browser replaces any character that a file's name can't have, such as `/`. A district whose name has 240 bytes downloads no list, and nothing says so.
 - Mark as agreed copies the texts as they are when its question is answered. Its date is the clerk's own. A saved agreed version that has an unreadable line counts as unreadable data.
 - A file of up to 5,000,000 bytes can be opened. The browser keeps about that much for all three texts and the agreed version together, and a notice says when it can't save. Such a file opens in a few seconds, but can take minutes if it has millions of lines, or one line with a hundred thousand ranges.
 - Districts get hues that are as far apart as is left. Past a dozen or so, some look alike, and it takes the line numbers or the lookup to tell them apart.
 - A browser that crashes or is killed can lose the last minute of saves. It has no lock on its storage, so if two tabs save within a few milliseconds of each other, one's change can be lost.
 - Undo goes back up to 200 steps, and lasts until a reload, or until another tab changes the texts.
-- In the editor, Ctrl+Z and Ctrl+Shift+Z undo and redo only what's been typed since the page last rewrote that text. They leave the rewrite alone, whether it came from Tidy, Give to, a file, the More menu, the Undo and Redo buttons or another tab. Outside a field, they act as those buttons do. In a text of 30,000 lines, a rewrite takes a little over a second, measured by hand.
+- In the editor, Ctrl+Z and Ctrl+Shift+Z undo and redo only what's been typed since the page last rewrote that text. They leave the rewrite alone, whether it came from Tidy, Give to, a file, the More menu, the Undo and Redo buttons or another tab. Outside a field, they act as those buttons do. In an empty lookup field, Ctrl+Z undoes typing in the editor. In a text of 30,000 lines, a rewrite takes a little over a second, measured by hand.
 
 ## The code
 
