@@ -128,3 +128,32 @@ test "texts that were saved before there were agreed versions open with none" {
   tab = open_town("Quay, 1", "[N]\nQuay, 1")
   expect tab.is_visible("1 Quay: N") and tab.count(css(".change-count, .change-mark")) == 0
 }
+
+test "with a bad line in both the ranges and the known addresses, the ranges' is named first" {
+  set_time_limit(120s)
+  tab = open_town("Quay, 1 to 4", "[N]\nQuay, all")
+  choose(tab, "Mark as agreed")
+  rewrite(tab, "Quay, all", "Quay, all\nQuay, 1 to")
+  tab.click("Known addresses")
+  rewrite(tab, "1 to 4", "1 to 4\nQuay 9")
+  expect tab.texts(css(".unreadable .link")) == ["Postal, line 3", "Known addresses, line 2"]
+  expect tab.has_text(css(".change-count"), "Postal, line 3 has to be mended")
+  choose(tab, "Mark as agreed")
+  expect tab.is_visible("Postal, line 3 can't be read, so nothing was marked as agreed.")
+  choose(tab, "Export postal districts as CSV")
+  expect tab.screen().contains("Mend the lines that can't be read first")
+  tab.type("Look up an address", "1 Quay")
+  expect tab.texts(css(".caution button")) == ["Line 3"]
+  tab.type("Look up an address", "9 Quay")
+  expect tab.texts(css(".caution button")) == ["Line 3", "Known addresses, line 2"]
+  tab.click("Service")
+  expect tab.has_text(css(".change-count"), "Known addresses, line 2 has to be mended")
+}
+
+test "a removed house is only found if its number is typed in one piece" {
+  tab = open_agreed_example()
+  tab.click("Known addresses")
+  rewrite(tab, "10A, 47A", "47A")
+  expect answer(tab, "10A Mill Road").ends_with("In the agreed version, it was in Riverside.")
+  expect answer(tab, "10 A Mill Road") == "isn't a known address, and no district claims it."
+}

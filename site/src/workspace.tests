@@ -1,5 +1,5 @@
 import test_tabs { BrowserTab, css, open_blank_tab, open_tab, role, wait }
-import ./helpers { Edit, houses, make, open_for_any_edit, open_town }
+import ./helpers { Edit, choose, houses, make, open_for_any_edit, open_town }
 
 with test_tabs
 
@@ -312,4 +312,59 @@ test "unsaved changes can be downloaded from the notice of damaged data, and era
   expect tab.has_text(css("dialog"), "This tab's unsaved changes go too.")
   tab.click("Erase and start over")
   expect tab.value("Lines") == "" and not says_unsaved(tab)
+}
+
+test "during a clash, Go back refuses once, and Mark as agreed takes this tab's texts" {
+  set_time_limit(120s)
+  first = open_town("Quay, 1", "[N]")
+  choose(first, "Mark as agreed")
+  dismiss_all(first)
+  choose(first, "Go back to the agreed version")
+  expect first.is_visible("The texts are already as agreed.")
+  dismiss_all(first)
+  first.set_storage_full(true)
+  first.type("Lines", "[S]")
+  first.set_storage_full(false)
+  second = open_with_more_addresses()
+
+  choose(first, "Go back to the agreed version")
+  expect first.count(css(".toast")) == 1 and first.value("Lines") == "[S]"
+  expect first.is_visible("{clash}, so that wasn't done. Choose which to keep first.")
+
+  choose(first, "Mark as agreed")
+  first.click("Replace")
+  agreed = first.stored(:local, "street-ranges-agreed") else ""
+  expect agreed.starts_with(`{"texts":{"postal":"[S]","service":"","addresses":"Quay, 1"},`)
+  expect held_by(first) == `{"postal":"[N]","service":"","addresses":"Quay, 1 to 9"}`
+
+  first.click("Keep this tab's texts")
+  second.type("Lines", "Quay, 1 to 5")
+  first.click("Erase and save these")
+  expect first.is_visible("The other tab has saved again since, so nothing was erased.")
+  expect held_by(first) == `{"postal":"[N]","service":"","addresses":"Quay, 1 to 5"}`
+}
+
+// The first tab has "[S]" unsaved, and the second has saved "[W]" over "[N]".
+fn open_clashing_tabs() -> (BrowserTab, BrowserTab) {
+  first = open_after_failed_save()
+  second = open_tab("/")
+  second.type("Lines", "[W]")
+  expect first.is_visible("Keep this tab's texts")
+  (first, second)
+}
+
+test "a clash ends with no question if the other tab saves the same texts" {
+  (first, second) = open_clashing_tabs()
+  second.type("Lines", "[S]")
+  expect not says_unsaved(first) and first.count(css("dialog")) == 0
+  expect first.value("Lines") == "[S]"
+}
+
+test "a clash gives way to Try again if the other tab undoes its change" {
+  (first, second) = open_clashing_tabs()
+  second.click("Undo")
+  first.click("Try again")
+  expect not says_unsaved(first)
+    and first.value("Lines") == "[S]"
+    and second.value("Lines") == "[S]"
 }

@@ -199,3 +199,19 @@ test "a house number that's typed with a space or a comma in it is found, if it'
     expect uncovered_answer(tab) == [heading, sentence]
   }
 }
+
+test "a split number is joined across a comma too, but not for the suggestions" {
+  tab = open_tab("/")
+  tab.type("Look up an address", "10, A, Mill Road")
+  expect uncovered_answer(tab) == ["10A Mill Road", "is in Riverside."]
+  tab.type("Look up an address", "47A Mill")
+  expect tab.texts(role(:option)) == ["47A Mill Road"]
+  tab.type("Look up an address", "47 A Mill")
+  expect tab.count(role(:option)) == 0
+}
+
+test "a side that no line has is explained, and so is an overlap where nothing is built" {
+  tab = open_town("Quay, 1 to 4", "[N]\nQuay, odd 7 to 9\n[S]\nQuay, 9")
+  expect answer(tab, "2 Quay") == ["is in no district.", "No line has that side of the street."]
+  expect answer(tab, "9 Quay")[0] == "isn't a known address. It would be claimed by N and S."
+}

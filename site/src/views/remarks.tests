@@ -114,3 +114,25 @@ test "a known line whose street begins like the rest of a number is read as befo
 
   expect houses(tab)[..4] == made_up.map(street => "12 {street}: no district")
 }
+
+test "a known range whose ends are over 4,000 apart is refused, whatever its exceptions leave" {
+  tab = open_town("Quay, 1 to 4001, except 101 to 3900", "")
+  tab.click("Known addresses")
+  expect tab.is_visible("Assigned: 0 of 201 addresses.") and tab.count(css(".remarks li")) == 0
+  rewrite(tab, "4001", "4002")
+  expect tab.is_visible("No addresses are known yet.")
+  expect tab.texts(css(".remarks li")) == ["Line 1: A street can have up to 2,000 known addresses."]
+}
+
+test "a Turkish name in another case, or with a curly apostrophe, is another street" {
+  tab = open_town(
+    "IŞIK SOKAK, 1 to 4\nSt John's Road, 1",
+    "[N]\nIşık Sokak, all\nSt John’s Road, 1",
+  )
+
+  expect tab.texts(css(".headline")) == ["Assigned: 0 of 5 addresses."]
+  expect tab.texts(css(".remarks li")) == [
+    "Line 2: No addresses are known on Işık Sokak.",
+    "Line 3: No addresses are known on St John’s Road. Did you mean St John's Road?",
+  ]
+}

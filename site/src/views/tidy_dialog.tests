@@ -77,3 +77,19 @@ test "a range that's joined beside a whole side still names its side" {
   expect tab.texts(css(".headline")) == ["Assigned: 34 of 48 addresses."]
   expect tab.count(css(".margin .faulty")) == 0
 }
+
+test "a join drops an idle exception with its remark, and leaves a comment on a line of its own" {
+  tab = open_town(
+    "Quay, 1 to 19",
+    "[N]\nQuay, odd 1 to 9, except 5, even 2 to 8\nQuay, odd 11 to 19  # by order 7",
+  )
+
+  expect tab.texts(css(".remarks li"))
+    == ["Line 2: The exception even 2 to 8 takes nothing out of this line's ranges."]
+  expect tab.texts(css(".headline")) == ["Assigned: 9 of 19 addresses."]
+  tab.click("Tidy")
+  tab.click("Make 1 join")
+  expect tab.value("Lines") == "[N]\nQuay, odd 1 to 19, except 5\n# by order 7"
+  expect tab.count(css(".remarks li")) == 0
+  expect tab.texts(css(".headline")) == ["Assigned: 9 of 19 addresses."]
+}
