@@ -5,7 +5,8 @@ import storage
 import time
 import widgets/dialog
 import widgets/toasts
-import ./workspace { Texts }
+import ./three_texts { Texts }
+import ./workspace
 
 pub data Version { texts: Texts, date: time.Date }
 pub Version is Json { is_saved = true }

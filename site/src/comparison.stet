@@ -6,7 +6,8 @@ import ./rules/register { Register }
 import ./rules/sheet { Sheet }
 import ./rules/survey { survey_all }
 import ./rules/verdict { Address }
-import ./workspace { Document }
+import ./three_texts { Document }
+import ./workspace
 
 live old_register = Register.read(agreed.version?.texts.addresses else "")
 live old_sheet = Sheet.read(agreed.version?.texts.of(:ranges(workspace.scheme)) else "")

@@ -1,5 +1,6 @@
 // The line that the clerk is at. It's picked out in the editor's margin and on the strips.
-import ./workspace { Document }
+import ./three_texts { Document }
+import ./workspace
 
 pub const field_id = "lines"
 pub const margin_id = "margin"

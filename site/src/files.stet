@@ -5,6 +5,7 @@ import ./agreed
 import ./comparison
 import ./rules/export { assignments_csv, changes_csv, district_csv }
 import ./rules/stops { disputed_stops_of }
+import ./three_texts { Document, documents }
 import ./workspace
 
 // That's about all that the browser keeps for the page. If a text won't fit, the save says so.
@@ -26,13 +27,13 @@ pub action open(file: File) {
   toasts.show("Opened {name} in {target.title()}. Undo brings back what was there.")
 }
 
-pub fn download_text(text: workspace.Document) {
+pub fn download_text(text: Document) {
   name = text.title().lower_ascii().replace(" ", "-")
   Files.download(File([workspace.all_texts().of(text)], "{name}.txt"))
 }
 
 pub fn download_all_texts() {
-  for text in workspace.documents { download_text(text) }
+  for text in documents { download_text(text) }
 }
 
 pub fn download_saved_data() {

@@ -4,58 +4,11 @@ import json { Json }
 import storage
 import extra/undo { History }
 import widgets/toasts
-import ./example
 import ./rules/copies { Copies }
 import ./rules/register { Register }
 import ./rules/sheet { Sheet }
 import ./rules/survey { Tally, survey_all }
-
-// An address has one district of each kind, so the two kinds never overlap each other.
-pub table Scheme | title: Str {
-  postal         | "Postal"
-  service        | "Service"
-}
-
-pub type Document = ranges(Scheme) | addresses
-
-pub const documents = [Document.ranges(:postal), :ranges(:service), :addresses]
-
-pub fn Document.title(self) -> Str {
-  match self {
-    :ranges(its_scheme) => its_scheme.title
-    :addresses => "Known addresses"
-  }
-}
-
-pub data Texts { postal: Text, service: Text, addresses: Text }
-pub Texts is Json
-
-const example_town = Texts {
-  postal: example.postal,
-  service: example.service,
-  addresses: example.addresses,
-}
-
-const no_texts = Texts { postal: "", service: "", addresses: "" }
-
-pub fn Texts.of(self, document: Document) -> edit Text {
-  match document {
-    :ranges(:postal) => @postal
-    :ranges(:service) => @service
-    :addresses => @addresses
-  }
-}
-
-// The first line that can't be read, in any of the three.
-pub fn Texts.first_fault(self) -> (Document, Int)? {
-  for it in documents {
-    source = @of(it)
-    found = if it is :addresses { Register.read(source).faults } else { Sheet.read(source).faults }
-    if found.first() is some(fault) { return (it, fault.line) }
-  }
-
-  none
-}
+import ./three_texts { Document, Scheme, Texts, documents, example_town, no_texts }
 
 const storage_key = "street-ranges"
 

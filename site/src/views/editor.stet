@@ -6,7 +6,8 @@ import extra/code_view { CodeField, Mark }
 import widgets/tabs
 import ../cursor
 import ../files
-import ../workspace { Document }
+import ../three_texts { Document, documents }
+import ../workspace
 import ./margin { Margin }
 import ./remarks { Remarks }
 
@@ -16,7 +17,7 @@ pub view Editor() {
       <tabs.Tabs
         id="documents"
         aria-label="Texts"
-        items={workspace.documents}
+        items={documents}
         selected={workspace.document}
         on.select={workspace.open(value)}
       >

@@ -7,7 +7,8 @@ import ../rules/span { Span }
 import ../rules/typed_address { Typed }
 import ../rules/verdict { Verdict, judge }
 import ../rules/wording { in_words }
-import ../workspace { Scheme }
+import ../three_texts { Scheme }
+import ../workspace
 import ./colors { hue_of }
 import ./give_menu { GiveMenu }
 import ./parts { DistrictName, DocumentLink, LineLink }

@@ -1,5 +1,6 @@
 // Small pieces that several views share.
 import ../cursor
+import ../three_texts { Document }
 import ../workspace
 import ./colors { hue_of }
 
@@ -18,7 +19,7 @@ pub view LineLink(line: Int) {
 }
 
 // Goes to a line of any text.
-pub view DocumentLink(document: workspace.Document, line: Int) {
+pub view DocumentLink(document: Document, line: Int) {
   <button class="link" on.click={cursor.go_to(document, line)}>
     "{document.title()}, line {line}"
   </button>

@@ -2,6 +2,7 @@
 import icons { Icon }
 import ../cursor
 import ../rules/doubts { Doubt, doubts_about, doubts_about_addresses }
+import ../three_texts { Document }
 import ../workspace
 
 // A pasted file of the wrong kind has a mistake on every line.
@@ -43,7 +44,7 @@ pub view Remarks() {
   </ul>
 }
 
-fn reminder_for(document: workspace.Document) -> Str {
+fn reminder_for(document: Document) -> Str {
   match document {
     :ranges(_) =>
       "Under each [District], write a street, a comma, and its ranges. Exceptions go last."

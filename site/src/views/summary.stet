@@ -2,7 +2,8 @@
 import icons { Icon }
 import ../files
 import ../lookup
-import ../workspace { Document }
+import ../three_texts { Document }
+import ../workspace
 import ./change_count { ChangeCount }
 import ./colors { hue_of }
 import ./parts { DistrictName, DocumentLink }
