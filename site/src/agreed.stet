@@ -5,8 +5,9 @@ import storage
 import time
 import widgets/dialog
 import widgets/toasts
+import ./edits
+import ./saving
 import ./three_texts { Texts }
-import ./workspace
 
 pub data Version { texts: Texts, date: time.Date }
 pub Version is Json { is_saved = true }
@@ -37,7 +38,7 @@ pub action mark() {
 
   now = Clock.now()
   date = locale.local_date(now) else time.date(now)
-  if save(json.encode(Version { texts: workspace.all_texts(), date })) {
+  if save(json.encode(Version { texts: saving.shown_texts(), date })) {
     toasts.show("Marked as agreed.", kind: :success)
   } else {
     toasts.show(
@@ -50,7 +51,7 @@ pub action mark() {
 // If a line is in the way, this names it.
 fn can_agree() -> Bool {
   if not can_read_saved() { return false }
-  (document, line) = workspace.all_texts().first_fault() else return true
+  (document, line) = saving.shown_texts().first_fault() else return true
   toasts.show(
     "{document.title()}, line {line} can't be read, so nothing was marked as agreed.",
     kind: :warning,
@@ -70,10 +71,10 @@ fn agrees_to_replace() -> Bool {
 }
 
 pub fn go_back() {
-  if not workspace.may_rewrite() or not can_read_saved() { return }
+  if not edits.may_rewrite() or not can_read_saved() { return }
   texts = copy @version?.texts else return
-  if texts == workspace.all_texts() { return toasts.show("The texts are already as agreed.") }
-  if not workspace.go_back_to(texts) { return }
+  if texts == saving.shown_texts() { return toasts.show("The texts are already as agreed.") }
+  if not edits.go_back_to(texts) { return }
   toasts.show("Went back to the agreed version. Undo brings back what was there.")
 }
 
@@ -98,7 +99,7 @@ fn agrees_to_forget() -> Bool {
 // A tab that was asleep can have missed a write, so this looks again.
 fn can_read_saved() -> Bool {
   look_again()
-  workspace.can_read_saved() and not @is_unreadable
+  saving.can_read_saved() and not @is_unreadable
 }
 
 pub fn saved_data() -> Text? { Storage.get(:local, storage_key) }

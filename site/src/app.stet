@@ -4,33 +4,33 @@ import widgets/tooltips
 import ./agreed
 import ./commands
 import ./rules/copies
+import ./saving
 import ./views/damage_notice { DamageNotice }
 import ./views/help { Help }
 import ./views/layout { Layout }
 import ./views/tidy_dialog { TidyDialog }
 import ./views/toolbar { Toolbar }
 import ./views/unsaved_notice { UnsavedNotice }
-import ./workspace
 
 // Nothing is saved unless what's there has just been read, or the clerk has agreed to erase it.
 claim before Storage.set {
-  workspace.can_read_saved returned true or damage_notice.agrees_to_erase returned true
+  saving.can_read_saved returned true or damage_notice.agrees_to_erase returned true
 }
 
-claim before workspace.erase_unreadable() { dialog.confirm returned true }
+claim before saving.erase_unreadable() { dialog.confirm returned true }
 claim before agreed.erase_unreadable() { dialog.confirm returned true }
 
 // The texts only replace what this tab has shown, or what the clerk has let go.
-claim before workspace.write(_) {
-  workspace.can_read_saved returned true and copies.Copies.may_save returned true
+claim before saving.write(_) {
+  saving.can_read_saved returned true and copies.Copies.may_save returned true
 }
 
 // Either tab's side of a clash goes only after a yes.
-claim before workspace.save_over(_) { dialog.confirm returned true }
-claim before workspace.take_saved() { dialog.confirm returned true }
+claim before saving.save_over(_) { dialog.confirm returned true }
+claim before saving.take_saved() { dialog.confirm returned true }
 
 // The agreed version changes only by these three, and one that's there goes only after a yes.
-claim never uses Storage.set except [agreed.save, workspace.write, workspace.erase_unreadable]
+claim never uses Storage.set except [agreed.save, saving.write, saving.erase_unreadable]
 
 claim never uses agreed.save except [agreed.mark, agreed.forget, agreed.erase_unreadable]
 
@@ -45,7 +45,7 @@ claim before agreed.save(_) {
 view Page() {
   <div
     class="app"
-    class.is-unsaved={workspace.is_unsaved}
+    class.is-unsaved={saving.is_unsaved}
     on.keydown={if not damage_notice.is_needed { commands.press(event) }}
   >
     <div>

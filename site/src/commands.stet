@@ -1,7 +1,7 @@
 // What the toolbar and the keyboard can ask for, and which dialog that has opened.
 import widgets/shortcuts { Command }
+import ./edits
 import ./lookup
-import ./workspace
 
 pub type Action = look_up | next_problem | tidy | undo | redo | help
 pub type Dialog = tidy | help
@@ -23,8 +23,8 @@ pub fn run(chosen: Action) {
     :look_up => Window.focus("address")
     :next_problem => lookup.go_to_next_problem()
     :tidy => @dialog = :tidy
-    :undo => workspace.undo()
-    :redo => workspace.redo()
+    :undo => edits.undo()
+    :redo => edits.redo()
     :help => @dialog = :help
   }
 }

@@ -3,8 +3,10 @@ import browser
 import widgets/toasts
 import ./agreed
 import ./comparison
+import ./edits
 import ./rules/export { assignments_csv, changes_csv, district_csv }
 import ./rules/stops { disputed_stops_of }
+import ./saving
 import ./three_texts { Document, documents }
 import ./workspace
 
@@ -23,13 +25,13 @@ pub action open(file: File) {
   text =
     await Files.read_text(file) else return toasts.show("{name} isn't UTF-8 text.", kind: :error)
   lines = text.trim_prefix("\u{feff}").replace("\r\n", "\n").replace("\r", "\n")
-  if not workspace.replace_text(target, lines) { return }
+  if not edits.replace_text(target, lines) { return }
   toasts.show("Opened {name} in {target.title()}. Undo brings back what was there.")
 }
 
 pub fn download_text(text: Document) {
   name = text.title().lower_ascii().replace(" ", "-")
-  Files.download(File([workspace.all_texts().of(text)], "{name}.txt"))
+  Files.download(File([saving.shown_texts().of(text)], "{name}.txt"))
 }
 
 pub fn download_all_texts() {
@@ -37,7 +39,7 @@ pub fn download_all_texts() {
 }
 
 pub fn download_saved_data() {
-  if workspace.is_unreadable and workspace.saved_data() is some(saved) {
+  if saving.is_unreadable and saving.saved_data() is some(saved) {
     Files.download(File([saved], "saved-data.txt"))
   }
 

@@ -79,7 +79,7 @@ test "a file that's too large or isn't text changes nothing" {
   expect tab.value("Lines") == "[N]"
 }
 
-test "starting over asks first, and the example can be brought back" {
+test "Start with nothing asks first, and the example can be brought back" {
   tab = open_town("Quay, 1", "[N]")
   for answer in ["Cancel", "Replace"] {
     expect houses(tab) == ["1 Quay: no district"]

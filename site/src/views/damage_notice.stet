@@ -3,7 +3,7 @@ import icons { Icon }
 import widgets/dialog
 import ../agreed
 import ../files
-import ../workspace
+import ../saving
 
 table Damage | subject: Str                             | outcome: Str {
   texts      | "The saved texts"                        | "You'll start with three empty texts"
@@ -11,11 +11,11 @@ table Damage | subject: Str                             | outcome: Str {
   both       | "The saved texts and the agreed version" | "You'll start with three empty texts and no agreed version"
 }
 
-pub live is_needed = workspace.is_unreadable or agreed.is_unreadable
+pub live is_needed = saving.is_unreadable or agreed.is_unreadable
 
 live damage: Damage = if not agreed.is_unreadable {
   :texts
-} else if workspace.is_unreadable {
+} else if saving.is_unreadable {
   :both
 } else {
   :agreed
@@ -47,11 +47,11 @@ action ask_to_erase() {
   asked = @damage
   if not await agrees_to_erase(asked) { return }
   if asked != :texts { agreed.erase_unreadable() }
-  if asked != :agreed { workspace.erase_unreadable() }
+  if asked != :agreed { saving.erase_unreadable() }
 }
 
 fn agrees_to_erase(asked: Damage) -> Bool {
-  loses_changes = asked != :agreed and workspace.is_unsaved
+  loses_changes = asked != :agreed and saving.is_unsaved
   also = if loses_changes { " This tab's unsaved changes go too." } else { "" }
   await dialog.confirm(
     "Erase the saved data?",

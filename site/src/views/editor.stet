@@ -5,6 +5,7 @@ import uploads
 import extra/code_view { CodeField, Mark }
 import widgets/tabs
 import ../cursor
+import ../edits
 import ../files
 import ../three_texts { Document, documents }
 import ../workspace
@@ -77,7 +78,7 @@ view Field(document: Document, text: Str) {
   task save_draft {
     restart on @draft
 
-    if @draft != text { workspace.type_into(document, @draft) }
+    if @draft != text { edits.type_into(document, @draft) }
   }
 
   <div class="ruled">

@@ -2,6 +2,7 @@
 import icons { Icon }
 import widgets/menus
 import widgets/toasts
+import ../edits
 import ../rules/giving { Gift, give }
 import ../rules/register { Street }
 import ../rules/span { Span }
@@ -27,6 +28,6 @@ fn hand_over(gift: Gift) {
     return
   }
 
-  if not workspace.replace_text(:ranges(workspace.scheme), text) { return }
+  if not edits.replace_text(:ranges(workspace.scheme), text) { return }
   toasts.show("Gave {gift.street.name}, {gift.houses.label()} to {gift.district}.", kind: :success)
 }

@@ -2,6 +2,7 @@
 import extra/diff_view
 import widgets/dialog
 import widgets/toasts
+import ../edits
 import ../rules/join { Obstacle, Reach }
 import ../rules/merging { LeftApart }
 import ../rules/rewriting { Refusal }
@@ -23,7 +24,7 @@ pub view TidyDialog(on.close) {
 
   fn apply() {
     :ready(tidied) = copy @outcome else return
-    if not workspace.replace_text(:ranges(workspace.scheme), tidied.text) { return on.close() }
+    if not edits.replace_text(:ranges(workspace.scheme), tidied.text) { return on.close() }
     toasts.show(
       "Made {tidied.joins.with_noun("join", "joins")}. No known address changed district.",
       kind: :success,

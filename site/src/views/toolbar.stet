@@ -4,7 +4,10 @@ import widgets/dialog
 import widgets/menus
 import ../agreed
 import ../commands
+import ../edits
 import ../files
+import ../history
+import ../three_texts { Texts, example_town, no_texts }
 import ../workspace
 
 pub view Toolbar() {
@@ -14,8 +17,8 @@ pub view Toolbar() {
       class="ghost icon"
       aria-label="Undo"
       data-tip="Undo"
-      disabled={not workspace.can_undo}
-      on.click={workspace.undo()}
+      disabled={not history.can_undo}
+      on.click={edits.undo()}
     >
       <Icon name={icons.undo_2}/>
     </button>
@@ -23,8 +26,8 @@ pub view Toolbar() {
       class="ghost icon"
       aria-label="Redo"
       data-tip="Redo"
-      disabled={not workspace.can_redo}
-      on.click={workspace.redo()}
+      disabled={not history.can_redo}
+      on.click={edits.redo()}
     >
       <Icon name={icons.redo_2}/>
     </button>
@@ -56,12 +59,14 @@ view MoreMenu() {
     }
 
     <hr/>
-    <menus.MenuItem on.click={ask_to_start_over(:empty)}>"Start with nothing"</menus.MenuItem>
-    <menus.MenuItem on.click={ask_to_start_over(:example)}>"Load the example town"</menus.MenuItem>
+    <menus.MenuItem on.click={ask_to_replace_all(no_texts)}>"Start with nothing"</menus.MenuItem>
+    <menus.MenuItem on.click={ask_to_replace_all(example_town)}>
+      "Load the example town"
+    </menus.MenuItem>
   </menus.Menu>
 }
 
-action ask_to_start_over(start: workspace.Start) {
+action ask_to_replace_all(texts: Texts) {
   skip if running
 
   is_sure = await dialog.confirm(
@@ -71,5 +76,5 @@ action ask_to_start_over(start: workspace.Start) {
     is_destructive: true,
   )
 
-  if is_sure { workspace.start_over(start) }
+  if is_sure { edits.replace_all(texts) }
 }

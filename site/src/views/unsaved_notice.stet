@@ -2,11 +2,11 @@
 import widgets/dialog
 import widgets/toasts
 import ../files
-import ../workspace
+import ../saving
 import ./damage_notice
 
 pub view UnsavedNotice() {
-  if not workspace.is_unsaved { return }
+  if not saving.is_unsaved { return }
 
   <div class="unsaved">
     <p role="alert"><strong>"Your changes couldn't be saved."</strong>" {advice()}"</p>
@@ -14,18 +14,18 @@ pub view UnsavedNotice() {
       <button class="small" on.click={files.download_all_texts()}>
         "Download this tab's texts"
       </button>
-    } else if workspace.rival_texts is not none {
+    } else if saving.rival_texts is not none {
       <button class="small" on.click={ask_to_keep_own()}>"Keep this tab's texts"</button>
       <button class="small" on.click={ask_to_take_saved()}>"Use the other tab's texts"</button>
     } else {
-      <button class="small" on.click={workspace.save()}>"Try again"</button>
+      <button class="small" on.click={saving.save()}>"Try again"</button>
     }
   </div>
 }
 
 fn advice() -> Str {
   if damage_notice.is_needed { return "Download them before you start over." }
-  if workspace.rival_texts is not none {
+  if saving.rival_texts is not none {
     return "Another tab has changed the saved texts. Download what you need, and choose which to keep."
   }
 
@@ -35,7 +35,7 @@ fn advice() -> Str {
 action ask_to_keep_own() {
   skip if running
 
-  theirs = copy workspace.rival_texts else return
+  theirs = copy saving.rival_texts else return
   is_sure = await dialog.confirm(
     "Erase the other tab's changes?",
     detail: "All three texts will be saved as they are here. Undo can't bring the other tab's work back.",
@@ -44,8 +44,8 @@ action ask_to_keep_own() {
   )
 
   if not is_sure { return }
-  workspace.save_over(theirs)
-  if workspace.rival_texts is not none {
+  saving.save_over(theirs)
+  if saving.rival_texts is not none {
     toasts.show("The other tab has saved again since, so nothing was erased.", kind: :warning)
   }
 }
@@ -60,12 +60,12 @@ action ask_to_take_saved() {
     is_destructive: true,
   )
 
-  if is_sure { workspace.take_saved() }
+  if is_sure { saving.take_saved() }
 }
 
 // In a narrow window the notice scrolls away with the page, so this stays in sight.
 pub view UnsavedReminder() {
-  if workspace.is_unsaved {
+  if saving.is_unsaved {
     <p class="unsaved brief">"Not saved. See the top of the page."</p>
   }
 }
