@@ -5,7 +5,6 @@ import storage
 import time
 import widgets/dialog
 import widgets/toasts
-import ./edits
 import ./saving
 import ./three_texts { Texts }
 
@@ -16,7 +15,7 @@ const storage_key = "street-ranges-agreed"
 
 // A slot would go on showing a version that it had failed to save, so this is only what's stored.
 var saved = saved_data()
-live other_tabs = storage.watch(storage_key, on.outside_change: look_again())
+live other_tabs = storage.watch(storage_key, on.outside_change: reread())
 
 pub live version: Version? = if @saved is some(stored) { read_version(stored) } else { none }
 pub live is_unreadable = @saved is not none and @version is none
@@ -27,13 +26,24 @@ fn read_version(stored: Str) -> Version? {
   if found.texts.first_fault() is none { found } else { none }
 }
 
+// A tab that was asleep can have missed a write. Unlike the texts, the agreed version never has
+// unsaved changes to weigh against it, so reading it again is all that it takes.
+pub fn reread() { @saved = saved_data() }
+
+// Returns whether both could be read, since damage to either stops any change to the agreed
+// version.
+fn reread_with_texts() -> Bool {
+  reread()
+  saving.catch_up() != :damage and not @is_unreadable
+}
+
 pub action mark() {
   skip if running
 
-  if not can_agree() { return }
+  if not reread_or_refuse() { return }
   if not is_first() {
     // Another tab can change the texts while the question is open.
-    if not await agrees_to_replace() or not can_agree() { return }
+    if not await agrees_to_replace() or not reread_or_refuse() { return }
   }
 
   now = Clock.now()
@@ -48,9 +58,9 @@ pub action mark() {
   }
 }
 
-// If a line is in the way, this names it.
-fn can_agree() -> Bool {
-  if not can_read_saved() { return false }
+// Marking only goes on if this returns true. If a line is in the way, the clerk is told which.
+fn reread_or_refuse() -> Bool {
+  if not reread_with_texts() { return false }
   (document, line) = saving.shown_texts().first_fault() else return true
   toasts.show(
     "{document.title()}, line {line} can't be read, so nothing was marked as agreed.",
@@ -70,18 +80,10 @@ fn agrees_to_replace() -> Bool {
   )
 }
 
-pub fn go_back() {
-  if not edits.may_rewrite() or not can_read_saved() { return }
-  texts = copy @version?.texts else return
-  if texts == saving.shown_texts() { return toasts.show("The texts are already as agreed.") }
-  if not edits.go_back_to(texts) { return }
-  toasts.show("Went back to the agreed version. Undo brings back what was there.")
-}
-
 pub action forget() {
   skip if running
 
-  if not await agrees_to_forget() or not can_read_saved() { return }
+  if not await agrees_to_forget() or not reread_with_texts() { return }
   if not save(none) {
     toasts.show("The browser couldn't forget the agreed version.", kind: :error)
   }
@@ -96,24 +98,16 @@ fn agrees_to_forget() -> Bool {
   )
 }
 
-// A tab that was asleep can have missed a write, so this looks again.
-fn can_read_saved() -> Bool {
-  look_again()
-  saving.can_read_saved() and not @is_unreadable
-}
-
 pub fn saved_data() -> Text? { Storage.get(:local, storage_key) }
 
 pub fn erase_unreadable() {
   // Another tab may have erased it already, and agreed a new version.
-  look_again()
+  reread()
   if @is_unreadable { _ = save(none) }
 }
 
-fn look_again() { @saved = saved_data() }
-
 fn save(stored: Str?) -> Bool {
   is_saved = Storage.set(:local, storage_key, stored)
-  look_again()
+  reread()
   is_saved
 }

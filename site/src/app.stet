@@ -12,9 +12,11 @@ import ./views/tidy_dialog { TidyDialog }
 import ./views/toolbar { Toolbar }
 import ./views/unsaved_notice { UnsavedNotice }
 
+spec fn found_texts_readable() -> Bool { saving.catch_up returned :nothing_new | :new_texts }
+
 // Nothing is saved unless what's there has just been read, or the clerk has agreed to erase it.
 claim before Storage.set {
-  saving.can_read_saved returned true or damage_notice.agrees_to_erase returned true
+  found_texts_readable() or damage_notice.agrees_to_erase returned true
 }
 
 claim before saving.erase_unreadable() { dialog.confirm returned true }
@@ -22,7 +24,7 @@ claim before agreed.erase_unreadable() { dialog.confirm returned true }
 
 // The texts only replace what this tab has shown, or what the clerk has let go.
 claim before saving.write(_) {
-  saving.can_read_saved returned true and copies.Copies.may_save returned true
+  found_texts_readable() and copies.Copies.may_save returned true
 }
 
 // Either tab's side of a clash goes only after a yes.
@@ -39,7 +41,7 @@ claim before agreed.save(_) {
 }
 
 claim before agreed.save(_) {
-  agreed.can_read_saved returned true or damage_notice.agrees_to_erase returned true
+  agreed.reread_with_texts returned true or damage_notice.agrees_to_erase returned true
 }
 
 view Page() {

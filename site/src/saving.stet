@@ -9,14 +9,15 @@ import ./three_texts { Document, Texts, example_town, no_texts }
 const storage_key = "street-ranges"
 
 // The slot only reads. If it saved too, it would stop following other tabs once a save had failed.
-live store = storage.slot(storage_key, example_town)
-live stored: Texts? = if @store.is_unreadable { none } else { @store.value }
-var copies = Copies(@stored, no_texts)
+live slot = storage.slot(storage_key, example_town)
+
+// The page goes by this alone, for what's shown and for what's saved. The slot only feeds it.
+var copies = Copies(texts_in_slot(), no_texts)
 
 task follow_other_tabs {
-  restart on @stored
+  restart on texts_in_slot()
 
-  look_again()
+  catch_up()
 }
 
 pub fn shown_texts() -> Texts { @copies.shown }
@@ -27,27 +28,35 @@ pub live is_unsaved = @copies.is_unsaved()
 // What another tab has saved, while the clerk has yet to choose between that and this tab's texts.
 pub live rival_texts: Texts? = if @copies.has_clash() { @copies.saved } else { none }
 
-// A tab that was asleep can have missed a write, so this looks again.
-pub fn can_read_saved() -> Bool {
-  look_again()
-  not @is_unreadable
+pub type Finding = nothing_new | new_texts | damage
+
+// Takes in whatever another tab has saved. That can replace the shown texts, and it ends Undo,
+// which would erase the other tab's work. A tab that was asleep can have missed a save, so this
+// comes before every edit.
+pub fn catch_up() -> ignorable Finding {
+  found = read_storage()
+  is_new = found != @copies.saved
+  if is_new {
+    @copies.hear(found)
+    history.clear()
+  }
+
+  if found is none { :damage } else if is_new { :new_texts } else { :nothing_new }
 }
 
-pub fn has_missed_a_save() -> Bool {
-  @store.read_again()
-  @stored != @copies.saved
+// Typing is never dropped, so a missed change to its own text is left for the save to clash with.
+pub fn catch_up_for_typing(target: Document) {
+  if read_storage()?.of(target) == @copies.shown.of(target) { catch_up() }
 }
 
-// Undo would erase what another tab has saved, so a change from outside ends the history.
-fn look_again() {
-  if not has_missed_a_save() { return }
-  @copies.hear(@stored)
-  history.clear()
+// What the browser holds at this moment, or none if that can't be read.
+fn read_storage() -> Texts? {
+  @slot.read_again()
+  texts_in_slot()
 }
 
-// A missed change to another text can be taken in. One to this text clashes with typing in it.
-pub fn catch_up_around(target: Document) {
-  if has_missed_a_save() and @stored?.of(target) == @copies.shown.of(target) { look_again() }
+fn texts_in_slot() -> Texts? {
+  if @slot.is_unreadable { none } else { @slot.value }
 }
 
 pub fn show_and_save(texts: Texts) {
@@ -56,7 +65,7 @@ pub fn show_and_save(texts: Texts) {
 }
 
 pub fn save() {
-  if not can_read_saved() or not @copies.may_save() { return }
+  if catch_up() == :damage or not @copies.may_save() { return }
   if write(@copies.shown) { @copies.hear(shown_texts()) }
 }
 
@@ -68,7 +77,7 @@ pub fn save_over(theirs: Texts) {
 }
 
 pub fn take_saved() {
-  look_again()
+  catch_up()
   @copies.take_saved()
   history.clear()
 }
@@ -77,7 +86,7 @@ pub fn saved_data() -> Text? { Storage.get(:local, storage_key) }
 
 pub fn erase_unreadable() {
   // Another tab may have started over already, and have new work.
-  if can_read_saved() { return }
+  if catch_up() != :damage { return }
 
   // It's removed first, since there may be no room to save anything.
   if not Storage.set(:local, storage_key, none) { return }

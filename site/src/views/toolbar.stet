@@ -54,7 +54,9 @@ view MoreMenu() {
     <menus.MenuItem on.click={agreed.mark()}>"Mark as agreed"</menus.MenuItem>
     if agreed.version is not none {
       <menus.MenuItem on.click={files.export_changes()}>"Export the changes"</menus.MenuItem>
-      <menus.MenuItem on.click={agreed.go_back()}>"Go back to the agreed version"</menus.MenuItem>
+      <menus.MenuItem on.click={edits.go_back_to_agreed()}>
+        "Go back to the agreed version"
+      </menus.MenuItem>
       <menus.MenuItem on.click={agreed.forget()}>"Forget the agreed version"</menus.MenuItem>
     }
 
