@@ -47,7 +47,7 @@ pub fn read_street_line(line: Str) -> StreetLine {
   StreetLine { street_name, numbers: reader.numbers() }
 }
 
-const digits = ascii_set_where(c => c is '0'..='9')
+pub const digits = ascii_set_where(c => c is '0'..='9')
 
 // "1,200" could be one house or two. The line's numbers begin at `from`.
 fn refuse_split_numbers(line: [u8], from: Size) {

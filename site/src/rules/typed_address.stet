@@ -1,5 +1,6 @@
 // Makes sense of an address that someone types to look it up.
 import unicode
+import ./clauses { digits }
 import ./house { House }
 import ./register { Register }
 import ./verdict { Address, key_of }
@@ -15,74 +16,74 @@ pub fn Typed.label(self) -> Text { "{@house.label()} {@street_name}" }
 // joined, then one that was `formerly` known, and then a known street. Each gets that street's own
 // spelling.
 pub fn read_address(text: Str, register: Register, formerly: Register = Register {}) -> Typed? {
-  readings = readings_of(text).filter(reading => not reading.street_name.is_empty())
-  on_known_streets = readings.filter_map(reading => {
-    key = key_of(reading.street_name)
-    street = try (register.street(key) else formerly.street(key))
-    Typed { house: reading.house, street_name: street.name }
-  })
+  tokens = tokens_of(text)
+  exact = exact_readings(tokens).filter(it => not it.street_name.is_empty())
+  best = exact.first_where(it => register.knows(it.address()))
+    else joined_readings(tokens).first_where(it => register.knows(it.address()))
+    else exact.first_where(it => formerly.knows(it.address()))
+    else exact.first_where(it => own_spelling(it.street_name, register, formerly) is not none)
+    else exact.first()
+    else return none
 
-  on_known_streets.first_where(reading => register.knows(reading.address()))
-    else first_known(joined_readings_of(text), register)
-    else on_known_streets.first_where(reading => formerly.knows(reading.address()))
-    else on_known_streets.first()
-    else readings.first()
+  street_name = own_spelling(best.street_name, register, formerly) else return best
+  Typed { house: best.house, street_name }
 }
 
-fn readings_of(text: Str) -> List<Typed> {
-  spaced = unicode.trim(text).replace(",", " ")
-  words = unicode.words(spaced)
-  if words.is_empty() { return [] }
-  last = words.size - 1
-  [(words[0], words[1..]), (words[last], words[..last])].filter_map(((number, street)) => Typed {
-    house: try House.read(number),
-    street_name: street.join(" "),
-  })
+fn own_spelling(street_name: Str, register: Register, formerly: Register) -> Text? {
+  key = key_of(street_name)
+  (register.street(key) else formerly.street(key))?.name
 }
 
-fn first_known(readings: [Typed], register: Register) -> Typed? {
-  found = try readings.first_where(reading => register.knows(reading.address()))
-  street = try register.street(found.address().street)
-  Typed { house: found.house, street_name: street.name }
-}
-
-// `may_join` is for a lone letter after a number, or exactly three digits after a digit and a
-// comma.
+// What stands between spaces and commas. `may_join` is for one that could be the rest of a number:
+// a lone letter after a digit, or exactly three digits after a digit and a comma.
 data Token { text: Text, may_join: Bool }
 
-const digits = ascii_set_where(c => c is '0'..='9')
-
-fn ends_in_digit(text: Str) -> Bool { text.bytes.last() is some(last) and digits.has(last) }
-
-fn words_of(text: Str) -> List<Token> {
-  var words = List<Token>(), comma_follows_digit = false
+fn tokens_of(text: Str) -> List<Token> {
+  var tokens = List<Token>(), comma_follows_digit = false
   for part in text.split(',') {
-    for i, word in unicode.words(part) {
+    for i, token in unicode.words(part) {
       is_thousands = i == 0 and comma_follows_digit and part.skip(0, digits) == 3
-      is_letter = word.size == 1 and word[0] is 'A'..='Z' | 'a'..='z'
-      is_suffix = is_letter and ends_in_digit(words.last()?.text else "")
-      words.push(Token { text: word, may_join: is_thousands or is_suffix })
+      is_letter = token.size == 1 and token[0] is 'A'..='Z' | 'a'..='z'
+      is_suffix = is_letter and ends_in_digit(tokens.last()?.text else "")
+      tokens.push(Token { text: token, may_join: is_thousands or is_suffix })
     }
 
     comma_follows_digit = ends_in_digit(part)
   }
 
-  words
+  tokens
 }
 
-fn joined(words: [Token]) -> Text {
-  words.map(word => if word.may_join { word.text } else { " {word.text}" }).join("").trim()
+fn ends_in_digit(text: Str) -> Bool { text.bytes.last() is some(last) and digits.has(last) }
+
+fn spaced(tokens: [Token]) -> Text { tokens.map(token => token.text).join(" ") }
+
+fn joined(tokens: [Token]) -> Text {
+  tokens.map(token => if token.may_join { token.text } else { " {token.text}" }).join("").trim()
 }
 
-// A number can be in three pieces, as "1,200 A" is.
-fn joined_readings_of(text: Str) -> List<Typed> {
-  words = words_of(text)
+// The house and the street's tokens, if the number is the first `size` tokens, and then if it's the
+// last.
+fn splits(tokens: [Token], size: Size) -> List<(House, List<Token>)> {
+  if size > tokens.size { return [] }
+  rest = tokens.size - size
+  [(tokens[..size], tokens[size..]), (tokens[rest..], tokens[..rest])].filter_map(
+    ((number, street)) => (try House.read(joined(number)), street)
+  )
+}
+
+// The street is empty if only a number has been typed.
+fn exact_readings(tokens: [Token]) -> List<Typed> {
+  splits(tokens, 1).map(((house, street)) => Typed { house, street_name: spaced(street) })
+}
+
+// A number can be in three pieces, as "1,200 A" is. A street's name can have a number too, and only
+// the known addresses can tell whether "Route 9 A" is that or "Route 9A". So both are tried.
+fn joined_readings(tokens: [Token]) -> List<Typed> {
   var readings = List<Typed>()
-  for size in 1..min(4, words.size) {
-    rest = words.size - size
-    for (number, street) in [(words[..size], words[size..]), (words[rest..], words[..rest])] {
-      house = House.read(joined(number)) else continue
-      readings.push(Typed { house, street_name: street.map(word => word.text).join(" ") })
+  for size in 1..min(4, tokens.size) {
+    for (house, street) in splits(tokens, size) {
+      readings.push(Typed { house, street_name: spaced(street) })
       readings.push(Typed { house, street_name: joined(street) })
     }
   }
@@ -101,7 +102,7 @@ pub fn suggestions(text: Str, register: Register, formerly: Register = Register 
     return []
   }
 
-  (number, street_part) = match readings_of(text).first() {
+  (number, street_part) = match exact_readings(tokens_of(text)).first() {
     some(reading) => (reading.house.label(), key_of(reading.street_name))
     none => ("", key_of(text))
   }
