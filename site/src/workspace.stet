@@ -1,5 +1,5 @@
 // Which text is open, and all that follows from the texts.
-import ./rules/register { Register }
+import ./rules/register { read_with_lines }
 import ./rules/sheet { Sheet }
 import ./rules/survey { Tally, survey_all }
 import ./saving { shown_texts }
@@ -18,7 +18,9 @@ pub live text: Text = shown_texts().of(@document)
 pub live ranges_text: Text = shown_texts().of(:ranges(@scheme))
 live addresses_text = shown_texts().addresses
 
-pub live register = Register.read(@addresses_text)
+live known = read_with_lines(@addresses_text)
+pub live register = @known.0
+pub live known_lines = @known.1
 pub live sheet = Sheet.read(@ranges_text)
 pub live districts = @sheet.districts()
 pub live surveys = survey_all(@register, @sheet.rules)

@@ -1,3 +1,4 @@
+import ./register { read_with_lines }
 import ./sheet { Sheet }
 import ./worlds { Listing, Origin, Road, World }
 
@@ -27,8 +28,7 @@ test "an overlap is questioned only if no strip shows it" {
 }
 
 fn address_doubts(addresses: Str) -> List<Text> {
-  doubts_about_addresses(addresses, Register.read(addresses).faults)
-    .map(doubt => "{doubt.line}: {doubt.message}")
+  doubts_about_addresses(read_with_lines(addresses).1).map(doubt => "{doubt.line}: {doubt.message}")
 }
 
 expect address_doubts(each("Quay, 1 to 9, 5A, except 5A", "Quay, 1 to 9, except 8 to 20"))
@@ -72,4 +72,9 @@ test "one address, number first, is questioned just if its street could be more 
   found = address_doubts("{each("12", " 7B ")} {name}  # A note, 4")
   expect found.size == if doubtful.has(word) { 1 } else { 0 }
   expect found.all(it => it.contains("“{name}”")) and address_doubts("{name}, 12").is_empty()
+}
+
+test "an excepted letter is idle among the known addresses, but not in the ranges" {
+  line = "Mill Road, 1 to 48, except 12A"
+  expect doubts("[N]\n{line}").is_empty() and address_doubts(line).size == 1
 }

@@ -62,8 +62,17 @@ pub fn Register.read(text: Str) -> Register {
   // A line of ranges can name any known street, so every gap can be settled.
   claim every street in result.streets { is_street_name(street.name) }
 
+  read_with_lines(text).0
+}
+
+// A line that isn't blank or at fault. `is_number_first` is for one such as "12A Mill Road".
+pub data KnownLine { line: Int, street_name: Text, numbers: Numbers, is_number_first: Bool }
+
+// The lines are for the editor's remarks. They're no part of the register, or every street would be
+// surveyed again whenever a line only moved.
+pub fn read_with_lines(text: Str) -> (Register, List<KnownLine>) {
   (found, faults) = read_lines(text.split('\n').list())
-  Register { streets: found.built_streets(), faults }
+  (Register { streets: found.built_streets(), faults }, found.lines)
 }
 
 // One of the lines lists the address, and isn't at fault.
@@ -98,7 +107,7 @@ spec fn lists(line: Str, address: Address) -> Bool {
 
 // A range stands for its plain numbers and its two ends, since few houses have a letter. But one
 // that stays within a number, as 10A to 10D does, is a range of letters.
-spec fn stands_for(numbers: Numbers, house: House) -> Bool {
+pub spec fn stands_for(numbers: Numbers, house: House) -> Bool {
   numbers.has(house) and any span in numbers.spans { is_meant_by(house, span) }
 }
 
@@ -128,7 +137,7 @@ fn read_lines(lines: [Str]) -> (Found, List<Fault>) {
       found.has(address) == is_listed(address, lines[..index], faults)
     }
 
-    found.add_line(without_comment(whole_line)) catch mistake {
+    found.add_line(index + 1, without_comment(whole_line)) catch mistake {
       faults.push(Fault { line: index + 1, mistake })
     }
   }
@@ -138,7 +147,11 @@ fn read_lines(lines: [Str]) -> (Found, List<Fault>) {
 
 data FoundStreet { name: Text, houses: Set<House> = Set() }
 
-type Found { streets: Map<Text, FoundStreet> = Map(), house_count: Int = 0 }
+type Found {
+  streets: Map<Text, FoundStreet> = Map(),
+  house_count: Int = 0,
+  lines: List<KnownLine> = [],
+}
   claim every key, street in @streets {
     is_key_of(key, street.name) and is_street_name(street.name)
   }
@@ -176,7 +189,7 @@ fn Found.built_streets(self) -> List<Street> {
   streets.filter(street => not street.houses.is_empty())
 }
 
-fn Found.add_line(edit self, line: Str) {
+fn Found.add_line(edit self, number: Int, line: Str) {
   proved require not line.has('\n') and not line.has('#')
   claim every address: Address {
     @has(address) == ((old self).has(address) or (succeeds and lists(line, address)))
@@ -205,6 +218,7 @@ fn Found.add_line(edit self, line: Str) {
 
   add_all(edit street.houses, added)
   @house_count += added.size
+  @lines.push(KnownLine { line: number, street_name, numbers, is_number_first: not line.has(',') })
 }
 
 fn add_all(edit houses: Set<House>, added: [House]) {
@@ -226,6 +240,9 @@ fn read_listing(line: Str) -> StreetLine {
     is_street_name(result.street_name)
   }
 
+  // A line that can be read has its number first just if it has no comma.
+  claim if succeeds { (read_one_address(line) is none) == line.has(',') }
+
   listing = read_one_address(line) else read_street_line(line)
   if listing.street_name.has('[') or listing.street_name.has(']') {
     fail whole_line_mistake(
@@ -240,7 +257,7 @@ fn read_listing(line: Str) -> StreetLine {
 const letters_and_digits = ascii_set_where(c => c is '0'..='9' | 'A'..='Z' | 'a'..='z')
 
 // Reads "12A Mill Road", which is how an exported list has them.
-pub fn read_one_address(line: Str) -> StreetLine? {
+fn read_one_address(line: Str) -> StreetLine? {
   claim if result is some(listing) {
     words = unicode.trim(line)
     any at in 0..words.size {
@@ -270,30 +287,14 @@ pub fn read_one_address(line: Str) -> StreetLine? {
   StreetLine { street_name, numbers: Numbers { spans } }
 }
 
-// The first exception that has none of the addresses that a known line's ranges stand for.
-pub fn first_idle_exception(numbers: Numbers) -> Span? {
-  claim if result is some(idle) {
-    numbers.exceptions.has(idle) and not takes_out(idle, numbers)
-  }
-
-  claim if result is none and numbers.spans.all(span => not is_too_long(span)) {
-    every exception in numbers.exceptions { takes_out(exception, numbers) }
-  }
-
-  listed = try houses_in(Numbers { spans: numbers.spans })
-  numbers.exceptions.first_where(exception => not listed.any(house => exception.has(house)))
+// A range on one side lists every other number, so it can be twice as long as a street has houses.
+// A longer one is refused without being listed, whatever its exceptions would leave.
+pub fn is_too_long(span: Span) -> Bool {
+  span.to.number - span.from.number > 2 * max_houses_in_street
 }
-
-spec fn takes_out(exception: Span, numbers: Numbers) -> Bool {
-  any house: House {
-    exception.has(house) and stands_for(Numbers { spans: numbers.spans }, house)
-  }
-}
-
-fn is_too_long(span: Span) -> Bool { span.to.number - span.from.number > 2 * max_houses_in_street }
 
 // Returns none if a range is too long for any street.
-fn houses_in(numbers: Numbers) -> List<House>? {
+pub fn houses_in(numbers: Numbers) -> List<House>? {
   claim if result is some(houses) {
     every house: House { houses.has(house) == stands_for(numbers, house) }
   }

@@ -11,7 +11,7 @@ const most_shown = 50
 data Remark { key line: Int, message: Text, is_fault: Bool }
 
 live doubts: List<Doubt> = if workspace.document is :addresses {
-  doubts_about_addresses(workspace.text, workspace.register.faults)
+  doubts_about_addresses(workspace.known_lines)
 } else {
   doubts_about(workspace.sheet.rules, workspace.register)
 }
