@@ -1,18 +1,19 @@
 import test_tabs { BrowserTab, css, open_blank_tab, open_tab }
 import ./example
-import ./helpers { all_texts, choose, open_agreed_example, open_town }
+import ./helpers {
+  all_texts, choose, open_agreed_example, open_town, start_over, stored_texts, stored_version,
+  texts_key, version_key,
+}
 
 with test_tabs
 
-fn held_by(tab: BrowserTab) -> Text? { tab.stored(:local, "street-ranges-agreed") }
-
-fn version_in(tab: BrowserTab) -> Version? { json.try_decode<Version>(try held_by(tab)) }
+fn version_in(tab: BrowserTab) -> Version? { json.try_decode<Version>(try stored_version(tab)) }
 
 test "Mark as agreed keeps all three texts with the clerk's date, despite gaps and overlaps" {
   tab = open_blank_tab()
   tab.set_time_zone("Pacific/Honolulu")
   tab.visit("/")
-  expect held_by(tab) is none
+  expect stored_version(tab) is none
   choose(tab, "Mark as agreed")
   kept = version_in(tab) else panic("a version is saved")
   expect "{kept.date}" == "2027-02-28"
@@ -25,13 +26,13 @@ test "Mark as agreed names an unreadable line in any text, without asking" {
   (title, text) =
     each(("Postal", "[N]\nQuay, 1 to"), ("Service", "\nQuay, 1"), ("Known addresses", "\nQuay"))
   tab = open_agreed_example()
-  before = held_by(tab)
+  before = stored_version(tab)
   tab.click(title)
   tab.type("Lines", text)
   tab.click("Postal")
   choose(tab, "Mark as agreed")
   expect tab.is_visible("{title}, line 2 can't be read, so nothing was marked as agreed.")
-  expect held_by(tab) == before and tab.count(css("dialog")) == 0
+  expect stored_version(tab) == before and tab.count(css("dialog")) == 0
 }
 
 test "replacing and forgetting ask first, leave the texts alone, and can't be undone" {
@@ -50,7 +51,7 @@ test "replacing and forgetting ask first, leave the texts alone, and can't be un
   tab.click("Undo")
   expect tab.value("Lines") == "[N]"
   expect if accept == "Forget" {
-    held_by(tab) is none
+    stored_version(tab) is none
   } else {
     version_in(tab)?.texts.postal == "[S]"
   }
@@ -78,7 +79,7 @@ test "if the browser can't save a first copy, there's no agreed version" {
   tab.set_storage_full(false)
   tab.type("Lines", "[S]")
   tab.click("More")
-  expect held_by(tab) is none and not tab.is_visible("Go back to the agreed version")
+  expect stored_version(tab) is none and not tab.is_visible("Go back to the agreed version")
 }
 
 test "another tab's agreement is heard, and doesn't end this tab's Undo" {
@@ -92,22 +93,22 @@ test "another tab's agreement is heard, and doesn't end this tab's Undo" {
 }
 
 test "a tab that missed an agreement still asks before replacing it" {
-  elsewhere = held_by(open_agreed_example())
+  elsewhere = stored_version(open_agreed_example())
   tab = open_tab("/", browser: "other")
   tab.type("Lines", "[S]")
-  tab.store(:local, "street-ranges-agreed", elsewhere, is_heard: false)
+  tab.store(:local, version_key, elsewhere, is_heard: false)
   choose(tab, "Mark as agreed")
   tab.click("Cancel")
-  expect held_by(tab) == elsewhere
+  expect stored_version(tab) == elsewhere
 }
 
 test "a line that another tab breaks while the question is open isn't agreed" {
   first = open_agreed_example()
-  before = held_by(first)
+  before = stored_version(first)
   choose(first, "Mark as agreed")
   open_tab("/").type("Lines", "Quay")
   first.click("Replace")
-  expect held_by(first) == before
+  expect stored_version(first) == before
   expect first.is_visible("Postal, line 1 can't be read, so nothing was marked as agreed.")
 }
 
@@ -115,9 +116,9 @@ test "going back first shows work that this tab had missed, and can then be undo
   tab = open_town("Quay, 1", "[N]")
   choose(tab, "Mark as agreed")
   missed = `{"postal":"[S]","service":"","addresses":""}`
-  tab.store(:local, "street-ranges", missed, is_heard: false)
+  tab.store(:local, texts_key, missed, is_heard: false)
   choose(tab, "Go back to the agreed version")
-  expect tab.value("Lines") == "[S]" and tab.stored(:local, "street-ranges") == missed
+  expect tab.value("Lines") == "[S]" and stored_texts(tab) == missed
   choose(tab, "Go back to the agreed version")
   expect tab.value("Lines") == "[N]"
   tab.click("Undo")
@@ -125,11 +126,6 @@ test "going back first shows work that this tab had missed, and can then be undo
 }
 
 const notice = "The agreed version couldn't be read"
-
-fn start_over(tab: BrowserTab) {
-  tab.click("Start over")
-  tab.click("Erase and start over")
-}
 
 test "a damaged agreed version is kept until the clerk erases it, which leaves the texts" {
   set_time_limit(120s)
@@ -142,20 +138,20 @@ test "a damaged agreed version is kept until the clerk erases it, which leaves t
   )
 
   tab = open_town("Quay, 1", "[N]")
-  tab.store(:local, "street-ranges-agreed", damaged)
+  tab.store(:local, version_key, damaged)
   expect tab.is_visible(notice)
   tab.click("Start over")
   tab.click("Cancel")
   tab.reload()
   tab.click("Download the saved data")
-  expect tab.downloads().map(file => file.text()) == [damaged] and held_by(tab) == damaged
+  expect tab.downloads().map(file => file.text()) == [damaged] and stored_version(tab) == damaged
   start_over(tab)
-  expect held_by(tab) is none and all_texts(tab) == ["[N]", "", "Quay, 1"]
+  expect stored_version(tab) is none and all_texts(tab) == ["[N]", "", "Quay, 1"]
 }
 
 test "erasing damaged texts leaves the agreed version to go back to" {
   tab = open_agreed_example()
-  tab.store(:local, "street-ranges", "damaged")
+  tab.store(:local, texts_key, "damaged")
   start_over(tab)
   choose(tab, "Go back to the agreed version")
   expect tab.value("Lines") == example.postal
@@ -163,20 +159,20 @@ test "erasing damaged texts leaves the agreed version to go back to" {
 
 test "if both are damaged, both are downloaded, and erased together" {
   tab = open_blank_tab()
-  tab.store(:local, "street-ranges", "first")
-  tab.store(:local, "street-ranges-agreed", "second")
+  tab.store(:local, texts_key, "first")
+  tab.store(:local, version_key, "second")
   tab.visit("/")
   expect tab.is_visible("The saved texts and the agreed version couldn't be read")
   tab.click("Download the saved data")
   expect tab.downloads().map(file => file.text()) == ["first", "second"]
   start_over(tab)
-  expect tab.value("Lines") == "" and tab.stored_keys(:local) == ["street-ranges"]
+  expect tab.value("Lines") == "" and tab.stored_keys(:local) == [texts_key]
 }
 
 test "no yes covers data that's damaged while the question is open" {
   set_time_limit(120s)
-  key = each("street-ranges", "street-ranges-agreed")
-  other_key = if key == "street-ranges" { "street-ranges-agreed" } else { "street-ranges" }
+  key = each(texts_key, version_key)
+  other_key = if key == texts_key { version_key } else { texts_key }
   accept = each("Replace", "Forget", "Erase and start over")
   tab = open_agreed_example()
   match accept {
@@ -196,10 +192,10 @@ test "no yes covers data that's damaged while the question is open" {
 
 test "starting over can't erase a version that another tab has agreed since" {
   tab = open_agreed_example()
-  sound = held_by(tab)
-  tab.store(:local, "street-ranges-agreed", "damaged")
+  sound = stored_version(tab)
+  tab.store(:local, version_key, "damaged")
   tab.click("Start over")
-  tab.store(:local, "street-ranges-agreed", sound, is_heard: false)
+  tab.store(:local, version_key, sound, is_heard: false)
   tab.click("Erase and start over")
-  expect held_by(tab) == sound and not tab.is_visible(notice)
+  expect stored_version(tab) == sound and not tab.is_visible(notice)
 }

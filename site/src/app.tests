@@ -1,5 +1,6 @@
 import test_tabs { BrowserTab, css, open_tab }
 import ./helpers { all_texts, houses, open_town }
+import ./rules/region { largest_addresses, street_count }
 
 with test_tabs
 
@@ -73,16 +74,16 @@ test "with no known addresses, the page says where to start" {
   expect houses(tab) == ["4 Quay: no district"]
 }
 
-// 600 streets of 50 houses, in 40 districts. The last street's 50 is left out.
+// It's in 40 districts, and the last street's 50 is left out.
 fn open_largest_region() -> BrowserTab {
   var postal = ""
-  for street in 0..600 {
+  for street in 0..street_count {
     if street % 15 == 0 { postal.add("[District {street / 15}]\n") }
     postal.add("Road {street}, odd 1 to 21\nRoad {street}, odd 23 to 49\n")
-    postal.add("Road {street}, even 2 to {if street == 599 { 48 } else { 50 }}\n")
+    postal.add("Road {street}, even 2 to {if street == street_count - 1 { 48 } else { 50 }}\n")
   }
 
-  open_town(List.filled_by(600, street => "Road {street}, 1 to 50").join("\n"), postal)
+  open_town(largest_addresses(), postal)
 }
 
 test "the largest region can be searched, linked to its lines and tidied" {

@@ -1,18 +1,13 @@
 import test_tabs { BrowserTab, css, open_tab }
 import ./example
 import ./helpers {
-  all_texts, change_count, choose, move_market_boundary, open_agreed_example, open_town, rewrite,
-  rework_mill_road,
+  all_texts, answer, change_count, choose, move_market_boundary, open_agreed_example, open_town,
+  rework_mill_road, rewrite,
 }
 
 with test_tabs
 
 fn marked(tab: BrowserTab) -> List<Text> { tab.texts(css(".house:has(.change-mark)")) }
-
-fn answer(tab: BrowserTab, address: Str) -> Text {
-  tab.type("Look up an address", address)
-  tab.texts(css(".verdict p")).join(" ")
-}
 
 type Harmless = nothing | tidy | bold_tidy | capitals | reorder | unbuilt
 

@@ -1,13 +1,12 @@
 import csv
 import test_tabs { css }
-import ./helpers { houses, open_town }
+import ./helpers { choose, houses, open_town }
 
 with test_tabs
 
 test "the export names no district for a gap or an overlap" {
   tab = open_town("Quay, 10, 9, 10A", "[North, upper]\nQuay, 9 to 10\n[S]\nQuay, 10")
-  tab.click("More")
-  tab.click("Export postal districts as CSV")
+  choose(tab, "Export postal districts as CSV")
   file = tab.downloads()[0]
   expect file.name == "postal-districts.csv"
   expect csv.rows(file.text(), ',').map(row => row.join("|")) == [
@@ -20,8 +19,7 @@ test "the export names no district for a gap or an overlap" {
 
 test "nothing is exported while a line can't be read" {
   tab = open_town("Quay, 1", "[N]\nQuay, 1\n[S]\nQuay 1")
-  tab.click("More")
-  tab.click("Export postal districts as CSV")
+  choose(tab, "Export postal districts as CSV")
   expect tab.downloads().is_empty()
   expect tab.has_text(css(".toast"), "Mend the lines that can't be read first")
 }
@@ -43,8 +41,7 @@ test "30,000 addresses, one to a line, can be downloaded and opened again" {
   tab = open_town(listed.join("\n"), "")
   tab.click("Known addresses")
   tab.click("Download this text")
-  tab.click("More")
-  tab.click("Start with nothing")
+  choose(tab, "Start with nothing")
   tab.click("Replace")
   expect tab.value("Lines") == ""
   tab.add_file("backup.txt", "text/plain", tab.downloads()[0].text().bytes)
@@ -83,14 +80,12 @@ test "Start with nothing asks first, and the example can be brought back" {
   tab = open_town("Quay, 1", "[N]")
   for answer in ["Cancel", "Replace"] {
     expect houses(tab) == ["1 Quay: no district"]
-    tab.click("More")
-    tab.click("Start with nothing")
+    choose(tab, "Start with nothing")
     tab.click(answer)
   }
 
   expect tab.is_visible("No streets yet") and tab.value("Lines") == ""
-  tab.click("More")
-  tab.click("Load the example town")
+  choose(tab, "Load the example town")
   tab.click("Replace")
   expect tab.texts(css(".headline")) == ["Assigned: 103 of 109 addresses."]
 }

@@ -1,11 +1,19 @@
 import json
 import test_tabs { BrowserTab, css, open_blank_tab, open_tab, role, wait }
 
+// These are spelled apart from the page's own, since old data has to be found under them.
+pub const texts_key = "street-ranges"
+pub const version_key = "street-ranges-agreed"
+
+pub fn stored_texts(tab: BrowserTab) -> Text? { tab.stored(:local, texts_key) }
+
+pub fn stored_version(tab: BrowserTab) -> Text? { tab.stored(:local, version_key) }
+
 // Opens the page on a town that was saved earlier.
 pub fn open_town(addresses: Text, postal: Text, service: Text = "") -> BrowserTab {
   texts = Map.of([("postal", postal), ("service", service), ("addresses", addresses)], it => it)
   tab = open_blank_tab()
-  tab.store(:local, "street-ranges", json.encode(texts))
+  tab.store(:local, texts_key, json.encode(texts))
   tab.visit("/")
   tab
 }
@@ -36,6 +44,23 @@ pub fn all_texts(tab: BrowserTab) -> List<Text> {
 pub fn choose(tab: BrowserTab, item: Str) {
   tab.click("More")
   tab.click(item)
+}
+
+pub fn give_to(tab: BrowserTab, menu: Str, district: Str) {
+  tab.click(menu)
+  tab.click(role(:menuitem, district))
+}
+
+// Erases damaged data, from its notice.
+pub fn start_over(tab: BrowserTab) {
+  tab.click("Start over")
+  tab.click("Erase and start over")
+}
+
+// Looks an address up, and returns the sentences under its heading.
+pub fn answer(tab: BrowserTab, address: Str) -> Text {
+  tab.type("Look up an address", address)
+  tab.texts(css(".verdict p")).join(" ")
 }
 
 // Opens the example town, marked as agreed.
@@ -98,10 +123,7 @@ pub fn make(edit_made: Edit, tab: BrowserTab) {
       tab.click("Tidy")
       tab.click("Make 1 join")
     }
-    :giving => {
-      tab.click("Give 8 Quay to")
-      tab.click(role(:menuitem, "N"))
-    }
+    :giving => give_to(tab, "Give 8 Quay to", "N")
     :undoing => tab.click("Undo")
     :redoing => tab.click("Redo")
     :clearing => {

@@ -1,5 +1,8 @@
 import test_tabs { BrowserTab, css, open_blank_tab, open_tab, role, wait }
-import ./helpers { Edit, choose, houses, make, open_for_any_edit, open_town }
+import ./helpers {
+  Edit, all_texts, choose, houses, make, open_for_any_edit, open_town, start_over, stored_texts,
+  stored_version, texts_key,
+}
 
 with test_tabs
 
@@ -44,13 +47,12 @@ test "Undo can't erase another tab's work" {
 
 const notice = "The saved texts couldn't be read"
 
-fn held_by(tab: BrowserTab) -> Text { tab.stored(:local, "street-ranges") else "nothing" }
-
 test "damaged data is kept, and can be downloaded, until the clerk agrees to start over" {
   set_time_limit(120s)
   tab = open_town("Quay, 1", "[Nörth]\nQuay, 1")
-  damaged = held_by(tab)[..held_by(tab).size - 10]
-  tab.store(:local, "street-ranges", damaged)
+  sound = stored_texts(tab) else panic("the town is saved")
+  damaged = sound[..sound.size - 10]
+  tab.store(:local, texts_key, damaged)
   tab.reload()
   expect tab.is_visible(notice)
   tab.click("Download the saved data")
@@ -58,11 +60,10 @@ test "damaged data is kept, and can be downloaded, until the clerk agrees to sta
   for key in ["x", "t", "ctrl+z", "ctrl+shift+z"] { tab.press(key) }
   tab.click("Start over")
   tab.click("Cancel")
-  expect tab.is_visible(notice) and held_by(tab) == damaged
+  expect tab.is_visible(notice) and stored_texts(tab) == damaged
   tab.reload()
-  expect tab.is_visible(notice) and held_by(tab) == damaged
-  tab.click("Start over")
-  tab.click("Erase and start over")
+  expect tab.is_visible(notice) and stored_texts(tab) == damaged
+  start_over(tab)
   expect not tab.is_visible(notice) and tab.value("Lines") == "" and tab.is_disabled("Undo")
   tab.type("Lines", "[South]")
   tab.reload()
@@ -80,37 +81,36 @@ test "whatever is wrong with the saved data, it's reported and downloaded as it 
   )
 
   tab = open_blank_tab()
-  tab.store(:local, "street-ranges", damaged)
+  tab.store(:local, texts_key, damaged)
   tab.visit("/")
   expect tab.is_visible(notice)
   expect tab.texts(css("button")) == ["Download the saved data", "Start over"]
   tab.click("Download the saved data")
-  expect tab.downloads().map(file => file.text()) == [damaged] and held_by(tab) == damaged
+  expect tab.downloads().map(file => file.text()) == [damaged] and stored_texts(tab) == damaged
 }
 
 // A tab that was asleep doesn't hear what another one wrote.
 test "no edit writes over data that was damaged while the page was open" {
   set_time_limit(120s)
   tab = open_for_any_edit()
-  tab.store(:local, "street-ranges", "damaged", is_heard: false)
+  tab.store(:local, texts_key, "damaged", is_heard: false)
   make(each(Edit.all), tab)
-  expect held_by(tab) == "damaged"
+  expect stored_texts(tab) == "damaged"
   expect tab.is_visible(notice) and tab.count(css(".toast")) == 0
 }
 
 test "agreeing to replace the texts isn't agreeing to erase data that's damaged meanwhile" {
   tab = open_town("Quay, 1", "[N]")
-  tab.click("More")
-  tab.click("Load the example town")
-  tab.store(:local, "street-ranges", "damaged")
+  choose(tab, "Load the example town")
+  tab.store(:local, texts_key, "damaged")
   tab.click("Replace")
-  expect held_by(tab) == "damaged" and tab.is_visible(notice)
+  expect stored_texts(tab) == "damaged" and tab.is_visible(notice)
 }
 
 test "starting over can't erase what another tab has typed since it started over" {
   set_time_limit(120s)
   first = open_town("Quay, 1", "[N]")
-  first.store(:local, "street-ranges", "damaged")
+  first.store(:local, texts_key, "damaged")
   second = open_tab("/")
   for tab in [first, second] { tab.click("Start over") }
   second.click("Erase and start over")
@@ -122,13 +122,12 @@ test "starting over can't erase what another tab has typed since it started over
 
 test "starting over frees the room that the damaged data took" {
   tab = open_blank_tab()
-  tab.store(:local, "street-ranges", "x".repeat(each(10, 4_000_000)))
+  tab.store(:local, texts_key, "x".repeat(each(10, 4_000_000)))
   tab.visit("/")
-  tab.click("Start over")
-  tab.click("Erase and start over")
+  start_over(tab)
   tab.type("Lines", "[S]")
   tab.reload()
-  expect tab.value("Lines") == "[S]" and tab.stored_keys(:local) == ["street-ranges"]
+  expect tab.value("Lines") == "[S]" and tab.stored_keys(:local) == [texts_key]
 }
 
 const unsaved = "Your changes couldn't be saved"
@@ -169,9 +168,9 @@ test "after any edit, the page says that it isn't saved just when a reload would
   tab.set_storage_full(each(true, false))
   make(each(Edit.all), tab)
   dismiss_all(tab)
-  (shown, is_said) = (helpers.all_texts(tab), says_unsaved(tab))
+  (shown, is_said) = (all_texts(tab), says_unsaved(tab))
   tab.reload()
-  expect is_said == (helpers.all_texts(tab) != shown)
+  expect is_said == (all_texts(tab) != shown)
 }
 
 test "Try again saves the changes once there's room" {
@@ -217,7 +216,7 @@ test "after a failed save, a tab spares another's work, says so, and keeps its o
   second = open_with_more_addresses()
   attempt(edit_made, first)
   expect second.value("Lines") == "Quay, 1 to 9"
-  expect held_by(first) == `{"postal":"[N]","service":"","addresses":"Quay, 1 to 9"}`
+  expect stored_texts(first) == `{"postal":"[N]","service":"","addresses":"Quay, 1 to 9"}`
   expect first.has_text(role(:alert), clash)
   first.click("Download this text")
   expect first.downloads()[0].text() == if edit_made == :typing { "[S]x" } else { "[S]" }
@@ -226,7 +225,7 @@ test "after a failed save, a tab spares another's work, says so, and keeps its o
 test "after a failed save, damaged data gets its notice, and Undo leaves it" {
   damaged = `{"postal":"precious`
   tab = open_after_failed_save()
-  tab.store(:local, "street-ranges", damaged, is_heard: each(true, false))
+  tab.store(:local, texts_key, damaged, is_heard: each(true, false))
   if tab.count(role(:button, "Undo")) > 0 { tab.click("Undo") }
   for _ in 0..2 {
     expect tab.is_visible(notice)
@@ -254,22 +253,22 @@ test "no edit writes over anything that's saved and that this tab hasn't shown" 
     tab.set_storage_full(false)
   }
 
-  tab.store(:local, "street-ranges", theirs, is_heard: is_heard)
+  tab.store(:local, texts_key, theirs, is_heard: is_heard)
   if tab.count(role(:button, "Tidy")) > 0 { attempt(edit_made, tab) }
-  expect held_by(tab) == theirs
+  expect stored_texts(tab) == theirs
   expect tab.is_visible(notice) == (theirs == "damaged")
   expect says_unsaved(tab) == (has_failed or edit_made == :typing)
   if theirs == "damaged" { return }
   expect tab.screen().contains(clash)
-  expect helpers.all_texts(tab)[1] == if has_failed { "[Mine]" } else { "" }
+  expect all_texts(tab)[1] == if has_failed { "[Mine]" } else { "" }
 }
 
 test "typing takes in a change that this tab had missed in another text" {
   tab = open_town("Quay, 1", "[N]")
   missed = `{"postal":"[N]","service":"[X]","addresses":"Quay, 1"}`
-  tab.store(:local, "street-ranges", missed, is_heard: false)
+  tab.store(:local, texts_key, missed, is_heard: false)
   tab.press_in("Lines", "#")
-  expect held_by(tab) == missed.replace("[N]", "[N]#") and not says_unsaved(tab)
+  expect stored_texts(tab) == missed.replace("[N]", "[N]#") and not says_unsaved(tab)
 }
 
 test "the clerk chooses whose texts to keep, and both tabs go on from those" {
@@ -288,7 +287,7 @@ test "the clerk chooses whose texts to keep, and both tabs go on from those" {
   }
 
   expect not says_unsaved(first) and first.is_disabled("Undo")
-  for tab in [first, second] { expect helpers.all_texts(tab).join("|") == kept }
+  for tab in [first, second] { expect all_texts(tab).join("|") == kept }
   first.type("Lines", "Quay, 2")
   expect second.value("Lines") == "Quay, 2"
 }
@@ -298,14 +297,14 @@ test "agreeing to erase another tab's work doesn't cover what it saves meanwhile
   _ = open_with_more_addresses()
   first.click("Keep this tab's texts")
   later = each(`{"postal":"[Later]","service":"","addresses":""}`, "damaged")
-  first.store(:local, "street-ranges", later, is_heard: each(true, false))
+  first.store(:local, texts_key, later, is_heard: each(true, false))
   first.click("Erase and save these")
-  expect held_by(first) == later and says_unsaved(first)
+  expect stored_texts(first) == later and says_unsaved(first)
 }
 
 test "unsaved changes can be downloaded from the notice of damaged data, and erasing warns of them" {
   tab = open_after_failed_save()
-  tab.store(:local, "street-ranges", "damaged")
+  tab.store(:local, texts_key, "damaged")
   tab.click("Download this tab's texts")
   expect tab.downloads().map(file => file.text()).sorted() == ["", "Quay, 1", "[S]"]
   tab.click("Start over")
@@ -333,15 +332,15 @@ test "during a clash, Go back refuses once, and Mark as agreed takes this tab's 
 
   choose(first, "Mark as agreed")
   first.click("Replace")
-  agreed = first.stored(:local, "street-ranges-agreed") else ""
+  agreed = stored_version(first) else ""
   expect agreed.starts_with(`{"texts":{"postal":"[S]","service":"","addresses":"Quay, 1"},`)
-  expect held_by(first) == `{"postal":"[N]","service":"","addresses":"Quay, 1 to 9"}`
+  expect stored_texts(first) == `{"postal":"[N]","service":"","addresses":"Quay, 1 to 9"}`
 
   first.click("Keep this tab's texts")
   second.type("Lines", "Quay, 1 to 5")
   first.click("Erase and save these")
   expect first.is_visible("The other tab has saved again since, so nothing was erased.")
-  expect held_by(first) == `{"postal":"[N]","service":"","addresses":"Quay, 1 to 5"}`
+  expect stored_texts(first) == `{"postal":"[N]","service":"","addresses":"Quay, 1 to 5"}`
 }
 
 // The first tab has "[S]" unsaved, and the second has saved "[W]" over "[N]".

@@ -1,4 +1,5 @@
 import ./changes { compare }
+import ./region { all_given_to, largest_addresses }
 import ./revisions { Fate, Revision, surveys_of }
 import ./sheet { Sheet }
 import ./worlds { District }
@@ -90,7 +91,6 @@ test "the gains and losses are a plain model's" (revision: Revision) {
 }
 
 test "600 streets that change hands have an entry for each side" {
-  addresses = List.filled_by(600, street => "Road {street}, 1 to 50").join("\n")
-  lines = List.filled_by(600, street => "Road {street}, all").join("\n")
-  expect listed((addresses, "[North]\n{lines}"), (addresses, "[South]\n{lines}")).size == 1200
+  addresses = largest_addresses()
+  expect listed((addresses, all_given_to("North")), (addresses, all_given_to("South"))).size == 1200
 }

@@ -3,6 +3,7 @@ import ../helpers {
   change_count, choose, move_market_boundary, open_agreed_example, open_town, rework_mill_road,
   rewrite,
 }
+import ../rules/region { all_given_to, largest_addresses }
 
 with test_tabs
 
@@ -138,11 +139,7 @@ test "in any window the list fits, and choosing an entry leaves its house and an
 
 test "30,000 changes are listed and exported, and outlast a copy that can't be saved" {
   set_time_limit(180s)
-  tab = open_town(
-    List.filled_by(600, street => "Road {street}, 1 to 50").join("\n"),
-    "[North]\n" + List.filled_by(600, street => "Road {street}, all").join("\n"),
-  )
-
+  tab = open_town(largest_addresses(), all_given_to("North"))
   choose(tab, "Mark as agreed")
   rewrite(tab, "[North]", "[South]")
   rows = exported(tab)

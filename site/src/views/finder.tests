@@ -1,32 +1,33 @@
 import test_tabs { BrowserTab, css, open_tab, role }
-import ../helpers { open_town, rewrite }
+import ../helpers { answer, open_town, rewrite }
 import ../rules/worlds { District, Door, Road, Spot, World }
 
 with test_tabs
 
-fn answer(tab: BrowserTab, address: Str) -> List<Text> {
-  tab.type("Look up an address", address)
-  tab.texts(css(".verdict p, .reasons li > span"))
+// The answer's sentences, and then what each line has to do with it.
+fn answer_and_reasons(tab: BrowserTab, address: Str) -> List<Text> {
+  [answer(tab, address)] + tab.texts(css(".reasons li > span"))
 }
 
 test "typing an address explains its assignment" {
   tab = open_tab("/")
-  expect answer(tab, "47a mill road") == ["is in Riverside.", "Riverside has it in “odd 1 to 47A”."]
+  expect answer_and_reasons(tab, "47a mill road")
+    == ["is in Riverside.", "Riverside has it in “odd 1 to 47A”."]
   expect tab.texts(css(".house.chosen")) == ["47A"]
   expect tab.texts(css(".other")) == ["Service district: Monday round"]
-  expect answer(tab, "Mill Road 13")
+  expect answer_and_reasons(tab, "Mill Road 13")
     == ["is in Old Town.", "Riverside leaves it out, with “except 13”.", "Old Town names it."]
   expect tab.texts(css(".reasons .line-link")) == ["Line 4", "Line 11"]
 }
 
 test "an overlap and a gap are explained, and neither is assigned" {
   tab = open_tab("/")
-  expect answer(tab, "22 Mill Road") == [
+  expect answer_and_reasons(tab, "22 Mill Road") == [
     "is claimed by Riverside and Old Town, so it isn't assigned.",
     "Riverside has it in “even 14 to 24”.",
     "Old Town has it in “even 22 to 40”.",
   ]
-  expect answer(tab, "10A Market Street") == [
+  expect answer_and_reasons(tab, "10A Market Street") == [
     "is in no district.",
     "Old Town stops at 10, and 10A comes after that.",
     "Old Town starts at 11.",
@@ -35,12 +36,12 @@ test "an overlap and a gap are explained, and neither is assigned" {
 
 test "an address that isn't known is said to be unknown" {
   tab = open_tab("/")
-  expect answer(tab, "31 Mill Road")[0] == "isn't a known address. It would be in Riverside."
-  expect answer(tab, "3 Mill Rd") == [
+  expect answer(tab, "31 Mill Road") == "isn't a known address. It would be in Riverside."
+  expect answer_and_reasons(tab, "3 Mill Rd") == [
     "isn't a known address, and no district claims it.",
     "No line names Mill Rd. Did you mean Mill Road?",
   ]
-  expect answer(tab, "Mill Road").is_empty()
+  expect answer(tab, "Mill Road") == "" and tab.count(css(".explanation")) == 0
 }
 
 test "a suggestion or a house can be picked, and the answer follows the lines" {
@@ -63,8 +64,8 @@ test "an answer is in doubt while a line can't be read" {
 
 test "an unknown address is in doubt while a line of known addresses can't be read" {
   tab = open_town("Quay, 1\nQuay 2", "[N]\nQuay, all")
-  expect answer(tab, "1 Quay")[0] == "is in N." and tab.count(css(".caution")) == 0
-  expect answer(tab, "2 Quay")[0] == "isn't a known address. It would be in N."
+  expect answer(tab, "1 Quay") == "is in N." and tab.count(css(".caution")) == 0
+  expect answer(tab, "2 Quay") == "isn't a known address. It would be in N."
   expect tab.texts(css(".caution"))
     == ["Known addresses, line 2 can't be read, so this answer may be wrong."]
   tab.click(css(".caution button"))
@@ -79,7 +80,7 @@ test "a slip in any line of any text leaves an answer as it was, or warns of it"
   slipped[which] = texts[which].replace(line, line.replace(",", ""))
   tab = open_town(slipped[0], slipped[1], service: slipped[2])
   is_unchanged =
-    answer(tab, "2 Quay")[0] == "is in N." and tab.texts(css(".other")) == ["Service district: X"]
+    answer(tab, "2 Quay") == "is in N." and tab.texts(css(".other")) == ["Service district: X"]
   expect is_unchanged or tab.has_text(css(".explanation"), "can't be read")
 }
 
@@ -212,6 +213,7 @@ test "a split number is joined across a comma too, but not for the suggestions" 
 
 test "a side that no line has is explained, and so is an overlap where nothing is built" {
   tab = open_town("Quay, 1 to 4", "[N]\nQuay, odd 7 to 9\n[S]\nQuay, 9")
-  expect answer(tab, "2 Quay") == ["is in no district.", "No line has that side of the street."]
-  expect answer(tab, "9 Quay")[0] == "isn't a known address. It would be claimed by N and S."
+  expect answer_and_reasons(tab, "2 Quay")
+    == ["is in no district.", "No line has that side of the street."]
+  expect answer(tab, "9 Quay") == "isn't a known address. It would be claimed by N and S."
 }

@@ -1,12 +1,7 @@
-import test_tabs { BrowserTab, css, open_tab, role }
-import ../helpers { all_texts, houses, open_town }
+import test_tabs { css, open_tab, role }
+import ../helpers { all_texts, give_to, houses, open_town }
 
 with test_tabs
-
-fn give_to(tab: BrowserTab, menu: Str, district: Str) {
-  tab.click(menu)
-  tab.click(role(:menuitem, district))
-}
 
 test "every problem in the example can be settled from its menu" {
   tab = open_tab("/")

@@ -1,4 +1,4 @@
-import test_tabs { css, in_row, open_tab }
+import test_tabs { css, open_tab }
 import ../helpers { open_town }
 
 with test_tabs

@@ -36,8 +36,7 @@ test "a side with no numbers that would be misread claims nothing, and stops Tid
   tab = open_town("Mill Road, 1 to 48", "[North]\nMill Road, {clauses}")
   expect tab.texts(css(".margin .faulty")) == ["2"]
   expect tab.texts(css(".headline")) == ["Assigned: 0 of 48 addresses."]
-  tab.click("More")
-  tab.click("Export postal districts as CSV")
+  choose(tab, "Export postal districts as CSV")
   expect tab.downloads().is_empty()
   tab.click("Tidy")
   expect tab.has_text(css("dialog"), "Mend the lines that can't be read first")

@@ -1,5 +1,6 @@
 import test_tabs { BrowserTab, css, open_blank_tab, open_tab, wait }
 import ../helpers { change_count, move_market_boundary, open_agreed_example, open_town }
+import ../rules/region { all_given_to, largest_addresses }
 
 with test_tabs
 
@@ -178,10 +179,7 @@ fn all_saved(tab: BrowserTab) -> List<(Text, Text?)> {
 
 test "a list can have 30,000 addresses" {
   set_time_limit(180s)
-  tab = open_town(
-    List.filled_by(600, i => "Road {i}, 1 to 50").join("\n"),
-    "[North]\n" + List.filled_by(600, i => "Road {i}, all").join("\n"),
-  )
+  tab = open_town(largest_addresses(), all_given_to("North"))
   tab.click(button_for("North"))
   rows = listed(tab)
   expect rows.size == 30_000
