@@ -1,5 +1,5 @@
 import test_tabs { BrowserTab, css, open_tab }
-import ./helpers { all_texts, houses, open_town }
+import ./helpers { houses, open_town }
 import ./rules/region { largest_addresses, street_count }
 
 with test_tabs
@@ -38,33 +38,6 @@ test "postal and service districts are separate, and both outlast a reload" {
   expect houses(tab) == ["1 Mill: North"]
   tab.click("Service")
   expect tab.value("Lines") == "[Monday]\nMill, odd"
-}
-
-test "a second tab follows the first, and neither loses the other's work" {
-  first = open_town("Mill, 1", "[North]\nMill, 1")
-  second = open_tab("/")
-  second.click("Known addresses")
-  first.type("Lines", "[South]\nMill, all")
-  second.type("Lines", "Mill, 2")
-  expect houses(first) == ["2 Mill: South"] and houses(second) == ["2 Mill: South"]
-  first.click("Known addresses")
-  expect first.value("Lines") == "Mill, 2"
-}
-
-test "typing still works when the browser can't save" {
-  tab = open_town("Mill, 1", "[North]\nMill, 1")
-  tab.set_storage_full(true)
-  tab.type("Lines", "[South]\nMill, 1")
-  expect houses(tab) == ["1 Mill: South"]
-}
-
-test "a text that the browser couldn't save outlasts an edit to another" {
-  tab = open_town("Mill, 1", "[North]")
-  tab.set_storage_full(true)
-  tab.type("Lines", "[South]")
-  tab.click("Service")
-  tab.type("Lines", "[Monday]")
-  expect all_texts(tab) == ["[South]", "[Monday]", "Mill, 1"]
 }
 
 test "with no known addresses, the page says where to start" {

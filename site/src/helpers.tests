@@ -133,3 +133,22 @@ pub fn make(edit_made: Edit, tab: BrowserTab) {
     :going_back => choose(tab, "Go back to the agreed version")
   }
 }
+
+pub fn says_damaged(tab: BrowserTab) -> Bool { tab.is_visible("The saved texts couldn't be read") }
+
+pub const unsaved_words = "Your changes couldn't be saved"
+
+pub fn says_unsaved(tab: BrowserTab) -> Bool { tab.screen().contains(unsaved_words) }
+
+pub fn dismiss_all(tab: BrowserTab) {
+  while tab.count(role(:button, "Dismiss")) > 0 { tab.click(role(:button, "Dismiss")) }
+}
+
+// Postal is "[S]" on the screen and "[N]" in storage, which has room again.
+pub fn open_after_failed_save() -> BrowserTab {
+  tab = open_town("Quay, 1", "[N]")
+  tab.set_storage_full(true)
+  tab.type("Lines", "[S]")
+  tab.set_storage_full(false)
+  tab
+}
