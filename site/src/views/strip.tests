@@ -27,3 +27,14 @@ test "the eighth district doesn't look like the sixth" {
 
   expect (hues[0] - hues[1]).abs() >= 20
 }
+
+test "the arrow keys walk along a strip and across the road" {
+  tab = open_town("Quay, 1, 2, 4, 5", "[N]\nQuay, all")
+  expect tab.count(css(".house[tabindex=\"0\"]")) == 1
+  tab.focus("1 Quay: N")
+  for (key, reached) in [("right", 5), ("right", 5), ("down", 4), ("left", 2), ("up", 1)] {
+    tab.press(key)
+    expect tab.is_focused("{reached} Quay: N")
+    expect tab.texts(css(".verdict h3")) == ["{reached} Quay"]
+  }
+}
