@@ -2,7 +2,7 @@
 import fields
 import ./changes { Change, ChangedStreet, is_alike }
 import ./house { House }
-import ./span { Span, side_of }
+import ./span { Span }
 import ./verdict { Verdict, key_of }
 
 // Neighbors on one side of a street, which all have the same before and after.
@@ -11,8 +11,7 @@ pub data Entry { changes: List<Change> } where not changes.is_empty()
 pub fn Entry.first(self) -> Change { @changes[0] }
 
 pub fn Entry.span(self) -> Span {
-  (from, to) = (@changes[0].house, @changes[@changes.size - 1].house)
-  if from == to { Span.single(from) } else { Span { side: side_of(from), from, to } }
+  Span.along_side(@changes[0].house, @changes[@changes.size - 1].house)
 }
 
 pub fn entries_of(street: ChangedStreet) -> List<Entry> {

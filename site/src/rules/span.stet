@@ -27,6 +27,13 @@ pub fn Span.whole(side: Side) -> Span {
   Span { side, from: first_house, to: last_house }
 }
 
+// From one house to another on its side of the street.
+pub fn Span.along_side(from: House, to: House) -> Span {
+  require from <= to
+
+  if from == to { Span.single(from) } else { Span { side: side_of(from), from, to } }
+}
+
 // A span on the same side, with these ends.
 pub fn Span.between(self, from: House, to: House) -> Span {
   require from <= to

@@ -49,8 +49,7 @@ pub data Run { houses: List<House>, verdict: Verdict } where not houses.is_empty
 pub fn Run.span(self) -> Span {
   claim result.is_writable()
 
-  (from, to) = (@houses[0], @houses[@houses.size - 1])
-  if from == to { Span.single(from) } else { Span { side: side_of(from), from, to } }
+  Span.along_side(@houses[0], @houses[@houses.size - 1])
 }
 
 // A gap or an overlap, with the lines that are involved in it.

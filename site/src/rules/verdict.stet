@@ -74,6 +74,11 @@ pub fn Verdict.label(self) -> Text {
   }
 }
 
+// The same for a sentence, to follow "is", "was" or "would be".
+pub fn Verdict.standing(self) -> Text {
+  if self is :overlap(_) { @label() } else { "in {@label()}" }
+}
+
 pub spec fn is_unclaimed(rules: [Rule], address: Address) -> Bool {
   every rule in rules { not rule.covers(address) }
 }

@@ -22,3 +22,6 @@ test "an address is a gap, assigned or an overlap, by how many districts claim i
 expect key_of("  MILL   Road ") == key_of("Mill Road")
 expect key_of("ÉCOLE") == key_of("école")
 expect key_of("Mill\u{a0}Road") == key_of("Mill Road")
+
+expect [Verdict.gap, :assigned("N"), :overlap(["N", "S"])].map(it => it.standing())
+  == ["in no district", "in N", "claimed by N and S"]

@@ -6,7 +6,6 @@ import ../files
 import ../lookup
 import ../rules/change_list { Entry, entries_of }
 import ../rules/changes { ChangedStreet }
-import ../rules/verdict { Verdict }
 import ../workspace
 
 pub view ChangeList(since: Str, on.close) {
@@ -74,6 +73,8 @@ view StreetEntries(street: ChangedStreet, on.choose) {
     <ul>
       for entry in @entries key entry.first().house row_height 60 {
         change = entry.first()
+        was = change.before?.standing() else "not known"
+        now = change.after?.standing() else "not known"
         <li>
           <button class="entry plain" on.click={choose(entry)}>
             <strong>{entry.span().label()}</strong>
@@ -81,18 +82,10 @@ view StreetEntries(street: ChangedStreet, on.choose) {
               {change.kind().label}
             </span>
             <span class="count muted">{entry.changes.size.with_noun("address", "addresses")}</span>
-            <span class="fate">"Was {standing(change.before)}. Now {standing(change.after)}."</span>
+            <span class="fate">"Was {was}. Now {now}."</span>
           </button>
         </li>
       }
     </ul>
   </section>
-}
-
-fn standing(verdict: Verdict?) -> Text {
-  match verdict {
-    none => "not known"
-    some(found) if found is :overlap(_) => found.label()
-    some(found) => "in {found.label()}"
-  }
 }

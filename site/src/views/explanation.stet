@@ -6,7 +6,6 @@ import ../rules/reasons { Bearing, reasons_for }
 import ../rules/span { Span }
 import ../rules/typed_address { Typed }
 import ../rules/verdict { Verdict, judge }
-import ../rules/wording { in_words }
 import ../three_texts { Scheme }
 import ../workspace
 import ./colors { hue_of }
@@ -76,28 +75,17 @@ pub view Explanation(typed: Typed) {
 }
 
 fn sentence(verdict: Verdict) -> Text {
-  match verdict {
-    :gap => "is in no district."
-    :assigned(district) => "is in {district}."
-    :overlap(districts) => "is claimed by {in_words(districts)}, so it isn't assigned."
-  }
+  outcome = if verdict is :overlap(_) { ", so it isn't assigned" } else { "" }
+  "is {verdict.standing()}{outcome}."
 }
 
 fn sentence_if_unknown(verdict: Verdict) -> Text {
-  match verdict {
-    :gap => "isn't a known address, and no district claims it."
-    :assigned(district) => "isn't a known address. It would be in {district}."
-    :overlap(districts) => "isn't a known address. It would be claimed by {in_words(districts)}."
-  }
+  if verdict is :gap { return "isn't a known address, and no district claims it." }
+  "isn't a known address. It would be {verdict.standing()}."
 }
 
 fn sentence_before(verdict: Verdict?) -> Text {
-  match verdict {
-    none => "wasn't a known address."
-    some(:gap) => "was in no district."
-    some(:assigned(district)) => "was in {district}."
-    some(:overlap(districts)) => "was claimed by {in_words(districts)}."
-  }
+  if verdict is some(known) { "was {known.standing()}." } else { "wasn't a known address." }
 }
 
 fn describe(bearing: Bearing, house: House) -> Text {

@@ -2,6 +2,7 @@
 import widgets/dialog
 import widgets/shortcuts
 import ../commands
+import ../rules/changes { Kind }
 
 const range_examples: List<(Text, Text)> = [
   ("[Riverside]", "Starts a district. The lines under it are its own."),
@@ -37,13 +38,13 @@ const refused_examples: List<(Text, Text)> = [
   ),
 ]
 
-const change_kinds: List<(Text, Text)> = [
-  ("New", "It's known only now."),
-  ("Removed", "It's known only in the agreed version."),
-  ("Moved", "It went from one district to another. A renamed district is another district."),
-  ("Settled", "It went from a gap or an overlap to one district."),
-  ("Unsettled", "Its districts changed, and it's now a gap or an overlap."),
-]
+table meaning_of(kind: Kind) -> Str {
+  :new       => "It's known only now."
+  :removed   => "It's known only in the agreed version."
+  :moved     => "It went from one district to another. A renamed district is another district."
+  :settled   => "It went from a gap or an overlap to one district."
+  :unsettled => "Its districts changed, and it's now a gap or an overlap."
+}
 
 pub view Help(on.close) {
   <dialog.Dialog class="help" aria-labelledby="help-title" on.close={on.close()}>
@@ -86,9 +87,9 @@ view AgreedVersion() {
     "the shown ranges or the known addresses can't be read."
   </p>
   <dl class="examples">
-    for (kind, meaning) in change_kinds key kind {
-      <dt><span class="badge">{kind}</span></dt>
-      <dd>{meaning}</dd>
+    for kind in Kind.all {
+      <dt><span class="badge">{kind.label}</span></dt>
+      <dd>{meaning_of(kind)}</dd>
     }
   </dl>
 }

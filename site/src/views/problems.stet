@@ -48,6 +48,5 @@ fn sentence(problem: Problem) -> Text {
   }
 
   verb = if houses.size == 1 { "is" } else { "are" }
-  if problem.run.verdict is :gap { return "{subject} {verb} in no district." }
-  "{subject} {verb} claimed by {in_words(problem.run.verdict.districts())}."
+  "{subject} {verb} {problem.run.verdict.standing()}."
 }
