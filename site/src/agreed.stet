@@ -61,11 +61,8 @@ pub action mark() {
 // Marking only goes on if this returns true. If a line is in the way, the clerk is told which.
 fn reread_or_refuse() -> Bool {
   if not reread_with_texts() { return false }
-  (document, line) = saving.shown_texts().first_fault() else return true
-  toasts.show(
-    "{document.title()}, line {line} can't be read, so nothing was marked as agreed.",
-    kind: :warning,
-  )
+  line = saving.shown_texts().first_fault() else return true
+  toasts.show("{line.label()} can't be read, so nothing was marked as agreed.", kind: :warning)
   false
 }
 

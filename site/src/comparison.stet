@@ -6,7 +6,6 @@ import ./rules/register { Register }
 import ./rules/sheet { Sheet }
 import ./rules/survey { survey_all }
 import ./rules/verdict { Address }
-import ./three_texts { Document }
 import ./workspace
 
 live old_register = Register.read(agreed.version?.texts.addresses else "")
@@ -14,15 +13,7 @@ live old_sheet = Sheet.read(agreed.version?.texts.of(:ranges(workspace.scheme)) 
 pub live old_surveys = survey_all(@old_register, @old_sheet.rules)
 
 // A half-typed line would look like a boundary change, so nothing is compared while there is one.
-pub live unreadable_line: (Document, Int)? = if workspace.sheet.faults.first() is some(fault) {
-  (:ranges(workspace.scheme), fault.line)
-} else if workspace.register.faults.first() is some(fault) {
-  (:addresses, fault.line)
-} else {
-  none
-}
-
-live is_compared = agreed.version is not none and @unreadable_line is none
+live is_compared = agreed.version is not none and workspace.unreadable_lines.is_empty()
 
 pub live streets: List<ChangedStreet> = if @is_compared {
   compare(@old_surveys, workspace.surveys)

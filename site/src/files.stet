@@ -5,6 +5,7 @@ import ./agreed
 import ./comparison
 import ./edits
 import ./rules/export { assignments_csv, changes_csv, district_csv }
+import ./rules/rewriting { Refusal }
 import ./rules/stops { disputed_stops_of }
 import ./saving
 import ./three_texts { Document, documents }
@@ -49,34 +50,36 @@ pub fn download_saved_data() {
 }
 
 pub fn export_assignments() {
-  table_text = assignments_csv(workspace.ranges_text, workspace.register) catch refusal {
-    return toasts.show(refusal.message, kind: :warning)
-  }
-
-  Files.download(File([table_text], "{workspace.scheme.name}-districts.csv"))
+  download_csv("districts", () => assignments_csv(workspace.ranges_text, workspace.register))
 }
 
 pub fn export_changes() {
-  table_text = changes_csv(
-    comparison.old_surveys, workspace.ranges_text, workspace.register,
-  ) catch refusal {
-    return toasts.show(refusal.message, kind: :warning)
-  }
-
-  Files.download(File([table_text], "{workspace.scheme.name}-changes.csv"))
+  download_csv(
+    "changes",
+    () => changes_csv(comparison.old_surveys, workspace.ranges_text, workspace.register),
+  )
 }
 
 pub fn export_district(district: Text) {
   claim never uses Storage
 
-  table_text = district_csv(
-    district, workspace.sheet, workspace.register, workspace.surveys,
-  ) catch refusal {
-    return toasts.show(refusal.message, kind: :warning)
+  is_downloaded = download_csv(
+    district,
+    () => district_csv(district, workspace.sheet, workspace.register, workspace.surveys),
+  )
+
+  if is_downloaded { warn_of_disputed(district) }
+}
+
+// If the file is refused, this tells the clerk why, and returns false.
+fn download_csv(subject: Str, write: fn() -> Text fails Refusal) -> ignorable Bool {
+  table_text = write() catch refusal {
+    toasts.show(refusal.message, kind: :warning)
+    return false
   }
 
-  Files.download(File([table_text], "{workspace.scheme.name}-{district}.csv"))
-  warn_of_disputed(district)
+  Files.download(File([table_text], "{workspace.scheme.name}-{subject}.csv"))
+  true
 }
 
 // The warning stays longer than most, since the browser may be asking where to save the file.

@@ -1,6 +1,7 @@
 // The three texts that the clerk edits: two of ranges, and the known addresses.
 import json { Json }
 import ./example
+import ./rules/clauses { Fault }
 import ./rules/register { Register }
 import ./rules/sheet { Sheet }
 
@@ -19,6 +20,15 @@ pub fn Document.title(self) -> Str {
     :ranges(its_scheme) => its_scheme.title
     :addresses => "Known addresses"
   }
+}
+
+// Lines count from 1.
+pub data DocumentLine { document: Document, line: Int }
+
+pub fn DocumentLine.label(self) -> Text { "{@document.title()}, line {@line}" }
+
+pub fn first_line_at_fault(document: Document, faults: [Fault]) -> DocumentLine? {
+  DocumentLine { document, line: try faults.first()?.line }
 }
 
 pub data Texts { postal: Text, service: Text, addresses: Text }
@@ -41,11 +51,11 @@ pub fn Texts.of(self, document: Document) -> edit Text {
 }
 
 // The first line that can't be read, in any of the three.
-pub fn Texts.first_fault(self) -> (Document, Int)? {
+pub fn Texts.first_fault(self) -> DocumentLine? {
   for it in documents {
     source = @of(it)
     found = if it is :addresses { Register.read(source).faults } else { Sheet.read(source).faults }
-    if found.first() is some(fault) { return (it, fault.line) }
+    if first_line_at_fault(it, found) is some(line) { return line }
   }
 
   none

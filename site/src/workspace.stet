@@ -3,7 +3,7 @@ import ./rules/register { read_with_lines }
 import ./rules/sheet { Sheet }
 import ./rules/survey { Tally, survey_all }
 import ./saving { shown_texts }
-import ./three_texts { Document, Scheme }
+import ./three_texts { Document, DocumentLine, Scheme, first_line_at_fault }
 
 // The kind of district that the strips show, and the text that's in the editor.
 pub var scheme = Scheme.postal
@@ -27,5 +27,11 @@ pub live surveys = survey_all(@register, @sheet.rules)
 pub live tally = Tally.of(@surveys)
 
 pub live faults = if @document is :addresses { @register.faults } else { @sheet.faults }
+
+// The first of the shown ranges, if they have one, and then the first of the known addresses.
+pub live unreadable_lines: List<DocumentLine> = [
+  first_line_at_fault(:ranges(@scheme), @sheet.faults),
+  first_line_at_fault(:addresses, @register.faults),
+].filter_map(found => found)
 
 pub fn sheet_of(its_scheme: Scheme) -> Sheet { Sheet.read(shown_texts().of(:ranges(its_scheme))) }

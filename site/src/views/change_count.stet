@@ -2,6 +2,7 @@
 import locale
 import ../agreed
 import ../comparison
+import ../workspace
 import ./change_list { ChangeList }
 import ./parts { DocumentLink }
 
@@ -10,8 +11,8 @@ pub view ChangeCount() {
   since = "since the version agreed on {locale.date(day)}"
 
   <div class="change-count">
-    if comparison.unreadable_line is some((document, line)) {
-      <DocumentLink document={document} line={line}/>
+    if workspace.unreadable_lines.first() is some(line) {
+      <DocumentLink to={line}/>
       " has to be mended, to see what's changed {since}."
     } else if comparison.count == 0 {
       <strong class="total">"No changes"</strong>" {since}."

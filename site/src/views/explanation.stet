@@ -35,16 +35,11 @@ pub view Explanation(typed: Typed) {
         <p class="was">"In the agreed version, it {sentence_before(change.before)}"</p>
       }
     </div>
-    if not workspace.sheet.faults.is_empty() {
+    for i, it in workspace.unreadable_lines key i {
+      // No other line of the known addresses could make a known one unknown.
+      if it.document is :addresses and @is_known { continue }
       <p class="caution">
-        <LineLink line={workspace.sheet.faults[0].line}/>
-        " can't be read, so this answer may be wrong."
-      </p>
-    }
-
-    if not @is_known and workspace.register.faults.first() is some(fault) {
-      <p class="caution">
-        <DocumentLink document={:addresses} line={fault.line}/>
+        if it.document is :addresses { <DocumentLink to={it}/> } else { <LineLink line={it.line}/> }
         " can't be read, so this answer may be wrong."
       </p>
     }

@@ -1,6 +1,6 @@
 // Small pieces that several views share.
 import ../cursor
-import ../three_texts { Document }
+import ../three_texts { DocumentLine }
 import ../workspace
 import ./colors { hue_of }
 
@@ -19,10 +19,8 @@ pub view LineLink(line: Int) {
 }
 
 // Goes to a line of any text.
-pub view DocumentLink(document: Document, line: Int) {
-  <button class="link" on.click={cursor.go_to(document, line)}>
-    "{document.title()}, line {line}"
-  </button>
+pub view DocumentLink(to: DocumentLine) {
+  <button class="link" on.click={cursor.go_to(to.document, to.line)}>{to.label()}</button>
 }
 
 pub view DistrictName(district: Str) {

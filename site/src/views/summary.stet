@@ -2,7 +2,6 @@
 import icons { Icon }
 import ../files
 import ../lookup
-import ../three_texts { Document }
 import ../workspace
 import ./change_count { ChangeCount }
 import ./colors { hue_of }
@@ -31,13 +30,12 @@ pub view Summary() {
         <span class="name">"Left out"</span><span>{@tally.gaps.with_commas()}</span>
       </li>
     </ul>
-    if workspace.sheet.faults.first() is some(fault) {
-      <Unreadable document={:ranges(workspace.scheme)} line={fault.line}/>
+    for i, line in workspace.unreadable_lines key i {
+      <p class="unreadable">
+        <DocumentLink to={line}/>" can't be read, so the strips and these counts leave it out."
+      </p>
     }
 
-    if workspace.register.faults.first() is some(fault) {
-      <Unreadable document={:addresses} line={fault.line}/>
-    }
     if @tally.gaps + @tally.overlaps > 0 {
       <button on.click={lookup.go_to_next_problem()}>
         "Next problem"<Icon name={icons.arrow_down}/>
@@ -79,11 +77,4 @@ view Shares() {
     }
     if @tally.gaps > 0 { <div class="gap" style.flex-grow={@tally.gaps}></div> }
   </div>
-}
-
-view Unreadable(document: Document, line: Int) {
-  <p class="unreadable">
-    <DocumentLink document={document} line={line}/>
-    " can't be read, so the strips and these counts leave it out."
-  </p>
 }
