@@ -6,15 +6,15 @@ import ./span { Span }
 import ./verdict { Verdict, key_of }
 
 // Neighbors on one side of a street, which all have the same before and after.
-pub data Entry { changes: List<Change> } where not changes.is_empty()
+pub data ChangeEntry { changes: List<Change> } where not changes.is_empty()
 
-pub fn Entry.first(self) -> Change { @changes[0] }
+pub fn ChangeEntry.first(self) -> Change { @changes[0] }
 
-pub fn Entry.span(self) -> Span {
+pub fn ChangeEntry.span(self) -> Span {
   Span.along_side(@changes[0].house, @changes[@changes.size - 1].house)
 }
 
-pub fn entries_of(street: ChangedStreet) -> List<Entry> {
+pub fn entries_of(street: ChangedStreet) -> List<ChangeEntry> {
   // An entry has only real changes, which all have its before and after.
   claim every entry in result { entry.is_drawn_from(street) }
 
@@ -30,11 +30,11 @@ pub fn entries_of(street: ChangedStreet) -> List<Entry> {
   entries.sorted_by(entry => entry.changes[0].house)
 }
 
-spec fn Entry.is_drawn_from(self, street: ChangedStreet) -> Bool {
+spec fn ChangeEntry.is_drawn_from(self, street: ChangedStreet) -> Bool {
   every it in @changes { street.changes.has(it) and fare_alike(it, @changes[0]) }
 }
 
-fn entries_along(side: [House], street: ChangedStreet) -> List<Entry> {
+fn entries_along(side: [House], street: ChangedStreet) -> List<ChangeEntry> {
   claim every entry in result { entry.is_drawn_from(street) }
   claim every house in side {
     if street.change_at(house) is some(change) {
@@ -42,7 +42,7 @@ fn entries_along(side: [House], street: ChangedStreet) -> List<Entry> {
     }
   }
 
-  var entries = List<Entry>(), run = List<Change>()
+  var entries = List<ChangeEntry>(), run = List<Change>()
   for i, house in side {
     invariant run.is_empty()
       or (i < side.size
@@ -58,7 +58,7 @@ fn entries_along(side: [House], street: ChangedStreet) -> List<Entry> {
     run.push(change)
     goes_on =
       i + 1 < side.size and street.change_at(side[i + 1]) is some(next) and fare_alike(change, next)
-    if not goes_on { entries.push(Entry { changes: run.take() }) }
+    if not goes_on { entries.push(ChangeEntry { changes: run.take() }) }
   }
 
   entries

@@ -6,7 +6,7 @@ import ./survey { Survey, are_surveys_of }
 import ./verdict { Address, Rule, Verdict, is_claimed_by, is_right }
 
 // An address has changed if just one version knows it, or if a district claims it in just one.
-pub proof fn changed_means(address: Address, before: Version, now: Version) {
+pub proof fn changed_means(address: Address, before: SurveyedTexts, now: SurveyedTexts) {
   require before.is_surveyed() and now.is_surveyed()
   claim has_no_street_twice(before.surveys) and has_no_street_twice(now.surveys)
   claim has_changed(address, before.surveys, now.surveys)
@@ -27,13 +27,13 @@ pub proof fn changed_means(address: Address, before: Version, now: Version) {
   }
 }
 
-pub spec data Version { register: Register, rules: List<Rule>, surveys: List<Survey> }
+pub spec data SurveyedTexts { register: Register, rules: List<Rule>, surveys: List<Survey> }
 
-pub spec fn Version.is_surveyed(self) -> Bool {
+pub spec fn SurveyedTexts.is_surveyed(self) -> Bool {
   register.are_distinct(@register.streets) and are_surveys_of(@surveys, @register, @rules)
 }
 
-pub proof fn verdict_is_true(address: Address, version: Version) {
+pub proof fn verdict_is_true(address: Address, version: SurveyedTexts) {
   require version.is_surveyed()
   claim has_no_street_twice(version.surveys)
   claim (verdict_of(address, version.surveys) is not none) == version.register.knows(address)

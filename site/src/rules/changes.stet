@@ -8,23 +8,23 @@ import ./verdict { Address, Verdict, is_key_of, key_of }
 // A verdict is none if that version doesn't know the address. Each has its own version's spelling.
 pub data Change { house: House, before: Verdict?, after: Verdict? }
 
-pub table Kind | label: Str {
-  new          | "New"
-  removed      | "Removed"
-  moved        | "Moved"
-  settled      | "Settled"
-  unsettled    | "Unsettled"
+pub table ChangeKind | label: Str {
+  new                | "New"
+  removed            | "Removed"
+  moved              | "Moved"
+  settled            | "Settled"
+  unsettled          | "Unsettled"
 }
 
-pub fn Change.kind(self) -> Kind {
+pub fn Change.kind(self) -> ChangeKind {
   // Whatever the kind is called, an address that's left with no one district isn't shown as mended.
   claim if result is :moved | :settled { @after is some(:assigned(_)) }
   claim if result == :unsettled { @after is some(:gap) | some(:overlap(_)) }
 
-  kind_of(@before, @after)
+  kind_between(@before, @after)
 }
 
-table kind_of(before: Verdict?, after: Verdict?) -> Kind {
+table kind_between(before: Verdict?, after: Verdict?) -> ChangeKind {
   none               | _                  => :new
   _                  | none               => :removed
   some(:assigned(_)) | some(:assigned(_)) => :moved

@@ -5,14 +5,14 @@ import ./grammar { Clauses, meaning_of }
 import ./verdict { Rule, key_of }
 
 // What one line is, whatever the lines around it. A broken heading has no name.
-pub spec type Kind =
+pub spec type LineKind =
   | blank
   | heading(name: List<u8>?)
   | ranges(street_name: List<u8>, clauses: Clauses)
   | unreadable
 
 // `line` has had its comment removed.
-pub spec fn kind_of(line: [u8]) -> Kind {
+pub spec fn kind_of(line: [u8]) -> LineKind {
   opaque
 
   claim if result is :ranges(_, clauses) { clauses.are_writable() }
@@ -44,23 +44,28 @@ pub spec fn is_street_name(name: [u8]) -> Bool {
 }
 
 // A line of ranges, but for its place in the text.
-pub spec data Entry {
+pub spec data SheetEntry {
   district: List<u8>,
   street: List<u8>,
   street_name: List<u8>,
   clauses: Clauses,
 }
 
-pub spec fn entry_of(rule: Rule) -> Entry {
+pub spec fn entry_of(rule: Rule) -> SheetEntry {
   clauses = Clauses { spans: rule.numbers.spans, exceptions: rule.numbers.exceptions }
-  Entry { district: rule.district, street: rule.street, street_name: rule.street_name, clauses }
+  SheetEntry {
+    district: rule.district,
+    street: rule.street,
+    street_name: rule.street_name,
+    clauses,
+  }
 }
 
 // `district` is the one that the next line would belong to. `places` has each entry's line number.
 pub spec data Reading {
   headings: List<List<u8>> = [],
   district: List<u8>? = none,
-  entries: List<Entry> = [],
+  entries: List<SheetEntry> = [],
   places: List<Int> = [],
   faults: List<Int> = [],
 }
@@ -79,7 +84,7 @@ pub spec fn is_under(district: [u8], lines: [List<u8>], count: Int) -> Bool {
   0 <= count <= lines.size and reading_of(lines[..count]).district == district
 }
 
-pub spec fn Reading.after(self, kind: Kind, number: Int) -> Reading {
+pub spec fn Reading.after(self, kind: LineKind, number: Int) -> Reading {
   faulted = @with_fault(number)
   match kind {
     :blank => self
@@ -91,7 +96,7 @@ pub spec fn Reading.after(self, kind: Kind, number: Int) -> Reading {
     }
     :ranges(street_name, clauses) => {
       district = @district else return faulted
-      entry = Entry { district, street: key_for(street_name), street_name, clauses }
+      entry = SheetEntry { district, street: key_for(street_name), street_name, clauses }
       Reading { ..self, entries: @entries + [entry], places: @places + [number] }
     }
   }

@@ -1,7 +1,7 @@
 // The lemmas which show that a rewritten text reads back as its rules. None of this runs.
 import ./grammar { Clauses, meaning_of, words_in }
 import ./reading {
-  Entry, Reading, entry_of, is_heading, is_street_name, is_text, is_under, key_for, kind_of,
+  Reading, SheetEntry, entry_of, is_heading, is_street_name, is_text, is_under, key_for, kind_of,
   reading_of, trimmed,
 }
 import ./rewriting { are_read_from, carries, is_respelled, written_entries }
@@ -156,7 +156,7 @@ pub spec fn is_line_of(line: [u8], name: [u8], clauses: Clauses) -> Bool {
 }
 
 // A new line adds its own entry, and changes the meaning of no line below it.
-pub proof fn inserted_line_reads(lines: [List<u8>], at: Int, line: [u8], entry: Entry) {
+pub proof fn inserted_line_reads(lines: [List<u8>], at: Int, line: [u8], entry: SheetEntry) {
   require is_under(entry.district, lines, at) and is_line_of(line, entry.street_name, entry.clauses)
   require entry.street == key_for(entry.street_name)
 

@@ -1,7 +1,7 @@
 // Writes changed rules back into the text that they came from, and leaves the rest of it alone.
 import ./grammar { Clauses }
 import ./reading {
-  Entry, Kind, Reading, entry_of, is_street_name, is_under, key_for, kind_of, reading_of,
+  LineKind, Reading, SheetEntry, entry_of, is_street_name, is_under, key_for, kind_of, reading_of,
 }
 import ./register { Register }
 import ./rereading {
@@ -55,7 +55,7 @@ pub spec fn are_renumbered(before: [Rule], after: [Rule]) -> Bool {
 }
 
 // A rule with no spans loses its line.
-pub spec fn written_entries(rules: [Rule]) -> List<Entry> {
+pub spec fn written_entries(rules: [Rule]) -> List<SheetEntry> {
   rules.filter(rule => rule.numbers.spans.size > 0).map(entry_of)
 }
 
@@ -151,7 +151,7 @@ pub spec fn is_respelled(written: List<u8>?, line: [u8], numbers: Numbers) -> Bo
   clauses = Clauses { spans: numbers.spans, exceptions: numbers.exceptions }
   not kept.has('\n')
     and kind_of(kept.cut('#').0)
-      == if numbers.spans.size == 0 { Kind.blank } else { :ranges(name, clauses) }
+      == if numbers.spans.size == 0 { LineKind.blank } else { :ranges(name, clauses) }
 }
 
 fn respell(line: Str, numbers: Numbers) -> Text? {

@@ -4,7 +4,7 @@ import widgets/dialog
 import ../comparison
 import ../files
 import ../lookup
-import ../rules/change_list { Entry, entries_of }
+import ../rules/change_list { ChangeEntry, entries_of }
 import ../rules/changes { ChangedStreet }
 import ../workspace
 
@@ -63,7 +63,7 @@ view Balances() {
 view StreetEntries(street: ChangedStreet, on.choose) {
   live entries = entries_of(street)
 
-  fn choose(entry: Entry) {
+  fn choose(entry: ChangeEntry) {
     on.choose()
     lookup.go_to(entry.first().house, street.name)
   }

@@ -2,7 +2,7 @@
 import widgets/dialog
 import widgets/shortcuts
 import ../commands
-import ../rules/changes { Kind }
+import ../rules/changes { ChangeKind }
 
 const range_examples: List<(Text, Text)> = [
   ("[Riverside]", "Starts a district. The lines under it are its own."),
@@ -38,7 +38,7 @@ const refused_examples: List<(Text, Text)> = [
   ),
 ]
 
-table meaning_of(kind: Kind) -> Str {
+table meaning_of(kind: ChangeKind) -> Str {
   :new       => "It's known only now."
   :removed   => "It's known only in the agreed version."
   :moved     => "It went from one district to another. A renamed district is another district."
@@ -87,7 +87,7 @@ view AgreedVersion() {
     "the shown ranges or the known addresses can't be read."
   </p>
   <dl class="examples">
-    for kind in Kind.all {
+    for kind in ChangeKind.all {
       <dt><span class="badge">{kind.label}</span></dt>
       <dd>{meaning_of(kind)}</dd>
     }

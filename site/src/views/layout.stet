@@ -12,7 +12,7 @@ const three_panes = [
   Pane { label: "Lookup", size: 300, least: 240 },
 ]
 
-// style.css has the same width.
+// style.css, finder.css and streets.css have the same width, so change it in all four.
 const narrow_window = "(width < 1000px)"
 
 var is_narrow = Window.matches_media(narrow_window)
