@@ -5,7 +5,7 @@ import ./agreed
 import ./comparison
 import ./edits
 import ./rules/export { assignments_csv, changes_csv, district_csv }
-import ./rules/rewriting { Refusal }
+import ./rules/refusal { Refusal }
 import ./rules/stops { disputed_stops_of }
 import ./saving
 import ./three_texts { Document, documents }

@@ -2,8 +2,8 @@
 import csv
 import ./changes { Change, ChangedStreet, compare }
 import ./house { House }
+import ./refusal { read_in_full, refuse_unreadable }
 import ./register { Register, Street }
-import ./rewriting { read_in_full, refuse_unreadable }
 import ./round { round_of }
 import ./sheet { Sheet }
 import ./stops { stops_of }

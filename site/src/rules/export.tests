@@ -1,5 +1,5 @@
+import ./refusal { Refusal }
 import ./revisions { Revision, surveys_of }
-import ./rewriting { Refusal }
 import ./worlds { District, Road, World }
 
 test "the export has a row for each known address, with a plain model's district" (world: World) {

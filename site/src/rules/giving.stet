@@ -2,12 +2,11 @@
 import ./house { House }
 import ./landmarks { first_shared, meets }
 import ./merging { join_pair, keeps_districts, keeps_others }
-import ./reading { entry_of, is_street_name, reading_of }
-import ./rereading { claim_alike, same_entries_claim_alike }
+import ./reading { are_writable, entry_of, is_street_name, reading_of }
+import ./refusal { Refusal, read_in_full }
 import ./register { Register, Street }
-import ./rewriting {
-  Refusal, add_rule, are_renumbered, are_writable, read_in_full, rewrite, written_entries,
-}
+import ./rereading { claim_alike, same_entries_claim_alike }
+import ./rewriting { add_rule, are_renumbered, rewrite, written_entries }
 import ./sheet { Sheet }
 import ./span { Numbers, Span }
 import ./verdict { Address, Rule, agree_at, is_alone, is_claimed_by, is_unclaimed, judge }

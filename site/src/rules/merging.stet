@@ -1,8 +1,9 @@
 // Joins every pair of ranges that can safely be joined.
 import ./house { House }
 import ./join { Obstacle, Reach, obstacle, proposals, shortened }
+import ./reading { are_writable }
 import ./register { Register }
-import ./rewriting { are_renumbered, are_writable }
+import ./rewriting { are_renumbered }
 import ./span { Numbers }
 import ./verdict { Address, Rule, is_claimed_by, is_disputed }
 

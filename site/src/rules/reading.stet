@@ -79,6 +79,18 @@ pub spec fn reading_of(lines: [List<u8>]) -> Reading {
   reading_of(lines[..lines.size - 1]).after(kind_of(lines[lines.size - 1].cut('#').0), lines.size)
 }
 
+// The text has no fault, and these are its rules.
+pub spec fn are_read_from(rules: [Rule], text: [u8]) -> Bool {
+  reading = reading_of(text.parts('\n'))
+  reading.faults.size == 0
+    and reading.entries == rules.map(entry_of)
+    and reading.places == rules.map(rule => rule.line)
+}
+
+pub spec fn are_writable(rules: [Rule]) -> Bool {
+  every rule in rules { rule.numbers.is_writable() }
+}
+
 // After this many lines, the next would belong to the district.
 pub spec fn is_under(district: [u8], lines: [List<u8>], count: Int) -> Bool {
   0 <= count <= lines.size and reading_of(lines[..count]).district == district

@@ -1,10 +1,10 @@
 // The lemmas which show that a rewritten text reads back as its rules. None of this runs.
 import ./grammar { Clauses, meaning_of, words_in }
 import ./reading {
-  Reading, SheetEntry, entry_of, is_heading, is_street_name, is_text, is_under, key_for, kind_of,
-  reading_of, trimmed,
+  Reading, SheetEntry, are_read_from, entry_of, is_heading, is_street_name, is_text, is_under,
+  key_for, kind_of, reading_of, trimmed,
 }
-import ./rewriting { are_read_from, carries, is_respelled, written_entries }
+import ./rewriting { carries, is_respelled, written_entries }
 import ./verdict { Address, Rule, is_same_at }
 import ./spelling { is_label, words_add_up }
 

@@ -1,9 +1,9 @@
 // Writes changed rules back into the text that they came from, and leaves the rest of it alone.
 import ./grammar { Clauses }
 import ./reading {
-  LineKind, Reading, SheetEntry, entry_of, is_street_name, is_under, key_for, kind_of, reading_of,
+  LineKind, Reading, SheetEntry, are_read_from, entry_of, is_street_name, is_under, key_for,
+  kind_of, reading_of,
 }
-import ./register { Register }
 import ./rereading {
   adds_a_rule, are_written, finds_its_rule, indent_is_blank, inserted_line_reads, is_renumbered,
   lines_split_back, new_line_reads, renumbered_line_reads,
@@ -11,41 +11,6 @@ import ./rereading {
 import ./sheet { Sheet }
 import ./span { Numbers }
 import ./verdict { Rule }
-
-pub table Refusal       | message: Str {
-  unreadable_ranges     | "Mend the lines that can't be read first, since there's no telling what they claim."
-  unreadable_addresses  | "Mend the known addresses that can't be read first, or one might change district."
-  would_move_an_address | "That would have moved another address, so nothing has been changed."
-}
-
-// Nobody knows what an unreadable line was meant to say, so no change is safe beside one.
-pub fn read_in_full(text: Str, register: Register) -> Sheet {
-  claim succeeds == (Sheet.read(text).faults.is_empty() and register.faults.is_empty())
-  claim if succeeds {
-    result == Sheet.read(text) and are_read_from(result.rules, text) and are_writable(result.rules)
-  }
-
-  sheet = Sheet.read(text)
-  refuse_unreadable(sheet, register)
-  sheet
-}
-
-pub fn refuse_unreadable(sheet: Sheet, register: Register) {
-  if not sheet.faults.is_empty() { fail Refusal.unreadable_ranges }
-  if not register.faults.is_empty() { fail Refusal.unreadable_addresses }
-}
-
-// The text has no fault, and these are its rules.
-pub spec fn are_read_from(rules: [Rule], text: [u8]) -> Bool {
-  reading = reading_of(text.parts('\n'))
-  reading.faults.size == 0
-    and reading.entries == rules.map(entry_of)
-    and reading.places == rules.map(rule => rule.line)
-}
-
-pub spec fn are_writable(rules: [Rule]) -> Bool {
-  every rule in rules { rule.numbers.is_writable() }
-}
 
 // Each rule is as it was, but for its numbers.
 pub spec fn are_renumbered(before: [Rule], after: [Rule]) -> Bool {

@@ -1,9 +1,10 @@
 // The tidy command, from text to text.
 import ./join { Reach }
 import ./merging { LeftApart, keeps_districts, left_apart, merge }
+import ./refusal { Refusal, read_in_full }
 import ./register { Register, Street }
 import ./rereading { same_entries_claim_alike }
-import ./rewriting { Refusal, read_in_full, rewrite }
+import ./rewriting { rewrite }
 import ./sheet { Sheet }
 import ./verdict { Address, Rule, agree_at, is_same_at }
 

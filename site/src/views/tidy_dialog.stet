@@ -5,7 +5,7 @@ import widgets/toasts
 import ../edits
 import ../rules/join { Obstacle, Reach }
 import ../rules/merging { LeftApart }
-import ../rules/rewriting { Refusal }
+import ../rules/refusal { Refusal }
 import ../rules/tidy { Tidied, tidy }
 import ../workspace
 
