@@ -4,9 +4,9 @@ import widgets/toasts
 import ./agreed
 import ./comparison
 import ./edits
+import ./rules/district_list { disputed_rows }
 import ./rules/export { assignments_csv, changes_csv, district_csv }
 import ./rules/refusal { Refusal }
-import ./rules/stops { disputed_stops_of }
 import ./saving
 import ./three_texts { Document, documents }
 import ./workspace
@@ -84,7 +84,7 @@ fn download_csv(subject: Str, write: fn() -> Text fails Refusal) -> ignorable Bo
 
 // The warning stays longer than most, since the browser may be asking where to save the file.
 fn warn_of_disputed(district: Text) {
-  disputed = disputed_stops_of(district, workspace.surveys)
+  disputed = disputed_rows(district, workspace.surveys)
   first = disputed.first() else return
   (count, address) =
     (disputed.size.with_noun("address", "addresses"), "{first.house.label()} {first.street_name}")

@@ -1,12 +1,12 @@
 // Writes CSV for a spreadsheet: every known address, just the changes, or one district's list.
 import csv
 import ./changes { Change, ChangedStreet, compare }
+import ./district_list { list_rows }
+import ./district_list_meaning { meant_rows }
 import ./house { House }
 import ./refusal { read_in_full, refuse_unreadable }
 import ./register { Register, Street }
-import ./round { round_of }
 import ./sheet { Sheet }
-import ./stops { stops_of }
 import ./survey { Plot, Survey, are_surveys_of, survey, survey_all }
 import ./verdict { Rule, Verdict, is_alone, is_disputed, is_right, is_unclaimed }
 
@@ -51,17 +51,17 @@ pub fn changes_csv(agreed: [Survey], ranges: Str, register: Register) -> Text {
 pub fn district_csv(district: Text, sheet: Sheet, register: Register, surveys: [Survey]) -> Text {
   claim succeeds == (sheet.faults.is_empty() and register.faults.is_empty())
   claim if succeeds and are_surveys_of(surveys, register, sheet.rules) {
-    round = round_of(district, register.streets, sheet.rules)
+    meant = meant_rows(district, register.streets, sheet.rules)
     any rows: List<List<Text>> {
       is_file_of(result, district_header, rows)
-        and rows.size == round.size
-        and every i, stop in round { rows[i] == [stop.street_name, stop.house.label(), district] }
+        and rows.size == meant.size
+        and every i, it in meant { rows[i] == [it.street_name, it.house.label(), district] }
     }
   }
 
   refuse_unreadable(sheet, register)
-  stops = stops_of(district, surveys)
-  file_of(district_header, stops.map(stop => [stop.street_name, stop.house.label(), district]))
+  listed = list_rows(district, surveys)
+  file_of(district_header, listed.map(row => [row.street_name, row.house.label(), district]))
 }
 
 // The file is the header and then these rows, which a reader of CSV gets back cell for cell.

@@ -12,9 +12,9 @@ test "a list is said to leave out just what a plain model's district shares" (wo
         claimants.size > 1 and claimants.has(district.name)
       })
 
-      found = disputed_stops_of(district.name, surveys)
+      found = disputed_rows(district.name, surveys)
         .filter(it => it.street_name.lower_ascii() == road.name)
-      expect found.map(stop => stop.house.label()) == shared.map(door => door.label())
+      expect found.map(row => row.house.label()) == shared.map(door => door.label())
     }
   }
 }
