@@ -1,6 +1,8 @@
 // Reads the list of known addresses, which are the houses that really exist.
 import unicode
-import ./clauses { Fault, StreetLine, read_street_line, whole_line_mistake, without_comment }
+import ./clauses {
+  Fault, Mistake, StreetLine, read_street_line, whole_line_mistake, without_comment,
+}
 import ./grammar { house_of }
 import ./house { House, in_order, last_suffix }
 import ./reading { is_street_name, trimmed, trimming }
@@ -205,12 +207,9 @@ fn Found.add_line(edit self, number: Int, line: Str) {
   }
 
   edit street = @streets.get_or_insert(key, FoundStreet { name: street_name })
-  too_long = "A street can have up to {max_houses_in_street.with_commas()} known addresses."
-  listed = houses_in(numbers) else fail whole_line_mistake(line, too_long)
+  listed = houses_in(numbers) else fail overfull_street(line)
   added = listed.filter(house => not street.houses.has(house))
-  if street.houses.size + added.size > max_houses_in_street {
-    fail whole_line_mistake(line, too_long)
-  }
+  if street.houses.size + added.size > max_houses_in_street { fail overfull_street(line) }
 
   if @house_count + added.size > max_houses {
     fail whole_line_mistake(line, "There can be up to {max_houses.with_commas()} known addresses.")
@@ -219,6 +218,11 @@ fn Found.add_line(edit self, number: Int, line: Str) {
   add_all(edit street.houses, added)
   @house_count += added.size
   @lines.push(KnownLine { line: number, street_name, numbers, is_number_first: not line.has(',') })
+}
+
+fn overfull_street(line: Str) -> Mistake {
+  limit = max_houses_in_street.with_commas()
+  whole_line_mistake(line, "A street can have up to {limit} known addresses.")
 }
 
 fn add_all(edit houses: Set<House>, added: [House]) {
@@ -325,6 +329,7 @@ pub fn houses_in(numbers: Numbers) -> List<House>? {
 }
 
 fn ends_and_letters(span: Span) -> List<House> {
+  if span.is_single() { return [span.from] }
   if span.from.number != span.to.number { return [span.from, span.to] }
   List.filled_by(last_suffix + 1, suffix => House { number: span.from.number, suffix })
 }
